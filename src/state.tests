@@ -1,0 +1,44 @@
+// These tests break each rule in `State.rules` on purpose. The routes never do, so nothing else
+// would notice if a rule were weakened.
+import ./terms { FlatType }
+
+const closing = Moment.epoch() + 1h
+
+fn launch() -> Launch {
+  flat_types: List<FlatType> = [FlatType { name: "4-room", flats: 1 }]
+  Launch { terms: Terms { name: "March", closes_at: closing, flat_types } }
+}
+
+fn open_state() -> State {
+  var state = State {}
+  state.launches.put("march", launch())
+  state
+}
+
+// Returns the name of the rule that refuses this edit by `user`, if any does.
+fn refusal(
+  before: State,
+  user: Str,
+  make_edit: fn(edit State),
+  now: Moment = Moment.epoch(),
+) -> Text? {
+  role = if user == "admin" { administrator_role } else { 0 }
+  var after = copy before, tx = saved_state.fake_tx(user, now, role)
+  make_edit(edit after)
+  saved_state.run_rules(before, after, edit tx)
+  tx.broken_rule.map(rule => "{rule.text()}")
+}
+
+test "only an administrator adds or removes a launch" {
+  rule = "only an administrator adds or removes a launch"
+  expect refusal(State {}, "admin", state => state.launches.put("may", launch())) is none
+  expect refusal(State {}, "ann", state => state.launches.put("may", launch())) == rule
+  expect refusal(open_state(), "ann", state => state.launches.remove("march")) == rule
+}
+
+test "a launch's terms never change" {
+  var later = launch()
+  later.terms.closes_at += 1h
+  expect refusal(open_state(), "admin", state => state.launches.put("march", later))
+    == "a launch's terms never change"
+}
