@@ -60,6 +60,28 @@ test "bad terms are refused with the reason" with scenarios {
   })
 }
 
+test "anyone can read a launch, with its quotas in whole places" with scenarios {
+  with_server(() => {
+    shown = anonymous().get(launch(log_in("officer")))
+    expect shown.json_at("flat_types.0.quotas.2") == `{"name":"seniors","percent":20.50,"places":1}`
+    expect shown.int_at("flat_types.0.general_places") == 1
+    expect shown.json_at("flat_types.1")
+      == `{"name":"5-room","flats":1,"quotas":[],"general_places":1}`
+    expect anonymous().get("/launches/nothing").status() == 404
+  })
+}
+
+test "launches are listed in pages, newest first" with scenarios {
+  with_server(() => {
+    officer = log_in("officer")
+    for name in ["April", "May"] { _ = launch(officer, march.replace("March", name)) }
+    first = anonymous().get("/launches?limit=1")
+    second = anonymous().get("/launches?from={first.text_at("next")}")
+    expect first.text_at("items.0.name") == "May" and second.text_at("items.0.name") == "April"
+    expect second.json_at("next") == "null"
+  })
+}
+
 // ## Every route
 
 fn set_up_customer(name: Str) -> Customer {
@@ -70,7 +92,10 @@ fn set_up_customer(name: Str) -> Customer {
 
 test "each route keeps households apart" with scenarios {
   set_time_limit(5m)
-  access_test.run(with_server, set_up_customer)
+  access_test.run(with_server, set_up_customer, [
+    :shared("GET /launches"),
+    :shared("GET /launches/:id"),
+  ])
 }
 
 test "no sequence of requests breaks a rule" (seed: request_search.Seed) with scenarios {

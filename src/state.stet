@@ -1,4 +1,5 @@
 // The stored data, and the rules that every change to it has to follow.
+import error
 import server/saved_state { Tx }
 import server/store
 import ./terms { Terms }
@@ -11,6 +12,8 @@ pub type State { pub launches: store.Table<Text, Launch> = store.Table() }
 pub State is store.Tables
 
 pub const database = saved_state.Database<State>.new()
+
+pub fn State.launch(self, id: Str) -> Launch { error.found(@launches.get(id)) }
 
 pub State is saved_state.Stored {
   keeps_members = true
