@@ -7,14 +7,20 @@ import server/auth
 import server/config
 import server/http
 import server/members
+import server/private_rows
 import server/saved_state
+import ./access
 import ./accounts
+import ./household_routes
 import ./launch_routes
 import ./state { administrator_role, database }
+
+claim never uses private_rows.read_as except [access.read_as_household]
 
 fn add_routes(edit router: http.Router<Text>) {
   accounts.add_routes(edit router)
   launch_routes.add_routes(edit router)
+  household_routes.add_routes(edit router)
   router.health("/healthz", () => true)
 }
 

@@ -1,8 +1,12 @@
 // These tests run the real server on a simulated network, disk and clock, which starts just after
 // 09:00 UTC on 2027-03-01.
+import json
+import tasks
 import server/access_test { Customer }
 import server/request_search
-import server/scenarios { TestClient, anonymous, as_user }
+import server/scenarios { TestClient, Reply, anonymous, as_user, checkpoint, day, move_clock }
+import server/two_worlds
+import ./nric
 
 fn with_server(scenario: fn()) {
   scenarios.run(main, settings: ["ADMIN_NAME=officer", "ADMIN_PASSWORD=officer password"], scenario)
@@ -82,12 +86,154 @@ test "launches are listed in pages, newest first" with scenarios {
   })
 }
 
+// ## Applications
+
+fn nric_of(person: Int) -> Text {
+  digits = "S{person.zero_pad(7)}"
+  "{digits}{Char(nric.check_letter(digits) else panic("it has seven digits"))}"
+}
+
+// These have no limits, so that a test can send a bad form.
+data SentPerson { name: Text, nric: Text }
+data SentForm is json.Json { flat_type: Text, quotas: List<Text>, people: List<SentPerson> }
+
+fn form(
+  people: [Int],
+  quotas: List<Text> = [],
+  flat_type: Str = "4-room",
+  name: Str = "Tan",
+) -> Text {
+  listed = people.map(person => SentPerson { name, nric: nric_of(person) })
+  json.encode(SentForm { flat_type, quotas, people: listed })
+}
+
+fn apply(household: TestClient, path: Str, body: Str) -> Reply {
+  household.put("{path}/application", body)
+}
+
+test "a household applies, amends and withdraws" with scenarios {
+  with_server(() => {
+    (path, ann) = (launch(log_in("officer")), sign_up("ann"))
+    expect apply(ann, path, form([1, 2], ["seniors"])).text_at("quotas.0") == "seniors"
+    expect apply(ann, path, form([1], flat_type: "5-room")).status() == 200
+    saved = ann.get("{path}/application")
+    expect saved.text_at("flat_type") == "5-room" and saved.int_at("people.size") == 1
+    expect ann.delete("{path}/application").status() == 204
+    expect ann.get("{path}/application").status() == 404
+    expect ann.delete("{path}/application").status() == 404
+  })
+}
+
+test "a bad application is refused with the reason, and no NRIC is logged" with scenarios {
+  with_server(() => {
+    (path, ann, since) = (launch(log_in("officer")), sign_up("ann"), checkpoint())
+    for (body, reason) in [
+      (form([]), "1 to 12 people"),
+      (form(List.filled_by(13, person => person)), "1 to 12 people"),
+      (form([1, 1]), "a person twice"),
+      (form([1]).lower_ascii(), "must be an NRIC"),
+      (form([1], ["seniors", "seniors"]), "a quota twice"),
+      (form([1], ["seniors"], "5-room"), "no such quota"),
+      (form([1], [], "6-room"), "no such flat type"),
+    ] {
+      reply = apply(ann, path, body)
+      expect reply.status() == 400 and reply.contains(reason)
+    }
+
+    expect apply(ann, "/launches/nothing", form([1])).status() == 404
+    expect apply(ann, path, form([1])).status() == 200
+    expect since.places_reached(nric_of(1)).is_empty()
+  })
+}
+
+test "a person is in one application at a time" with scenarios {
+  with_server(() => {
+    (officer, ann, bo) = (log_in("officer"), sign_up("ann"), sign_up("bo"))
+    path = launch(officer)
+    expect apply(ann, path, form([1, 2])).status() == 200
+    expect apply(bo, path, form([3, 2], flat_type: "5-room")).text_at("error") == "already_applied"
+    expect apply(bo, launch(officer), form([3, 2])).status() == 200
+
+    expect apply(ann, path, form([1])).status() == 200
+    expect apply(bo, path, form([3, 2])).status() == 200
+
+    // A refused amendment leaves the application as it was.
+    expect apply(bo, path, form([1])).status() == 409
+    expect bo.get("{path}/application").int_at("people.size") == 2
+    expect ann.delete("{path}/application").status() == 204
+    expect apply(bo, path, form([1])).status() == 200
+  })
+}
+
+test "of households that list one person at the same time, just one succeeds" with scenarios {
+  with_server(() => {
+    (path, households) = (launch(log_in("officer")), ["ann", "bo", "cy"].map(sign_up))
+    statuses = simulate(only: [], () => {
+      tasks.map_index(3, at => apply(households[at], path, form([at, 9])).status())
+    })
+
+    expect statuses.sorted() == [200, 409, 409]
+  })
+}
+
+test "nobody applies, amends or withdraws after closing" with scenarios {
+  with_server(() => {
+    (path, ann) = (launch(log_in("officer")), sign_up("ann"))
+    expect apply(ann, path, form([1])).status() == 200
+    move_clock(day)
+    expect apply(sign_up("bo"), path, form([2])).text_at("error") == "closed"
+    expect apply(ann, path, form([3])).text_at("error") == "closed"
+    expect ann.delete("{path}/application").text_at("error") == "closed"
+  })
+}
+
+// Listing one of Ann's people has to be refused, so that route does tell (see NOTES.md).
+test "nobody can tell that Ann has applied, except by listing her" with scenarios {
+  two_worlds.run(
+    with_server,
+    worlds => {
+      (path, ann, bo) = (launch(log_in("officer")), sign_up("ann"), sign_up("bo"))
+      _ = worlds.secretly(owner: ann, outsiders: [bo, anonymous()], () => apply(ann, path, form([
+        1,
+      ])))
+    },
+    except: ["PUT /launches/:id/application"],
+  )
+}
+
+test "nobody can tell what Ann has applied for, even by listing her" with scenarios {
+  two_worlds.run(with_server, worlds => {
+    (path, ann, bo) = (launch(log_in("officer")), sign_up("ann"), sign_up("bo"))
+    _ = worlds.secretly_either(
+      owner: ann,
+      outsiders: [bo, anonymous()],
+      () => apply(ann, path, form([1], ["seniors"])),
+      () => apply(ann, path, form([1], [], "5-room", "Lim")),
+    )
+    expect apply(bo, path, form([1])).status() == 409
+  })
+}
+
+test "an account can't try many identity numbers" with scenarios {
+  with_server(() => {
+    (path, bo) = (launch(log_in("officer")), sign_up("bo"))
+    for person in 0..30 { expect apply(bo, path, form([person])).status() == 200 }
+    expect apply(bo, path, form([30])).status() == 429
+  })
+}
+
 // ## Every route
 
 fn set_up_customer(name: Str) -> Customer {
-  (owner, officer) = (sign_up(name), log_in("officer"))
-  _ = launch(officer)
-  Customer { people: [owner], staff: [officer], staff_only: ["POST /launches"] }
+  (owner, spare, officer) = (sign_up(name), log_in(name), log_in("officer"))
+  path = launch(officer)
+  _ = apply(owner, path, form([1, 2], ["first-time", "seniors"], name: name))
+  Customer {
+    people: [owner],
+    staff: [officer],
+    staff_only: ["POST /launches"],
+    leavers: [(spare, spare.new_request("POST", "/logout", ""))],
+  }
 }
 
 test "each route keeps households apart" with scenarios {

@@ -1,5 +1,6 @@
 // These tests break each rule in `State.rules` on purpose. The routes never do, so nothing else
 // would notice if a rule were weakened.
+import ./application { Form, Person }
 import ./terms { FlatType }
 
 const closing = Moment.epoch() + 1h
@@ -41,4 +42,42 @@ test "a launch's terms never change" {
   later.terms.closes_at += 1h
   expect refusal(open_state(), "admin", state => state.launches.put("march", later))
     == "a launch's terms never change"
+}
+
+fn application_of(household: Str) -> Private<Application> {
+  form = Form { flat_type: "4-room", people: [Person { name: "Ann", nric: "S1234567D" }] }
+  Private(household, Application { form })
+}
+
+fn add_ann(edit state: State) {
+  state.applications.put(("march", "ann"), application_of("ann"))
+}
+
+fn remove_ann(edit state: State) { state.applications.remove(("march", "ann")) }
+
+fn applied_state() -> State {
+  var state = open_state()
+  add_ann(edit state)
+  state
+}
+
+test "applications change only while their launch is open" {
+  rule = "applications change only while their launch is open"
+  expect refusal(open_state(), "ann", add_ann, closing - 1ms) is none
+  expect refusal(open_state(), "ann", add_ann, closing) == rule
+  expect refusal(applied_state(), "ann", remove_ann, closing) == rule
+  expect refusal(State {}, "ann", add_ann) == rule
+}
+
+test "only its household changes an application" {
+  rule = "only its household changes an application"
+  stranger = each("bo", "admin", "")
+  expect refusal(applied_state(), "ann", remove_ann) is none
+  expect refusal(applied_state(), stranger, remove_ann) == rule
+  expect refusal(open_state(), stranger, add_ann) == rule
+  expect refusal(
+    open_state(),
+    "ann",
+    state => state.applications.put(("march", "ann"), application_of("bo")),
+  ) == rule
 }

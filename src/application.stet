@@ -1,0 +1,26 @@
+// What a household declares when it applies.
+import json { Json }
+import ./nric { Nric }
+import ./terms { Name, Terms, are_distinct }
+
+pub data Person { name: Name, nric: Nric }
+
+// `quotas` names those of the flat type's quotas that the household qualifies for.
+pub data Form { flat_type: Name, quotas: List<Name> = [], people: List<Person> }
+  where 1 <= people.size <= 12, "must list 1 to 12 people",
+    are_distinct(people.map(person => person.nric)), "can't list a person twice",
+    are_distinct(quotas), "can't list a quota twice"
+
+pub Form is Json
+
+pub data Application { form: Form }
+
+pub type Mismatch = unknown_flat_type | unknown_quota
+
+// Says what the form asks for that the launch doesn't offer, if anything.
+pub fn Form.mismatch(self, offered: Terms) -> Mismatch? {
+  kind =
+    offered.flat_types.first_where(other => other.name == @flat_type) else return :unknown_flat_type
+  is_offered = @quotas.all(name => kind.quotas.any(quota => quota.name == name))
+  if is_offered { none } else { :unknown_quota }
+}

@@ -1,0 +1,61 @@
+// The routes by which a household applies. Each reaches only the caller's own application.
+import error
+import json { Json }
+import server/http { Request, Response, SignedIn }
+import server/private_rows { Private }
+import server/rate
+import server/verbs { Verbs }
+import ./access
+import ./application { Application, Form, Person }
+import ./state { database }
+
+pub fn add_routes(edit router: http.Router<Text>) {
+  router.write("PUT /launches/:id/application", apply)
+  router.read("GET /launches/:id/application", show)
+  router.write("DELETE /launches/:id/application", withdraw)
+}
+
+// A refusal shows that a person has applied, so an account mustn't be able to try many numbers.
+const attempts = rate.Rate { name: "applications", n: 30, per: 1h, burst: 30 }
+
+// Saves the household's application, in place of any that it had.
+fn apply(caller: SignedIn<Text>, request: Request, id: Str, form: Form) -> Response {
+  rate.enforce(attempts, caller.id)
+  database.write(request, caller, (state, tx) => {
+    launch = state.open_launch(id, tx.now)
+    match form.mismatch(launch.terms) {
+      some(:unknown_flat_type) => fail error.bad_request("The launch has no such flat type.")
+      some(:unknown_quota) => fail error.bad_request("That flat type has no such quota.")
+      none => {}
+    }
+
+    applied = Application { form }
+    row = Private(tx.user_id, applied)
+    if state.applications.has_conflict((id, tx.user_id), row) {
+      fail error.conflict("One of these people is in another application.", code: "already_applied")
+    }
+
+    state.applications.put((id, tx.user_id), row)
+    http.json_of(200, view(applied))
+  })
+}
+
+fn show(caller: SignedIn<Text>, id: Str) -> ApplicationView {
+  view(access.own_application(database.state(), caller, id))
+}
+
+fn withdraw(caller: SignedIn<Text>, request: Request, id: Str) -> Response {
+  database.write(request, caller, (state, tx) => {
+    _ = state.open_launch(id, tx.now)
+    if not state.applications.has((id, tx.user_id)) { fail error.not_found() }
+    state.applications.remove((id, tx.user_id))
+    http.empty(204)
+  })
+}
+
+data ApplicationView is Json { flat_type: Text, quotas: List<Text>, people: List<Person> }
+
+fn view(applied: Application) -> ApplicationView {
+  Form { flat_type, quotas, people } = applied.form
+  ApplicationView { flat_type, quotas, people }
+}
