@@ -13,7 +13,28 @@ pub data Form { flat_type: Name, quotas: List<Name> = [], people: List<Person> }
 
 pub Form is Json
 
-pub data Application { form: Form }
+pub type Reason = Text
+  where not it.is_blank() and it.char_count() <= 500, "must be 1 to 500 characters"
+
+// A rejected application is kept so that its household can read the reason. It takes no part in the
+// draw, and its people are free to apply again.
+pub data Application { form: Form, rejection: Reason? = none }
+
+pub fn Application.stands(self) -> Bool { @rejection is none }
+
+pub data ApplicationView {
+  flat_type: Text,
+  quotas: List<Text>,
+  people: List<Person>,
+  rejection: Text?,
+}
+
+pub ApplicationView is Json
+
+pub fn Application.view(self) -> ApplicationView {
+  Form { flat_type, quotas, people } = @form
+  ApplicationView { flat_type, quotas, people, rejection: @rejection }
+}
 
 pub type Mismatch = unknown_flat_type | unknown_quota
 

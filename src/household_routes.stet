@@ -1,12 +1,11 @@
 // The routes by which a household applies. Each reaches only the caller's own application.
 import error
-import json { Json }
 import server/http { Request, Response, SignedIn }
 import server/private_rows { Private }
 import server/rate
 import server/verbs { Verbs }
 import ./access
-import ./application { Application, Form, Person }
+import ./application { Application, ApplicationView, Form }
 import ./state { database }
 
 pub fn add_routes(edit router: http.Router<Text>) {
@@ -36,12 +35,12 @@ fn apply(caller: SignedIn<Text>, request: Request, id: Str, form: Form) -> Respo
     }
 
     state.applications.put((id, tx.user_id), row)
-    http.json_of(200, view(applied))
+    http.json_of(200, applied.view())
   })
 }
 
 fn show(caller: SignedIn<Text>, id: Str) -> ApplicationView {
-  view(access.own_application(database.state(), caller, id))
+  access.own_application(database.state(), caller, id).view()
 }
 
 fn withdraw(caller: SignedIn<Text>, request: Request, id: Str) -> Response {
@@ -51,11 +50,4 @@ fn withdraw(caller: SignedIn<Text>, request: Request, id: Str) -> Response {
     state.applications.remove((id, tx.user_id))
     http.empty(204)
   })
-}
-
-data ApplicationView is Json { flat_type: Text, quotas: List<Text>, people: List<Person> }
-
-fn view(applied: Application) -> ApplicationView {
-  Form { flat_type, quotas, people } = applied.form
-  ApplicationView { flat_type, quotas, people }
 }

@@ -13,14 +13,20 @@ import ./access
 import ./accounts
 import ./household_routes
 import ./launch_routes
+import ./review_routes
 import ./state { administrator_role, database }
 
-claim never uses private_rows.read_as except [access.read_as_household]
+claim never uses private_rows.read_as except [
+  access.read_as_household,
+  access.read_as_administrator,
+  state.State.rules,
+]
 
 fn add_routes(edit router: http.Router<Text>) {
   accounts.add_routes(edit router)
   launch_routes.add_routes(edit router)
   household_routes.add_routes(edit router)
+  review_routes.add_routes(edit router)
   router.health("/healthz", () => true)
 }
 

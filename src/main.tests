@@ -222,6 +222,37 @@ test "an account can't try many identity numbers" with scenarios {
   })
 }
 
+// ## Review
+
+test "an administrator finds and rejects an application that uses a stranger's number"
+    with scenarios {
+  with_server(() => {
+    (officer, ann, bo) = (log_in("officer"), sign_up("ann"), sign_up("bo"))
+    (path, wanted) = (launch(officer), json.object().put("nric", nric_of(1)).finish())
+    expect officer.post("{path}/applications/search", wanted).status() == 404
+    expect apply(bo, path, form([1, 2])).status() == 200
+    expect apply(ann, path, form([1])).status() == 409
+
+    culprit = officer.post("{path}/applications/search", wanted).text_at("household")
+    expect reject(officer, path, culprit).status() == 204
+    expect bo.get("{path}/application").text_at("rejection") == "Not your number."
+    expect apply(ann, path, form([1])).status() == 200
+
+    // Bo can send a corrected application, but can't bring the old one back.
+    expect apply(bo, path, form([1, 2])).status() == 409
+    expect apply(bo, path, form([2])).status() == 200
+    listed = officer.get("{path}/applications")
+    expect listed.int_at("items.size") == 2 and not listed.contains("rejection")
+
+    move_clock(day)
+    expect reject(officer, path, culprit).text_at("error") == "closed"
+  })
+}
+
+fn reject(officer: TestClient, path: Str, household: Str) -> Reply {
+  officer.post("{path}/applications/{household}/rejection", `{"reason":"Not your number."}`)
+}
+
 // ## Every route
 
 fn set_up_customer(name: Str) -> Customer {
@@ -231,7 +262,7 @@ fn set_up_customer(name: Str) -> Customer {
   Customer {
     people: [owner],
     staff: [officer],
-    staff_only: ["POST /launches"],
+    staff_only: ["POST /launches", "/launches/:id/applications/*"],
     leavers: [(spare, spare.new_request("POST", "/logout", ""))],
   }
 }

@@ -20,6 +20,7 @@ pub data ApplicationIndexes { person: store.Index<(Text, Text)> }  // by launch 
 pub ApplicationIndexes is store.Indexes<HouseholdKey, Private<Application>> {
   fn add_keys(edit self, key: HouseholdKey, stored: Private<Application>) {
     applied = stored.read_for_index(@person)
+    if not applied.stands() { return }
     for person in applied.form.people { @person.add_unique((key.0, person.nric)) }
   }
 }
@@ -77,11 +78,12 @@ fn guard_applications(before: State, after: State, edit tx: Tx) {
 
   tx.guard_rule("applications change only while their launch is open", in_time)
 
-  by_owner = after.applications.all_changes(before.applications, ((_, household), _, now) => {
-    household == tx.user_id and (now is none or now?.owner == household)
+  by_owner = after.applications.all_changes(before.applications, ((_, household), was, now) => {
+    may_edit = household == tx.user_id or (tx.role >= administrator_role and is_rejection(was, now))
+    may_edit and (now is none or now?.owner == household)
   })
 
-  tx.guard_rule("only its household changes an application", by_owner)
+  tx.guard_rule("an application is only changed by its household, or rejected", by_owner)
 
   within_limit = after.applications.all_changes(before.applications, ((id, _), _, _) => {
     after.applications.count_under(id) <= 100_000
@@ -92,4 +94,13 @@ fn guard_applications(before: State, after: State, edit tx: Tx) {
     within_limit,
     message: "The launch can't take more applications.",
   )
+}
+
+// Whether an edit rejects an application, and leaves what the household declared as it was.
+fn is_rejection(was: Private<Application>?, now: Private<Application>?) -> Bool {
+  (some(old_row), some(new_row)) = (was, now) else return false
+  reader = private_rows.read_as(old_row.owner)
+  new_row.read(reader) is some(edited)
+    and not edited.stands()
+    and old_row.read(reader)?.form == edited.form
 }

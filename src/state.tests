@@ -1,7 +1,7 @@
 // These tests break each rule in `State.rules` on purpose. The routes never do, so nothing else
 // would notice if a rule were weakened.
-import ./application { Form, Person }
-import ./terms { FlatType }
+import ./application { Form, Person, Reason }
+import ./terms { FlatType, Name }
 
 const closing = Moment.epoch() + 1h
 
@@ -44,9 +44,13 @@ test "a launch's terms never change" {
     == "a launch's terms never change"
 }
 
-fn application_of(household: Str) -> Private<Application> {
-  form = Form { flat_type: "4-room", people: [Person { name: "Ann", nric: "S1234567D" }] }
-  Private(household, Application { form })
+fn application_of(
+  household: Str,
+  name: Name = "Ann",
+  rejection: Reason? = none,
+) -> Private<Application> {
+  form = Form { flat_type: "4-room", people: [Person { name, nric: "S1234567D" }] }
+  Private(household, Application { form, rejection })
 }
 
 fn add_ann(edit state: State) {
@@ -69,8 +73,8 @@ test "applications change only while their launch is open" {
   expect refusal(State {}, "ann", add_ann) == rule
 }
 
-test "only its household changes an application" {
-  rule = "only its household changes an application"
+test "an application is only changed by its household, or rejected" {
+  rule = "an application is only changed by its household, or rejected"
   stranger = each("bo", "admin", "")
   expect refusal(applied_state(), "ann", remove_ann) is none
   expect refusal(applied_state(), stranger, remove_ann) == rule
@@ -80,4 +84,14 @@ test "only its household changes an application" {
     "ann",
     state => state.applications.put(("march", "ann"), application_of("bo")),
   ) == rule
+}
+
+test "an administrator may reject an application, but not rewrite it" {
+  key: HouseholdKey = ("march", "ann")
+  rejected = application_of("ann", rejection: "No.")
+  rewritten = application_of("ann", "Anne", "No.")
+  expect refusal(applied_state(), "admin", state => state.applications.put(key, rejected)) is none
+  expect refusal(applied_state(), "bo", state => state.applications.put(key, rejected)) is not none
+  expect refusal(applied_state(), "admin", state => state.applications.put(key, rewritten))
+    is not none
 }

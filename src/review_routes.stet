@@ -1,0 +1,63 @@
+// The routes by which administrators check a launch's applications.
+import error
+import json { Json }
+import server/http { Request, Response, Staff }
+import server/private_rows { Private }
+import server/verbs { Verbs }
+import ./access
+import ./application { Application, ApplicationView, Reason }
+import ./nric { Nric }
+import ./paging { Listing, Wanted }
+import ./state { database }
+
+pub fn add_routes(edit router: http.Router<Text>) {
+  router.read("GET /launches/:id/applications", list)
+  router.read("POST /launches/:id/applications/search", search)  // POST keeps the NRIC out of URLs.
+  router.write("POST /launches/:id/applications/:household/rejection", reject)
+}
+
+data Filed is Json { household: Text, application: ApplicationView }
+
+fn filed(caller: Staff<Text>, stored: Private<Application>) -> Filed {
+  Filed {
+    household: stored.owner,
+    application: access.read_as_administrator(caller, stored).view(),
+  }
+}
+
+fn list(caller: Staff<Text>, request: Request, id: Str, wanted: Wanted) -> Listing<Filed> {
+  database.read(request, state => {
+    _ = state.launch(id)
+    rows = state.applications.all().under(id)
+    page = rows.page(wanted.from, wanted.limit, (_, stored) => filed(caller, stored))
+    Listing { items: page.items, next: page.next }
+  })
+}
+
+data Search is Json { nric: Nric }
+
+// Finds the application that lists a person, as when they say that a stranger has used their
+// number.
+fn search(caller: Staff<Text>, id: Str, wanted: Search) -> Filed {
+  (_, stored) = error.found(database.state().applications.find(it => it.person, (id, wanted.nric)))
+  filed(caller, stored)
+}
+
+data Rejection is Json { reason: Reason }
+
+fn reject(
+  caller: Staff<Text>,
+  request: Request,
+  id: Str,
+  household: Str,
+  rejection: Rejection,
+) -> Response {
+  database.write(request, caller, (state, tx) => {
+    _ = state.open_launch(id, tx.now)
+    stored = error.found(state.applications.get((id, household)))
+    var applied = access.read_as_administrator(caller, stored)
+    applied.rejection = rejection.reason
+    state.applications.put((id, household), Private(household, applied))
+    http.empty(204)
+  })
+}
