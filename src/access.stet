@@ -1,8 +1,10 @@
 // Who may look inside a household's rows. A claim in main.stet keeps every other module out.
 import error
 import server/http { SignedIn, Staff }
+import server/jobs { Job }
 import server/private_rows { Private }
-import ./application { Application }
+import ./application { Application, Form }
+import ./draw { Entry }
 import ./state { State }
 
 pub fn read_as_household<T: Copy>(caller: SignedIn<Text>, stored: Private<T>) -> T? {
@@ -11,12 +13,28 @@ pub fn read_as_household<T: Copy>(caller: SignedIn<Text>, stored: Private<T>) ->
   stored.read(private_rows.read_as(caller.id))
 }
 
-pub fn read_as_administrator<T: Copy>(_: Staff<Text>, stored: Private<T>) -> T {
-  stored.read(private_rows.read_as(stored.owner)) else panic("a row's owner can read it")
-}
+pub fn read_as_administrator<T: Copy>(_: Staff<Text>, stored: Private<T>) -> T { read_any(stored) }
 
 // Fails with 404 unless the caller has applied in this launch.
 pub fn own_application(state: State, caller: SignedIn<Text>, launch_id: Str) -> Application {
   stored = error.found(state.applications.get((launch_id, caller.id)))
   error.found(read_as_household(caller, stored))
+}
+
+// A draw's job gets what each standing application asks for, and not who is in it.
+pub fn entries_to_draw(state: State, job: Job<Text>) -> List<Entry> {
+  var entries = List<Entry>()
+  for row in state.applications.all().under(job.value) {
+    stored = row.value()
+    applied = read_any(stored)
+    if not applied.stands() { continue }
+    Form { flat_type, quotas, .. } = applied.form
+    entries.push(Entry { household: stored.owner, flat_type, quotas })
+  }
+
+  entries
+}
+
+fn read_any<T: Copy>(stored: Private<T>) -> T {
+  stored.read(private_rows.read_as(stored.owner)) else panic("a row's owner can read it")
 }

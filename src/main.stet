@@ -11,14 +11,17 @@ import server/private_rows
 import server/saved_state
 import ./access
 import ./accounts
+import ./closing
 import ./household_routes
 import ./launch_routes
+import ./result_routes
 import ./review_routes
 import ./state { administrator_role, database }
 
 claim never uses private_rows.read_as except [
   access.read_as_household,
   access.read_as_administrator,
+  access.entries_to_draw,
   state.State.rules,
 ]
 
@@ -27,6 +30,8 @@ fn add_routes(edit router: http.Router<Text>) {
   launch_routes.add_routes(edit router)
   household_routes.add_routes(edit router)
   review_routes.add_routes(edit router)
+  result_routes.add_routes(edit router)
+  closing.add_jobs(edit router)
   router.health("/healthz", () => true)
 }
 

@@ -4,7 +4,9 @@ import json
 import tasks
 import server/access_test { Customer }
 import server/request_search
-import server/scenarios { TestClient, Reply, anonymous, as_user, checkpoint, day, move_clock }
+import server/scenarios {
+  TestClient, Reply, anonymous, as_user, becomes_true, checkpoint, day, kill, move_clock, start,
+}
 import server/two_worlds
 import ./nric
 
@@ -251,6 +253,50 @@ test "an administrator finds and rejects an application that uses a stranger's n
 
 fn reject(officer: TestClient, path: Str, household: Str) -> Reply {
   officer.post("{path}/applications/{household}/rejection", `{"reason":"Not your number."}`)
+}
+
+// ## The draw
+
+fn await_draw(path: Str) -> Reply {
+  expect becomes_true(15m, () => anonymous().get("{path}/draw").status() == 200)
+  anonymous().get("{path}/draw")
+}
+
+test "a launch is drawn at closing, without the withdrawn or the rejected" with scenarios {
+  with_server(() => {
+    (officer, cy) = (log_in("officer"), sign_up("cy"))
+    path = launch(officer)
+    _ = apply(sign_up("bo"), path, form([2], ["seniors"]))
+    _ = reject(officer, path, officer.get("{path}/applications").text_at("items.0.household"))
+    _ = apply(cy, path, form([3], ["seniors"]))
+    _ = cy.delete("{path}/application")
+    _ = apply(sign_up("ann"), path, form([1], ["first-time"]))
+    expect anonymous().get("{path}/draw").text_at("error") == "not_drawn"
+
+    move_clock(day)
+    totals = await_draw(path)
+    expect totals.json_at("flat_types.0")
+      == `{"name":"4-room","applicants":1,"quotas":[`
+        + `{"name":"first-time","places":1,"filled":1},{"name":"near parents","places":1,"filled":0},`
+        + `{"name":"seniors","places":1,"filled":0}],`
+        + `"released":2,"general_pool":3,"general_filled":0}`
+
+    // Setting the clock back doesn't reopen it.
+    move_clock(-day)
+    expect apply(cy, path, form([3])).text_at("error") == "closed"
+  })
+}
+
+test "launches that closed while the server was down are drawn, each with its own seed"
+    with scenarios {
+  with_server(() => {
+    officer = log_in("officer")
+    (first, second) = (launch(officer), launch(officer))
+    kill()
+    move_clock(day * 2)
+    start([])
+    expect await_draw(first).text_at("seed") != await_draw(second).text_at("seed")
+  })
 }
 
 // ## Every route

@@ -4,30 +4,57 @@ import server/private_rows { Private }
 import server/saved_state { Tx }
 import server/store
 import ./application { Application }
-import ./terms { Terms }
+import ./draw { Placing, Tally }
+import ./terms { FlatType, Terms }
 
 pub const administrator_role = 1
 
-pub data Launch { terms: Terms }
+pub type Stage = open | drawing(seed: Text) | drawn(seed: Text, tallies: List<Tally>)
+pub data Launch { terms: Terms, stage: Stage = :open }
 
-pub fn Launch.is_open(self, now: Moment) -> Bool { now < @terms.closes_at }
+// It takes both tests, since the stage may be changed late, and the clock may be set back.
+pub fn Launch.is_open(self, now: Moment) -> Bool { @stage is :open and now < @terms.closes_at }
+
+pub data LaunchIndexes { closes: store.Due }
+
+pub LaunchIndexes is store.Indexes<Text, Launch> {
+  fn add_keys(edit self, _id: Text, launch: Launch) {
+    if launch.stage is :open { @closes.add(launch.terms.closes_at) }
+  }
+}
 
 // A launch's id, and the id of a household's account.
 pub type HouseholdKey = (Text, Text)
 
-pub data ApplicationIndexes { person: store.Index<(Text, Text)> }  // by launch and NRIC
+pub data ApplicationIndexes {
+  person: store.Index<(Text, Text)>,  // by launch and NRIC
+  standing: store.Index<Text>,        // by launch
+}
 
 pub ApplicationIndexes is store.Indexes<HouseholdKey, Private<Application>> {
   fn add_keys(edit self, key: HouseholdKey, stored: Private<Application>) {
     applied = stored.read_for_index(@person)
     if not applied.stands() { return }
+    @standing.add(key.0)
     for person in applied.form.people { @person.add_unique((key.0, person.nric)) }
   }
 }
 
+// by launch, flat type and position
+pub data PlacingIndexes { queue: store.Index<(Text, Int, Int)> }
+
+pub PlacingIndexes is store.Indexes<HouseholdKey, Private<Placing>> {
+  fn add_keys(edit self, key: HouseholdKey, stored: Private<Placing>) {
+    placing = stored.read_for_index(@queue)
+    @queue.add_unique((key.0, placing.flat_type, placing.position))
+  }
+}
+
 pub type State {
-  pub launches: store.Table<Text, Launch> = store.Table(),
+  pub launches: store.Table<Text, Launch, store.InMemory, LaunchIndexes> = store.Table(),
   pub applications: store.Table<HouseholdKey, Private<Application>, store.InMemory, ApplicationIndexes> =
+    store.Table(),
+  pub placings: store.Table<HouseholdKey, Private<Placing>, store.InMemory, PlacingIndexes> =
     store.Table(),
 }
 
@@ -46,14 +73,26 @@ pub fn State.open_launch(self, id: Str, now: Moment) -> Launch {
   launch
 }
 
+pub data DrawnLaunch { flat_types: List<FlatType>, seed: Text, tallies: List<Tally> }
+
+// Call this before showing a placing, since those of an unfinished draw are saved too.
+pub fn State.drawn_launch(self, id: Str) -> DrawnLaunch {
+  launch = @launch(id)
+  :drawn(seed, tallies) =
+    launch.stage else fail error.conflict("The launch hasn't been drawn yet.", code: "not_drawn")
+  DrawnLaunch { flat_types: launch.terms.flat_types, seed, tallies }
+}
+
 pub State is saved_state.Stored {
+  keeps_jobs = true
   keeps_members = true
 
   fn rules(before: State, after: State, edit tx: Tx) {
     // A new table won't compile until it's listed here. Give it rules too.
-    State { launches: _, applications: _ } = after
+    State { launches: _, applications: _, placings: _ } = after
     guard_launches(before, after, edit tx)
     guard_applications(before, after, edit tx)
+    guard_draws(before, after, edit tx)
   }
 }
 
@@ -103,4 +142,33 @@ fn is_rejection(was: Private<Application>?, now: Private<Application>?) -> Bool 
   new_row.read(reader) is some(edited)
     and not edited.stands()
     and old_row.read(reader)?.form == edited.form
+}
+
+fn guard_draws(before: State, after: State, edit tx: Tx) {
+  in_order = after.launches.all_changes(before.launches, (_, was, now) => {
+    match (was?.stage, now?.stage) {
+      (none, some(:open)) | (some(:open), none) => true
+      (some(:open), some(:drawing(_))) => was is some(launch) and not launch.is_open(tx.now)
+      (some(:drawing(seed)), some(:drawn(published, _))) => published == seed
+      (old_stage, new_stage) => old_stage == new_stage
+    }
+  })
+
+  tx.guard_rule("a launch is drawn once, after closing", in_order)
+
+  is_complete = after.launches.all_changes(before.launches, (id, _, now) => {
+    now?.stage is not some(:drawn(_, _))
+      or after.placings.count_under(id) == after.applications.count_by(it => it.standing, id)
+  })
+
+  tx.guard_rule("a draw is published only when every household has its result", is_complete)
+
+  are_final = after.placings.all_changes(before.placings, ((id, household), was, now) => {
+    was is none
+      and now?.owner == household
+      and after.applications.has((id, household))
+      and before.launches.read(id, launch => launch.stage is :drawing(_)) == true
+  })
+
+  tx.guard_rule("an applicant's result is saved once, during the draw", are_final)
 }

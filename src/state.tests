@@ -95,3 +95,48 @@ test "an administrator may reject an application, but not rewrite it" {
   expect refusal(applied_state(), "admin", state => state.applications.put(key, rewritten))
     is not none
 }
+
+fn set_stage(edit state: State, stage: Stage) {
+  state.launches.put("march", Launch { ..launch(), stage })
+}
+
+fn place(edit state: State, household: Str, position: Size = 1) {
+  placing = Placing { flat_type: 0, position, eligible: [], first_seat: none, outcome: :general }
+  state.placings.put(("march", household), Private(household, placing))
+}
+
+fn state_at(stage: Stage, is_placed: Bool) -> State {
+  var state = applied_state()
+  set_stage(edit state, stage)
+  if is_placed { place(edit state, "ann") }
+  state
+}
+
+fn may_move(was: Stage, next: Stage, now: Moment = closing) -> Bool {
+  refusal(state_at(was, is_placed: true), "", state => set_stage(edit state, next), now) is none
+}
+
+test "a launch is drawn once, after closing" {
+  expect may_move(:open, :drawing("a")) and may_move(:drawing("a"), :drawn("a", []))
+  expect not may_move(:open, :drawing("a"), closing - 1ms)
+  expect not may_move(:open, :drawn("a", []))
+  expect not may_move(:drawing("a"), each(:open, :drawing("b"), :drawn("b", [])))
+  expect not may_move(:drawn("a", []), each(:open, :drawing("a"), :drawn("b", [])))
+}
+
+test "a draw is published only when every household has its result" {
+  unfinished = state_at(:drawing("a"), is_placed: false)
+  expect refusal(unfinished, "", state => set_stage(edit state, :drawn("a", [])))
+    == "a draw is published only when every household has its result"
+}
+
+test "an applicant's result is saved once, during the draw" {
+  rule = "an applicant's result is saved once, during the draw"
+  unplaced = state_at(:drawing("a"), is_placed: false)
+  placed = state_at(each(:drawing("a"), :drawn("a", [])), is_placed: true)
+  expect refusal(unplaced, "", state => place(edit state, "ann")) is none
+  expect refusal(unplaced, "", state => place(edit state, "bo")) == rule
+  expect refusal(applied_state(), "ann", state => place(edit state, "ann")) == rule
+  expect refusal(placed, "admin", state => place(edit state, "ann", 2)) == rule
+  expect refusal(placed, "admin", state => state.placings.remove(("march", "ann"))) == rule
+}
