@@ -4,7 +4,7 @@ import server/http { SignedIn, Staff }
 import server/jobs { Job }
 import server/private_rows { Private }
 import ./application { Application, Form }
-import ./draw { Entry }
+import ./draw { Entry, Placing }
 import ./state { State }
 
 pub fn read_as_household<T: Copy>(caller: SignedIn<Text>, stored: Private<T>) -> T? {
@@ -18,6 +18,11 @@ pub fn read_as_administrator<T: Copy>(_: Staff<Text>, stored: Private<T>) -> T {
 // Fails with 404 unless the caller has applied in this launch.
 pub fn own_application(state: State, caller: SignedIn<Text>, launch_id: Str) -> Application {
   stored = error.found(state.applications.get((launch_id, caller.id)))
+  error.found(read_as_household(caller, stored))
+}
+
+pub fn own_placing(state: State, caller: SignedIn<Text>, launch_id: Str) -> Placing {
+  stored = error.found(state.placings.get((launch_id, caller.id)))
   error.found(read_as_household(caller, stored))
 }
 

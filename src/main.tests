@@ -6,6 +6,7 @@ import server/access_test { Customer }
 import server/request_search
 import server/scenarios {
   TestClient, Reply, anonymous, as_user, becomes_true, checkpoint, day, kill, move_clock, start,
+  wait,
 }
 import server/two_worlds
 import ./nric
@@ -29,6 +30,10 @@ const march: Text = `{"name":"March","closes_at":"2027-03-02T09:00:00Z","flat_ty
   + `{"name":"4-room","flats":4,"quotas":[{"name":"first-time","percent":25},`
   + `{"name":"near parents","percent":30},{"name":"seniors","percent":20.5}]},`
   + `{"name":"5-room","flats":1}]}`
+
+fn closing_in(delay: Duration) -> Text {
+  march.replace("2027-03-02T09:00:00Z", "{Moment.from_ms(checkpoint().at) + delay}")
+}
 
 // Returns the new launch's path.
 fn launch(officer: TestClient, terms: Str = march) -> Text {
@@ -264,9 +269,9 @@ fn await_draw(path: Str) -> Reply {
 
 test "a launch is drawn at closing, without the withdrawn or the rejected" with scenarios {
   with_server(() => {
-    (officer, cy) = (log_in("officer"), sign_up("cy"))
+    (officer, bo, cy) = (log_in("officer"), sign_up("bo"), sign_up("cy"))
     path = launch(officer)
-    _ = apply(sign_up("bo"), path, form([2], ["seniors"]))
+    _ = apply(bo, path, form([2], ["seniors"]))
     _ = reject(officer, path, officer.get("{path}/applications").text_at("items.0.household"))
     _ = apply(cy, path, form([3], ["seniors"]))
     _ = cy.delete("{path}/application")
@@ -280,6 +285,8 @@ test "a launch is drawn at closing, without the withdrawn or the rejected" with 
         + `{"name":"first-time","places":1,"filled":1},{"name":"near parents","places":1,"filled":0},`
         + `{"name":"seniors","places":1,"filled":0}],`
         + `"released":2,"general_pool":3,"general_filled":0}`
+    expect bo.get("{path}/result").text_at("error") == "rejected"
+    expect cy.get("{path}/result").status() == 404
 
     // Setting the clock back doesn't reopen it.
     move_clock(-day)
@@ -299,25 +306,65 @@ test "launches that closed while the server was down are drawn, each with its ow
   })
 }
 
+test "each household gets its own position and an explanation" with scenarios {
+  with_server(() => {
+    officer = log_in("officer")
+    (path, households) = (launch(officer), ["ann", "bo", "cy", "di", "ed"].map(sign_up))
+    for at, household in households { _ = apply(household, path, form([at], ["seniors"])) }
+    expect households[0].get("{path}/result").text_at("error") == "not_drawn"
+    expect officer.get("{path}/results").text_at("error") == "not_drawn"
+
+    move_clock(day)
+    _ = await_draw(path)
+    results = households
+      .map(household => household.get("{path}/result"))
+      .sorted_by(reply => reply.int_at("position"))
+    expect results.map(reply => reply.text_at("outcome"))
+      == ["reserved", "general", "general", "general", "waiting"]
+    expect results[0].text_at("quota") == "seniors" and results[4].int_at("waiting_number") == 1
+    expect results[4].contains("had 3 places, including 2 that the quotas couldn't use")
+
+    queue = officer.get("{path}/results")
+    for at, reply in results {
+      expect reply.text_at("explanation").starts_with("You drew number {at + 1} of 5 for 4-room")
+      expect queue.json_at("items.{at}") == reply.body
+    }
+  })
+}
+
 // ## Every route
 
+// A household with a result in one launch, and an application in an open one that all of them
+// share.
 fn set_up_customer(name: Str) -> Customer {
   (owner, spare, officer) = (sign_up(name), log_in(name), log_in("officer"))
-  path = launch(officer)
-  _ = apply(owner, path, form([1, 2], ["first-time", "seniors"], name: name))
+  open = launch(officer.with_header("idempotency-key", "shared"))
+  drawn = launch(officer, closing_in(2s))
+  person = Int(name[0])
+  for path in [drawn, open] {
+    body = form([person, person + 1_000], ["first-time", "seniors"], name: name)
+    expect apply(owner, path, body).status() == 200
+  }
+
+  wait(5s)
+  expect owner.get("{drawn}/result").status() == 200
   Customer {
     people: [owner],
     staff: [officer],
-    staff_only: ["POST /launches", "/launches/:id/applications/*"],
+    staff_only: ["POST /launches", "/launches/:id/applications/*", "/launches/:id/results"],
     leavers: [(spare, spare.new_request("POST", "/logout", ""))],
   }
 }
 
 test "each route keeps households apart" with scenarios {
   set_time_limit(5m)
+
+  // Launches are public, and any household may apply in one.
   access_test.run(with_server, set_up_customer, [
     :shared("GET /launches"),
     :shared("GET /launches/:id"),
+    :shared("GET /launches/:id/draw"),
+    :shared_input("/launches/:id/application", "id"),
   ])
 }
 

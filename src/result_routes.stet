@@ -1,13 +1,19 @@
 // The routes that show a finished draw.
+import error
 import json { Json }
-import server/http { Anyone }
+import server/http { Anyone, Request, SignedIn, Staff }
 import server/verbs { Verbs }
-import ./draw { Tally }
-import ./state { database }
+import ./access
+import ./draw { Placing, Tally }
+import ./explanation
+import ./paging { Listing, Wanted }
+import ./state { database, DrawnLaunch }
 import ./terms { FlatType }
 
 pub fn add_routes(edit router: http.Router<Text>) {
   router.read("GET /launches/:id/draw", show_totals)
+  router.read("GET /launches/:id/result", show_own_result)
+  router.read("GET /launches/:id/results", list_results)
 }
 
 // ## The totals, for anyone
@@ -48,5 +54,64 @@ fn tally_view(kind: FlatType, tally: Tally) -> TallyView {
     released: tally.released,
     general_pool: tally.general_pool(),
     general_filled: tally.general_filled,
+  }
+}
+
+// ## Each household's result, for it and for administrators
+
+type Award = reserved | general | waiting
+
+data ResultView is Json {
+  household: Text,
+  flat_type: Text,
+  position: Int,
+  outcome: Award,
+  quota: Text?,
+  waiting_number: Int?,
+  explanation: Text,
+}
+
+fn show_own_result(caller: SignedIn<Text>, id: Str) -> ResultView {
+  state = database.state()
+  drawn = state.drawn_launch(id)
+  if not access.own_application(state, caller, id).stands() {
+    fail error.conflict("Your application was rejected, and shows the reason.", code: "rejected")
+  }
+
+  result_view(drawn, caller.id, access.own_placing(state, caller, id))
+}
+
+// Lists each flat type's queue in turn, from its front.
+fn list_results(
+  caller: Staff<Text>,
+  request: Request,
+  id: Str,
+  wanted: Wanted,
+) -> Listing<ResultView> {
+  database.read(request, state => {
+    drawn = state.drawn_launch(id)
+    rows = state.placings.all_by(it => it.queue).under(id)
+    page = rows.page(wanted.from, wanted.limit, ((_, household), stored) => {
+      result_view(drawn, household, access.read_as_administrator(caller, stored))
+    })
+
+    Listing { items: page.items, next: page.next }
+  })
+}
+
+fn result_view(drawn: DrawnLaunch, household: Str, placing: Placing) -> ResultView {
+  kind = drawn.flat_types[placing.flat_type]
+  ResultView {
+    household,
+    flat_type: kind.name,
+    position: placing.position,
+    outcome: match placing.outcome {
+      :reserved(_) => :reserved
+      :general => :general
+      :waiting(_) => :waiting
+    },
+    quota: if placing.outcome is :reserved(quota) { kind.quotas[quota].name } else { none },
+    waiting_number: if placing.outcome is :waiting(number) { number } else { none },
+    explanation: explanation.explain(kind, drawn.tallies[placing.flat_type], placing),
   }
 }

@@ -1,0 +1,62 @@
+// Tells a household why it got its result, without saying anything about who the others are.
+import ./draw { Placing, Tally }
+import ./terms { FlatType }
+
+pub fn explain(kind: FlatType, tally: Tally, placing: Placing) -> Text {
+  position = "You drew number {placing.position} of {tally.applicants} for {kind.name} flats."
+  sentences: List<Text> = match placing.outcome {
+    :reserved(quota) => [position, reserved_place(kind, placing, quota)]
+    :general => [
+      position,
+      "You have a place in the general pool.",
+      why_not_reserved(kind, tally, placing),
+      general_pool(tally),
+    ]
+    :waiting(number) => [
+      position,
+      "You have no place, and are number {number} on the waiting list.",
+      why_not_reserved(kind, tally, placing),
+      why_not_general(tally),
+    ]
+  }
+
+  sentences.join(" ")
+}
+
+fn reserved_place(kind: FlatType, placing: Placing, quota: Size) -> Text {
+  var text = "You have a place in the {kind.quotas[quota].name} quota."
+  if placing.first_seat is some(first) and first != quota {
+    text.add(" You were first seated in the {kind.quotas[first].name} quota,")
+    text.add(" and were moved so that another household could be seated too.")
+  }
+
+  text
+}
+
+fn why_not_reserved(kind: FlatType, tally: Tally, placing: Placing) -> Text {
+  if placing.eligible.is_empty() { return "You applied under no quota." }
+
+  quotas = placing.eligible.map(quota => "{kind.quotas[quota].name}").join(", ")
+  if placing.eligible.all(quota => tally.places.reserved[quota] == 0) {
+    return "Your quotas ({quotas}) had no places once their shares were rounded."
+  }
+
+  "Households ahead of you filled your quotas ({quotas}), and no reshuffling could make room."
+}
+
+fn general_pool(tally: Tally) -> Text {
+  size = "The general pool had {tally.general_pool().with_noun("place", "places")}"
+  if tally.released == 0 {
+    "{size}."
+  } else {
+    "{size}, including {tally.released} that the quotas couldn't use."
+  }
+}
+
+fn why_not_general(tally: Tally) -> Text {
+  if tally.general_pool() == 0 {
+    return "The quotas used every flat, so there was no general pool."
+  }
+
+  "{general_pool(tally)} Households ahead of you filled it."
+}
