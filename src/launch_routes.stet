@@ -12,6 +12,7 @@ pub fn add_routes(edit router: http.Router<Text>) {
   router.with(http.Options { max_body: 2 << 20 }, group => group.write("POST /launches", create))
   router.read("GET /launches", list)
   router.read("GET /launches/:id", show)
+  router.write("DELETE /launches/:id", remove)
 }
 
 fn create(caller: Staff<Text>, request: Request, offered: Terms) -> Response {
@@ -34,6 +35,19 @@ fn list(_: Anyone, request: Request, wanted: Wanted) -> Listing<LaunchSummary> {
 }
 
 fn show(_: Anyone, id: Str) -> LaunchView { launch_view(id, database.state().launch(id)) }
+
+// Terms can't be edited, so this is how a mistake in them is undone.
+fn remove(caller: Staff<Text>, request: Request, id: Str) -> Response {
+  database.write(request, caller, (state, tx) => {
+    _ = state.open_launch(id, tx.now)
+    if state.applications.count_under(id) > 0 {
+      fail error.conflict("Households have already applied.", code: "has_applications")
+    }
+
+    state.launches.remove(id)
+    http.empty(204)
+  })
+}
 
 // ## Replies
 

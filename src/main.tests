@@ -229,6 +229,18 @@ test "an account can't try many identity numbers" with scenarios {
   })
 }
 
+test "a launch can be removed only while it's open and has no applications" with scenarios {
+  with_server(() => {
+    (officer, ann) = (log_in("officer"), sign_up("ann"))
+    (wanted, unwanted, closed) = (launch(officer), launch(officer), launch(officer))
+    _ = apply(ann, wanted, form([1]))
+    expect officer.delete(wanted).text_at("error") == "has_applications"
+    expect officer.delete(unwanted).status() == 204 and ann.get(unwanted).status() == 404
+    move_clock(day)
+    expect officer.delete(closed).text_at("error") == "closed"
+  })
+}
+
 // ## Review
 
 test "an administrator finds and rejects an application that uses a stranger's number"
@@ -351,7 +363,12 @@ fn set_up_customer(name: Str) -> Customer {
   Customer {
     people: [owner],
     staff: [officer],
-    staff_only: ["POST /launches", "/launches/:id/applications/*", "/launches/:id/results"],
+    staff_only: [
+      "POST /launches",
+      "DELETE /launches/:id",
+      "/launches/:id/applications/*",
+      "/launches/:id/results",
+    ],
     leavers: [(spare, spare.new_request("POST", "/logout", ""))],
   }
 }

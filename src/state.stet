@@ -108,6 +108,12 @@ fn guard_launches(before: State, after: State, edit tx: Tx) {
   })
 
   tx.guard_rule("a launch's terms never change", terms_are_fixed)
+
+  none_stranded = after.launches.all_changes(before.launches, (id, _, now) => {
+    now is not none or after.applications.count_under(id) == 0
+  })
+
+  tx.guard_rule("a launch with applications isn't removed", none_stranded)
 }
 
 fn guard_applications(before: State, after: State, edit tx: Tx) {

@@ -96,6 +96,12 @@ test "an administrator may reject an application, but not rewrite it" {
     is not none
 }
 
+test "a launch with applications isn't removed" {
+  expect refusal(open_state(), "admin", state => state.launches.remove("march")) is none
+  expect refusal(applied_state(), "admin", state => state.launches.remove("march"))
+    == "a launch with applications isn't removed"
+}
+
 fn set_stage(edit state: State, stage: Stage) {
   state.launches.put("march", Launch { ..launch(), stage })
 }
