@@ -1,12 +1,13 @@
 // These tests run the real server on a simulated network, disk and clock, which starts just after
 // 09:00 UTC on 2027-03-01.
 import json
+import sha256
 import tasks
 import server/access_test { Customer }
 import server/request_search
 import server/scenarios {
-  TestClient, Reply, anonymous, as_user, becomes_true, checkpoint, day, kill, move_clock, start,
-  wait,
+  TestClient, Reply, anonymous, as_user, becomes_true, checkpoint, day, kill, move_clock,
+  power_loss, start, wait,
 }
 import server/two_worlds
 import ./nric
@@ -340,6 +341,55 @@ test "each household gets its own position and an explanation" with scenarios {
     for at, reply in results {
       expect reply.text_at("explanation").starts_with("You drew number {at + 1} of 5 for 4-room")
       expect queue.json_at("items.{at}") == reply.body
+    }
+  })
+}
+
+// ## Failures and races
+
+test "whatever fails during the draw, it's finished from one seed and never changes"
+    with scenarios {
+  set_time_limit(5m)
+  with_server(() => {
+    households = ["ann", "bo", "cy"].map(sign_up)
+    path = launch(log_in("officer"), closing_in(2s))
+    for at, household in households { expect apply(household, path, form([at])).status() == 200 }
+    early = simulate(() => {
+      wait(4s)
+      households[0].get("{path}/result")
+    })
+
+    seed = await_draw(path).text_at("seed")
+    results = households.map(household => household.get("{path}/result"))
+    if early.end is :status(200) { expect early.body == results[0].body }
+    queue = results.sorted_by(reply => sha256.sha256("{seed}:{reply.text_at("household")}"))
+    expect queue.map(reply => reply.int_at("position")) == [1, 2, 3]
+
+    power_loss()
+    start([])
+    for at, household in households {
+      expect household.get("{path}/result").body == results[at].body
+    }
+  })
+}
+
+test "an application that races with closing is either drawn or refused" with scenarios {
+  set_time_limit(5m)
+  with_server(() => {
+    households = ["ann", "bo", "cy", "di"].map(sign_up)
+    path = launch(log_in("officer"), closing_in(2s))
+    delays = [1s, 1_995ms, 1_999ms, 2_001ms]
+    replies = simulate(() => tasks.map_index(4, at => {
+      wait(delays[at])
+      apply(households[at], path, form([at]))
+    }))
+
+    _ = await_draw(path)
+    for at, reply in replies {
+      status = households[at].get("{path}/result").status()
+      expect status == households[at].get("{path}/application").status()
+      if reply.end is :status(200) { expect status == 200 }
+      if reply.end is :status(409) { expect status == 404 }
     }
   })
 }
