@@ -96,6 +96,16 @@ test "an administrator may reject an application, but not rewrite it" {
     is not none
 }
 
+test "a launch has at most 100,000 applications" {
+  set_time_limit(120s)
+  var crowded = open_state()
+  other = application_of("other", rejection: "No.")
+  for household in 1..100_000 { crowded.applications.put(("march", "{household}"), other) }
+  expect refusal(crowded, "ann", add_ann) is none
+  crowded.applications.put(("march", "last"), other)
+  expect refusal(crowded, "ann", add_ann) == "The launch can't take more applications."
+}
+
 test "a launch with applications isn't removed" {
   expect refusal(open_state(), "admin", state => state.launches.remove("march")) is none
   expect refusal(applied_state(), "admin", state => state.launches.remove("march"))

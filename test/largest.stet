@@ -1,0 +1,151 @@
+// Has the built server draw the largest launch that its limits allow, kills it on the way, and
+// checks every result that it then lists.
+//
+// It's run in an empty folder, with the program's path in PROGRAM and its address in URL.
+import exec
+import json { Json }
+import random
+import settings
+import tasks
+import web
+import server/private_rows { Private }
+import server/rules
+import server/saved_state
+import server/store
+import /src/application { Application, Form, Person }
+import /src/nric
+import /src/state { HouseholdKey, Launch }
+import /src/terms { FlatType, Quota, Terms }
+
+const households = 100_000
+const flats = 10_000
+
+// The households share this many of the 50 flat types, so that each is just oversubscribed.
+const popular_types = 8
+
+fn long_name(number: Int) -> Text { "{number}".pad_start(100, 'x') }
+
+fn largest_terms(closes_at: Moment) -> Terms {
+  quotas = List.filled_by(16, at => Quota { name: long_name(at), percent: 6 })
+  flat_types = List.filled_by(50, at => FlatType { name: long_name(at), flats, quotas })
+  Terms { name: long_name(0), closes_at, flat_types }
+}
+
+fn person(number: Int) -> Person {
+  digits = "S{number.zero_pad(7)}"
+  letter = nric.check_letter(digits) else panic("it has seven digits")
+  Person { name: long_name(number), nric: "{digits}{Char(letter)}" }
+}
+
+// Each household qualifies for two neighboring quotas, and mostly for early ones, so that seating
+// it takes a long chain of moves.
+// allow(slow-guard): the fixture should be checked as a request would be.
+fn form(household: Int, edit rng: random.Rng) -> Form {
+  quota = min(rng.below(15), rng.below(15))
+  Form {
+    flat_type: long_name(household % popular_types),
+    quotas: [long_name(quota), long_name(quota + 1)],
+    people: List.filled_by(12, at => person(household * 12 + at)),
+  }
+}
+
+// Signing up this many households would take hours of password hashing. So their rows go straight
+// into the server's tables, without the rules that would refuse a launch that has already closed.
+type Fixture {
+  launches: store.Table<Text, Launch> = store.Table(),
+  applications: store.Table<HouseholdKey, Private<Application>> = store.Table(),
+}
+
+Fixture is store.Tables
+
+Fixture is saved_state.Stored {
+  fn rules(_before: Fixture, _after: Fixture, edit _tx: saved_state.Tx) {}
+}
+
+fn save_fixture() {
+  database = saved_state.Database<Fixture>.new()
+  with saved_state.Store = database.open() {
+    launch = Launch { terms: largest_terms(Clock.now()) }
+    database.change(rules.no_caller(), (saved, _) => saved.launches.put("largest", launch))
+    for first in 0..households by 1_000 {
+      database.change(rules.no_caller(), (saved, _) => {
+        var rng = random.new(u64(first))
+        for household in first..first + 1_000 {
+          row = Private("{household}", Application { form: form(household, edit rng) })
+          saved.applications.put(("largest", "{household}"), row)
+        }
+      })
+    }
+
+    database.close()
+  }
+}
+
+// Starts the server, and waits until it says that it's ready.
+fn start() -> exec.Child {
+  program = settings.program("PROGRAM") else panic("PROGRAM isn't set")
+  options = exec.Start {
+    output: :pipe,
+    error: :inherit,
+    env: [
+      exec.Variable { name: "ADMIN_NAME", value: "officer" },
+      exec.Variable { name: "ADMIN_PASSWORD", value: "a long password" },
+    ],
+    overrides: exec.any_environment(),
+  }
+
+  :started(server) = exec.start(program, options) else panic("the server didn't start")
+  if Exec.stream(server, :output)?.next() is none { panic("the server didn't start") }
+  server
+}
+
+data Session is Json { token: Text }
+data Listed { household: Text, position: Int, outcome: Text }
+data Page is Json { items: List<Listed>, next: Text? }
+
+fn await_draw(api: web.Client) {
+  for _ in 0..600 {
+    if api.send("/launches/largest/draw", web.Request {}).status() == 200 { return }
+    _ = tasks.sleep(500ms)
+  }
+
+  panic("the launch wasn't drawn")
+}
+
+fn check_results(api: web.Client) {
+  var results = List<Listed>(), cursor = ""
+  loop {
+    page = api.get_json<Page>("/launches/largest/results?limit=200&from={cursor}")
+    results.extend(page.items)
+    cursor = page.next else break
+  }
+
+  distinct = Set.of(results.map(listed => listed.household)).size
+  if results.size != households or distinct != households {
+    panic("a household is lost or repeated")
+  }
+
+  for at, listed in results {
+    if listed.position != at % (households / popular_types) + 1 { panic("a queue has a gap") }
+  }
+
+  placed = results.count(listed => listed.outcome != "waiting")
+  if placed != popular_types * flats { panic("the places don't add up to the flats") }
+}
+
+fn main() {
+  url = settings.url("URL") else panic("URL isn't set")
+  save_fixture()
+  var api = web.Client { site: web.site(url) }, server = start()
+  _ = tasks.sleep(500ms)
+  _ = exec.stop(server, :kill, 0s)
+
+  server = start()
+  session = api.post_json<Session>("/login", `{"name":"officer","password":"a long password"}`)
+  api.auth = web.bearer_from_secret(copy session.token, url)
+  await_draw(api)
+  check_results(api)
+  _ = api.get("/launches/largest/applications?limit=200")
+  _ = api.post("/launches", :json(json.encode(largest_terms(Clock.now() + 1h))))
+  if exec.stop(server, :term, 60s) is not :exited(0) { panic("the server didn't stop cleanly") }
+}
