@@ -5,6 +5,7 @@
 //
 // This is bipartite matching by augmenting paths. Households are taken in the queue's order, and
 // one that's seated may later be moved to another quota, but never loses its seat.
+part proofs/seating
 
 // The quota that a household sits in, if any.
 pub type Seat = Size?
@@ -12,10 +13,36 @@ pub type Seat = Size?
 // `first_seats` is where each household sat at its own turn, before any move.
 pub data Seating { seats: List<Seat>, first_seats: List<Seat> }
 
+pub spec fn seated_in(seats: [Seat], quota: Int) -> Int {
+  seats.count(seat => seat is some(at) and at == quota)
+}
+
+// Each household qualifies for its seat, and no quota has more households than places.
+pub spec fn is_allowed(places: [Size], eligible: [List<Size>], seats: [Seat]) -> Bool {
+  seats.size <= eligible.size
+    and (every household, seat in seats {
+      if seat is some(quota) { quota < places.size and eligible[household].has(quota) }
+    })
+    and every quota in 0..places.size { seated_in(seats, quota) <= places[quota] }
+}
+
 pub fn seat_queue(places: [Size], eligible: [List<Size>]) -> Seating {
-  var hall = Hall { seats: [], free: copy places, searched: List.filled(places.size, false) }
+  claim result.seats.size == eligible.size and result.first_seats.size == eligible.size
+  claim is_allowed(places, eligible, result.seats)
+
+  var hall = Hall {
+    places: copy places,
+    seats: [],
+    used: List.filled(places.size, 0),
+    searched: List.filled(places.size, false),
+  }
+
   var seated = List<Size>(), first_seats = List<Seat>()
   for household in 0..eligible.size {
+    invariant hall.seats.size == household and first_seats.size == household
+    invariant hall.is_sound(eligible) and hall.is_listed_in(seated)
+    invariant hall.places == places and hall.has_dead_ends(eligible)
+
     // What a failed search went through can never make room, so it stays marked as searched.
     dead_ends = copy hall.searched
     hall.seats.push(none)
@@ -30,18 +57,32 @@ pub fn seat_queue(places: [Size], eligible: [List<Size>]) -> Seating {
   Seating { seats: hall.seats, first_seats }
 }
 
-// A seating in progress. `seats` covers the households whose turn has come, and the other two lists
+// A seating in progress. `seats` covers the households whose turn has come, and the other lists
 // are by quota.
-type Hall { seats: List<Seat>, free: List<Size>, searched: List<Bool> }
+type Hall { seats: List<Seat>, places: List<Size>, used: List<Size>, searched: List<Bool> }
 
 // Moves the household to a quota that hasn't been searched, shifting others only if it has to.
+// allow(may-not-terminate): each level of the recursion marks one more quota as searched.
 fn Hall.find_seat(edit self, eligible: [List<Size>], seated: [Size], household: Size) -> Bool {
-  if eligible[household].first_where(quota => @free[quota] > 0) is some(vacant) {
+  proved require @is_sound(eligible) and @is_listed_in(seated) and @searched_are_full()
+  proved require household < @seats.size
+    and (@seats[household] is none or @sits_in_searched(household))
+  claim @is_sound(eligible) and @extends(old self)
+  claim if result {
+    @moved_one(old self, household)
+  } else {
+    @found_nothing(old self, eligible) and @has_searched(eligible[household])
+  }
+
+  if eligible[household].first_where(quota => @used[quota] < @places[quota]) is some(vacant) {
     @move(household, vacant)
     return true
   }
 
-  for quota in eligible[household] {
+  for at, quota in eligible[household] {
+    invariant @is_sound(eligible) and @extends(old self) and @found_nothing(old self, eligible)
+    invariant @has_searched(eligible[household][..at])
+
     if not @searched[quota] and @make_room(eligible, seated, quota) {
       @move(household, quota)
       return true
@@ -53,8 +94,25 @@ fn Hall.find_seat(edit self, eligible: [List<Size>], seated: [Size], household: 
 
 // Frees a place in a full quota, by finding one of its households another seat.
 fn Hall.make_room(edit self, eligible: [List<Size>], seated: [Size], quota: Size) -> Bool {
+  proved require @is_sound(eligible) and @is_listed_in(seated) and @searched_are_full()
+  proved require quota < @places.size and not @searched[quota] and @used[quota] == @places[quota]
+  claim @is_sound(eligible) and @extends(old self)
+  claim if result {
+    @made_room(old self, quota)
+  } else {
+    @found_nothing(old self, eligible) and @searched[quota]
+  }
+
   @searched[quota] = true
-  for household in seated {
+  spec start = self
+  for at, household in seated {
+    invariant @is_sound(eligible) and @extends(start) and @found_nothing(start, eligible)
+    invariant every i in 0..at {
+      if seated[i] < @seats.size and @seats[seated[i]] == quota {
+        @has_searched(eligible[seated[i]])
+      }
+    }
+
     if @seats[household] == quota and @find_seat(eligible, seated, household) { return true }
   }
 
@@ -62,7 +120,7 @@ fn Hall.make_room(edit self, eligible: [List<Size>], seated: [Size], quota: Size
 }
 
 fn Hall.move(edit self, household: Size, quota: Size) {
-  if @seats[household] is some(left) { @free[left] += 1 }
-  @free[quota] -= 1
+  if @seats[household] is some(left) { @used[left] -= 1 }
+  @used[quota] += 1
   @seats[household] = quota
 }
