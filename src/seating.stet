@@ -26,9 +26,41 @@ pub spec fn is_allowed(places: [Size], eligible: [List<Size>], seats: [Seat]) ->
     and every quota in 0..places.size { seated_in(seats, quota) <= places[quota] }
 }
 
+pub spec fn taken(seats: [Seat]) -> Int { seats.count(seat => seat is not none) }
+
+// However the first `length` households are reshuffled, no more than `count` of them are seated.
+pub spec fn seats_at_most(places: [Size], eligible: [List<Size>], length: Int, count: Int) -> Bool {
+  opaque
+  every other: List<Seat> {
+    if other.size == length and is_allowed(places, eligible, other) { taken(other) <= count }
+  }
+}
+
+// The quota is full, and all of its households are ahead of this one.
+pub spec fn is_filled_before(places: [Size], seats: [Seat], quota: Size, household: Int) -> Bool {
+  quota < places.size and seated_in(seats, quota) == places[quota] and every other, seat in seats {
+    if seat == quota { other < household }
+  }
+}
+
 pub fn seat_queue(places: [Size], eligible: [List<Size>]) -> Seating {
   claim result.seats.size == eligible.size and result.first_seats.size == eligible.size
   claim is_allowed(places, eligible, result.seats)
+
+  // No reshuffling seats more of the whole queue, or of its first households. So no place is
+  // wasted, and nobody is passed over for someone behind them.
+  claim every length in 0..=eligible.size {
+    seats_at_most(places, eligible, length, taken(result.seats[..length]))
+  }
+
+  // This is what a household without a seat is told.
+  claim every household, seat in result.seats {
+    if seat is none {
+      every quota in eligible[household] {
+        is_filled_before(places, result.seats, quota, household)
+      }
+    }
+  }
 
   var hall = Hall {
     places: copy places,
@@ -42,6 +74,10 @@ pub fn seat_queue(places: [Size], eligible: [List<Size>]) -> Seating {
     invariant hall.seats.size == household and first_seats.size == household
     invariant hall.is_sound(eligible) and hall.is_listed_in(seated)
     invariant hall.places == places and hall.has_dead_ends(eligible)
+    invariant is_always_fullest(places, eligible, hall.seats)
+    invariant nobody_jumps(eligible, hall.seats)
+
+    spec earlier = hall.seats
 
     // What a failed search went through can never make room, so it stays marked as searched.
     dead_ends = copy hall.searched
@@ -51,6 +87,8 @@ pub fn seat_queue(places: [Size], eligible: [List<Size>]) -> Seating {
       seated.push(household)
     }
 
+    proof dead_ends_are_fullest(hall, eligible)
+    proof stays_fullest(places, eligible, earlier, hall.seats)
     first_seats.push(hall.seats[household])
   }
 

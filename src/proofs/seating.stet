@@ -1,4 +1,5 @@
-// What's true of a Hall as it's searched.
+// What's true of a Hall as it's searched, and why no seating is fuller than the one that it ends
+// with.
 part of seating
 
 spec fn Hall.is_sound(self, eligible: [List<Size>]) -> Bool {
@@ -93,4 +94,88 @@ spec fn Hall.moved_one(self, start: Hall, mover: Size) -> Bool {
     })
     and @seats[mover] is some(entered)
     and not start.is_searched(entered)
+}
+
+// ## No seating is fuller
+
+spec fn nobody_jumps(eligible: [List<Size>], seats: [Seat]) -> Bool {
+  seats.size <= eligible.size and every later, seat in seats {
+    every earlier in 0..later {
+      if seat is some(quota) and seats[earlier] is none { not eligible[earlier].has(quota) }
+    }
+  }
+}
+
+spec fn is_always_fullest(places: [Size], eligible: [List<Size>], seats: [Seat]) -> Bool {
+  every length in 0..=seats.size {
+    seats_at_most(places, eligible, length, taken(seats[..length]))
+  }
+}
+
+// Moves don't change how many of the first households are seated.
+proof fn stays_fullest(places: [Size], eligible: [List<Size>], was: [Seat], now: [Seat]) {
+  require now.size == was.size + 1 and is_always_fullest(places, eligible, was)
+  require every household, seat in was { (seat is none) == (now[household] is none) }
+  require seats_at_most(places, eligible, now.size, taken(now))
+  claim is_always_fullest(places, eligible, now)
+
+  prove every length in 0..=was.size { taken(now[..length]) == taken(was[..length]) }
+}
+
+// How many households sit in the searched quotas below `end`.
+spec fn Hall.in_dead_ends(self, seats: [Seat], end: Int) -> Int {
+  seats.count(seat => seat is some(quota) and quota < end and @is_searched(quota))
+}
+
+proof fn counts_by_quota(hall: Hall, seats: [Seat], quota: Int) {
+  claim hall.in_dead_ends(seats, quota + 1)
+    == hall.in_dead_ends(seats, quota)
+      + if hall.is_searched(quota) { seated_in(seats, quota) } else { 0 }
+}
+
+// The dead ends are full, so another seating can't put more households in them.
+proof fn no_more_inside(hall: Hall, eligible: [List<Size>], other: [Seat], end: Int) {
+  require hall.is_sound(eligible) and hall.searched_are_full()
+  require is_allowed(hall.places, eligible, other) and 0 <= end <= hall.places.size
+  claim hall.in_dead_ends(other, end) <= hall.in_dead_ends(hall.seats, end)
+
+  if end > 0 {
+    no_more_inside(hall, eligible, other, end - 1)
+    counts_by_quota(hall, other, end - 1)
+    counts_by_quota(hall, hall.seats, end - 1)
+  }
+}
+
+spec fn Hall.outside_dead_ends(self, seats: [Seat]) -> Int {
+  seats.count(seat => seat is some(quota) and not @is_searched(quota))
+}
+
+// Every household that could sit outside the dead ends already does.
+proof fn no_more_outside(hall: Hall, eligible: [List<Size>], other: [Seat], length: Int) {
+  require hall.has_dead_ends(eligible) and is_allowed(hall.places, eligible, other)
+  require other.size == hall.seats.size and 0 <= length <= other.size
+  claim hall.outside_dead_ends(other[..length]) <= hall.outside_dead_ends(hall.seats[..length])
+
+  if length > 0 { no_more_outside(hall, eligible, other, length - 1) }
+}
+
+proof fn inside_or_outside(hall: Hall, seats: [Seat]) {
+  claim taken(seats) == hall.in_dead_ends(seats, hall.searched.size) + hall.outside_dead_ends(seats)
+}
+
+// This is the easy half of König's theorem.
+proof fn dead_ends_are_fullest(hall: Hall, eligible: [List<Size>]) {
+  require hall.is_sound(eligible) and hall.has_dead_ends(eligible)
+  claim seats_at_most(hall.places, eligible, hall.seats.size, taken(hall.seats))
+
+  prove every other: List<Seat> {
+    if other.size == hall.seats.size and is_allowed(hall.places, eligible, other) {
+      taken(other) <= taken(hall.seats)
+    }
+  } by {
+    no_more_inside(hall, eligible, other, hall.places.size)
+    no_more_outside(hall, eligible, other, other.size)
+    inside_or_outside(hall, other)
+    inside_or_outside(hall, hall.seats)
+  }
 }
