@@ -10,7 +10,48 @@ pub type Outcome = reserved(quota: Size) | general | waiting(number: Size)
 // passed to the general pool.
 pub data Allocation { outcomes: List<Outcome>, first_seats: List<Seat>, released: Size }
 
+spec fn seat_of(outcome: Outcome) -> Seat {
+  if outcome is :reserved(quota) { quota } else { none }
+}
+
+spec fn seats_of(outcomes: [Outcome]) -> [Seat] { outcomes.map(outcome => seat_of(outcome)) }
+spec fn placed(outcomes: [Outcome]) -> Int { outcomes.count(outcome => outcome is not :waiting(_)) }
+
+// Whoever is behind a waiting household has no general place, and waits behind it.
+spec fn is_in_turn(outcomes: [Outcome]) -> Bool {
+  every later, outcome in outcomes {
+    every earlier in 0..later {
+      if outcomes[earlier] is :waiting(ahead) {
+        outcome is :reserved(_) or (outcome is :waiting(behind) and ahead < behind)
+      }
+    }
+  }
+}
+
 pub fn allocate(places: Places, eligible: [List<Size>]) -> Allocation {
+  claim result.outcomes.size == eligible.size
+  claim seating.is_allowed(places.reserved, eligible, seats_of(result.outcomes))
+  claim every length in 0..=eligible.size {
+    seating.seats_at_most(
+      places.reserved,
+      eligible,
+      length,
+      seating.taken(seats_of(result.outcomes)[..length]),
+    )
+  }
+
+  // A place is released only if no reshuffling could fill it.
+  claim seating.seats_at_most(
+    places.reserved,
+    eligible,
+    eligible.size,
+    places.reserved.sum() - result.released,
+  )
+
+  // No flat is given twice, and none is left over while a household waits.
+  claim placed(result.outcomes) == min(eligible.size, places.reserved.sum() + places.general)
+  claim is_in_turn(result.outcomes)
+
   seated = seating.seat_queue(places.reserved, eligible)
   released = Size(places.reserved.sum() - seated.seats.count(seat => seat is not none))
   outcomes = fill_general_pool(seated.seats, places.general + released)
@@ -19,8 +60,18 @@ pub fn allocate(places: Places, eligible: [List<Size>]) -> Allocation {
 
 // Gives the pool to the first households that have no reserved place.
 fn fill_general_pool(seats: [Seat], pool: Size) -> List<Outcome> {
+  claim seats_of(result) == seats and is_in_turn(result)
+  claim placed(result) == min(seats.size, seating.taken(seats) + pool)
+
   var outcomes = List<Outcome>(), unseated = 0
-  for seat in seats {
+  for at, seat in seats {
+    invariant seats_of(outcomes) == seats[..at] and is_in_turn(outcomes)
+    invariant unseated == at - seating.taken(seats[..at])
+    invariant placed(outcomes) == at - max(unseated - pool, 0)
+    invariant every outcome in outcomes {
+      if outcome is :waiting(number) { 1 <= number <= unseated - pool }
+    }
+
     if seat is some(quota) {
       outcomes.push(:reserved(quota))
     } else {
