@@ -61,6 +61,8 @@ pub fn draw_launch(offered: Terms, seed: Str, entries: [Entry]) -> Draw {
 // The order comes from a hash of the seed and the account's id. The seed isn't chosen until the
 // launch has closed, so nothing that a household does can improve its position.
 fn queue_for(kind: FlatType, seed: Str, entries: [Entry]) -> List<Entry> {
+  claim is_permutation(result, entries.filter(entry => entry.flat_type == kind.name))
+
   applicants = entries.filter(entry => entry.flat_type == kind.name)
   var tickets = applicants.map(entry => (sha256.sha256("{seed}:{entry.household}"), entry))
   tickets.sort_by(((ticket, _)) => ticket)
@@ -68,6 +70,8 @@ fn queue_for(kind: FlatType, seed: Str, entries: [Entry]) -> List<Entry> {
 }
 
 fn eligible_quotas(kind: FlatType, entry: Entry) -> List<Size> {
+  claim every at, quota in kind.quotas { result.has(at) == entry.quotas.has(quota.name) }
+
   var eligible = List<Size>()
   for at, quota in kind.quotas {
     if entry.quotas.has(quota.name) { eligible.push(at) }
