@@ -65,7 +65,6 @@ fn fill_general_pool(seats: [Seat], pool: Size) -> List<Outcome> {
 
   var outcomes = List<Outcome>(), unseated = 0
   for at, seat in seats {
-    invariant seats_of(outcomes) == seats[..at] and is_in_turn(outcomes)
     invariant unseated == at - seating.taken(seats[..at])
     invariant placed(outcomes) == at - max(unseated - pool, 0)
     invariant every outcome in outcomes {

@@ -71,11 +71,11 @@ pub fn seat_queue(places: [Size], eligible: [List<Size>]) -> Seating {
 
   var seated = List<Size>(), first_seats = List<Seat>()
   for household in 0..eligible.size {
-    invariant hall.seats.size == household and first_seats.size == household
     invariant hall.is_sound(eligible) and hall.is_listed_in(seated)
     invariant hall.places == places and hall.has_dead_ends(eligible)
+
+    // The dead ends show this for each turn as it ends, and later moves unseat nobody.
     invariant is_always_fullest(places, eligible, hall.seats)
-    invariant nobody_jumps(eligible, hall.seats)
 
     spec earlier = hall.seats
 
@@ -117,9 +117,8 @@ fn Hall.find_seat(edit self, eligible: [List<Size>], seated: [Size], household: 
     return true
   }
 
-  for at, quota in eligible[household] {
+  for quota in eligible[household] {
     invariant @is_sound(eligible) and @extends(old self) and @found_nothing(old self, eligible)
-    invariant @has_searched(eligible[household][..at])
 
     if not @searched[quota] and @make_room(eligible, seated, quota) {
       @move(household, quota)

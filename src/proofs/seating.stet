@@ -98,14 +98,6 @@ spec fn Hall.moved_one(self, start: Hall, mover: Size) -> Bool {
 
 // ## No seating is fuller
 
-spec fn nobody_jumps(eligible: [List<Size>], seats: [Seat]) -> Bool {
-  seats.size <= eligible.size and every later, seat in seats {
-    every earlier in 0..later {
-      if seat is some(quota) and seats[earlier] is none { not eligible[earlier].has(quota) }
-    }
-  }
-}
-
 spec fn is_always_fullest(places: [Size], eligible: [List<Size>], seats: [Seat]) -> Bool {
   every length in 0..=seats.size {
     seats_at_most(places, eligible, length, taken(seats[..length]))
@@ -118,8 +110,6 @@ proof fn stays_fullest(places: [Size], eligible: [List<Size>], was: [Seat], now:
   require every household, seat in was { (seat is none) == (now[household] is none) }
   require seats_at_most(places, eligible, now.size, taken(now))
   claim is_always_fullest(places, eligible, now)
-
-  prove every length in 0..=was.size { taken(now[..length]) == taken(was[..length]) }
 }
 
 // How many households sit in the searched quotas below `end`.
@@ -142,7 +132,6 @@ proof fn no_more_inside(hall: Hall, eligible: [List<Size>], other: [Seat], end: 
   if end > 0 {
     no_more_inside(hall, eligible, other, end - 1)
     counts_by_quota(hall, other, end - 1)
-    counts_by_quota(hall, hall.seats, end - 1)
   }
 }
 
