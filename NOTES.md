@@ -8,7 +8,13 @@
   launch. A person may apply in another launch, even one that's open at the same time, and even
   after winning a place.
 - **May an applicant learn that someone has applied?** Refusing a person's second application tells
-  whoever sent it that one of its people is in another. It doesn't say whose, or anything about it.
+  whoever sent it that one of its people is in another. It doesn't say whose, or anything about it,
+  and an account's attempts are limited, though anyone can make more accounts.
+- **Are reserved places given before general ones?** Here they are, so a household at the front of
+  the queue uses a reserved place even if a general one would have reached it. A quota is thus a
+  minimum for its group, and not an extra on top of what the group would win anyway.
+- **How long should personal data be kept?** Nothing deletes an account, or a closed launch's
+  applications.
 
 ## Rules that must always hold
 1. My household takes at most one place, and no more places are given than there are flats.
@@ -21,3 +27,23 @@
 6. Only my household and the administrators can see my application and its result.
 7. A launch is drawn once: its terms never change, its applications are fixed at closing, and its
    results are final.
+
+## Other rules
+- An account is one household. It has one application in a launch, for one flat type.
+- A launch is open from when it's set up until just before `closes_at`, and can't be closed early.
+- A person is known by their NRIC or FIN, which has to be in capitals with the right check letter.
+- A rejected application stays visible to its household with the reason, and isn't drawn. Its people
+  are free to apply again, and the household may replace it before closing.
+- A quota's percentage is above 0, with up to two decimals, and a flat type's add up to at most 100.
+- Shares are rounded by largest remainder, with the general pool as one of them. A tie goes to the
+  quota that's listed first, and to any quota before the general pool. A quota may round to nothing.
+- A household is seated in the first of its quotas that has room, in the launch's order. Others are
+  moved only if none has.
+- One flat type's spare flats don't pass to another's applicants.
+- The seed is chosen at closing. A queue is in ascending order of SHA-256 of `SEED:HOUSEHOLD`, so
+  whoever has the results can check it.
+- A flat type's totals are public after the draw, however few applied for it.
+- A launch has up to 50 flat types and 100,000 applications, counting rejected ones. A flat type has
+  up to 10,000 flats and 16 quotas, and an application up to 12 people. A name has up to 100
+  characters, and a rejection's reason 500.
+- An account may send 30 applications at once, and then 30 an hour. Beyond that it gets 429.

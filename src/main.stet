@@ -1,4 +1,14 @@
-// A ballot for public flats.
+// A ballot for public flats. The *_routes modules are the API, state.stet has the data, and
+// closing.stet runs each launch's draw, which draw.stet works out.
+//
+// What keeps each rule in NOTES.md:
+// 1. One place each: a table with one result for each household, and the claims of `allocate`.
+// 2. One application each: a unique index of people, in state.stet.
+// 3. No reserved place is misused or wasted: the claims of `seat_queue` and `allocate`.
+// 4. The places add up: the claims of `places_of`.
+// 5. Nobody is passed over: the claims of `seat_queue` and `allocate`.
+// 6. Privacy: access.stet, and the claim below.
+// 7. One final draw: `State.rules`.
 
 import cores
 import settings
@@ -18,6 +28,8 @@ import ./result_routes
 import ./review_routes
 import ./state { administrator_role, database }
 
+// These are the only ways to look inside a household's rows. This doesn't follow what they've read,
+// or hide what's in an index.
 claim never uses private_rows.read_as except [
   access.read_as_household,
   access.read_as_administrator,
