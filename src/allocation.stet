@@ -17,6 +17,15 @@ spec fn seat_of(outcome: Outcome) -> Seat {
 spec fn seats_of(outcomes: [Outcome]) -> [Seat] { outcomes.map(outcome => seat_of(outcome)) }
 spec fn placed(outcomes: [Outcome]) -> Int { outcomes.count(outcome => outcome is not :waiting(_)) }
 
+spec fn waiting(outcomes: [Outcome]) -> Int { outcomes.count(outcome => outcome is :waiting(_)) }
+
+// The waiting list's numbers run 1, 2, 3 in the queue's order, without a gap.
+spec fn is_numbered(outcomes: [Outcome]) -> Bool {
+  every at, outcome in outcomes {
+    if outcome is :waiting(number) { number == waiting(outcomes[..at]) + 1 }
+  }
+}
+
 // Whoever is behind a waiting household has no general place, and waits behind it.
 spec fn is_in_turn(outcomes: [Outcome]) -> Bool {
   every later, outcome in outcomes {
@@ -40,7 +49,8 @@ pub fn allocate(places: Places, eligible: [List<Size>]) -> Allocation {
     )
   }
 
-  // A place is released only if no reshuffling could fill it.
+  // Just the empty reserved places are released, and no reshuffling could fill one of them.
+  claim result.released == places.reserved.sum() - seating.taken(seats_of(result.outcomes))
   claim seating.seats_at_most(
     places.reserved,
     eligible,
@@ -50,7 +60,7 @@ pub fn allocate(places: Places, eligible: [List<Size>]) -> Allocation {
 
   // No flat is given twice, and none is left over while a household waits.
   claim placed(result.outcomes) == min(eligible.size, places.reserved.sum() + places.general)
-  claim is_in_turn(result.outcomes)
+  claim is_in_turn(result.outcomes) and is_numbered(result.outcomes)
 
   seated = seating.seat_queue(places.reserved, eligible)
   released = Size(places.reserved.sum() - seated.seats.count(seat => seat is not none))
@@ -60,13 +70,14 @@ pub fn allocate(places: Places, eligible: [List<Size>]) -> Allocation {
 
 // Gives the pool to the first households that have no reserved place.
 fn fill_general_pool(seats: [Seat], pool: Size) -> List<Outcome> {
-  claim seats_of(result) == seats and is_in_turn(result)
+  claim seats_of(result) == seats and is_in_turn(result) and is_numbered(result)
   claim placed(result) == min(seats.size, seating.taken(seats) + pool)
 
   var outcomes = List<Outcome>(), unseated = 0
   for at, seat in seats {
     invariant unseated == at - seating.taken(seats[..at])
     invariant placed(outcomes) == at - max(unseated - pool, 0)
+    invariant waiting(outcomes) == max(unseated - pool, 0) and is_numbered(outcomes)
     invariant every outcome in outcomes {
       if outcome is :waiting(number) { 1 <= number <= unseated - pool }
     }
