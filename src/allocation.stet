@@ -38,7 +38,7 @@ spec fn is_in_turn(outcomes: [Outcome]) -> Bool {
 }
 
 pub fn allocate(places: Places, eligible: [List<Size>]) -> Allocation {
-  claim result.outcomes.size == eligible.size
+  claim result.outcomes.size == eligible.size and result.first_seats.size == eligible.size
   claim seating.is_allowed(places.reserved, eligible, seats_of(result.outcomes))
   claim every length in 0..=eligible.size {
     seating.seats_at_most(
@@ -48,6 +48,9 @@ pub fn allocate(places: Places, eligible: [List<Size>]) -> Allocation {
       seating.taken(seats_of(result.outcomes)[..length]),
     )
   }
+
+  claim seating.took_turns(places.reserved, eligible, result.first_seats, seats_of(result.outcomes))
+  claim seating.refuses_fairly(places.reserved, eligible, seats_of(result.outcomes))
 
   // Just the empty reserved places are released, and no reshuffling could fill one of them.
   claim result.released == places.reserved.sum() - seating.taken(seats_of(result.outcomes))

@@ -37,15 +37,94 @@ pub spec fn seats_at_most(places: [Size], eligible: [List<Size>], length: Int, c
 }
 
 // The quota is full, and all of its households are ahead of this one.
-pub spec fn is_filled_before(places: [Size], seats: [Seat], quota: Size, household: Int) -> Bool {
+spec fn is_filled_before(places: [Size], seats: [Seat], quota: Size, household: Int) -> Bool {
   quota < places.size and seated_in(seats, quota) == places[quota] and every other, seat in seats {
     if seat == quota { other < household }
+  }
+}
+
+// This is what a household without a seat is told: those ahead of it filled each of its quotas.
+pub spec fn refuses_fairly(places: [Size], eligible: [List<Size>], seats: [Seat]) -> Bool {
+  seats.size <= eligible.size and every household, seat in seats {
+    if seat is none {
+      every quota in eligible[household] { is_filled_before(places, seats, quota, household) }
+    }
+  }
+}
+
+// The first of a household's quotas that has a free place.
+spec fn first_with_room(places: [Size], seats: [Seat], quotas: [Size]) -> Seat {
+  quotas.first_where(quota => quota < places.size and seated_in(seats, quota) < places[quota])
+}
+
+// A turn adds one household to the seating, in the first of its quotas that has room. Others are
+// moved only if none has and that seats it, and they never gain or lose a seat.
+spec fn is_turn(places: [Size], quotas: [Size], was: [Seat], now: [Seat]) -> Bool {
+  vacant = first_with_room(places, was, quotas)
+  now == was + [vacant]
+    or (vacant is none
+      and now.size == was.size + 1
+      and now[was.size] is not none
+      and every household, seat in was { (seat is none) == (now[household] is none) })
+}
+
+// The seating before any turn, and then after each one.
+pub spec data History { seatings: List<List<Seat>> }
+
+spec fn History.explains(
+  self,
+  places: [Size],
+  eligible: [List<Size>],
+  first_seats: [Seat],
+) -> Bool {
+  first_seats.size <= eligible.size
+    and @seatings.size == first_seats.size + 1
+    and (every turns, seats in @seatings {
+      seats.size == turns and is_allowed(places, eligible, seats)
+    })
+    and every household, first in first_seats {
+      is_turn(places, eligible[household], @seatings[household], @seatings[household + 1])
+        and @seatings[household + 1][household] == first
+    }
+}
+
+// The seats come from giving each household its turn, and `first_seats` is where that put it.
+pub spec fn took_turns(
+  places: [Size],
+  eligible: [List<Size>],
+  first_seats: [Seat],
+  seats: [Seat],
+) -> Bool {
+  opaque
+  any history: History {
+    history.explains(places, eligible, first_seats) and history.seatings[first_seats.size] == seats
+  }
+}
+
+// This is what a household that was moved is told: someone behind it found no room, and was seated.
+pub proof fn moves_admit_someone(
+  places: [Size],
+  eligible: [List<Size>],
+  first_seats: [Seat],
+  history: History,
+  moved: Size,
+  end: Size,
+) {
+  require history.explains(places, eligible, first_seats) and moved < end <= first_seats.size
+  claim history.seatings[end][moved] == first_seats[moved] or any later in moved + 1..end {
+    first_with_room(places, history.seatings[later], eligible[later]) is none
+      and history.seatings[end][later] is not none
+  }
+
+  if moved + 1 < end {
+    moves_admit_someone(places, eligible, first_seats, history, moved, end - 1)
   }
 }
 
 pub fn seat_queue(places: [Size], eligible: [List<Size>]) -> Seating {
   claim result.seats.size == eligible.size and result.first_seats.size == eligible.size
   claim is_allowed(places, eligible, result.seats)
+  claim took_turns(places, eligible, result.first_seats, result.seats)
 
   // No reshuffling seats more of the whole queue, or of its first households. So no place is
   // wasted, and nobody is passed over for someone behind them.
@@ -53,14 +132,7 @@ pub fn seat_queue(places: [Size], eligible: [List<Size>]) -> Seating {
     seats_at_most(places, eligible, length, taken(result.seats[..length]))
   }
 
-  // This is what a household without a seat is told.
-  claim every household, seat in result.seats {
-    if seat is none {
-      every quota in eligible[household] {
-        is_filled_before(places, result.seats, quota, household)
-      }
-    }
-  }
+  claim refuses_fairly(places, eligible, result.seats)
 
   var hall = Hall {
     places: copy places,
@@ -70,7 +142,10 @@ pub fn seat_queue(places: [Size], eligible: [List<Size>]) -> Seating {
   }
 
   var seated = List<Size>(), first_seats = List<Seat>()
+  spec var history = History { seatings: [[]] }
   for household in 0..eligible.size {
+    invariant first_seats.size == household and history.explains(places, eligible, first_seats)
+    invariant history.seatings[household] == hall.seats
     invariant hall.is_sound(eligible) and hall.is_listed_in(seated)
     invariant hall.places == places and hall.has_dead_ends(eligible)
 
@@ -89,7 +164,9 @@ pub fn seat_queue(places: [Size], eligible: [List<Size>]) -> Seating {
 
     proof dead_ends_are_fullest(hall, eligible)
     proof stays_fullest(places, eligible, earlier, hall.seats)
+    prove is_turn(places, eligible[household], earlier, hall.seats)
     first_seats.push(hall.seats[household])
+    spec history = History { seatings: history.seatings + [hall.seats] }
   }
 
   Seating { seats: hall.seats, first_seats }
@@ -110,6 +187,10 @@ fn Hall.find_seat(edit self, eligible: [List<Size>], seated: [Size], household: 
     @moved_one(old self, household)
   } else {
     @found_nothing(old self, eligible) and @has_searched(eligible[household])
+  }
+
+  claim if first_with_room(@places, old @seats, eligible[household]) is some(vacant) {
+    result and @seats == (old @seats).with_item_at(household, vacant)
   }
 
   if eligible[household].first_where(quota => @used[quota] < @places[quota]) is some(vacant) {

@@ -37,18 +37,39 @@ fn can_all_sit(places: [Size], households: [List<Size>]) -> Bool {
 
 type FewPlaces = Int where 0 <= it <= 2
 
+fn quotas_of(qualifies: [Bool; 4]) -> List<Size> {
+  quotas: List<Size> = [0, 1, 2, 3]
+  quotas.filter(quota => qualifies[quota])
+}
+
 test "a household is seated just if it fits beside those seated ahead of it" (
   sizes: [FewPlaces; 4],
   households: List<[Bool; 4]>,
 ) {
   places = sizes.map(size => Size(size))
-  quotas: List<Size> = [0, 1, 2, 3]
-  eligible = households.map(qualifies => quotas.filter(quota => qualifies[quota]))
+  eligible = households.map(quotas_of)
   seats = seat_queue(places, eligible).seats
   var admitted = List<List<Size>>()
   for household, wanted in eligible {
     fits = can_all_sit(places, admitted + [wanted])
     expect (seats[household] is not none) == fits
     if fits { admitted.push(wanted) }
+  }
+}
+
+// The claims only say that some history explains the first seats. This takes the real one, by
+// seating each of the queue's beginnings.
+test "a household first sits in the first of its quotas that had room at its turn" (
+  sizes: [FewPlaces; 4],
+  households: List<[Bool; 4]>,
+) {
+  (places, eligible) = (sizes.map(size => Size(size)), households.map(quotas_of))
+  for household, first in seat_queue(places, eligible).first_seats {
+    before = seat_queue(places, eligible[..household]).seats
+    after = seat_queue(places, eligible[..household + 1]).seats
+    vacant =
+      eligible[household].first_where(quota => before.count(seat => seat == quota) < places[quota])
+    expect first == after[household]
+    if vacant is not none or first is none { expect after == before + [vacant] }
   }
 }
