@@ -1,4 +1,4 @@
-import ./terms { Flats, Percent, Quota }
+import ./terms { Hundredths, Percent, Quota }
 
 fn split(flats: Flats, percents: [Percent]) -> Places {
   quotas = List.filled_by(percents.size, at => Quota { name: "quota {at}", percent: percents[at] })
@@ -20,4 +20,21 @@ test "no quotas, the smallest and the largest" {
   expect split(7, []) == Places { reserved: [], general: 7 }
   expect split(10_000, [0.01]) == Places { reserved: [1], general: 9_999 }
   expect split(10_000, [100]) == Places { reserved: [10_000], general: 0 }
+}
+
+type WholeFlats = Decimal(0)
+
+// Sixteen of these fit in 100 percent. Whole percentages tie often.
+type SmallWeight = Int where 1 <= it <= 625
+type SmallWeights = List<SmallWeight> where it.size <= 16
+
+test "shares are those of the standard library's largest remainder" (
+  flats: Flats,
+  drawn: SmallWeights,
+  are_whole: Bool,
+) {
+  weights = drawn.map(weight => if are_whole { (weight % 6 + 1) * 100 } else { Int(weight) })
+  places = split(flats, weights.map(weight => Percent(Hundredths.units(weight))))
+  expected = WholeFlats.units(flats).split_by_weights(weights + [100_00 - weights.sum()])
+  expect expected == (places.reserved + [places.general]).map(share => WholeFlats.units(share))
 }
