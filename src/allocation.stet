@@ -37,33 +37,37 @@ spec fn is_in_turn(outcomes: [Outcome]) -> Bool {
   }
 }
 
-pub fn allocate(places: Places, eligible: [List<Size>]) -> Allocation {
-  claim result.outcomes.size == eligible.size and result.first_seats.size == eligible.size
-  claim seating.is_allowed(places.reserved, eligible, seats_of(result.outcomes))
-  claim every length in 0..=eligible.size {
-    seating.seats_at_most(
+// All that's promised of a queue's outcomes.
+pub spec fn is_fair(
+  places: Places,
+  eligible: [List<Size>],
+  first_seats: [Seat],
+  outcomes: [Outcome],
+  released: Int,
+) -> Bool {
+  seats = seats_of(outcomes)
+  outcomes.size == eligible.size
+    and first_seats.size == eligible.size
+    and seating.is_allowed(places.reserved, eligible, seats)
+    and seating.is_always_fullest(places.reserved, eligible, seats)
+    and seating.took_turns(places.reserved, eligible, first_seats, seats)
+    and seating.refuses_fairly(places.reserved, eligible, seats)
+    // Just the empty reserved places are released, and no reshuffling could fill one of them.
+    and released == places.reserved.sum() - seating.taken(seats)
+    and seating.seats_at_most(
       places.reserved,
       eligible,
-      length,
-      seating.taken(seats_of(result.outcomes)[..length]),
+      eligible.size,
+      places.reserved.sum() - released,
     )
-  }
+    // No flat is given twice, and none is left over while a household waits.
+    and placed(outcomes) == min(eligible.size, places.reserved.sum() + places.general)
+    and is_in_turn(outcomes)
+    and is_numbered(outcomes)
+}
 
-  claim seating.took_turns(places.reserved, eligible, result.first_seats, seats_of(result.outcomes))
-  claim seating.refuses_fairly(places.reserved, eligible, seats_of(result.outcomes))
-
-  // Just the empty reserved places are released, and no reshuffling could fill one of them.
-  claim result.released == places.reserved.sum() - seating.taken(seats_of(result.outcomes))
-  claim seating.seats_at_most(
-    places.reserved,
-    eligible,
-    eligible.size,
-    places.reserved.sum() - result.released,
-  )
-
-  // No flat is given twice, and none is left over while a household waits.
-  claim placed(result.outcomes) == min(eligible.size, places.reserved.sum() + places.general)
-  claim is_in_turn(result.outcomes) and is_numbered(result.outcomes)
+pub fn allocate(places: Places, eligible: [List<Size>]) -> Allocation {
+  claim is_fair(places, eligible, result.first_seats, result.outcomes, result.released)
 
   seated = seating.seat_queue(places.reserved, eligible)
   released = Size(places.reserved.sum() - seated.seats.count(seat => seat is not none))

@@ -1,5 +1,7 @@
 // A launch's draw. It depends only on the terms, the seed and the entries, so a draw that was cut
 // short can be made again with the same result.
+part proofs/draw
+
 import sha256
 import ./allocation { Allocation, Outcome }
 import ./seating { Seat }
@@ -34,43 +36,99 @@ pub fn Tally.general_pool(self) -> Int { @places.general + @released }
 pub data Draw { placings: List<(Text, Placing)> = [], tallies: List<Tally> = [] }
 
 pub fn draw_launch(offered: Terms, seed: Str, entries: [Entry]) -> Draw {
+  claim result.tallies.size == offered.flat_types.size
+  claim every (_, placing) in result.placings { placing.flat_type < offered.flat_types.size }
+  claim every flat_type, kind in offered.flat_types {
+    is_drawn_fairly(
+      kind,
+      seed,
+      entries,
+      queue_in(result.placings, flat_type),
+      result.tallies[flat_type],
+    )
+  }
+
   var drawn = Draw {}
   for flat_type, kind in offered.flat_types {
-    queue = queue_for(kind, seed, entries)
-    eligible = queue.map(entry => eligible_quotas(kind, entry))
-    places = shares.places_of(kind)
-    given = allocation.allocate(places, eligible)
-    for at, entry in queue {
-      placing = Placing {
-        flat_type,
-        position: at + 1,
-        eligible: eligible[at],
-        first_seat: given.first_seats[at],
-        outcome: given.outcomes[at],
-      }
-
-      drawn.placings.push((entry.household, placing))
+    invariant drawn.tallies.size == flat_type
+    invariant every (_, placing) in drawn.placings { placing.flat_type < flat_type }
+    invariant every done in 0..flat_type {
+      is_drawn_fairly(
+        offered.flat_types[done],
+        seed,
+        entries,
+        queue_in(drawn.placings, done),
+        drawn.tallies[done],
+      )
     }
 
-    drawn.tallies.push(tally_of(places, given))
+    (queue, tally) = draw_flat_type(flat_type, kind, seed, entries)
+    proof joining_keeps_queues(drawn.placings, queue, flat_type)
+    drawn.placings.append(queue)
+    drawn.tallies.push(tally)
   }
 
   drawn
 }
 
+fn draw_flat_type(
+  flat_type: Size,
+  kind: FlatType,
+  seed: Str,
+  entries: [Entry],
+) -> (List<(Text, Placing)>, Tally) {
+  claim every (_, placing) in result.0 { placing.flat_type == flat_type }
+  claim is_drawn_fairly(kind, seed, entries, result.0, result.1)
+
+  queue = queue_for(kind, seed, entries)
+  eligible = queue.map(entry => eligible_quotas(kind, entry))
+  places = shares.places_of(kind)
+  given = allocation.allocate(places, eligible)
+  placings = List.filled_by(queue.size, at => {
+    placing = Placing {
+      flat_type,
+      position: at + 1,
+      eligible: eligible[at],
+      first_seat: given.first_seats[at],
+      outcome: given.outcomes[at],
+    }
+
+    (queue[at].household, placing)
+  })
+
+  prove placings.map(((_, placing)) => placing.outcome) == given.outcomes
+  prove placings.map(((_, placing)) => placing.eligible) == eligible
+  prove placings.map(((_, placing)) => placing.first_seat) == given.first_seats
+  prove placings.map(((household, _)) => household) == queue.map(entry => entry.household)
+  prove placings.map(((household, placing)) => (household, placing.eligible))
+    == queue.map(entry => (entry.household, declared(kind, entry)))
+  proof permutation_map(
+    queue,
+    entries.filter(entry => entry.flat_type == kind.name),
+    entry => (entry.household, declared(kind, entry)),
+  )
+  prove is_queue_of(kind, entries, placings)
+  (placings, tally_of(places, given))
+}
+
 // The order comes from a hash of the seed and the account's id. The seed isn't chosen until the
 // launch has closed, so nothing that a household does can improve its position.
+fn ticket(seed: Str, household: Str) -> [u8; 32] { sha256.sha256("{seed}:{household}") }
+
 fn queue_for(kind: FlatType, seed: Str, entries: [Entry]) -> List<Entry> {
   claim is_permutation(result, entries.filter(entry => entry.flat_type == kind.name))
+  claim is_in_ticket_order(seed, result.map(entry => entry.household))
 
   applicants = entries.filter(entry => entry.flat_type == kind.name)
-  var tickets = applicants.map(entry => (sha256.sha256("{seed}:{entry.household}"), entry))
-  tickets.sort_by(((ticket, _)) => ticket)
+  var tickets = applicants.map(entry => (ticket(seed, entry.household), entry))
+  tickets.sort_by(((drawn, _)) => drawn)
+  prove every (drawn, entry) in tickets { drawn == ticket(seed, entry.household) }
   tickets.map(((_, entry)) => entry)
 }
 
 fn eligible_quotas(kind: FlatType, entry: Entry) -> List<Size> {
   claim every at, quota in kind.quotas { result.has(at) == entry.quotas.has(quota.name) }
+  claim result == declared(kind, entry)
 
   var eligible = List<Size>()
   for at, quota in kind.quotas {
@@ -81,6 +139,10 @@ fn eligible_quotas(kind: FlatType, entry: Entry) -> List<Size> {
 }
 
 fn tally_of(places: Places, given: Allocation) -> Tally {
+  claim result.counts(given.outcomes)
+    and result.places == places
+    and result.released == given.released
+
   Tally {
     applicants: given.outcomes.size,
     places,
@@ -91,4 +153,64 @@ fn tally_of(places: Places, given: Allocation) -> Tally {
     released: given.released,
     general_filled: given.outcomes.count(outcome => outcome is :general),
   }
+}
+
+// ## What a draw promises
+
+spec fn queue_in(placings: [(Text, Placing)], flat_type: Int) -> [(Text, Placing)] {
+  placings.filter(((_, placing)) => placing.flat_type == flat_type)
+}
+
+// All that's promised of one flat type's placings, which are in the queue's order, and its totals.
+spec fn is_drawn_fairly(
+  kind: FlatType,
+  seed: Str,
+  entries: [Entry],
+  queue: [(Text, Placing)],
+  tally: Tally,
+) -> Bool {
+  opaque
+  outcomes = queue.map(((_, placing)) => placing.outcome)
+  is_queue_of(kind, entries, queue)
+    and is_in_ticket_order(seed, queue.map(((household, _)) => household))
+    and tally.places.are_rounded_from(kind)
+    and allocation.is_fair(
+      tally.places,
+      queue.map(((_, placing)) => placing.eligible),
+      queue.map(((_, placing)) => placing.first_seat),
+      outcomes,
+      tally.released,
+    )
+    and tally.counts(outcomes)
+}
+
+// The queue has each of the flat type's entries once, with the quotas that it declared, and its
+// positions run 1, 2, 3.
+spec fn is_queue_of(kind: FlatType, entries: [Entry], queue: [(Text, Placing)]) -> Bool {
+  applicants = entries.filter(entry => entry.flat_type == kind.name)
+  is_permutation(
+    queue.map(((household, placing)) => (household, placing.eligible)),
+    applicants.map(entry => (entry.household, declared(kind, entry))),
+  ) and every at, (_, placing) in queue { placing.position == at + 1 }
+}
+
+// These are in the launch's order, whatever order the household gave them in.
+spec fn declared(kind: FlatType, entry: Entry) -> List<Int> {
+  range_list(0, kind.quotas.size)
+    .filter(at => 0 <= at < kind.quotas.size and entry.quotas.has(kind.quotas[at].name))
+}
+
+spec fn is_in_ticket_order(seed: Str, households: [Text]) -> Bool {
+  every later, household in households {
+    every earlier in 0..later { ticket(seed, households[earlier]) <= ticket(seed, household) }
+  }
+}
+
+spec fn Tally.counts(self, outcomes: [Outcome]) -> Bool {
+  @applicants == outcomes.size
+    and @filled.size == @places.reserved.size
+    and (every quota, filled in @filled {
+      filled == outcomes.count(outcome => outcome is :reserved(at) and at == quota)
+    })
+    and @general_filled == outcomes.count(outcome => outcome is :general)
 }

@@ -36,6 +36,14 @@ pub spec fn seats_at_most(places: [Size], eligible: [List<Size>], length: Int, c
   }
 }
 
+// No reshuffling seats more of the whole queue, or of its first households. So no place is wasted,
+// and nobody is passed over for someone behind them.
+pub spec fn is_always_fullest(places: [Size], eligible: [List<Size>], seats: [Seat]) -> Bool {
+  every length in 0..=seats.size {
+    seats_at_most(places, eligible, length, taken(seats[..length]))
+  }
+}
+
 // The quota is full, and all of its households are ahead of this one.
 spec fn is_filled_before(places: [Size], seats: [Seat], quota: Size, household: Int) -> Bool {
   quota < places.size and seated_in(seats, quota) == places[quota] and every other, seat in seats {
@@ -125,13 +133,7 @@ pub fn seat_queue(places: [Size], eligible: [List<Size>]) -> Seating {
   claim result.seats.size == eligible.size and result.first_seats.size == eligible.size
   claim is_allowed(places, eligible, result.seats)
   claim took_turns(places, eligible, result.first_seats, result.seats)
-
-  // No reshuffling seats more of the whole queue, or of its first households. So no place is
-  // wasted, and nobody is passed over for someone behind them.
-  claim every length in 0..=eligible.size {
-    seats_at_most(places, eligible, length, taken(result.seats[..length]))
-  }
-
+  claim is_always_fullest(places, eligible, result.seats)
   claim refuses_fairly(places, eligible, result.seats)
 
   var hall = Hall {

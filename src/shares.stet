@@ -19,22 +19,24 @@ spec fn keeps_its_flat(shortfall_of_giver: Int, shortfall_of_taker: Int, is_earl
   gap < 100_00 or (gap == 100_00 and is_earlier)
 }
 
-// This is the largest remainder method, with the general pool as the last share. So a tie goes to
-// the quota that's listed first, and to any quota before the general pool.
-pub fn places_of(kind: FlatType) -> Places {
-  claim result.reserved.sum() + result.general == kind.flats
-  claim result.reserved.size == kind.quotas.size
-
-  // Each quota, and the general pool, is less than one flat away from its exact share.
-  claim every share in 0..=kind.quotas.size { -100_00 < shortfall(kind, result, share) < 100_00 }
-
-  // Moving a flat from one share to another would leave those two further from their exact sizes,
-  // or else as far, and then the earlier one has it. Only one rounding is like that.
-  claim every giver in 0..=kind.quotas.size {
-    every taker in 0..=kind.quotas.size {
-      keeps_its_flat(shortfall(kind, result, giver), shortfall(kind, result, taker), giver < taker)
+// The largest remainder method, with the general pool as the last share. So a tie goes to the quota
+// that's listed first, and to any quota before the general pool.
+pub spec fn Places.are_rounded_from(self, kind: FlatType) -> Bool {
+  @reserved.sum() + @general == kind.flats
+    and @reserved.size == kind.quotas.size
+    // Each quota, and the general pool, is less than one flat away from its exact share.
+    and (every share in 0..=kind.quotas.size { -100_00 < shortfall(kind, self, share) < 100_00 })
+    // Moving a flat from one share to another would leave those two further from their exact sizes,
+    // or else as far, and then the earlier one has it. Only one rounding is like that.
+    and every giver in 0..=kind.quotas.size {
+      every taker in 0..=kind.quotas.size {
+        keeps_its_flat(shortfall(kind, self, giver), shortfall(kind, self, taker), giver < taker)
+      }
     }
-  }
+}
+
+pub fn places_of(kind: FlatType) -> Places {
+  claim result.are_rounded_from(kind)
 
   var weights: List<Int> = kind.quotas.map(quota => quota.percent.units)
   weights.push(100_00 - weights.sum())

@@ -98,12 +98,6 @@ spec fn Hall.moved_one(self, start: Hall, mover: Size) -> Bool {
 
 // ## No seating is fuller
 
-spec fn is_always_fullest(places: [Size], eligible: [List<Size>], seats: [Seat]) -> Bool {
-  every length in 0..=seats.size {
-    seats_at_most(places, eligible, length, taken(seats[..length]))
-  }
-}
-
 // Moves don't change how many of the first households are seated.
 proof fn stays_fullest(places: [Size], eligible: [List<Size>], was: [Seat], now: [Seat]) {
   require now.size == was.size + 1 and is_always_fullest(places, eligible, was)
