@@ -48,6 +48,16 @@ pub fn draw_launch(offered: Terms, seed: Str, entries: [Entry]) -> Draw {
     )
   }
 
+  // No household is lost or placed twice, even across flat types, and none is made up.
+  claim every household: Text {
+    results_of(result.placings, household) == entries_of(entries, offered.flat_types, household)
+  }
+
+  // The published totals account for every flat.
+  claim every flat_type, kind in offered.flat_types {
+    result.tallies[flat_type].adds_up(kind.flats)
+  }
+
   var drawn = Draw {}
   for flat_type, kind in offered.flat_types {
     invariant drawn.tallies.size == flat_type
@@ -62,8 +72,25 @@ pub fn draw_launch(offered: Terms, seed: Str, entries: [Entry]) -> Draw {
       )
     }
 
+    invariant every done in 0..flat_type {
+      drawn.tallies[done].adds_up(offered.flat_types[done].flats)
+    }
+
+    invariant every household: Text {
+      results_of(drawn.placings, household)
+        == entries_of(entries, offered.flat_types[..flat_type], household)
+    }
+
     (queue, tally) = draw_flat_type(flat_type, kind, seed, entries)
     proof joining_keeps_queues(drawn.placings, queue, flat_type)
+    prove every household: Text {
+      results_of(drawn.placings + queue, household)
+        == entries_of(entries, offered.flat_types[..flat_type + 1], household)
+    } by {
+      queue_has_its_entries(kind, entries, queue, household)
+      entries_add_up(entries, offered.flat_types, flat_type, household)
+    }
+
     drawn.placings.append(queue)
     drawn.tallies.push(tally)
   }
@@ -79,6 +106,7 @@ fn draw_flat_type(
 ) -> (List<(Text, Placing)>, Tally) {
   claim every (_, placing) in result.0 { placing.flat_type == flat_type }
   claim is_drawn_fairly(kind, seed, entries, result.0, result.1)
+  claim is_queue_of(kind, entries, result.0) and result.1.adds_up(kind.flats)
 
   queue = queue_for(kind, seed, entries)
   eligible = queue.map(entry => eligible_quotas(kind, entry))
@@ -108,7 +136,9 @@ fn draw_flat_type(
     entry => (entry.household, declared(kind, entry)),
   )
   prove is_queue_of(kind, entries, placings)
-  (placings, tally_of(places, given))
+  tally = tally_of(places, given)
+  proof totals_add_up(tally, eligible, given.first_seats, given.outcomes)
+  (placings, tally)
 }
 
 // The order comes from a hash of the seed and the account's id. The seed isn't chosen until the
@@ -213,4 +243,23 @@ spec fn Tally.counts(self, outcomes: [Outcome]) -> Bool {
       filled == outcomes.count(outcome => outcome is :reserved(at) and at == quota)
     })
     and @general_filled == outcomes.count(outcome => outcome is :general)
+}
+
+// Each reserved place is filled or released, and the general pool is full if anyone waits.
+spec fn Tally.adds_up(self, flats: Int) -> Bool {
+  @places.reserved.sum() + @places.general == flats
+    and @filled.size == @places.reserved.size
+    and (every quota, filled in @filled { filled <= @places.reserved[quota] })
+    and @filled.sum() + @released == @places.reserved.sum()
+    and @general_filled == min(@applicants - @filled.sum(), @places.general + @released)
+}
+
+spec fn results_of(placings: [(Text, Placing)], household: Str) -> Int {
+  placings.count(((owner, _)) => owner == household)
+}
+
+spec fn entries_of(entries: [Entry], flat_types: [FlatType], household: Str) -> Int {
+  entries.count(
+    entry => entry.household == household and flat_types.any(kind => kind.name == entry.flat_type)
+  )
 }
