@@ -177,4 +177,27 @@ fn guard_draws(before: State, after: State, edit tx: Tx) {
   })
 
   tx.guard_rule("an applicant's result is saved once, during the draw", are_final)
+
+  // Without this, the count above could be made up with a rejected household's result.
+  all_fit = after.placings.all_changes(before.placings, ((id, household), _, now) => {
+    now is some(stored) and after.fits_application(id, household, stored)
+  })
+
+  tx.guard_rule("a result is for a standing application, and for what it asked for", all_fit)
+}
+
+// Whether the application stands, and asked for this flat type, and for this quota if there is one.
+fn is_asked_for(placing: Placing, applied: Application, offered: Terms) -> Bool {
+  kind = offered.flat_types.get(placing.flat_type) else return false
+  if not applied.stands() or applied.form.flat_type != kind.name { return false }
+  :reserved(at) = placing.outcome else return true
+  kind.quotas.get(at) is some(quota) and applied.form.quotas.has(quota.name)
+}
+
+fn State.fits_application(self, id: Str, household: Str, stored: Private<Placing>) -> Bool {
+  reader = private_rows.read_as(household)
+  placing = stored.read(reader) else return false
+  row = @applications.get((id, household)) else return false
+  applied = row.read(reader) else return false
+  @launches.read(id, launch => is_asked_for(placing, applied, launch.terms)) == true
 }

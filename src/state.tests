@@ -1,12 +1,17 @@
 // These tests break each rule in `State.rules` on purpose. The routes never do, so nothing else
 // would notice if a rule were weakened.
+import ./allocation { Outcome }
 import ./application { Form, Person, Reason }
-import ./terms { FlatType, Name }
+import ./terms { FlatType, Name, Quota }
 
 const closing = Moment.epoch() + 1h
 
 fn launch() -> Launch {
-  flat_types: List<FlatType> = [FlatType { name: "4-room", flats: 1 }]
+  quotas: List<Quota> = [Quota { name: "young", percent: 50 }, Quota { name: "near", percent: 50 }]
+  flat_types: List<FlatType> = [
+    FlatType { name: "4-room", flats: 2, quotas },
+    FlatType { name: "5-room", flats: 1 },
+  ]
   Launch { terms: Terms { name: "March", closes_at: closing, flat_types } }
 }
 
@@ -49,7 +54,12 @@ fn application_of(
   name: Name = "Ann",
   rejection: Reason? = none,
 ) -> Private<Application> {
-  form = Form { flat_type: "4-room", people: [Person { name, nric: "S1234567D" }] }
+  form = Form {
+    flat_type: "4-room",
+    quotas: ["near"],
+    people: [Person { name, nric: "S1234567D" }],
+  }
+
   Private(household, Application { form, rejection })
 }
 
@@ -116,8 +126,14 @@ fn set_stage(edit state: State, stage: Stage) {
   state.launches.put("march", Launch { ..launch(), stage })
 }
 
-fn place(edit state: State, household: Str, position: Size = 1) {
-  placing = Placing { flat_type: 0, position, eligible: [], first_seat: none, outcome: :general }
+fn place(
+  edit state: State,
+  household: Str,
+  position: Size = 1,
+  flat_type: Size = 0,
+  outcome: Outcome = :general,
+) {
+  placing = Placing { flat_type, position, eligible: [], first_seat: none, outcome }
   state.placings.put(("march", household), Private(household, placing))
 }
 
@@ -155,4 +171,35 @@ test "an applicant's result is saved once, during the draw" {
   expect refusal(applied_state(), "ann", state => place(edit state, "ann")) == rule
   expect refusal(placed, "admin", state => place(edit state, "ann", 2)) == rule
   expect refusal(placed, "admin", state => state.placings.remove(("march", "ann"))) == rule
+}
+
+const fits_rule = "a result is for a standing application, and for what it asked for"
+
+test "a rejected household's result can't take the place of a standing one's" {
+  var drawing = state_at(:drawing("a"), is_placed: false)
+  drawing.applications.put(("march", "bo"), application_of("bo", rejection: "No."))
+  expect refusal(drawing, "", state => place(edit state, "ann")) is none
+  expect refusal(drawing, "", state => place(edit state, "bo")) == fits_rule
+}
+
+test "a result is for the flat type and a quota that its household asked for" {
+  drawing = state_at(:drawing("a"), is_placed: false)
+  expect refusal(drawing, "", state => place(edit state, "ann", outcome: :reserved(1))) is none
+  expect refusal(drawing, "", state => place(edit state, "ann", outcome: :reserved(each(0, 2))))
+    == fits_rule
+  expect refusal(drawing, "", state => place(edit state, "ann", flat_type: each(1, 2))) == fits_rule
+}
+
+test "a person is in one standing application, and a position has one household" {
+  state = state_at(:drawing("a"), is_placed: true)
+  expect state.applications.has_conflict(("march", "bo"), application_of("bo"))
+  expect not state.applications.has_conflict(
+    ("march", "bo"),
+    application_of("bo", rejection: "No."),
+  )
+  expect not state.applications.has_conflict(("may", "bo"), application_of("bo"))
+
+  taken = state.placings.get(("march", "ann")) else panic("Ann has a result")
+  expect state.placings.has_conflict(("march", "bo"), taken)
+  expect not state.placings.has_conflict(("may", "bo"), taken)
 }
