@@ -5,6 +5,7 @@ import server/saved_state { Tx }
 import server/store
 import ./application { Application }
 import ./draw { Placing, Tally }
+import ./shares
 import ./terms { FlatType, Terms }
 
 pub const administrator_role = 1
@@ -169,6 +170,15 @@ fn guard_draws(before: State, after: State, edit tx: Tx) {
 
   tx.guard_rule("a draw is published only when every household has its result", is_complete)
 
+  totals_match = after.launches.all_changes(before.launches, (id, _, now) => {
+    some(Launch { terms: offered, stage: :drawn(_, tallies) }) = now else return true
+    tallies.size == offered.flat_types.size and every flat_type, tally in tallies {
+      after.has_totals(id, flat_type, offered.flat_types[flat_type], tally)
+    }
+  })
+
+  tx.guard_rule("the published totals are those of the saved results", totals_match)
+
   are_final = after.placings.all_changes(before.placings, ((id, household), was, now) => {
     was is none
       and now?.owner == household
@@ -200,4 +210,30 @@ fn State.fits_application(self, id: Str, household: Str, stored: Private<Placing
   row = @applications.get((id, household)) else return false
   applied = row.read(reader) else return false
   @launches.read(id, launch => is_asked_for(placing, applied, launch.terms)) == true
+}
+
+// The saved positions have no gap, the totals count their outcomes, and every flat is given out
+// once unless everyone has one. This reads the whole queue, but only when it's published.
+fn State.has_totals(self, id: Str, flat_type: Int, kind: FlatType, tally: Tally) -> Bool {
+  var filled = List.filled(kind.quotas.size, 0), general = 0, applicants = 0
+  for row in @placings.all_by(it => it.queue).under((id, flat_type)) {
+    stored = row.value()
+    placing = stored.read(private_rows.read_as(stored.owner)) else return false
+    applicants += 1
+    if placing.position != applicants { return false }
+    match placing.outcome {
+      :reserved(quota) => if quota < filled.size { filled[quota] += 1 } else { return false }
+      :general => general += 1
+      :waiting(_) => {}
+    }
+  }
+
+  places = shares.places_of(kind)
+  tally.applicants == applicants
+    and tally.places == places
+    and tally.filled == filled
+    and tally.general_filled == general
+    and tally.released == places.reserved.sum() - filled.sum()
+    and (every quota, count in filled { count <= places.reserved[quota] })
+    and filled.sum() + general == min(applicants, kind.flats)
 }

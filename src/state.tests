@@ -2,6 +2,7 @@
 // would notice if a rule were weakened.
 import ./allocation { Outcome }
 import ./application { Form, Person, Reason }
+import ./shares { Places }
 import ./terms { FlatType, Name, Quota }
 
 const closing = Moment.epoch() + 1h
@@ -144,28 +145,37 @@ fn state_at(stage: Stage, is_placed: Bool) -> State {
   state
 }
 
+// The totals when Ann alone has applied, and has a general place.
+fn totals() -> List<Tally> {
+  (four, five) = (Places { reserved: [1, 1], general: 0 }, Places { reserved: [], general: 1 })
+  [
+    Tally { applicants: 1, places: four, filled: [0, 0], released: 2, general_filled: 1 },
+    Tally { applicants: 0, places: five, filled: [], released: 0, general_filled: 0 },
+  ]
+}
+
 fn may_move(was: Stage, next: Stage, now: Moment = closing) -> Bool {
   refusal(state_at(was, is_placed: true), "", state => set_stage(edit state, next), now) is none
 }
 
 test "a launch is drawn once, after closing" {
-  expect may_move(:open, :drawing("a")) and may_move(:drawing("a"), :drawn("a", []))
+  expect may_move(:open, :drawing("a")) and may_move(:drawing("a"), :drawn("a", totals()))
   expect not may_move(:open, :drawing("a"), closing - 1ms)
-  expect not may_move(:open, :drawn("a", []))
-  expect not may_move(:drawing("a"), each(:open, :drawing("b"), :drawn("b", [])))
-  expect not may_move(:drawn("a", []), each(:open, :drawing("a"), :drawn("b", [])))
+  expect not may_move(:open, :drawn("a", totals()))
+  expect not may_move(:drawing("a"), each(:open, :drawing("b"), :drawn("b", totals())))
+  expect not may_move(:drawn("a", totals()), each(:open, :drawing("a"), :drawn("b", totals())))
 }
 
 test "a draw is published only when every household has its result" {
   unfinished = state_at(:drawing("a"), is_placed: false)
-  expect refusal(unfinished, "", state => set_stage(edit state, :drawn("a", [])))
+  expect refusal(unfinished, "", state => set_stage(edit state, :drawn("a", totals())))
     == "a draw is published only when every household has its result"
 }
 
 test "an applicant's result is saved once, during the draw" {
   rule = "an applicant's result is saved once, during the draw"
   unplaced = state_at(:drawing("a"), is_placed: false)
-  placed = state_at(each(:drawing("a"), :drawn("a", [])), is_placed: true)
+  placed = state_at(each(:drawing("a"), :drawn("a", totals())), is_placed: true)
   expect refusal(unplaced, "", state => place(edit state, "ann")) is none
   expect refusal(unplaced, "", state => place(edit state, "bo")) == rule
   expect refusal(applied_state(), "ann", state => place(edit state, "ann")) == rule
@@ -202,4 +212,55 @@ test "a person is in one standing application, and a position has one household"
   taken = state.placings.get(("march", "ann")) else panic("Ann has a result")
   expect state.placings.has_conflict(("march", "bo"), taken)
   expect not state.placings.has_conflict(("may", "bo"), taken)
+}
+
+const totals_rule = "the published totals are those of the saved results"
+
+fn refusal_to_publish(drawing: State, tallies: List<Tally>) -> Text? {
+  refusal(drawing, "", state => set_stage(edit state, :drawn("a", tallies)), closing)
+}
+
+test "the published totals are those of the saved results" {
+  (drawing, right) = (state_at(:drawing("a"), is_placed: true), totals())
+  expect refusal_to_publish(drawing, right) is none
+  expect refusal_to_publish(drawing, each([], right[..1], right + right[1..])) == totals_rule
+  for wrong in [
+    Tally { ..right[0], applicants: 2 },
+    Tally { ..right[0], places: Places { reserved: [2, 0], general: 0 } },
+    Tally { ..right[0], filled: [0, 1] },
+    Tally { ..right[0], released: 0 },
+    Tally { ..right[0], general_filled: 0 },
+  ] {
+    expect refusal_to_publish(drawing, [wrong, right[1]]) == totals_rule
+  }
+}
+
+// Publishes a queue of 4-room results, with totals that count them correctly.
+fn refusal_of_queue(outcomes: [Outcome], first_position: Size = 1) -> Text? {
+  var drawing = open_state(), tallies = totals()
+  set_stage(edit drawing, :drawing("a"))
+  for at, outcome in outcomes {
+    drawing.applications.put(("march", "{at}"), application_of("{at}"))
+    place(edit drawing, "{at}", first_position + at, outcome: outcome)
+  }
+
+  near = outcomes.count(outcome => outcome is :reserved(_))
+  general_filled = outcomes.count(outcome => outcome is :general)
+  tallies[0] = Tally {
+    ..tallies[0],
+    applicants: outcomes.size,
+    filled: [0, near],
+    released: 2 - near,
+    general_filled,
+  }
+
+  refusal_to_publish(drawing, tallies)
+}
+
+test "no draw is published with a gap, an overfilled quota, or too many places or too few" {
+  expect refusal_of_queue([:reserved(1), :general, :waiting(1)]) is none
+  expect refusal_of_queue([:reserved(1), :general, :waiting(1)], first_position: 2) == totals_rule
+  expect refusal_of_queue([:reserved(1), :reserved(1)]) == totals_rule
+  expect refusal_of_queue([:reserved(1), :general, :general]) == totals_rule
+  expect refusal_of_queue([:reserved(1), :waiting(1)]) == totals_rule
 }
