@@ -40,6 +40,12 @@ pub type Mismatch = unknown_flat_type | unknown_quota
 
 // Says what the form asks for that the launch doesn't offer, if anything.
 pub fn Form.mismatch(self, offered: Terms) -> Mismatch? {
+  claim (result is none) == any kind in offered.flat_types {
+    kind.name == @flat_type and every name in @quotas {
+      any quota in kind.quotas { quota.name == name }
+    }
+  }
+
   kind =
     offered.flat_types.first_where(other => other.name == @flat_type) else return :unknown_flat_type
   is_offered = @quotas.all(name => kind.quotas.any(quota => quota.name == name))

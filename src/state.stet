@@ -131,6 +131,16 @@ fn guard_applications(before: State, after: State, edit tx: Tx) {
 
   tx.guard_rule("an application is only changed by its household, or rejected", by_owner)
 
+  // The draw would leave out one for another flat type, and then could never be published.
+  are_offered = after.applications.all_changes(before.applications, ((id, _), _, now) => {
+    stored = now else return true
+    applied = stored.read(private_rows.read_as(stored.owner)) else return false
+    not applied.stands()
+      or after.launches.read(id, launch => applied.form.mismatch(launch.terms) is none) == true
+  })
+
+  tx.guard_rule("a standing application asks only for what its launch offers", are_offered)
+
   within_limit = after.applications.all_changes(before.applications, ((id, _), _, _) => {
     after.applications.count_under(id) <= 100_000
   })

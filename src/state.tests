@@ -107,6 +107,14 @@ test "an administrator may reject an application, but not rewrite it" {
     is not none
 }
 
+test "a standing application asks only for what its launch offers" {
+  (flat_type, quota) = each(("6-room", "near"), ("5-room", "near"), ("4-room", "seniors"))
+  form = Form { flat_type, quotas: [quota], people: [Person { name: "Ann", nric: "S1234567D" }] }
+  row = Private("ann", Application { form })
+  expect refusal(open_state(), "ann", state => state.applications.put(("march", "ann"), row))
+    == "a standing application asks only for what its launch offers"
+}
+
 test "a launch has at most 100,000 applications" {
   set_time_limit(120s)
   var crowded = open_state()
