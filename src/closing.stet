@@ -40,6 +40,8 @@ pub fn add_jobs(edit router: http.Router<Text>) {
 
 fn close(edit state: State, edit tx: Tx, id: Str) {
   var launch = state.launch(id)
+  if launch.stage is not :open { panic("only an open launch falls due") }
+  if tx.now < launch.terms.closes_at { fail error.unavailable() }  // The clock has been set back.
   launch.stage = :drawing(codec.hex(Random.bytes(32)))
   state.launches.put(id, launch)
   Draws {}.add(edit tx, id, id)

@@ -55,6 +55,7 @@ fn reject(
   database.write(request, caller, (state, tx) => {
     _ = state.open_launch(id, tx.now)
     stored = error.found(state.applications.get((id, household)))
+    if stored.owner != household { panic("an application is saved under its owner's id") }
     var applied = access.read_as_administrator(caller, stored)
     applied.rejection = rejection.reason
     state.applications.put((id, household), Private(household, applied))

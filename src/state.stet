@@ -91,65 +91,100 @@ pub State is saved_state.Stored {
   fn rules(before: State, after: State, edit tx: Tx) {
     // A new table won't compile until it's listed here. Give it rules too.
     State { launches: _, applications: _, placings: _ } = after
-    guard_launches(before, after, edit tx)
-    guard_applications(before, after, edit tx)
-    guard_draws(before, after, edit tx)
+
+    kept_by_administrator = tx.keeps_rule(
+      "only an administrator adds or removes a launch",
+      is_by_administrator(before, after, tx),
+    )
+    proved require kept_by_administrator
+
+    kept_terms_are_fixed =
+      tx.keeps_rule("a launch's terms never change", keeps_terms(before, after))
+    proved require kept_terms_are_fixed
+
+    kept_none_stranded =
+      tx.keeps_rule("a launch with applications isn't removed", strands_nobody(before, after))
+    proved require kept_none_stranded
+
+    kept_in_time = tx.keeps_rule(
+      "applications change only while their launch is open",
+      is_in_time(before, after, tx),
+    )
+    proved require kept_in_time
+
+    kept_by_owner = tx.keeps_rule(
+      "an application is only changed by its household, or rejected",
+      is_by_owner(before, after, tx),
+    )
+    proved require kept_by_owner
+
+    kept_are_offered = tx.keeps_rule(
+      "a standing application asks only for what its launch offers",
+      asks_for_offered(before, after),
+    )
+    proved require kept_are_offered
+
+    tx.guard_rule(
+      "a launch has at most 100,000 applications",
+      is_within_limit(before, after),
+      message: "The launch can't take more applications.",
+    )
+
+    kept_in_order =
+      tx.keeps_rule("a launch is drawn once, after closing", is_in_order(before, after, tx))
+    proved require kept_in_order
+
+    tx.guard_rule(
+      "a draw is published only when every household has its result",
+      is_complete(before, after),
+    )
+
+    tx.guard_rule(
+      "the published totals are those of the saved results",
+      totals_match(before, after),
+    )
+
+    tx.guard_rule(
+      "an applicant's result is saved once, during the draw",
+      keeps_results(before, after),
+    )
+
+    tx.guard_rule(
+      "a result is for a standing application, and for what it asked for",
+      results_fit(before, after),
+    )
   }
 }
 
-fn guard_launches(before: State, after: State, edit tx: Tx) {
-  by_administrator = after.launches.all_changes(before.launches, (_, was, now) => {
+fn is_by_administrator(before: State, after: State, tx: Tx) -> Bool {
+  after.launches.all_changes(before.launches, (_, was, now) => {
     (was is not none and now is not none) or tx.role >= administrator_role
   })
-
-  tx.guard_rule("only an administrator adds or removes a launch", by_administrator)
-
-  terms_are_fixed = after.launches.all_changes(before.launches, (_, was, now) => {
-    was is none or now is none or was?.terms == now?.terms
-  })
-
-  tx.guard_rule("a launch's terms never change", terms_are_fixed)
-
-  none_stranded = after.launches.all_changes(before.launches, (id, _, now) => {
-    now is not none or after.applications.count_under(id) == 0
-  })
-
-  tx.guard_rule("a launch with applications isn't removed", none_stranded)
 }
 
-fn guard_applications(before: State, after: State, edit tx: Tx) {
-  in_time = after.applications.all_changes(before.applications, ((id, _), _, _) => {
+fn keeps_terms(before: State, after: State) -> Bool {
+  after.launches.all_changes(before.launches, (_, was, now) => {
+    was is none or now is none or was?.terms == now?.terms
+  })
+}
+
+fn strands_nobody(before: State, after: State) -> Bool {
+  after.launches.all_changes(before.launches, (id, _, now) => {
+    now is not none or after.applications.count_under(id) == 0
+  })
+}
+
+fn is_in_time(before: State, after: State, tx: Tx) -> Bool {
+  after.applications.all_changes(before.applications, ((id, _), _, _) => {
     before.launches.get(id) is some(launch) and launch.is_open(tx.now)
   })
+}
 
-  tx.guard_rule("applications change only while their launch is open", in_time)
-
-  by_owner = after.applications.all_changes(before.applications, ((_, household), was, now) => {
+fn is_by_owner(before: State, after: State, tx: Tx) -> Bool {
+  after.applications.all_changes(before.applications, ((_, household), was, now) => {
     may_edit = household == tx.user_id or (tx.role >= administrator_role and is_rejection(was, now))
     may_edit and (now is none or now?.owner == household)
   })
-
-  tx.guard_rule("an application is only changed by its household, or rejected", by_owner)
-
-  // The draw would leave out one for another flat type, and then could never be published.
-  are_offered = after.applications.all_changes(before.applications, ((id, _), _, now) => {
-    stored = now else return true
-    applied = stored.read(private_rows.read_as(stored.owner)) else return false
-    not applied.stands()
-      or after.launches.read(id, launch => applied.form.mismatch(launch.terms) is none) == true
-  })
-
-  tx.guard_rule("a standing application asks only for what its launch offers", are_offered)
-
-  within_limit = after.applications.all_changes(before.applications, ((id, _), _, _) => {
-    after.applications.count_under(id) <= 100_000
-  })
-
-  tx.guard_rule(
-    "a launch has at most 100,000 applications",
-    within_limit,
-    message: "The launch can't take more applications.",
-  )
 }
 
 // Whether an edit rejects an application, and leaves what the household declared as it was.
@@ -161,8 +196,24 @@ fn is_rejection(was: Private<Application>?, now: Private<Application>?) -> Bool 
     and old_row.read(reader)?.form == edited.form
 }
 
-fn guard_draws(before: State, after: State, edit tx: Tx) {
-  in_order = after.launches.all_changes(before.launches, (_, was, now) => {
+// The draw would leave out one for another flat type, and then could never be published.
+fn asks_for_offered(before: State, after: State) -> Bool {
+  after.applications.all_changes(before.applications, ((id, _), _, now) => {
+    stored = now else return true
+    applied = stored.read(private_rows.read_as(stored.owner)) else return false
+    not applied.stands()
+      or after.launches.read(id, launch => applied.form.mismatch(launch.terms) is none) == true
+  })
+}
+
+fn is_within_limit(before: State, after: State) -> Bool {
+  after.applications.all_changes(before.applications, ((id, _), _, _) => {
+    after.applications.count_under(id) <= 100_000
+  })
+}
+
+fn is_in_order(before: State, after: State, tx: Tx) -> Bool {
+  after.launches.all_changes(before.launches, (_, was, now) => {
     match (was?.stage, now?.stage) {
       (none, some(:open)) | (some(:open), none) => true
       (some(:open), some(:drawing(_))) => was is some(launch) and not launch.is_open(tx.now)
@@ -170,40 +221,38 @@ fn guard_draws(before: State, after: State, edit tx: Tx) {
       (old_stage, new_stage) => old_stage == new_stage
     }
   })
+}
 
-  tx.guard_rule("a launch is drawn once, after closing", in_order)
-
-  is_complete = after.launches.all_changes(before.launches, (id, _, now) => {
+fn is_complete(before: State, after: State) -> Bool {
+  after.launches.all_changes(before.launches, (id, _, now) => {
     now?.stage is not some(:drawn(_, _))
       or after.placings.count_under(id) == after.applications.count_by(it => it.standing, id)
   })
+}
 
-  tx.guard_rule("a draw is published only when every household has its result", is_complete)
-
-  totals_match = after.launches.all_changes(before.launches, (id, _, now) => {
+fn totals_match(before: State, after: State) -> Bool {
+  after.launches.all_changes(before.launches, (id, _, now) => {
     some(Launch { terms: offered, stage: :drawn(_, tallies) }) = now else return true
     tallies.size == offered.flat_types.size and every flat_type, tally in tallies {
       after.has_totals(id, flat_type, offered.flat_types[flat_type], tally)
     }
   })
+}
 
-  tx.guard_rule("the published totals are those of the saved results", totals_match)
-
-  are_final = after.placings.all_changes(before.placings, ((id, household), was, now) => {
+fn keeps_results(before: State, after: State) -> Bool {
+  after.placings.all_changes(before.placings, ((id, household), was, now) => {
     was is none
       and now?.owner == household
       and after.applications.has((id, household))
       and before.launches.read(id, launch => launch.stage is :drawing(_)) == true
   })
+}
 
-  tx.guard_rule("an applicant's result is saved once, during the draw", are_final)
-
-  // Without this, the count above could be made up with a rejected household's result.
-  all_fit = after.placings.all_changes(before.placings, ((id, household), _, now) => {
+// Without this, the count above could be made up with a rejected household's result.
+fn results_fit(before: State, after: State) -> Bool {
+  after.placings.all_changes(before.placings, ((id, household), _, now) => {
     now is some(stored) and after.fits_application(id, household, stored)
   })
-
-  tx.guard_rule("a result is for a standing application, and for what it asked for", all_fit)
 }
 
 // Whether the application stands, and asked for this flat type, and for this quota if there is one.
