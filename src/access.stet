@@ -28,16 +28,42 @@ pub fn own_placing(state: State, caller: SignedIn<Text>, launch_id: Str) -> Plac
 
 // A draw's job gets what each standing application asks for, and not who is in it.
 pub fn entries_to_draw(state: State, job: Job<Text>) -> List<Entry> {
+  claim result.all_distinct(entry => entry.household)
+  claim every entry in result {
+    state.applications.row((job.value, entry.household)) is some(stored)
+      and is_entry_of(entry, read_any(stored))
+  }
+
+  claim every (id, household), stored in state.applications.contents() {
+    if id == job.value and read_any(stored).stands() {
+      result.any(entry => entry.household == household)
+    }
+  }
+
   var entries = List<Entry>()
   for row in state.applications.all().under(job.value) {
+    invariant entries.all_distinct(entry => entry.household)
+    invariant every entry in entries { not _rest.rows_left().has((job.value, entry.household)) }
+    invariant every (id, household), stored in state.applications.contents() {
+      if id == job.value and read_any(stored).stands() {
+        _rest.rows_left().has((id, household)) or entries.any(entry => entry.household == household)
+      }
+    }
+
     stored = row.value()
     applied = read_any(stored)
     if not applied.stands() { continue }
     Form { flat_type, quotas, .. } = applied.form
-    entries.push(Entry { household: stored.owner, flat_type, quotas })
+    entries.push(Entry { household: row.key().1, flat_type, quotas })
   }
 
   entries
+}
+
+spec fn is_entry_of(entry: Entry, applied: Application) -> Bool {
+  applied.stands()
+    and entry.flat_type == applied.form.flat_type
+    and entry.quotas == applied.form.quotas
 }
 
 fn read_any<T: Copy>(stored: Private<T>) -> T {

@@ -12,7 +12,7 @@ import server/private_rows { Private }
 import server/rules
 import server/saved_state { Tx }
 import ./access
-import ./draw { Tally }
+import ./draw { Placing, Tally }
 import ./state { database, State }
 
 // Each job holds a launch's id.
@@ -48,24 +48,55 @@ fn close(edit state: State, edit tx: Tx, id: Str) {
 }
 
 fn save_placings(job: Job<Text>) -> List<Tally> {
+  // What's drawn is this launch's terms, seed and standing applications, from one saved state.
+  claim before draw.draw_launch(offered, seed, entries) {
+    any access.entries_to_draw(saved, given) returned found {
+      given.value == job.value
+        and entries == found
+        and saved.launches.row(job.value) is some(launch)
+        and launch.terms == offered
+        and launch.stage is :drawing(chosen)
+        and chosen == seed
+    }
+  }
+
+  // Only that draw's placings are saved, and its totals are what's published.
+  claim before save_placing(_, id, household, placing) {
+    id == job.value
+      and any draw.draw_launch(_, _, _) returned drawn { drawn.placings.has((household, placing)) }
+  }
+
+  claim if succeeds {
+    any draw.draw_launch(_, _, _) returned drawn { result == drawn.tallies }
+  }
+
   (id, saved) = (job.value, database.state())
   launch = saved.launch(id)
   :drawing(seed) = launch.stage else panic("a launch is being drawn until its job is done")
   entries = cores.compute(() => access.entries_to_draw(saved, job)) else fail error.unavailable()
   drawn = cores.compute(() => Frozen.of(draw.draw_launch(launch.terms, seed, entries)))
     else fail error.unavailable()
-  for batch in drawn.placings.chunks(batch_size) {
+  for first in 0..drawn.placings.size by batch_size {
+    batch = drawn.placings[first..].first_items(batch_size)
     database.change(rules.no_caller(), (state, _) => {
-      for (household, placing) in batch {
-        state.placings.put((id, household), Private(household, placing))
-      }
+      for (household, placing) in batch { save_placing(edit state, id, household, placing) }
     })
   }
 
   drawn.tallies
 }
 
+fn save_placing(edit state: State, id: Str, household: Str, placing: Placing) {
+  claim state.placings.row((id, household)) == Private(household, placing)
+
+  state.placings.put((id, household), Private(household, placing))
+}
+
 fn publish(edit state: State, edit _tx: Tx, id: Text, tallies: List<Tally>) {
+  claim if succeeds {
+    state.launches.row(id)?.stage is some(:drawn(_, published)) and published == tallies
+  }
+
   var launch = state.launch(id)
   :drawing(seed) = launch.stage else panic("a launch is being drawn until its job is done")
   launch.stage = :drawn(seed, tallies)
