@@ -1,7 +1,10 @@
+import arrays
 import ./allocation { Outcome }
+import ./brute_force { can_all_sit }
+import ./draw { Entry }
 import ./seating { Seat }
 import ./shares { Places }
-import ./terms { Quota }
+import ./terms { Quota, Terms }
 
 // Explains a result where the young and the near have two places each, and seniors have none.
 fn told(
@@ -52,4 +55,177 @@ test "nobody is said to have filled places that didn't exist" {
     == "{opening} You have no place, and are number 2 on the waiting list. "
       + "Your quotas (seniors) had no places once their shares were rounded. "
       + "The quotas used every flat, so there was no general pool."
+}
+
+// ## Drawn results
+//
+// These check each sentence against the other households' placings, and not against the totals or
+// the first seats that it was written from.
+
+type FewFlats = Int where 1 <= it <= 6
+type SmallPercent = Int where 1 <= it <= 33
+type Wishes = List<[Bool; 3]> where it.size <= 9
+
+const quota_names: List<Text> = ["young", "near", "seniors"]
+
+// A flat type's queue, from the front, and what the draw gave each of its beginnings.
+data Drawn {
+  flats: Int,
+  reserved: List<Size>,
+  wishes: List<List<Size>>,
+  turns: List<List<Outcome>>,
+}
+
+fn Drawn.outcomes(self) -> List<Outcome> { @turns.last() else [] }
+fn Drawn.seated(self) -> Int { @outcomes().count(outcome => outcome is :reserved(_)) }
+
+// Returns the draw, and each household's explanation.
+fn drawn_from(
+  flats: FewFlats,
+  percents: [SmallPercent; 3],
+  wishes: [[Bool; 3]],
+) -> (Drawn, List<Text>) {
+  quotas = List.filled_by(3, at => Quota {
+    name: quota_names[at],
+    percent: terms.Hundredths.units(percents[at] * 100),
+  })
+
+  kind = FlatType { name: "4-room", flats, quotas }
+  offered = Terms { name: "March", closes_at: Moment.epoch(), flat_types: [kind] }
+
+  // The wishes are handed out in the queue's order, which depends only on the seed and the ids.
+  unsorted =
+    List.filled_by(wishes.size, at => Entry { household: "{at}", flat_type: "4-room", quotas: [] })
+  queue = draw.draw_launch(offered, "seed", unsorted).placings
+  all_quotas: List<Size> = [0, 1, 2]
+  wanted = wishes.map(qualifies => all_quotas.filter(quota => qualifies[quota]))
+  entries = List.filled_by(wishes.size, at => {
+    Entry {
+      household: queue[at].0,
+      flat_type: "4-room",
+      quotas: wanted[at].map(quota => quota_names[quota]),
+    }
+  })
+
+  turns = List.filled_by(entries.size, at => {
+    draw.draw_launch(offered, "seed", entries[..at + 1]).placings
+      .map(((_, placing)) => placing.outcome)
+  })
+
+  whole = draw.draw_launch(offered, "seed", entries)
+  explanations = whole.placings.map(((_, placing)) => explain(kind, whole.tallies[0], placing))
+  (Drawn { flats, reserved: shares.places_of(kind).reserved, wishes: wanted, turns }, explanations)
+}
+
+// What may truthfully be said of a reserved place.
+fn Drawn.truth_of_seat(self, me: Size, quota: Size) -> List<Text> {
+  expect @wishes[me].has(quota)
+  place: Text = "You have a place in the {quota_names[quota]} quota"
+  :reserved(first) = @turns[me][me] else panic("a seat is given at its household's turn")
+  if first == quota { return [place] }
+
+  // Each move seated a newcomer, all of whose quotas were full.
+  for later in me + 1..@turns.size {
+    if @turns[later][me] == @turns[later - 1][me] { continue }
+    expect @turns[later][later] is :reserved(_)
+    expect @wishes[later].all(wanted => {
+      @turns[later - 1].count(outcome => outcome == :reserved(wanted)) == @reserved[wanted]
+    })
+  }
+
+  [
+    place,
+    "You were first seated in the {quota_names[first]} quota, and were moved so that another household could be seated too",
+  ]
+}
+
+// What may truthfully be said of why it has no reserved place.
+fn Drawn.truth_of_quotas(self, me: Size) -> Text {
+  mine = @wishes[me]
+  names = mine.map(quota => quota_names[quota]).join(", ")
+  if mine.is_empty() { return "You applied under no quota" }
+  if mine.sum(quota => @reserved[quota]) == 0 {
+    return "Your quotas ({names}) had no places once their shares were rounded"
+  }
+
+  ahead = @outcomes()[..me]
+  expect mine.all(quota => ahead.count(outcome => outcome == :reserved(quota)) == @reserved[quota])
+  var seated = List<List<Size>>()
+  for other, outcome in ahead {
+    if outcome is :reserved(_) { seated.push(@wishes[other]) }
+  }
+
+  expect not can_all_sit(@reserved, seated + [mine])
+  "Households ahead of you filled your quotas ({names}), and no reshuffling could make room"
+}
+
+fn Drawn.truth_of_pool(self) -> Text {
+  (pool, unused) = (@flats - @seated(), @reserved.sum() - @seated())
+  size: Text = if pool == 1 {
+    "The general pool had 1 place"
+  } else {
+    "The general pool had {pool} places"
+  }
+
+  if unused == 0 { size } else { "{size}, including {unused} that the quotas couldn't use" }
+}
+
+fn Drawn.truth(self, me: Size) -> List<Text> {
+  outcomes = @outcomes()
+  var said: List<Text> = ["You drew number {me + 1} of {outcomes.size} for 4-room flats"]
+  match outcomes[me] {
+    :reserved(quota) => said.append(@truth_of_seat(me, quota))
+    :general => {
+      said.push("You have a place in the general pool")
+      said.push(@truth_of_quotas(me))
+      said.push(@truth_of_pool())
+    }
+    :waiting(_) => {
+      number = outcomes[..me + 1].count(outcome => outcome is :waiting(_))
+      said.push("You have no place, and are number {number} on the waiting list")
+      said.push(@truth_of_quotas(me))
+      if @seated() == @flats {
+        said.push("The quotas used every flat, so there was no general pool")
+      } else {
+        expect outcomes[..me].count(outcome => outcome is :general) == @flats - @seated()
+        said.push(@truth_of_pool())
+        said.push("Households ahead of you filled it")
+      }
+    }
+  }
+
+  said
+}
+
+fn expect_truth(flats: FewFlats, percents: [SmallPercent; 3], wishes: [[Bool; 3]]) -> List<Text> {
+  (drawn, explanations) = drawn_from(flats, percents, wishes)
+  for me, explanation in explanations { expect explanation == "{drawn.truth(me).join(". ")}." }
+  explanations
+}
+
+test "all that a drawn household is told is true" (
+  flats: FewFlats,
+  percents: [SmallPercent; 3],
+  wishes: Wishes,
+) {
+  _ = expect_truth(flats, percents, wishes)
+}
+
+test "it's true in every queue of four, and those use every sentence" {
+  set_time_limit(120s)
+  var all_told = ""
+  for queue in 0..4_096 {
+    wishes = [0, 3, 6, 9].map(shift => arrays.map([1, 2, 4], bit => ((queue >> shift) & bit) != 0))
+
+    // The first has one place in each quota and no others. The second has none for seniors.
+    all_told.add(expect_truth(3, [33, 33, 33], wishes).join(""))
+    all_told.add(expect_truth(3, [33, 33, 1], wishes).join(""))
+  }
+
+  for words in [
+    "were moved", "no quota", "were rounded", "no reshuffling", "couldn't use", "used every flat",
+    "filled it",
+  ] {
+    expect all_told.contains(words)
+  }
 }

@@ -1,3 +1,5 @@
+import ./brute_force { can_all_sit }
+
 test "an earlier household shifts when that admits another" {
   expect seat_queue([1, 1], [[0, 1], [0]]) == Seating { seats: [1, 0], first_seats: [0, 0] }
 }
@@ -22,17 +24,6 @@ test "no households, no quotas and no places" {
   expect seat_queue([3], []).seats.is_empty()
   expect seat_queue([], [[]]).seats == [none]
   expect seat_queue([0, 1], [[0], [], [1, 0]]).seats == [none, none, 1]
-}
-
-// Tries every way to seat all of these households at once.
-fn can_all_sit(places: [Size], households: [List<Size>]) -> Bool {
-  first = households.first() else return true
-  first.any(quota => {
-    if places[quota] == 0 { return false }
-    var left = copy places
-    left[quota] -= 1
-    can_all_sit(left, households[1..])
-  })
 }
 
 type FewPlaces = Int where 0 <= it <= 2
