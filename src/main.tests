@@ -195,33 +195,6 @@ test "nobody applies, amends or withdraws after closing" with scenarios {
   })
 }
 
-// Listing one of Ann's people has to be refused, so that route does tell (see NOTES.md).
-test "nobody can tell that Ann has applied, except by listing her" with scenarios {
-  two_worlds.run(
-    with_server,
-    worlds => {
-      (path, ann, bo) = (launch(log_in("officer")), sign_up("ann"), sign_up("bo"))
-      _ = worlds.secretly(owner: ann, outsiders: [bo, anonymous()], () => apply(ann, path, form([
-        1,
-      ])))
-    },
-    except: ["PUT /launches/:id/application"],
-  )
-}
-
-test "nobody can tell what Ann has applied for, even by listing her" with scenarios {
-  two_worlds.run(with_server, worlds => {
-    (path, ann, bo) = (launch(log_in("officer")), sign_up("ann"), sign_up("bo"))
-    _ = worlds.secretly_either(
-      owner: ann,
-      outsiders: [bo, anonymous()],
-      () => apply(ann, path, form([1], ["seniors"])),
-      () => apply(ann, path, form([1], [], "5-room", "Lim")),
-    )
-    expect apply(bo, path, form([1])).status() == 409
-  })
-}
-
 test "an account can't try many identity numbers" with scenarios {
   with_server(() => {
     (path, bo) = (launch(log_in("officer")), sign_up("bo"))
@@ -273,6 +246,10 @@ fn reject(officer: TestClient, path: Str, household: Str) -> Reply {
   officer.post("{path}/applications/{household}/rejection", `{"reason":"Not your number."}`)
 }
 
+fn reject_only_application(officer: TestClient, path: Str) -> Reply {
+  reject(officer, path, officer.get("{path}/applications").text_at("items.0.household"))
+}
+
 // ## The draw
 
 fn await_draw(path: Str) -> Reply {
@@ -285,7 +262,7 @@ test "a launch is drawn at closing, without the withdrawn or the rejected" with 
     (officer, bo, cy) = (log_in("officer"), sign_up("bo"), sign_up("cy"))
     path = launch(officer)
     _ = apply(bo, path, form([2], ["seniors"]))
-    _ = reject(officer, path, officer.get("{path}/applications").text_at("items.0.household"))
+    _ = reject_only_application(officer, path)
     _ = apply(cy, path, form([3], ["seniors"]))
     _ = cy.delete("{path}/application")
     _ = apply(sign_up("ann"), path, form([1], ["first-time"]))
@@ -342,6 +319,146 @@ test "each household gets its own position and an explanation" with scenarios {
       expect reply.text_at("explanation").starts_with("You drew number {at + 1} of 5 for 4-room")
       expect queue.json_at("items.{at}") == reply.body
     }
+  })
+}
+
+// ## Privacy
+
+// Bo sends applications that list none of Ann's people, and that are accepted, refused as invalid,
+// or refused for listing Cy. Then he looks at ids that were made after the secret.
+fn apply_without_listing_ann(bo: TestClient, path: Str) {
+  expect apply(sign_up("cy"), path, form([7])).status() == 200
+  for (flat_type, quotas) in [
+    ("4-room", List<Text>()),
+    ("4-room", ["seniors"]),
+    ("4-room", ["first-time", "near parents", "seniors"]),
+    ("5-room", []),
+  ] {
+    expect apply(bo, path, form([8], quotas, flat_type)).status() == 200
+    expect apply(bo, path, form([8, 7], quotas, flat_type)).status() == 409
+    expect bo.delete("{path}/application").status() == 204
+  }
+
+  expect apply(bo, path, form([8], [], "6-room")).status() == 400
+  expect apply(bo, path, form([8], ["singles"])).status() == 400
+  expect apply(bo, path, form([8])).status() == 200
+  expect bo.get(launch(log_in("officer"))).status() == 200
+}
+
+// Listing one of Ann's people has to be refused (see NOTES.md), and the applications that
+// `two_worlds` makes up all copy hers. So this scene sends its own, and the next excepts nothing.
+test "nobody can tell that Ann has applied, except by listing her" with scenarios {
+  two_worlds.run(
+    with_server,
+    worlds => {
+      (path, ann, bo) = (launch(log_in("officer")), sign_up("ann"), sign_up("bo"))
+      body = form([1], ["seniors"])
+      _ = worlds.secretly(owner: ann, outsiders: [bo, anonymous()], () => apply(ann, path, body))
+      apply_without_listing_ann(bo, path)
+    },
+    except: ["PUT /launches/:id/application"],
+  )
+}
+
+test "listing Ann doesn't tell whether she has an application of her own" with scenarios {
+  two_worlds.run(with_server, worlds => {
+    (path, ann, bo, di) = (launch(log_in("officer")), sign_up("ann"), sign_up("bo"), sign_up("di"))
+    _ = worlds.secretly_either(
+      owner: ann,
+      outsiders: [bo, anonymous()],
+      () => {
+        expect apply(di, path, form([2])).status() == 200
+        apply(ann, path, form([1], ["seniors"]))
+      },
+      () => apply(di, path, form([2, 1])),
+    )
+    expect apply(bo, path, form([1])).status() == 409
+    expect apply(bo, path, form([8])).status() == 200
+  })
+}
+
+test "nobody can tell what Ann has applied for, even by listing her" with scenarios {
+  two_worlds.run(with_server, worlds => {
+    (path, ann, bo) = (launch(log_in("officer")), sign_up("ann"), sign_up("bo"))
+    _ = worlds.secretly_either(
+      owner: ann,
+      outsiders: [bo, anonymous()],
+      () => apply(ann, path, form([1], ["seniors"])),
+      () => apply(ann, path, form([1], [], "5-room", "Lim")),
+    )
+    expect apply(bo, path, form([1])).status() == 409
+  })
+}
+
+// A rejection frees her people, so listing her tells here too.
+test "nobody can tell that Ann was rejected, except by listing her" with scenarios {
+  two_worlds.run(
+    with_server,
+    worlds => {
+      (officer, ann, bo) = (log_in("officer"), sign_up("ann"), sign_up("bo"))
+      path = launch(officer)
+      expect apply(ann, path, form([1], ["seniors"])).status() == 200
+      _ = worlds.secretly(
+        owner: ann,
+        outsiders: [bo, anonymous()],
+        () => reject_only_application(officer, path),
+      )
+      apply_without_listing_ann(bo, path)
+    },
+    except: ["PUT /launches/:id/application"],
+  )
+}
+
+test "a rejected application looks like none at all, before the draw and after it" with scenarios {
+  is_drawn = each(false, true)
+  two_worlds.run(with_server, worlds => {
+    (officer, ann, bo) = (log_in("officer"), sign_up("ann"), sign_up("bo"))
+    path = launch(officer)
+    _ = worlds.secretly(owner: ann, outsiders: [bo, anonymous()], () => {
+      expect apply(ann, path, form([1], ["seniors"])).status() == 200
+      reject_only_application(officer, path)
+    })
+
+    apply_without_listing_ann(bo, path)
+    expect apply(bo, path, form([1], ["seniors"])).status() == 200
+    if is_drawn {
+      move_clock(day)
+      _ = await_draw(path)
+      expect bo.get("{path}/result").text_at("quota") == "seniors"
+      expect bo.delete("{path}/application").text_at("error") == "closed"
+    }
+  })
+}
+
+// The totals are public, so Di gets whichever result Ann doesn't. That of the one who isn't a
+// senior is a general place if there are three flats, and none if there's one, when Bo is in
+// another queue.
+test "nobody can tell Ann's result" with scenarios {
+  (flats, flat_type_of_bo, other_outcome) = each((3, "4-room", "general"), (1, "5-room", "waiting"))
+  offered = march.replace(`"flats":4`, `"flats":` + "{flats}").replace("20.5", "45")
+  two_worlds.run(with_server, worlds => {
+    (ann, bo, di) = (sign_up("ann"), sign_up("bo"), sign_up("di"))
+    path = launch(log_in("officer"), offered)
+    expect apply(bo, path, form([8], [], flat_type_of_bo)).status() == 200
+    _ = worlds.secretly_either(
+      owner: ann,
+      outsiders: [bo, anonymous()],
+      () => {
+        _ = apply(di, path, form([2]))
+        apply(ann, path, form([1], ["seniors"]))
+      },
+      () => {
+        _ = apply(di, path, form([2], ["seniors"]))
+        apply(ann, path, form([1]))
+      },
+    )
+
+    move_clock(day)
+    _ = await_draw(path)
+    outcomes = [ann, di].map(household => household.get("{path}/result").text_at("outcome"))
+    expect outcomes.has("reserved") and outcomes.has(other_outcome)
+    expect bo.get("{path}/result").text_at("outcome") == "general"
+    expect bo.delete("{path}/application").text_at("error") == "closed"
   })
 }
 
