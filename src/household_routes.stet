@@ -6,7 +6,7 @@ import server/rate
 import server/verbs { Verbs }
 import ./access
 import ./application { Application, ApplicationView, Form }
-import ./state { database }
+import ./state { database, State }
 
 pub fn add_routes(edit router: http.Router<Text>) {
   router.write("PUT /launches/:id/application", apply)
@@ -40,7 +40,11 @@ fn apply(caller: SignedIn<Text>, request: Request, id: Str, form: Form) -> Respo
 }
 
 fn show(caller: SignedIn<Text>, id: Str) -> ApplicationView {
-  access.own_application(database.state(), caller, id).view()
+  own_view(database.state(), caller, id)
+}
+
+pub fn own_view(state: State, caller: SignedIn<Text>, id: Str) -> ApplicationView {
+  access.own_application(state, caller, id).view()
 }
 
 fn withdraw(caller: SignedIn<Text>, request: Request, id: Str) -> Response {

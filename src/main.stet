@@ -24,6 +24,7 @@ import ./accounts
 import ./closing
 import ./household_routes
 import ./launch_routes
+import ./privacy
 import ./result_routes
 import ./review_routes
 import ./state { administrator_role, database }

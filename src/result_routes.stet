@@ -7,7 +7,7 @@ import ./access
 import ./draw { Placing, Tally }
 import ./explanation
 import ./paging { Listing, Wanted }
-import ./state { database, DrawnLaunch }
+import ./state { database, DrawnLaunch, State }
 import ./terms { FlatType }
 
 pub fn add_routes(edit router: http.Router<Text>) {
@@ -18,9 +18,9 @@ pub fn add_routes(edit router: http.Router<Text>) {
 
 // ## The totals, for anyone
 
-data DrawView is Json { seed: Text, flat_types: List<TallyView> }
+pub data DrawView is Json { seed: Text, flat_types: List<TallyView> }
 
-data TallyView {
+pub data TallyView {
   name: Text,
   applicants: Int,
   quotas: List<QuotaTally>,
@@ -29,10 +29,12 @@ data TallyView {
   general_filled: Int,
 }
 
-data QuotaTally { name: Text, places: Int, filled: Int }
+pub data QuotaTally { name: Text, places: Int, filled: Int }
 
-fn show_totals(_: Anyone, id: Str) -> DrawView {
-  drawn = database.state().drawn_launch(id)
+fn show_totals(_: Anyone, id: Str) -> DrawView { totals(database.state(), id) }
+
+pub fn totals(state: State, id: Str) -> DrawView {
+  drawn = state.drawn_launch(id)
   flat_types =
     List.filled_by(drawn.tallies.size, at => tally_view(drawn.flat_types[at], drawn.tallies[at]))
   DrawView { seed: drawn.seed, flat_types }
@@ -59,9 +61,9 @@ fn tally_view(kind: FlatType, tally: Tally) -> TallyView {
 
 // ## Each household's result, for it and for administrators
 
-type Award = reserved | general | waiting
+pub type Award = reserved | general | waiting
 
-data ResultView is Json {
+pub data ResultView is Json {
   household: Text,
   flat_type: Text,
   position: Int,
@@ -72,7 +74,10 @@ data ResultView is Json {
 }
 
 fn show_own_result(caller: SignedIn<Text>, id: Str) -> ResultView {
-  state = database.state()
+  own_result(database.state(), caller, id)
+}
+
+pub fn own_result(state: State, caller: SignedIn<Text>, id: Str) -> ResultView {
   drawn = state.drawn_launch(id)
   if not access.own_application(state, caller, id).stands() {
     fail error.conflict("Your application was rejected, and shows the reason.", code: "rejected")
