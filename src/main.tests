@@ -10,6 +10,7 @@ import server/scenarios {
   power_loss, start, wait,
 }
 import server/two_worlds
+import ./brute_force { can_all_sit }
 import ./nric
 
 fn with_server(scenario: fn()) {
@@ -322,6 +323,143 @@ test "each household gets its own position and an explanation" with scenarios {
   })
 }
 
+// ## A model
+
+type Who = Int where 0 <= it < 6
+type Person = Int where 0 <= it < 12
+
+// `quotas` is for a 4-room flat, and none asks for a 5-room one.
+data Wish { partner: Person?, quotas: [Bool; 3]? }
+type Step = apply(Who, Wish) | withdraw(Who) | reject(Who) | crash
+type Steps = List<Step> where it.size <= 8
+
+const march_quotas: List<Text> = ["first-time", "near parents", "seniors"]
+
+fn Wish.people(self, who: Int) -> List<Int> {
+  if @partner is some(other) and other != who { [who, other] } else { [who] }
+}
+
+fn Wish.flat_type(self) -> Text {
+  if @quotas is none { "5-room" } else { "4-room" }
+}
+
+fn Wish.wanted(self) -> List<Size> {
+  all: List<Size> = [0, 1, 2]
+  all.filter(quota => @quotas is some(qualifies) and qualifies[quota])
+}
+
+// A household's client, its id, and what the server should hold for it.
+data Modeled { client: TestClient, id: Text, wish: Wish? = none, is_rejected: Bool = false }
+
+fn Modeled.standing(self) -> Wish? {
+  if @is_rejected { none } else { @wish }
+}
+
+fn take_step(edit model: List<Modeled>, officer: TestClient, path: Str, step: Step) {
+  match step {
+    :apply(who, wish) => {
+      people = wish.people(who)
+      is_taken = any other, household in model {
+        other != who
+          and household.standing() is some(held)
+          and held.people(other).any(person => people.has(person))
+      }
+
+      body = form(people, wish.wanted().map(quota => march_quotas[quota]), wish.flat_type())
+      expect apply(model[who].client, path, body).status() == if is_taken { 409 } else { 200 }
+      if not is_taken {
+        model[who] = Modeled { ..model[who], wish, is_rejected: false }
+      }
+    }
+    :withdraw(who) => {
+      expect model[who].client.delete("{path}/application").status()
+        == if model[who].wish is none { 404 } else { 204 }
+      model[who] = Modeled { ..model[who], wish: none, is_rejected: false }
+    }
+    :reject(who) => {
+      expect reject(officer, path, model[who].id).status()
+        == if model[who].wish is none { 404 } else { 204 }
+      model[who].is_rejected = model[who].wish is not none
+    }
+    :crash => {
+      kill()
+      start([])
+    }
+  }
+}
+
+// Checks a flat type's results and totals against the rules in NOTES.md. `places` is by quota.
+fn expect_queue(model: [Modeled], path: Str, at: Int, flat_type: Str, flats: Int, places: [Size]) {
+  totals = await_draw(path)
+  queue = model
+    .filter(household => household.standing()?.flat_type() == flat_type)
+    .sorted_by(household => sha256.sha256("{totals.text_at("seed")}:{household.id}"))
+  wishes = queue.filter_map(household => household.wish?.wanted())
+  var seated = List<List<Size>>(), is_seated = List<Bool>()
+  for wanted in wishes {
+    fits = can_all_sit(places, seated + [wanted])
+    is_seated.push(fits)
+    if fits { seated.push(wanted) }
+  }
+
+  pool = flats - seated.size
+  var unseated = 0, filled = List.filled(places.size, 0)
+  for ahead, household in queue {
+    reply = household.client.get("{path}/result")
+    expect reply.text_at("household") == household.id and reply.text_at("flat_type") == flat_type
+    expect reply.int_at("position") == ahead + 1
+    if is_seated[ahead] {
+      quota = march_quotas.find(reply.text_at("quota")) else panic("there's no such quota")
+      expect reply.text_at("outcome") == "reserved" and wishes[ahead].has(quota)
+      filled[quota] += 1
+    } else {
+      unseated += 1
+      expect reply.text_at("outcome") == if unseated <= pool { "general" } else { "waiting" }
+      if unseated > pool { expect reply.int_at("waiting_number") == unseated - pool }
+    }
+  }
+
+  for quota, count in filled {
+    expect count <= places[quota]
+      and totals.int_at("flat_types.{at}.quotas.{quota}.filled") == count
+    expect totals.int_at("flat_types.{at}.quotas.{quota}.places") == places[quota]
+  }
+
+  published = ["applicants", "released", "general_pool", "general_filled"].map(
+    name => totals.int_at("flat_types.{at}.{name}")
+  )
+  expect published == [queue.size, places.sum() - seated.size, pool, min(unseated, pool)]
+}
+
+test "the server's applications, results and totals agree with a plain model" (
+  first_wishes: [Wish; 6],
+  steps: Steps,
+) with scenarios {
+  set_time_limit(120s)
+  with_server(() => {
+    officer = log_in("officer")
+    path = launch(officer)
+    var model = ["ann", "bo", "cy", "di", "ed", "flo"].map(name => {
+      joined = anonymous().post("/join", "name={name}&password={name}+password", :form)
+      Modeled { client: as_user(name).with_login(joined), id: joined.text_at("id") }
+    })
+
+    for who in 0..6 {
+      take_step(edit model, officer, path, :apply(who, first_wishes[who]))
+    }
+
+    for step in steps { take_step(edit model, officer, path, step) }
+
+    move_clock(day)
+    expect_queue(model, path, 0, "4-room", 4, [1, 1, 1])
+    expect_queue(model, path, 1, "5-room", 1, [])
+    for household in model.filter(household => household.standing() is none) {
+      expect household.client.get("{path}/result").status()
+        == if household.is_rejected { 409 } else { 404 }
+    }
+  })
+}
+
 // ## Privacy
 
 // Bo sends applications that list none of Ann's people, and that are accepted, refused as invalid,
@@ -518,7 +656,7 @@ test "an application that races with closing is either drawn or refused" with sc
 fn set_up_customer(name: Str) -> Customer {
   (owner, spare, officer) = (sign_up(name), log_in(name), log_in("officer"))
   open = launch(officer.with_header("idempotency-key", "shared"))
-  drawn = launch(officer, closing_in(2s))
+  drawn = launch(officer, closing_in(2s).replace(`{"name":"near parents","percent":30},`, ""))
   person = Int(name[0])
   for path in [drawn, open] {
     body = form([person, person + 1_000], ["first-time", "seniors"], name: name)
