@@ -39,6 +39,15 @@ pub fn add_jobs(edit router: http.Router<Text>) {
 }
 
 fn close(edit state: State, edit tx: Tx, id: Str) {
+  // The seed is drawn now, so nobody could have known it while they could still apply.
+  claim if succeeds {
+    any Random.bytes(size) returned bytes {
+      size == 32
+        and state.launches.row(id)?.stage is some(:drawing(seed))
+        and seed == codec.hex(bytes)
+    }
+  }
+
   var launch = state.launch(id)
   if launch.stage is not :open { panic("only an open launch falls due") }
   if tx.now < launch.terms.closes_at { fail error.unavailable() }  // The clock has been set back.

@@ -408,6 +408,8 @@ fn expect_queue(model: [Modeled], path: Str, at: Int, flat_type: Str, flats: Int
     reply = household.client.get("{path}/result")
     expect reply.text_at("household") == household.id and reply.text_at("flat_type") == flat_type
     expect reply.int_at("position") == ahead + 1
+    expect reply.text_at("explanation")
+      .starts_with("You drew number {ahead + 1} of {queue.size} for {flat_type} flats.")
     if is_seated[ahead] {
       quota = march_quotas.find(reply.text_at("quota")) else panic("there's no such quota")
       expect reply.text_at("outcome") == "reserved" and wishes[ahead].has(quota)
@@ -423,6 +425,7 @@ fn expect_queue(model: [Modeled], path: Str, at: Int, flat_type: Str, flats: Int
     expect count <= places[quota]
       and totals.int_at("flat_types.{at}.quotas.{quota}.filled") == count
     expect totals.int_at("flat_types.{at}.quotas.{quota}.places") == places[quota]
+    expect anonymous().get(path).int_at("flat_types.{at}.quotas.{quota}.places") == places[quota]
   }
 
   published = ["applicants", "released", "general_pool", "general_filled"].map(
@@ -436,9 +439,13 @@ test "the server's applications, results and totals agree with a plain model" (
   steps: Steps,
 ) with scenarios {
   set_time_limit(120s)
+
+  // The second gives each quota a different number of places, so that a mix-up would show.
+  (offered, places) =
+    each((march, [1, 1, 1]), (march.replace(":25", ":50").replace("20.5", "1"), [2, 1, 0]))
   with_server(() => {
     officer = log_in("officer")
-    path = launch(officer)
+    path = launch(officer, offered)
     var model = ["ann", "bo", "cy", "di", "ed", "flo"].map(name => {
       joined = anonymous().post("/join", "name={name}&password={name}+password", :form)
       Modeled { client: as_user(name).with_login(joined), id: joined.text_at("id") }
@@ -451,7 +458,7 @@ test "the server's applications, results and totals agree with a plain model" (
     for step in steps { take_step(edit model, officer, path, step) }
 
     move_clock(day)
-    expect_queue(model, path, 0, "4-room", 4, [1, 1, 1])
+    expect_queue(model, path, 0, "4-room", 4, places.map(count => Size(count)))
     expect_queue(model, path, 1, "5-room", 1, [])
     for household in model.filter(household => household.standing() is none) {
       expect household.client.get("{path}/result").status()
@@ -656,7 +663,7 @@ test "an application that races with closing is either drawn or refused" with sc
 fn set_up_customer(name: Str) -> Customer {
   (owner, spare, officer) = (sign_up(name), log_in(name), log_in("officer"))
   open = launch(officer.with_header("idempotency-key", "shared"))
-  drawn = launch(officer, closing_in(2s).replace(`{"name":"near parents","percent":30},`, ""))
+  drawn = launch(officer, closing_in(2s))
   person = Int(name[0])
   for path in [drawn, open] {
     body = form([person, person + 1_000], ["first-time", "seniors"], name: name)
