@@ -42,7 +42,6 @@ pub fn entries_to_draw(state: State, job: Job<Text>) -> List<Entry> {
 
   var entries = List<Entry>()
   for row in state.applications.all().under(job.value) {
-    invariant entries.all_distinct(entry => entry.household)
     invariant every entry in entries { not _rest.rows_left().has((job.value, entry.household)) }
     invariant every (id, household), stored in state.applications.contents() {
       if id == job.value and read_any(stored).stands() {

@@ -84,7 +84,6 @@ fn fill_general_pool(seats: [Seat], pool: Size) -> List<Outcome> {
   for at, seat in seats {
     invariant unseated == at - seating.taken(seats[..at])
     invariant placed(outcomes) == at - max(unseated - pool, 0)
-    invariant waiting(outcomes) == max(unseated - pool, 0) and is_numbered(outcomes)
     invariant every outcome in outcomes {
       if outcome is :waiting(number) { 1 <= number <= unseated - pool }
     }

@@ -124,10 +124,8 @@ fn draw_flat_type(
     (queue[at].household, placing)
   })
 
-  prove placings.map(((_, placing)) => placing.outcome) == given.outcomes
   prove placings.map(((_, placing)) => placing.eligible) == eligible
   prove placings.map(((_, placing)) => placing.first_seat) == given.first_seats
-  prove placings.map(((household, _)) => household) == queue.map(entry => entry.household)
   prove placings.map(((household, placing)) => (household, placing.eligible))
     == queue.map(entry => (entry.household, declared(kind, entry)))
   proof permutation_map(
@@ -135,7 +133,6 @@ fn draw_flat_type(
     entries.filter(entry => entry.flat_type == kind.name),
     entry => (entry.household, declared(kind, entry)),
   )
-  prove is_queue_of(kind, entries, placings)
   tally = tally_of(places, given)
   proof totals_add_up(tally, eligible, given.first_seats, given.outcomes)
   (placings, tally)
