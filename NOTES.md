@@ -9,7 +9,8 @@
   after winning a place.
 - **May an applicant learn that someone has applied?** Refusing a person's second application tells
   whoever sent it that one of its people is in another. It doesn't say whose, or anything about it,
-  and an account's attempts are limited, though anyone can make more accounts.
+  and an account's attempts are limited, though anyone can make more accounts. Trying
+  again later shows whether that person has been freed, but not whether it was by a rejection.
 - **Are reserved places given before general ones?** Here they are, so a household at the front of
   the queue uses a reserved place even if a general one would have reached it. A quota is thus a
   minimum for its group, and not an extra on top of what the group would win anyway.

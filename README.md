@@ -73,28 +73,57 @@ A refusal has an `error` and a `message`. The ballot's own 409s are `closed`, `a
 
 ## What's proved, and what isn't
 
-**Proved** of the functions that work out a flat type's draw, whenever they return:
-- The rounded quotas and the general places add up exactly to the flats, and each quota is less than
-  one flat from its exact share.
-- The queue has each entry for the flat type once, and each place in the queue gets one outcome.
+**Proved of the draw** (`draw_launch`), for each flat type's placings and totals, whenever it returns:
+- The rounded quotas and the general places add up exactly to the flats. Each of them is less than
+  one flat from its exact share, and they're rounded by largest remainder, with ties as in NOTES.md.
+- Each application for a flat type on offer gets one result, and nobody else gets any. Positions run
+  1, 2, 3 in the order of the households' hashes. How a hash is worked out is only tested.
 - A reserved place goes only to a household that declared that quota, and no quota is overfilled.
-- A reserved place is released only if no reshuffling could fill it.
+- A household first sits in the first of its quotas that has room. Others are moved only if none
+  has and that seats it, and nobody loses a seat. If it gets none, those ahead filled its quotas.
+- Just the empty reserved places are released, and no reshuffling could fill one of them.
 - No reshuffling gives reserved places to more of the queue's first households, however many of them
-  you count. Nobody behind a waiting household has a general place.
+  you count. Nobody behind a waiting household has a general place, and waiting numbers run 1, 2, 3.
 - Every flat is given out, unless every applicant has one, and no more places than flats are given.
+- The totals count those outcomes, and account for every flat.
 
-The compiler also checks that a saved application or result is opened only for its household, an
-administrator, the draw, or the store's own rules and indexes.
+**Proved of closing:**
+- The seed is 32 random bytes that are drawn in the change that closes the launch.
+- The draw is given that launch's saved terms and seed, and each of its standing applications once.
+- Closing saves only that draw's placings, each for its own household, and returns its totals to be
+  published. That it saves all of them is checked as it runs.
+
+**Proved of every route and job,** and also checked at every change:
+- Only an administrator adds or removes a launch, and none is removed while it has applications.
+- Only its household changes an application, apart from a rejection, and only while its launch is
+  open. A standing one asks only for what the launch offers.
+- A launch goes from open to drawn once, and not before closing. Its terms, seed and totals never
+  change.
+
+The routes and these rules share the test of whether a launch is open, which is only tested. So is
+that a valid request is accepted.
+
+**Proved of privacy:** no change to another household's saved application or result changes what a
+household gets when it reads its own, or reads the totals, even if that's a refusal. The totals and
+its own result do of course depend on who was in the draw. The proof trusts those three handlers to
+pass on the real caller, and says nothing of timing. The compiler also checks that a saved row is
+opened only for its household, an administrator, the draw, or the store's own rules and indexes.
+
+The proofs about saved data take the word of Stet's store and job queue for what they do.
 
 **Checked as it runs,** at every change to the data:
 - Nobody is in two standing applications for a launch, and no two households share a position.
-- Only its household changes an application, apart from a rejection, and only before closing.
-- A launch's terms, seed and results never change, and no draw is published with a result missing.
+- A result is saved once, during the draw. It's for a standing application, for its flat type, and in
+  no quota that it didn't declare.
+- A draw is published only if every standing application has its result, the positions have no gap,
+  the totals count the saved results, no quota is overfilled and the right number of flats is given.
+- A launch has at most 100,000 applications.
 
 **Only tested:**
-- The code around the proved functions: collecting the applications, pairing each household with its
-  outcome, the totals, the explanations and the replies.
+- The replies that show results and totals, against a plain model of the rules.
+- The explanations: each sentence is checked against the other households' drawn results.
 - That every order of the queue is about equally likely, and the check letters of identity numbers.
-- That no route shows one household's data to another.
+- That no other route, including applying, tells an outsider of a household's application, rejection
+  or result. What does tell is the public totals, and whether a person that you list is taken.
 - That a draw survives crashes, disk faults and races with late applications.
 - The largest launch: test/largest.stet has the built server draw 100,000 households of twelve.

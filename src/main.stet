@@ -2,13 +2,15 @@
 // closing.stet runs each launch's draw, which draw.stet works out.
 //
 // What keeps each rule in NOTES.md:
-// 1. One place each: a table with one result for each household, and the claims of `allocate`.
+// 1. One place each: the claims of `draw_launch`, and `State.rules` as a draw is published.
 // 2. One application each: a unique index of people, in state.stet.
-// 3. No reserved place is misused or wasted: the claims of `seat_queue` and `allocate`.
-// 4. The places add up: the claims of `places_of`.
-// 5. Nobody is passed over: the claims of `seat_queue` and `allocate`.
-// 6. Privacy: access.stet, and the claim below.
+// 3. No reserved place is misused or wasted: the claims of `draw_launch`.
+// 4. The places add up: the claims of `places_of` and `draw_launch`.
+// 5. Nobody is passed over: the claims of `draw_launch`.
+// 6. Privacy: access.stet, the claim below, and the proof in privacy.stet.
 // 7. One final draw: `State.rules`.
+//
+// The claims in closing.stet tie what's saved and published to what `draw_launch` returned.
 
 import cores
 import settings
