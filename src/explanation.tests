@@ -1,4 +1,3 @@
-import arrays
 import ./allocation { Outcome }
 import ./brute_force { can_all_sit }
 import ./draw { Entry }
@@ -211,11 +210,13 @@ test "all that a drawn household is told is true" (
   _ = expect_truth(flats, percents, wishes)
 }
 
+fn three_bits(bits: Int) -> [Bool; 3] { [(bits & 1) != 0, (bits & 2) != 0, (bits & 4) != 0] }
+
 test "it's true in every queue of four, and those use every sentence" {
   set_time_limit(120s)
   var all_told = ""
   for queue in 0..4_096 {
-    wishes = [0, 3, 6, 9].map(shift => arrays.map([1, 2, 4], bit => ((queue >> shift) & bit) != 0))
+    wishes = [0, 3, 6, 9].map(shift => three_bits(queue >> shift))
 
     // The first has one place in each quota and no others. The second has none for seniors.
     all_told.add(expect_truth(3, [33, 33, 33], wishes).join(""))

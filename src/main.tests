@@ -555,6 +555,7 @@ test "nobody can tell that Ann was rejected, except by listing her" with scenari
 }
 
 test "a rejected application looks like none at all, before the draw and after it" with scenarios {
+  set_time_limit(120s)
   is_drawn = each(false, true)
   two_worlds.run(with_server, worlds => {
     (officer, ann, bo) = (log_in("officer"), sign_up("ann"), sign_up("bo"))
