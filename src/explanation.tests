@@ -56,6 +56,14 @@ test "nobody is said to have filled places that didn't exist" {
       + "The quotas used every flat, so there was no general pool."
 }
 
+test "a quota with no places isn't listed with one that was filled" {
+  expect told(:general, [0, 2])
+    == "{opening} You have a place in the general pool. "
+      + "Households ahead of you filled your quotas (young), and no reshuffling could make room. "
+      + "Your other quotas (seniors) had no places once their shares were rounded. "
+      + "The general pool had 1 place."
+}
+
 // ## Drawn results
 //
 // These check each sentence against the other households' placings, and not against the totals or
