@@ -204,9 +204,23 @@ fn Drawn.truth(self, me: Size) -> List<Text> {
   said
 }
 
+// Whoever is turned away from its quotas is given the right reason for each one, and no other.
+fn Drawn.expect_reasons(self, me: Size, explanation: Str) {
+  if @outcomes()[me] is :reserved(_) { return }
+  for quota in @wishes[me] {
+    is_used = @outcomes()[..me].has(:reserved(quota))
+    said = explanation.split('.').filter(sentence => sentence.contains(quota_names[quota]))
+    expect said.size == 1 and said[0].contains(if is_used { "filled" } else { "had no places" })
+  }
+}
+
 fn expect_truth(flats: FewFlats, percents: [SmallPercent; 3], wishes: [[Bool; 3]]) -> List<Text> {
   (drawn, explanations) = drawn_from(flats, percents, wishes)
-  for me, explanation in explanations { expect explanation == "{drawn.truth(me).join(". ")}." }
+  for me, explanation in explanations {
+    drawn.expect_reasons(me, explanation)
+    expect explanation == "{drawn.truth(me).join(". ")}."
+  }
+
   explanations
 }
 
