@@ -36,12 +36,19 @@ fn reserved_place(kind: FlatType, placing: Placing, quota: Size) -> Text {
 fn why_not_reserved(kind: FlatType, tally: Tally, placing: Placing) -> Text {
   if placing.eligible.is_empty() { return "You applied under no quota." }
 
-  quotas = placing.eligible.map(quota => "{kind.quotas[quota].name}").join(", ")
-  if placing.eligible.all(quota => tally.places.reserved[quota] == 0) {
-    return "Your quotas ({quotas}) had no places once their shares were rounded."
-  }
+  filled = placing.eligible.filter(quota => tally.places.reserved[quota] > 0)
+  empty = placing.eligible.filter(quota => tally.places.reserved[quota] == 0)
+  no_places = "quotas ({names(kind, empty)}) had no places once their shares were rounded."
+  if filled.is_empty() { return "Your {no_places}" }
 
-  "Households ahead of you filled your quotas ({quotas}), and no reshuffling could make room."
+  var text = "Households ahead of you filled your quotas ({names(kind, filled)}),"
+  text.add(" and no reshuffling could make room.")
+  if not empty.is_empty() { text.add(" Your other {no_places}") }
+  text
+}
+
+fn names(kind: FlatType, quotas: [Size]) -> Text {
+  quotas.map(quota => "{kind.quotas[quota].name}").join(", ")
 }
 
 fn general_pool(tally: Tally) -> Text {

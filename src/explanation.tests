@@ -147,12 +147,11 @@ fn Drawn.truth_of_seat(self, me: Size, quota: Size) -> List<Text> {
 }
 
 // What may truthfully be said of why it has no reserved place.
-fn Drawn.truth_of_quotas(self, me: Size) -> Text {
+fn Drawn.truth_of_quotas(self, me: Size) -> List<Text> {
   mine = @wishes[me]
-  names = mine.map(quota => quota_names[quota]).join(", ")
-  if mine.is_empty() { return "You applied under no quota" }
+  if mine.is_empty() { return ["You applied under no quota"] }
   if mine.sum(quota => @reserved[quota]) == 0 {
-    return "Your quotas ({names}) had no places once their shares were rounded"
+    return ["Your quotas ({listed(mine)}) had no places once their shares were rounded"]
   }
 
   ahead = @outcomes()[..me]
@@ -163,8 +162,14 @@ fn Drawn.truth_of_quotas(self, me: Size) -> Text {
   }
 
   expect not can_all_sit(@reserved, seated + [mine])
-  "Households ahead of you filled your quotas ({names}), and no reshuffling could make room"
+  used = listed(mine.filter(quota => ahead.has(:reserved(quota))))
+  unused = listed(mine.filter(quota => not ahead.has(:reserved(quota))))
+  full = "Households ahead of you filled your quotas ({used}), and no reshuffling could make room"
+  if unused.is_empty() { return [full] }
+  [full, "Your other quotas ({unused}) had no places once their shares were rounded"]
 }
+
+fn listed(quotas: [Size]) -> Text { quotas.map(quota => quota_names[quota]).join(", ") }
 
 fn Drawn.truth_of_pool(self) -> Text {
   (pool, unused) = (@flats - @seated(), @reserved.sum() - @seated())
@@ -184,13 +189,13 @@ fn Drawn.truth(self, me: Size) -> List<Text> {
     :reserved(quota) => said.append(@truth_of_seat(me, quota))
     :general => {
       said.push("You have a place in the general pool")
-      said.push(@truth_of_quotas(me))
+      said.append(@truth_of_quotas(me))
       said.push(@truth_of_pool())
     }
     :waiting(_) => {
       number = outcomes[..me + 1].count(outcome => outcome is :waiting(_))
       said.push("You have no place, and are number {number} on the waiting list")
-      said.push(@truth_of_quotas(me))
+      said.append(@truth_of_quotas(me))
       if @seated() == @flats {
         said.push("The quotas used every flat, so there was no general pool")
       } else {
@@ -247,7 +252,7 @@ test "it's true in every queue of four, and those use every sentence" {
 
   for words in [
     "were moved", "no quota", "were rounded", "no reshuffling", "couldn't use", "used every flat",
-    "filled it",
+    "filled it", "other quotas",
   ] {
     expect all_told.contains(words)
   }
