@@ -2,6 +2,7 @@
 // would notice if a rule were weakened.
 import ./allocation { Outcome }
 import ./application { Form, Person, Reason }
+import ./nric
 import ./shares { Places }
 import ./terms { FlatType, Name, Quota }
 
@@ -115,6 +116,24 @@ test "a standing application asks only for what its launch offers" {
     == "a standing application asks only for what its launch offers"
 }
 
+// That of the household whose id is this number. Each has a person of its own.
+fn numbered_application(number: Int, rejection: Reason? = none) -> Private<Application> {
+  digits = "T{number.zero_pad(7)}"
+  letter = nric.check_letter(digits) else panic("it has seven digits")
+  person = Person { name: "Tan", nric: "{digits}{Char(letter)}" }
+  form = Form { flat_type: "4-room", people: [person] }
+  Private("{number}", Application { form, rejection })
+}
+
+fn state_with_applicants(count: Int) -> State {
+  var state = open_state()
+  for number in 0..count {
+    state.applications.put(("march", "{number}"), numbered_application(number))
+  }
+
+  state
+}
+
 test "a launch has at most 100,000 applications" {
   set_time_limit(120s)
   var crowded = open_state()
@@ -123,6 +142,13 @@ test "a launch has at most 100,000 applications" {
   expect refusal(crowded, "ann", add_ann) is none
   crowded.applications.put(("march", "last"), other)
   expect refusal(crowded, "ann", add_ann) == "The launch can't take more applications."
+}
+
+test "rejecting an application in a full launch makes room for another" {
+  set_time_limit(120s)
+  var crowded = state_with_applicants(100_000)
+  crowded.applications.put(("march", "0"), numbered_application(0, "Made up."))
+  expect refusal(crowded, "ann", add_ann) is none
 }
 
 test "a launch with applications isn't removed" {
