@@ -126,7 +126,7 @@ pub State is saved_state.Stored {
 
     tx.guard_rule(
       "a launch has at most 100,000 applications",
-      is_within_limit(before, after),
+      is_within_limit(before, after, 100_000),
       message: "The launch can't take more applications.",
     )
 
@@ -206,9 +206,9 @@ fn asks_for_offered(before: State, after: State) -> Bool {
   })
 }
 
-fn is_within_limit(before: State, after: State) -> Bool {
+fn is_within_limit(before: State, after: State, limit: Int) -> Bool {
   after.applications.all_changes(before.applications, ((id, _), _, _) => {
-    after.applications.count_under(id) <= 100_000
+    after.applications.count_under(id) <= limit
   })
 }
 

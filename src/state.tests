@@ -151,6 +151,33 @@ test "rejecting an application in a full launch makes room for another" {
   expect refusal(crowded, "ann", add_ann) is none
 }
 
+type Applicant = Int where 0 <= it < 4
+type Action = apply | withdraw | reject
+type Month = march | may
+
+test "a change is over the limit just if that launch would then draw too many households" (
+  steps: List<(Month, Applicant, Action)>,
+) {
+  limit = each(1, 2)
+  var state = State {}, to_draw = Set<(Text, Int)>()
+  for (month, who, action) in steps {
+    key: HouseholdKey = (month.name, "{who}")
+    var after = copy state
+    match action {
+      :apply => after.applications.put(key, numbered_application(who))
+      :withdraw => after.applications.remove(key)
+      :reject => after.applications.put(key, numbered_application(who, "No."))
+    }
+
+    others = to_draw.count(((id, other)) => id == month.name and other != who)
+    has_room = action is not :apply or others < limit
+    expect is_within_limit(state, after, limit) == has_room
+    if not has_room { continue }
+    state = after
+    if action is :apply { to_draw.add((key.0, who)) } else { to_draw.swap_remove((key.0, who)) }
+  }
+}
+
 test "a launch with applications isn't removed" {
   expect refusal(open_state(), "admin", state => state.launches.remove("march")) is none
   expect refusal(applied_state(), "admin", state => state.launches.remove("march"))
