@@ -44,7 +44,8 @@
 - The seed is chosen at closing. A queue is in ascending order of SHA-256 of `SEED:HOUSEHOLD`, so
   whoever has the results can check it.
 - A flat type's totals are public after the draw, however few applied for it.
-- A launch has up to 50 flat types and 100,000 applications, counting rejected ones. A flat type has
-  up to 10,000 flats and 16 quotas, and an application up to 12 people. A name has up to 100
-  characters, and a rejection's reason 500.
+- A launch has up to 100,000 standing applications. While it's full, a household that has none gets
+  409, even to replace a rejected one. A withdrawal or a rejection makes room.
+- A launch has up to 50 flat types, a flat type up to 10,000 flats and 16 quotas, and an application
+  up to 12 people. A name has up to 100 characters, and a rejection's reason 500.
 - An account may send 30 applications at once, and then 30 an hour. Beyond that it gets 429.

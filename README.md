@@ -117,7 +117,7 @@ The proofs about saved data take the word of Stet's store and job queue for what
   no quota that it didn't declare.
 - A draw is published only if every standing application has its result, the positions have no gap,
   the totals count the saved results, no quota is overfilled and the right number of flats is given.
-- A launch has at most 100,000 applications.
+- A launch has at most 100,000 standing applications.
 
 **Only tested:**
 - The replies that show results and totals, against a plain model of the rules.

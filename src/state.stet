@@ -125,7 +125,7 @@ pub State is saved_state.Stored {
     proved require kept_are_offered
 
     tx.guard_rule(
-      "a launch has at most 100,000 applications",
+      "a launch has at most 100,000 standing applications",
       is_within_limit(before, after, 100_000),
       message: "The launch can't take more applications.",
     )
@@ -206,9 +206,10 @@ fn asks_for_offered(before: State, after: State) -> Bool {
   })
 }
 
+// Rejected ones don't count, so an administrator can clear a launch that's full of made-up ones.
 fn is_within_limit(before: State, after: State, limit: Int) -> Bool {
   after.applications.all_changes(before.applications, ((id, _), _, _) => {
-    after.applications.count_under(id) <= limit
+    after.applications.count_by(it => it.standing, id) <= limit
   })
 }
 

@@ -134,13 +134,11 @@ fn state_with_applicants(count: Int) -> State {
   state
 }
 
-test "a launch has at most 100,000 applications" {
+test "a launch has at most 100,000 standing applications" {
   set_time_limit(120s)
-  var crowded = open_state()
-  other = application_of("other", rejection: "No.")
-  for household in 1..100_000 { crowded.applications.put(("march", "{household}"), other) }
+  var crowded = state_with_applicants(99_999)
   expect refusal(crowded, "ann", add_ann) is none
-  crowded.applications.put(("march", "last"), other)
+  crowded.applications.put(("march", "99999"), numbered_application(99_999))
   expect refusal(crowded, "ann", add_ann) == "The launch can't take more applications."
 }
 
