@@ -1,4 +1,4 @@
-// Has the built server draw the largest launch that its limits allow, kills it on the way, and
+// Has the built server draw the largest launches that its limits allow, kills it on the way, and
 // checks every result that it then lists.
 //
 // It's run in an empty folder, with the program's path in PROGRAM and its address in URL.
@@ -20,32 +20,43 @@ import /src/terms { FlatType, Quota, Terms }
 const households = 100_000
 const flats = 10_000
 
-// The households share this many of the 50 flat types, so that each is just oversubscribed.
-const popular_types = 8
+// The store asks for a limit of twice its rows, and the draw has to fit in that too.
+const memory_limit = "3200M"
 
-fn long_name(number: Int) -> Text { "{number}".pad_start(100, 'x') }
-
-fn largest_terms(closes_at: Moment) -> Terms {
-  quotas = List.filled_by(16, at => Quota { name: long_name(at), percent: 6 })
-  flat_types = List.filled_by(50, at => FlatType { name: long_name(at), flats, quotas })
-  Terms { name: long_name(0), closes_at, flat_types }
+// The two launches. In `chained`, the households share 8 of the 50 flat types, so that each is just
+// oversubscribed. In `bulky`, they're in one queue, and each application is as large as it can be.
+table Shape | popular_types: Int | letter: Str {
+  chained   | 8                  | "x"
+  bulky     | 1                  | "𠀀"
 }
 
-fn person(number: Int) -> Person {
+fn Shape.long_name(self, number: Int) -> Text { @letter.repeat(93) + number.zero_pad(7) }
+
+fn Shape.terms(self, closes_at: Moment) -> Terms {
+  quotas = List.filled_by(16, at => Quota { name: @long_name(at), percent: 6 })
+  flat_types = List.filled_by(50, at => FlatType { name: @long_name(at), flats, quotas })
+  Terms { name: @long_name(0), closes_at, flat_types }
+}
+
+fn Shape.person(self, number: Int) -> Person {
   digits = "S{number.zero_pad(7)}"
   letter = nric.check_letter(digits) else panic("it has seven digits")
-  Person { name: long_name(number), nric: "{digits}{Char(letter)}" }
+  Person { name: @long_name(number), nric: "{digits}{Char(letter)}" }
 }
 
-// Each household qualifies for two neighboring quotas, and mostly for early ones, so that seating
-// it takes a long chain of moves.
+// In `chained`, each household qualifies for two neighboring quotas, and mostly for early ones, so
+// that seating it takes a long chain of moves.
 // allow(slow-guard): the fixture should be checked as a request would be.
-fn form(household: Int, edit rng: random.Rng) -> Form {
-  quota = min(rng.below(15), rng.below(15))
+fn Shape.form(self, household: Int, edit rng: random.Rng) -> Form {
+  (first_quota, quota_count) = match self {
+    :chained => (min(rng.below(15), rng.below(15)), 2)
+    :bulky => (0, 16)
+  }
+
   Form {
-    flat_type: long_name(household % popular_types),
-    quotas: [long_name(quota), long_name(quota + 1)],
-    people: List.filled_by(12, at => person(household * 12 + at)),
+    flat_type: @long_name(household % @popular_types),
+    quotas: List.filled_by(quota_count, at => @long_name(first_quota + at)),
+    people: List.filled_by(12, at => @person(household * 12 + at)),
   }
 }
 
@@ -65,16 +76,18 @@ Fixture is saved_state.Stored {
 fn save_fixture() {
   database = saved_state.Database<Fixture>.new()
   with saved_state.Store = database.open() {
-    launch = Launch { terms: largest_terms(Clock.now()) }
-    database.change(rules.no_caller(), (saved, _) => saved.launches.put("largest", launch))
-    for first in 0..households by 1_000 {
-      database.change(rules.no_caller(), (saved, _) => {
-        var rng = random.new(u64(first))
-        for household in first..first + 1_000 {
-          row = Private("{household}", Application { form: form(household, edit rng) })
-          saved.applications.put(("largest", "{household}"), row)
-        }
-      })
+    for shape in Shape.all {
+      launch = Launch { terms: shape.terms(Clock.now()) }
+      database.change(rules.no_caller(), (saved, _) => saved.launches.put(shape.name, launch))
+      for first in 0..households by 1_000 {
+        database.change(rules.no_caller(), (saved, _) => {
+          var rng = random.new(u64(first))
+          for household in first..first + 1_000 {
+            row = Private("{household}", Application { form: shape.form(household, edit rng) })
+            saved.applications.put((shape.name, "{household}"), row)
+          }
+        })
+      }
     }
 
     database.close()
@@ -90,6 +103,7 @@ fn start() -> exec.Child {
     env: [
       exec.Variable { name: "ADMIN_NAME", value: "officer" },
       exec.Variable { name: "ADMIN_PASSWORD", value: "a long password" },
+      exec.Variable { name: "STET_MEMORY", value: memory_limit },
     ],
     overrides: exec.any_environment(),
   }
@@ -103,19 +117,19 @@ data Session is Json { token: Text }
 data Listed { household: Text, position: Int, outcome: Text }
 data Page is Json { items: List<Listed>, next: Text? }
 
-fn await_draw(api: web.Client) {
+fn await_draw(api: web.Client, shape: Shape) {
   for _ in 0..600 {
-    if api.send("/launches/largest/draw", web.Request {}).status() == 200 { return }
+    if api.send("/launches/{shape.name}/draw", web.Request {}).status() == 200 { return }
     _ = tasks.sleep(500ms)
   }
 
   panic("the launch wasn't drawn")
 }
 
-fn check_results(api: web.Client) {
+fn check_results(api: web.Client, shape: Shape) {
   var results = List<Listed>(), cursor = ""
   loop {
-    page = api.get_json<Page>("/launches/largest/results?limit=200&from={cursor}")
+    page = api.get_json<Page>("/launches/{shape.name}/results?limit=200&from={cursor}")
     results.extend(page.items)
     cursor = page.next else break
   }
@@ -126,11 +140,11 @@ fn check_results(api: web.Client) {
   }
 
   for at, listed in results {
-    if listed.position != at % (households / popular_types) + 1 { panic("a queue has a gap") }
+    if listed.position != at % (households / shape.popular_types) + 1 { panic("a queue has a gap") }
   }
 
   placed = results.count(listed => listed.outcome != "waiting")
-  if placed != popular_types * flats { panic("the places don't add up to the flats") }
+  if placed != shape.popular_types * flats { panic("the places don't add up to the flats") }
 }
 
 fn main() {
@@ -143,9 +157,12 @@ fn main() {
   server = start()
   session = api.post_json<Session>("/login", `{"name":"officer","password":"a long password"}`)
   api.auth = web.bearer_from_secret(copy session.token, url)
-  await_draw(api)
-  check_results(api)
-  _ = api.get("/launches/largest/applications?limit=200")
-  _ = api.post("/launches", :json(json.encode(largest_terms(Clock.now() + 1h))))
+  for shape in Shape.all {
+    await_draw(api, shape)
+    check_results(api, shape)
+    _ = api.get("/launches/{shape.name}/applications?limit=200")
+    _ = api.post("/launches", :json(json.encode(shape.terms(Clock.now() + 1h))))
+  }
+
   if exec.stop(server, :term, 60s) is not :exited(0) { panic("the server didn't stop cleanly") }
 }
