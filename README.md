@@ -20,6 +20,11 @@ It listens on `HOST` and `PORT` (127.0.0.1:8080), and keeps its data in the fold
 Those files hold names and identity numbers unencrypted. To add another administrator, start it with
 a new `ADMIN_NAME`.
 
+All of the data is also held in memory, so keep it under half of the limit, which is `STET_MEMORY` or
+else the machine's memory. 100,000 applications take about 40 MB with three people each, and 1.3 GB
+if each is as large as it can be. Their draw needs up to 200 MB more. If that would pass three
+quarters of the limit, the draw logs `Memory` and is tried again until you raise it.
+
 This runs a launch that closes in ten seconds:
 
 ```sh

@@ -3,9 +3,10 @@ import error
 import server/http { SignedIn, Staff }
 import server/jobs { Job }
 import server/private_rows { Private }
-import ./application { Application, Form }
+import ./application { Application }
 import ./draw { Entry, Placing }
 import ./state { State }
+import ./terms { Terms }
 
 pub fn read_as_household<T: Copy>(caller: SignedIn<Text>, stored: Private<T>) -> T? {
   claim (result is not none) == (stored.owner == caller.id)
@@ -27,11 +28,11 @@ pub fn own_placing(state: State, caller: SignedIn<Text>, launch_id: Str) -> Plac
 }
 
 // A draw's job gets what each standing application asks for, and not who is in it.
-pub fn entries_to_draw(state: State, job: Job<Text>) -> List<Entry> {
+pub fn entries_to_draw(state: State, job: Job<Text>, offered: Terms) -> List<Entry> {
   claim result.all_distinct(entry => entry.household)
   claim every entry in result {
     state.applications.row((job.value, entry.household)) is some(stored)
-      and is_entry_of(entry, read_any(stored))
+      and is_entry_of(entry, read_any(stored), offered)
   }
 
   claim every (id, household), stored in state.applications.contents() {
@@ -52,17 +53,14 @@ pub fn entries_to_draw(state: State, job: Job<Text>) -> List<Entry> {
     stored = row.value()
     applied = read_any(stored)
     if not applied.stands() { continue }
-    Form { flat_type, quotas, .. } = applied.form
-    entries.push(Entry { household: row.key().1, flat_type, quotas })
+    entries.push(applied.form.entry(row.key().1, offered))
   }
 
   entries
 }
 
-spec fn is_entry_of(entry: Entry, applied: Application) -> Bool {
-  applied.stands()
-    and entry.flat_type == applied.form.flat_type
-    and entry.quotas == applied.form.quotas
+spec fn is_entry_of(entry: Entry, applied: Application, offered: Terms) -> Bool {
+  applied.stands() and applied.form.is_entered_as(entry, offered)
 }
 
 fn read_any<T: Copy>(stored: Private<T>) -> T {

@@ -1,7 +1,8 @@
 // What a household declares when it applies.
 import json { Json }
+import ./draw { Entry }
 import ./nric { Nric }
-import ./terms { Name, Terms, are_distinct }
+import ./terms { FlatType, Name, Terms, are_distinct }
 
 pub data Person { name: Name, nric: Nric }
 
@@ -50,4 +51,30 @@ pub fn Form.mismatch(self, offered: Terms) -> Mismatch? {
     offered.flat_types.first_where(other => other.name == @flat_type) else return :unknown_flat_type
   is_offered = @quotas.all(name => kind.quotas.any(quota => quota.name == name))
   if is_offered { none } else { :unknown_quota }
+}
+
+// What the draw is given for a form that has no mismatch.
+pub fn Form.entry(self, household: Str, offered: Terms) -> Entry {
+  claim result.household == household and @is_entered_as(result, offered)
+
+  flat_type = offered.flat_types.find_where(kind => kind.name == @flat_type)
+    else panic("a standing application asks only for what its launch offers")
+  var eligible = List<Size>()
+  for at, quota in offered.flat_types[flat_type].quotas {
+    if @quotas.has(quota.name) { eligible.push(at) }
+  }
+
+  Entry { household, flat_type, eligible }
+}
+
+pub spec fn Form.is_entered_as(self, entry: Entry, offered: Terms) -> Bool {
+  offered.flat_types.get(entry.flat_type) is some(kind)
+    and kind.name == @flat_type
+    and entry.eligible == @declared(kind)
+}
+
+// These are in the launch's order, whatever order the household gave them in.
+spec fn Form.declared(self, kind: FlatType) -> List<Int> {
+  range_list(0, kind.quotas.size)
+    .filter(at => 0 <= at < kind.quotas.size and @quotas.has(kind.quotas[at].name))
 }

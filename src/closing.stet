@@ -59,9 +59,10 @@ fn close(edit state: State, edit tx: Tx, id: Str) {
 fn save_placings(job: Job<Text>) -> List<Tally> {
   // What's drawn is this launch's terms, seed and standing applications, from one saved state.
   claim before draw.draw_launch(offered, seed, entries) {
-    any access.entries_to_draw(saved, given) returned found {
+    any access.entries_to_draw(saved, given, terms_of_entries) returned found {
       given.value == job.value
         and entries == found
+        and terms_of_entries == offered
         and saved.launches.row(job.value) is some(launch)
         and launch.terms == offered
         and launch.stage is :drawing(chosen)
@@ -82,7 +83,8 @@ fn save_placings(job: Job<Text>) -> List<Tally> {
   (id, saved) = (job.value, database.state())
   launch = saved.launch(id)
   :drawing(seed) = launch.stage else panic("a launch is being drawn until its job is done")
-  entries = cores.compute(() => access.entries_to_draw(saved, job)) else fail error.unavailable()
+  entries = cores.compute(() => access.entries_to_draw(saved, job, launch.terms))
+    else fail error.unavailable()
   drawn = cores.compute(() => Frozen.of(draw.draw_launch(launch.terms, seed, entries)))
     else fail error.unavailable()
   for first in 0..drawn.placings.size by batch_size {

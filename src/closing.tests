@@ -47,7 +47,7 @@ test "a draw needs under 2 KB for each household, however large its application"
   (saved, job) = (bulk.saved(), job_for("march"))
   offered = saved.launch("march").terms
   placed = tasks.isolated(limits: tasks.Limits { memory: households * 2_000 }, () => {
-    draw.draw_launch(offered, "seed", access.entries_to_draw(saved, job)).placings.size
+    draw.draw_launch(offered, "seed", access.entries_to_draw(saved, job, offered)).placings.size
   })
 
   expect placed == households

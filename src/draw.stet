@@ -8,11 +8,11 @@ import ./seating { Seat }
 import ./shares { Places }
 import ./terms { FlatType, Terms }
 
-// All that the draw knows of an application.
-pub data Entry { household: Text, flat_type: Text, quotas: List<Text> }
+// All that the draw knows of an application. Flat types and quotas are indexes into the launch's
+// terms, which never change. Their names would take a draw far more memory.
+pub data Entry { household: Text, flat_type: Size, eligible: List<Size> }
 
-// One household's result. Flat types and quotas are indexes into the launch's terms, which never
-// change. Each flat type has its own queue, whose first `position` is 1.
+// One household's result. Each flat type has its own queue, whose first `position` is 1.
 pub data Placing {
   flat_type: Size,
   position: Size,
@@ -40,6 +40,7 @@ pub fn draw_launch(offered: Terms, seed: Str, entries: [Entry]) -> Draw {
   claim every (_, placing) in result.placings { placing.flat_type < offered.flat_types.size }
   claim every flat_type, kind in offered.flat_types {
     is_drawn_fairly(
+      flat_type,
       kind,
       seed,
       entries,
@@ -50,7 +51,8 @@ pub fn draw_launch(offered: Terms, seed: Str, entries: [Entry]) -> Draw {
 
   // No household is lost or placed twice, even across flat types, and none is made up.
   claim every household: Text {
-    results_of(result.placings, household) == entries_of(entries, offered.flat_types, household)
+    results_of(result.placings, household)
+      == entries_of(entries, offered.flat_types.size, household)
   }
 
   // The published totals account for every flat.
@@ -64,6 +66,7 @@ pub fn draw_launch(offered: Terms, seed: Str, entries: [Entry]) -> Draw {
     invariant every (_, placing) in drawn.placings { placing.flat_type < flat_type }
     invariant every done in 0..flat_type {
       is_drawn_fairly(
+        done,
         offered.flat_types[done],
         seed,
         entries,
@@ -77,18 +80,16 @@ pub fn draw_launch(offered: Terms, seed: Str, entries: [Entry]) -> Draw {
     }
 
     invariant every household: Text {
-      results_of(drawn.placings, household)
-        == entries_of(entries, offered.flat_types[..flat_type], household)
+      results_of(drawn.placings, household) == entries_of(entries, flat_type, household)
     }
 
     (queue, tally) = draw_flat_type(flat_type, kind, seed, entries)
     proof joining_keeps_queues(drawn.placings, queue, flat_type)
     prove every household: Text {
-      results_of(drawn.placings + queue, household)
-        == entries_of(entries, offered.flat_types[..flat_type + 1], household)
+      results_of(drawn.placings + queue, household) == entries_of(entries, flat_type + 1, household)
     } by {
-      queue_has_its_entries(kind, entries, queue, household)
-      entries_add_up(entries, offered.flat_types, flat_type, household)
+      queue_has_its_entries(flat_type, entries, queue, household)
+      entries_add_up(entries, flat_type, household)
     }
 
     drawn.placings.append(queue)
@@ -105,11 +106,11 @@ fn draw_flat_type(
   entries: [Entry],
 ) -> (List<(Text, Placing)>, Tally) {
   claim every (_, placing) in result.0 { placing.flat_type == flat_type }
-  claim is_drawn_fairly(kind, seed, entries, result.0, result.1)
-  claim is_queue_of(kind, entries, result.0) and result.1.adds_up(kind.flats)
+  claim is_drawn_fairly(flat_type, kind, seed, entries, result.0, result.1)
+  claim is_queue_of(flat_type, entries, result.0) and result.1.adds_up(kind.flats)
 
-  queue = queue_for(kind, seed, entries)
-  eligible = queue.map(entry => eligible_quotas(kind, entry))
+  queue = queue_for(flat_type, seed, entries)
+  eligible = queue.map(entry => entry.eligible)
   places = shares.places_of(kind)
   given = allocation.allocate(places, eligible)
   placings = List.filled_by(queue.size, at => {
@@ -127,11 +128,11 @@ fn draw_flat_type(
   prove placings.map(((_, placing)) => placing.eligible) == eligible
   prove placings.map(((_, placing)) => placing.first_seat) == given.first_seats
   prove placings.map(((household, placing)) => (household, placing.eligible))
-    == queue.map(entry => (entry.household, declared(kind, entry)))
+    == queue.map(entry => (entry.household, entry.eligible))
   proof permutation_map(
     queue,
-    entries.filter(entry => entry.flat_type == kind.name),
-    entry => (entry.household, declared(kind, entry)),
+    entries.filter(entry => entry.flat_type == flat_type),
+    entry => (entry.household, entry.eligible),
   )
   tally = tally_of(places, given)
   proof totals_add_up(tally, eligible, given.first_seats, given.outcomes)
@@ -142,27 +143,15 @@ fn draw_flat_type(
 // launch has closed, so nothing that a household does can improve its position.
 fn ticket(seed: Str, household: Str) -> [u8; 32] { sha256.sha256("{seed}:{household}") }
 
-fn queue_for(kind: FlatType, seed: Str, entries: [Entry]) -> List<Entry> {
-  claim is_permutation(result, entries.filter(entry => entry.flat_type == kind.name))
+fn queue_for(flat_type: Size, seed: Str, entries: [Entry]) -> List<Entry> {
+  claim is_permutation(result, entries.filter(entry => entry.flat_type == flat_type))
   claim is_in_ticket_order(seed, result.map(entry => entry.household))
 
-  applicants = entries.filter(entry => entry.flat_type == kind.name)
+  applicants = entries.filter(entry => entry.flat_type == flat_type)
   var tickets = applicants.map(entry => (ticket(seed, entry.household), entry))
   tickets.sort_by(((drawn, _)) => drawn)
   prove every (drawn, entry) in tickets { drawn == ticket(seed, entry.household) }
   tickets.map(((_, entry)) => entry)
-}
-
-fn eligible_quotas(kind: FlatType, entry: Entry) -> List<Size> {
-  claim every at, quota in kind.quotas { result.has(at) == entry.quotas.has(quota.name) }
-  claim result == declared(kind, entry)
-
-  var eligible = List<Size>()
-  for at, quota in kind.quotas {
-    if entry.quotas.has(quota.name) { eligible.push(at) }
-  }
-
-  eligible
 }
 
 fn tally_of(places: Places, given: Allocation) -> Tally {
@@ -190,6 +179,7 @@ spec fn queue_in(placings: [(Text, Placing)], flat_type: Int) -> [(Text, Placing
 
 // All that's promised of one flat type's placings, which are in the queue's order, and its totals.
 spec fn is_drawn_fairly(
+  flat_type: Int,
   kind: FlatType,
   seed: Str,
   entries: [Entry],
@@ -198,7 +188,7 @@ spec fn is_drawn_fairly(
 ) -> Bool {
   opaque
   outcomes = queue.map(((_, placing)) => placing.outcome)
-  is_queue_of(kind, entries, queue)
+  is_queue_of(flat_type, entries, queue)
     and is_in_ticket_order(seed, queue.map(((household, _)) => household))
     and tally.places.are_rounded_from(kind)
     and allocation.is_fair(
@@ -213,18 +203,12 @@ spec fn is_drawn_fairly(
 
 // The queue has each of the flat type's entries once, with the quotas that it declared, and its
 // positions run 1, 2, 3.
-spec fn is_queue_of(kind: FlatType, entries: [Entry], queue: [(Text, Placing)]) -> Bool {
-  applicants = entries.filter(entry => entry.flat_type == kind.name)
+spec fn is_queue_of(flat_type: Int, entries: [Entry], queue: [(Text, Placing)]) -> Bool {
+  applicants = entries.filter(entry => entry.flat_type == flat_type)
   is_permutation(
     queue.map(((household, placing)) => (household, placing.eligible)),
-    applicants.map(entry => (entry.household, declared(kind, entry))),
+    applicants.map(entry => (entry.household, entry.eligible)),
   ) and every at, (_, placing) in queue { placing.position == at + 1 }
-}
-
-// These are in the launch's order, whatever order the household gave them in.
-spec fn declared(kind: FlatType, entry: Entry) -> List<Int> {
-  range_list(0, kind.quotas.size)
-    .filter(at => 0 <= at < kind.quotas.size and entry.quotas.has(kind.quotas[at].name))
 }
 
 spec fn is_in_ticket_order(seed: Str, households: [Text]) -> Bool {
@@ -255,8 +239,6 @@ spec fn results_of(placings: [(Text, Placing)], household: Str) -> Int {
   placings.count(((owner, _)) => owner == household)
 }
 
-spec fn entries_of(entries: [Entry], flat_types: [FlatType], household: Str) -> Int {
-  entries.count(
-    entry => entry.household == household and flat_types.any(kind => kind.name == entry.flat_type)
-  )
+spec fn entries_of(entries: [Entry], flat_types: Int, household: Str) -> Int {
+  entries.count(entry => entry.household == household and entry.flat_type < flat_types)
 }

@@ -1,4 +1,5 @@
-import ./terms { Quota }
+import ./application { Form, Person }
+import ./terms { Name, Quota }
 
 fn two_flat_types() -> Terms {
   quotas: List<Quota> = [Quota { name: "young", percent: 34 }, Quota { name: "near", percent: 33 }]
@@ -9,8 +10,12 @@ fn two_flat_types() -> Terms {
   Terms { name: "March", closes_at: Moment.epoch(), flat_types }
 }
 
-fn entry_of(household: Str, quotas: List<Text> = [], flat_type: Str = "3-room") -> Entry {
-  Entry { household, flat_type, quotas }
+fn form_of(quotas: List<Name> = [], flat_type: Name = "3-room") -> Form {
+  Form { flat_type, quotas, people: [Person { name: "Tan", nric: "S1234567D" }] }
+}
+
+fn entry_of(household: Str, quotas: List<Name> = [], flat_type: Name = "3-room") -> Entry {
+  form_of(quotas, flat_type).entry(household, two_flat_types())
 }
 
 fn order(seed: Str, households: [Str]) -> Text {
@@ -46,13 +51,13 @@ test "a flat type's spare places don't pass to another type" {
 
 type Wish = plain | young | near | both | larger
 
-fn entry_for(household: Str, wish: Wish) -> Entry {
-  match wish {
-    :plain => entry_of(household)
-    :young => entry_of(household, ["young"])
-    :near => entry_of(household, ["near"])
-    :both => entry_of(household, ["near", "young"])
-    :larger => entry_of(household, [], "4-room")
+fn Wish.form(self) -> Form {
+  match self {
+    :plain => form_of()
+    :young => form_of(["young"])
+    :near => form_of(["near"])
+    :both => form_of(["near", "young"])
+    :larger => form_of([], "4-room")
   }
 }
 
@@ -61,21 +66,22 @@ test "each household has one position, in its own queue, whenever it applied" (
   wishes: List<Wish>,
 ) {
   offered = two_flat_types()
-  entries = List.filled_by(wishes.size, at => entry_for("{at}", wishes[at]))
+  entries = List.filled_by(wishes.size, at => wishes[at].form().entry("{at}", offered))
   drawn = draw_launch(offered, seed, entries)
   expect drawn == draw_launch(offered, seed, entries.reversed())
   expect drawn.placings.size == entries.size
 
   var positions = Set<(Size, Size)>()
   by_household = Map.of_pairs(drawn.placings)
-  for entry in entries {
+  for at, entry in entries {
+    form = wishes[at].form()
     placing = by_household.get(entry.household) else panic("a household was left out")
     kind = offered.flat_types[placing.flat_type]
-    expect kind.name == entry.flat_type
+    expect kind.name == form.flat_type
     expect 1 <= placing.position <= drawn.tallies[placing.flat_type].applicants
     expect placing.eligible.map(quota => "{kind.quotas[quota].name}").sorted()
-      == entry.quotas.sorted()
-    if placing.outcome is :reserved(quota) { expect entry.quotas.has(kind.quotas[quota].name) }
+      == form.quotas.sorted()
+    if placing.outcome is :reserved(quota) { expect form.quotas.has(kind.quotas[quota].name) }
     positions.add((placing.flat_type, placing.position))
   }
 

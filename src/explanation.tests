@@ -102,16 +102,12 @@ fn drawn_from(
 
   // The wishes are handed out in the queue's order, which depends only on the seed and the ids.
   unsorted =
-    List.filled_by(wishes.size, at => Entry { household: "{at}", flat_type: "4-room", quotas: [] })
+    List.filled_by(wishes.size, at => Entry { household: "{at}", flat_type: 0, eligible: [] })
   queue = draw.draw_launch(offered, "seed", unsorted).placings
   all_quotas: List<Size> = [0, 1, 2]
   wanted = wishes.map(qualifies => all_quotas.filter(quota => qualifies[quota]))
   entries = List.filled_by(wishes.size, at => {
-    Entry {
-      household: queue[at].0,
-      flat_type: "4-room",
-      quotas: wanted[at].map(quota => quota_names[quota]),
-    }
+    Entry { household: queue[at].0, flat_type: 0, eligible: wanted[at] }
   })
 
   turns = List.filled_by(entries.size, at => {

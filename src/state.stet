@@ -196,7 +196,7 @@ fn is_rejection(was: Private<Application>?, now: Private<Application>?) -> Bool 
     and old_row.read(reader)?.form == edited.form
 }
 
-// The draw would leave out one for another flat type, and then could never be published.
+// One for another flat type would stop the draw.
 fn asks_for_offered(before: State, after: State) -> Bool {
   after.applications.all_changes(before.applications, ((id, _), _, now) => {
     stored = now else return true

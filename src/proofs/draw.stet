@@ -13,32 +13,28 @@ proof fn joining_keeps_queues(
 }
 
 proof fn queue_has_its_entries(
-  kind: FlatType,
+  flat_type: Int,
   entries: [Entry],
   queue: [(Text, Placing)],
   household: Str,
 ) {
-  require is_queue_of(kind, entries, queue)
+  require is_queue_of(flat_type, entries, queue)
   claim results_of(queue, household)
-    == entries.count(entry => entry.household == household and entry.flat_type == kind.name)
+    == entries.count(entry => entry.household == household and entry.flat_type == flat_type)
 
   permutation_sum(
     queue.map(((owner, placing)) => (owner, placing.eligible)),
     entries
-      .filter(entry => entry.flat_type == kind.name)
-      .map(entry => (entry.household, declared(kind, entry))),
+      .filter(entry => entry.flat_type == flat_type)
+      .map(entry => (entry.household, entry.eligible)),
     ((owner, _)) => Int(owner == household),
   )
 }
 
-// No two flat types have one name, so no entry is counted twice.
-proof fn entries_add_up(entries: [Entry], flat_types: [FlatType], at: Size, household: Str) {
-  require at < flat_types.size
-    and every earlier in 0..at { flat_types[earlier].name != flat_types[at].name }
-  claim entries_of(entries, flat_types[..at + 1], household)
-    == entries_of(entries, flat_types[..at], household) + entries.count(
-      entry => entry.household == household and entry.flat_type == flat_types[at].name
-    )
+proof fn entries_add_up(entries: [Entry], at: Size, household: Str) {
+  claim entries_of(entries, at + 1, household)
+    == entries_of(entries, at, household)
+      + entries.count(entry => entry.household == household and entry.flat_type == at)
 }
 
 proof fn totals_add_up(
