@@ -1,5 +1,5 @@
-// Has the built server draw the largest launches that its limits allow, kills it on the way, and
-// checks every result that it then lists.
+// Has the built server draw a launch with as many households as its limits allow, kills it on the
+// way, and checks every result that it then lists.
 //
 // It's run in an empty folder, with the program's path in PROGRAM and its address in URL.
 import exec
@@ -20,14 +20,12 @@ import /src/terms { FlatType, Quota, Terms }
 const households = 100_000
 const flats = 10_000
 
-// The store asks for a limit of twice its rows, and the draw has to fit in that too.
-const memory_limit = "3200M"
-
-// The two launches. In `chained`, the households share 8 of the 50 flat types, so that each is just
-// oversubscribed. In `bulky`, they're in one queue, and each application is as large as it can be.
-table Shape | popular_types: Int | letter: Str {
-  chained   | 8                  | "x"
-  bulky     | 1                  | "𠀀"
+// In `chained`, the households share 8 of the 50 flat types, so that each is just oversubscribed.
+// In `bulky`, they're in one queue, and each application is as large as it can be. The store asks
+// for a memory limit of twice its rows, and the draw has to fit in that too.
+pub table Shape | popular_types: Int | letter: Str | memory_limit: Str {
+  chained       | 8                  | "x"         | "700M"
+  bulky         | 1                  | "𠀀"        | "2600M"
 }
 
 fn Shape.long_name(self, number: Int) -> Text { @letter.repeat(93) + number.zero_pad(7) }
@@ -73,21 +71,19 @@ Fixture is saved_state.Stored {
   fn rules(_before: Fixture, _after: Fixture, edit _tx: saved_state.Tx) {}
 }
 
-fn save_fixture() {
+fn save_fixture(shape: Shape) {
   database = saved_state.Database<Fixture>.new()
   with saved_state.Store = database.open() {
-    for shape in Shape.all {
-      launch = Launch { terms: shape.terms(Clock.now()) }
-      database.change(rules.no_caller(), (saved, _) => saved.launches.put(shape.name, launch))
-      for first in 0..households by 1_000 {
-        database.change(rules.no_caller(), (saved, _) => {
-          var rng = random.new(u64(first))
-          for household in first..first + 1_000 {
-            row = Private("{household}", Application { form: shape.form(household, edit rng) })
-            saved.applications.put((shape.name, "{household}"), row)
-          }
-        })
-      }
+    launch = Launch { terms: shape.terms(Clock.now()) }
+    database.change(rules.no_caller(), (saved, _) => saved.launches.put(shape.name, launch))
+    for first in 0..households by 1_000 {
+      database.change(rules.no_caller(), (saved, _) => {
+        var rng = random.new(u64(first))
+        for household in first..first + 1_000 {
+          row = Private("{household}", Application { form: shape.form(household, edit rng) })
+          saved.applications.put((shape.name, "{household}"), row)
+        }
+      })
     }
 
     database.close()
@@ -95,7 +91,7 @@ fn save_fixture() {
 }
 
 // Starts the server, and waits until it says that it's ready.
-fn start() -> exec.Child {
+fn start(shape: Shape) -> exec.Child {
   program = settings.program("PROGRAM") else panic("PROGRAM isn't set")
   options = exec.Start {
     output: :pipe,
@@ -103,7 +99,7 @@ fn start() -> exec.Child {
     env: [
       exec.Variable { name: "ADMIN_NAME", value: "officer" },
       exec.Variable { name: "ADMIN_PASSWORD", value: "a long password" },
-      exec.Variable { name: "STET_MEMORY", value: memory_limit },
+      exec.Variable { name: "STET_MEMORY", value: shape.memory_limit },
     ],
     overrides: exec.any_environment(),
   }
@@ -147,22 +143,21 @@ fn check_results(api: web.Client, shape: Shape) {
   if placed != shape.popular_types * flats { panic("the places don't add up to the flats") }
 }
 
-fn main() {
+pub fn check_draw(shape: Shape) {
   url = settings.url("URL") else panic("URL isn't set")
-  save_fixture()
-  var api = web.Client { site: web.site(url) }, server = start()
+  save_fixture(shape)
+  var api = web.Client { site: web.site(url) }, server = start(shape)
   _ = tasks.sleep(500ms)
   _ = exec.stop(server, :kill, 0s)
 
-  server = start()
+  server = start(shape)
   session = api.post_json<Session>("/login", `{"name":"officer","password":"a long password"}`)
   api.auth = web.bearer_from_secret(copy session.token, url)
-  for shape in Shape.all {
-    await_draw(api, shape)
-    check_results(api, shape)
-    _ = api.get("/launches/{shape.name}/applications?limit=200")
-    _ = api.post("/launches", :json(json.encode(shape.terms(Clock.now() + 1h))))
-  }
-
+  await_draw(api, shape)
+  check_results(api, shape)
+  _ = api.get("/launches/{shape.name}/applications?limit=200")
+  _ = api.post("/launches", :json(json.encode(shape.terms(Clock.now() + 1h))))
   if exec.stop(server, :term, 60s) is not :exited(0) { panic("the server didn't stop cleanly") }
 }
+
+fn main() { check_draw(:chained) }
