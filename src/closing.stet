@@ -13,7 +13,7 @@ import server/rules
 import server/saved_state { Tx }
 import ./access
 import ./draw { Placing, Tally }
-import ./state { database, State }
+import ./state { database, HouseholdKey, State }
 
 // Each job holds a launch's id.
 data Draws {}
@@ -47,6 +47,9 @@ fn close(edit state: State, edit tx: Tx, id: Str) {
         and seed == codec.hex(bytes)
     }
   }
+
+  // Nor is it the pick of several.
+  claim Random.bytes.calls.size <= 1
 
   var launch = state.launch(id)
   if launch.stage is not :open { panic("only an open launch falls due") }
@@ -88,8 +91,16 @@ fn save_placings(job: Job<Text>) -> List<Tally> {
   drawn = cores.compute(() => Frozen.of(draw.draw_launch(launch.terms, seed, entries)))
     else fail error.unavailable()
   for first in 0..drawn.placings.size by batch_size {
-    batch = drawn.placings[first..].first_items(batch_size)
     database.change(rules.no_caller(), (state, _) => {
+      // This also covers a row that's written without `save_placing`.
+      claim every key: HouseholdKey {
+        state.placings.row(key) == (old state.placings).row(key)
+          or any (household, placing) in drawn.placings {
+            key == (id, household) and state.placings.row(key) == Private(household, placing)
+          }
+      }
+
+      batch = drawn.placings[first..].first_items(batch_size)
       for (household, placing) in batch { save_placing(edit state, id, household, placing) }
     })
   }
@@ -99,6 +110,7 @@ fn save_placings(job: Job<Text>) -> List<Tally> {
 
 fn save_placing(edit state: State, id: Str, household: Str, placing: Placing) {
   claim state.placings.row((id, household)) == Private(household, placing)
+  claim state.placings.differs_only_at(old state.placings, (id, household))
 
   state.placings.put((id, household), Private(household, placing))
 }
