@@ -133,6 +133,19 @@ test "a household applies, amends and withdraws" with scenarios {
   })
 }
 
+test "the largest application is accepted, even with every letter escaped" with scenarios {
+  long = "𠀀".repeat(98)
+  names = List.filled_by(16, at => long + at.zero_pad(2))
+  quotas = names.map(name => json.object().put("name", name).put("percent", 1).finish()).join(",")
+  offered = march.replace(`"5-room"`, "\"{names[0]}\",\"quotas\":[{quotas}]")
+  body = form(List.filled_by(12, person => person), names, names[0], names[0])
+  with_server(() => {
+    (path, ann) = (launch(log_in("officer"), offered), sign_up("ann"))
+    expect apply(ann, path, body.replace("𠀀", `\ud840\udc00`)).status() == 200
+    expect ann.get("{path}/application").body == body
+  })
+}
+
 test "a bad application is refused with the reason, and no NRIC is logged" with scenarios {
   with_server(() => {
     (path, ann, since) = (launch(log_in("officer")), sign_up("ann"), checkpoint())
@@ -171,6 +184,21 @@ test "a person is in one application at a time" with scenarios {
     expect bo.get("{path}/application").int_at("people.size") == 2
     expect ann.delete("{path}/application").status() == 204
     expect apply(bo, path, form([1])).status() == 200
+  })
+}
+
+test "each of twelve people is taken, wherever a second application lists them" with scenarios {
+  with_server(() => {
+    (path, ann, bo) = (launch(log_in("officer")), sign_up("ann"), sign_up("bo"))
+    (taken, free) = (List.filled_by(12, at => at), List.filled_by(12, at => 100 + at))
+    expect apply(ann, path, form(taken)).status() == 200
+    for at, person in taken {
+      var people = copy free
+      people[11 - at] = person
+      expect apply(bo, path, form(people)).text_at("error") == "already_applied"
+    }
+
+    expect apply(bo, path, form(free)).status() == 200
   })
 }
 
@@ -232,7 +260,7 @@ test "an administrator finds and rejects an application that uses a stranger's n
     expect bo.get("{path}/application").text_at("rejection") == "Not your number."
     expect apply(ann, path, form([1])).status() == 200
 
-    // Bo can send a corrected application, but can't bring the old one back.
+    // Bo can send a corrected application, but not the old one now that Ann has applied.
     expect apply(bo, path, form([1, 2])).status() == 409
     expect apply(bo, path, form([2])).status() == 200
     listed = officer.get("{path}/applications")
@@ -240,6 +268,31 @@ test "an administrator finds and rejects an application that uses a stranger's n
 
     move_clock(day)
     expect reject(officer, path, culprit).text_at("error") == "closed"
+  })
+}
+
+test "an administrator can page through all of a launch's applications, and no other's"
+    with scenarios {
+  with_server(() => {
+    officer = log_in("officer")
+    (path, other) = (launch(officer), launch(officer))
+    for at, household in ["ann", "bo", "cy"].map(sign_up) {
+      expect apply(household, path, form([at])).status() == 200
+      expect apply(household, other, form([10 + at])).status() == 200
+    }
+
+    var listed = List<Text>(), cursor = ""
+    for page_number in 1..=3 {
+      page = officer.get("{path}/applications?limit=1&from={cursor}")
+      listed.push(page.text_at("items.0.application.people.0.nric"))
+      if page_number < 3 {
+        cursor = page.text_at("next")
+      } else {
+        expect page.json_at("next") == "null"
+      }
+    }
+
+    expect listed.sorted() == [0, 1, 2].map(nric_of)
   })
 }
 
