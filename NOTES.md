@@ -4,9 +4,14 @@
 - **Who checks identity and eligibility?** The spec names no registry to ask. A household declares
   its people and the quotas that it qualifies for, and an administrator may reject an application
   until closing. A false declaration that nobody has caught by then takes part in the draw.
+- **Should a rejection be final?** Here it isn't. A household can send the very same application again,
+  even a second before closing, which erases the rejection and is drawn. So a false declaration that
+  was caught can still win a reserved place. Refusing the same form wouldn't help, since a new
+  account can send it. It would take a time for review between closing and the draw, or approval of
+  each application that lists a rejected person.
 - **Does "nobody appears in two applications" reach across launches?** Here it holds within a
   launch. A person may apply in another launch, even one that's open at the same time, and even
-  after winning a place.
+  after winning a place. So one household can win a place in each of two launches.
 - **May an applicant learn that someone has applied?** Refusing a person's second application tells
   whoever sent it that one of its people is in another. It doesn't say whose, or anything about it,
   and an account's attempts are limited, though anyone can make more accounts. Trying
@@ -15,13 +20,20 @@
   the queue uses a reserved place even if a general one would have reached it. A quota is thus a
   minimum for its group, and not an extra on top of what the group would win anyway.
 - **How long should personal data be kept?** Nothing deletes an account, or a closed launch's
-  applications.
+  applications, so memory fills up in the end. The alternative is to delete them, or move them to disk.
+- **May a mistaken launch be canceled?** Not once it has an application, even a stranger's that was
+  rejected. It's then drawn and published on its wrong terms.
+- **How does an administrator lose access?** Here they don't. No route removes one or changes anyone's
+  password, and a new `ADMIN_PASSWORD` for an old name is ignored. An administrator may also apply,
+  and reject their rivals, and the log doesn't say whom they rejected.
+- **Is the operator trusted with the seed?** Here they are. Restoring a backup from before closing
+  draws again with a new seed. The alternative is a seed from a public source.
 
 ## Rules that must always hold
-1. My household takes at most one place, and no more places are given than there are flats.
+1. My household takes at most one place in a launch, which gives no more places than it has flats.
 2. Nobody appears in two applications for a launch.
-3. A reserved place goes only to a household that qualifies for it, and is released to the general
-   pool only when no reshuffling could fill it.
+3. A reserved place goes only to a household that has declared that it qualifies, and is released to
+   the general pool only when no reshuffling could fill it.
 4. The rounded quotas and the general places add up exactly to the flats offered.
 5. Nobody behind me in the queue gets a place that I could have had, and no flat is left over while
    I wait.
@@ -49,3 +61,4 @@
 - A launch has up to 50 flat types, a flat type up to 10,000 flats and 16 quotas, and an application
   up to 12 people. A name has up to 100 characters, and a rejection's reason 500.
 - An account may send 30 applications at once, and then 30 an hour. Beyond that it gets 429.
+- An address may make 600 accounts at once, and then 600 an hour.

@@ -18,7 +18,8 @@ An administrator sets up a launch, and households apply until it closes. Then, f
 
 It listens on `HOST` and `PORT` (127.0.0.1:8080), and keeps its data in the folder `DATA` (./data).
 Those files hold names and identity numbers unencrypted. To add another administrator, start it with
-a new `ADMIN_NAME`.
+a new `ADMIN_NAME` that no account has. That doesn't remove the old one, and starting it with a new
+`ADMIN_PASSWORD` doesn't change theirs.
 
 All of the data is also held in memory, so keep it under half of the limit, which is `STET_MEMORY` or
 else the machine's memory. 100,000 applications take about 40 MB with three people each, and 1.3 GB
@@ -74,7 +75,8 @@ An `outcome` is `reserved` with a `quota`, `general`, or `waiting` with a `waiti
 
 A list has `items` and `next`. Pass that as `?from=` for the next page, with a `limit` of up to 200.
 A refusal has an `error` and a `message`. The ballot's own 409s are `closed`, `already_applied`,
-`has_applications`, `not_drawn` and `rejected`. NOTES.md has the limits and the finer rules.
+`has_applications`, `not_drawn` and `rejected`, and a full launch's is `conflict`. NOTES.md has the
+limits and the finer rules.
 
 ## What's proved, and what isn't
 
@@ -93,10 +95,11 @@ A refusal has an `error` and a `message`. The ballot's own 409s are `closed`, `a
 - The totals count those outcomes, and account for every flat.
 
 **Proved of closing:**
-- The seed is 32 random bytes that are drawn in the change that closes the launch.
-- The draw is given that launch's saved terms and seed, and each of its standing applications once.
-- Closing saves only that draw's placings, each for its own household, and returns its totals to be
-  published. That it saves all of them is checked as it runs.
+- The seed is 32 random bytes that are drawn once, in the change that closes the launch.
+- The draw is given that launch's saved terms and seed, and each of its standing applications once,
+  with just the flat type and the quotas that it declared. Nothing checks that those are true.
+- Each batch saves only that draw's placings, each for its own household, and the job returns its
+  totals to be published. That it saves all of them is checked as it runs.
 
 **Proved of every route and job,** and also checked at every change:
 - Only an administrator adds or removes a launch, and none is removed while it has applications.
@@ -105,8 +108,8 @@ A refusal has an `error` and a `message`. The ballot's own 409s are `closed`, `a
 - A launch goes from open to drawn once, and not before closing. Its terms, seed and totals never
   change.
 
-The routes and these rules share the test of whether a launch is open, which is only tested. So is
-that a valid request is accepted.
+The code and these claims share the tests of whether a launch is open and whether an application
+stands, which are only tested. So is that a valid request is accepted.
 
 **Proved of privacy:** no change to another household's saved application or result changes what a
 household gets when it reads its own, or reads the totals, even if that's a refusal. The totals and
@@ -129,6 +132,8 @@ The proofs about saved data take the word of Stet's store and job queue for what
 - The explanations: each sentence is checked against the other households' drawn results.
 - That every order of the queue is about equally likely, and the check letters of identity numbers.
 - That no other route, including applying, tells an outsider of a household's application, rejection
-  or result. What does tell is the public totals, and whether a person that you list is taken.
+  or result. What does tell is the public totals, whether a person that you list is taken, and
+  whether the launch is full.
 - That a draw survives crashes, disk faults and races with late applications.
-- The largest launch: test/largest.stet has the built server draw 100,000 households of twelve.
+- The largest launches: the scripts in test/ have the built server draw 100,000 households of twelve
+  under a memory limit, once with long chains of moves and once with the largest applications.

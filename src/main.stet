@@ -10,7 +10,8 @@
 // 6. Privacy: access.stet, the claim below, and the proof in privacy.stet.
 // 7. One final draw: `State.rules`.
 //
-// The claims in closing.stet tie what's saved and published to what `draw_launch` returned.
+// The claims of `entries_to_draw` and in closing.stet tie what `draw_launch` is given to the saved
+// applications, and what's saved and published to what it returned.
 
 import cores
 import settings
