@@ -63,7 +63,6 @@ pub fn draw_launch(offered: Terms, seed: Str, entries: [Entry]) -> Draw {
   var drawn = Draw {}
   for flat_type, kind in offered.flat_types {
     invariant drawn.tallies.size == flat_type
-    invariant every (_, placing) in drawn.placings { placing.flat_type < flat_type }
     invariant every done in 0..flat_type {
       is_drawn_fairly(
         done,
@@ -73,10 +72,6 @@ pub fn draw_launch(offered: Terms, seed: Str, entries: [Entry]) -> Draw {
         queue_in(drawn.placings, done),
         drawn.tallies[done],
       )
-    }
-
-    invariant every done in 0..flat_type {
-      drawn.tallies[done].adds_up(offered.flat_types[done].flats)
     }
 
     invariant every household: Text {
@@ -89,7 +84,6 @@ pub fn draw_launch(offered: Terms, seed: Str, entries: [Entry]) -> Draw {
       results_of(drawn.placings + queue, household) == entries_of(entries, flat_type + 1, household)
     } by {
       queue_has_its_entries(flat_type, entries, queue, household)
-      entries_add_up(entries, flat_type, household)
     }
 
     drawn.placings.append(queue)

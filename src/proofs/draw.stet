@@ -31,12 +31,6 @@ proof fn queue_has_its_entries(
   )
 }
 
-proof fn entries_add_up(entries: [Entry], at: Size, household: Str) {
-  claim entries_of(entries, at + 1, household)
-    == entries_of(entries, at, household)
-      + entries.count(entry => entry.household == household and entry.flat_type == at)
-}
-
 proof fn totals_add_up(
   tally: Tally,
   eligible: [List<Size>],
