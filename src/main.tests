@@ -3,11 +3,12 @@
 import json
 import sha256
 import tasks
+import time
 import server/access_test { Customer }
 import server/request_search
 import server/scenarios {
-  TestClient, Reply, anonymous, as_user, becomes_true, checkpoint, day, kill, move_clock,
-  power_loss, start, wait,
+  TestClient, Reply, anonymous, as_user, becomes_true, checkpoint, consistently, day, kill,
+  move_clock, power_loss, start, wait,
 }
 import server/two_worlds
 import ./brute_force { can_all_sit }
@@ -21,10 +22,15 @@ fn sign_up(name: Str) -> TestClient {
   as_user(name).with_login(anonymous().post("/join", "name={name}&password={name}+password", :form))
 }
 
-fn log_in(name: Str) -> TestClient {
-  as_user(name)
-    .with_login(anonymous().post("/login", "name={name}&password={name}+password", :form))
+fn try_password(name: Str, password: Str) -> Reply {
+  anonymous().post("/login", json.object().put("name", name).put("password", password).finish())
 }
+
+fn log_in(name: Str) -> TestClient {
+  as_user(name).with_login(try_password(name, "{name} password"))
+}
+
+fn id_of(name: Str) -> Text { try_password(name, "{name} password").text_at("id") }
 
 // ## Launches
 
@@ -40,6 +46,18 @@ fn closing_in(delay: Duration) -> Text {
 // Returns the new launch's path.
 fn launch(officer: TestClient, terms: Str = march) -> Text {
   "/launches/{officer.post("/launches", terms).text_at("id")}"
+}
+
+// A time on the day that the tests start, such as "10:30:00".
+fn today_at(clock: Str) -> Moment { time.parse("2027-03-01T{clock}Z") else panic("it's a time") }
+
+fn set_clock(to: Moment) { move_clock(to - Moment.from_ms(checkpoint().at)) }
+
+fn one_flat(closes_at: Str = "10:00:00", draws_at: Str? = none) -> Text {
+  draw = if draws_at is some(clock) { "\"draws_at\":\"{today_at(clock)}\"," } else { "" }
+  `{"name":"One",`
+    + "\"closes_at\":\"{today_at(closes_at)}\",{draw}"
+    + `"flat_types":[{"name":"4-room","flats":1}]}`
 }
 
 test "only an administrator sets up a launch" with scenarios {
@@ -116,8 +134,15 @@ fn form(
   json.encode(SentForm { flat_type, quotas, people: listed })
 }
 
+fn tans_form() -> Text { form([1_234_567]) }
+fn lims_form() -> Text { form([7_654_321], name: "Lim") }
+
 fn apply(household: TestClient, path: Str, body: Str) -> Reply {
   household.put("{path}/application", body)
+}
+
+fn is_conflict(reply: Reply, code: Str) -> Bool {
+  reply.status() == 409 and reply.text_at("error") == code
 }
 
 test "a household applies, amends and withdraws" with scenarios {
@@ -268,6 +293,36 @@ test "an administrator finds and rejects an application that uses a stranger's n
 
     move_clock(day)
     expect reject(officer, path, culprit).text_at("error") == "closed"
+  })
+}
+
+test "an application that's sent again can be rejected between closing and the draw"
+    with scenarios {
+  with_server(() => {
+    (officer, tan, lim) = (log_in("officer"), sign_up("tan"), sign_up("lim"))
+    path = launch(officer, one_flat("10:00:00", "11:00:00"))
+    expect apply(tan, path, tans_form()).status() == 200
+    expect apply(lim, path, lims_form()).status() == 200
+    expect reject(officer, path, id_of("tan")).status() == 204
+    expect apply(tan, path, tans_form()).status() == 200
+
+    set_clock(today_at("10:30:00"))
+    expect reject(officer, path, id_of("tan")).status() == 204
+    for is_restarted in [false, true] {
+      if is_restarted { start([]) }
+      expect is_conflict(apply(tan, path, tans_form()), "closed")
+      expect is_conflict(apply(lim, path, lims_form()), "closed")
+      expect is_conflict(lim.delete("{path}/application"), "closed")
+      expect consistently(10s, () => is_conflict(anonymous().get("{path}/draw"), "not_drawn"))
+    }
+
+    set_clock(today_at("11:00:00"))
+    expect is_conflict(reject(officer, path, id_of("lim")), "closed")
+    _ = await_draw(path)
+    won = lim.get("{path}/result")
+    expect won.contains("number 1 of 1") and won.text_at("outcome") == "general"
+    expect is_conflict(tan.get("{path}/result"), "rejected")
+    expect is_conflict(reject(officer, path, id_of("lim")), "closed")
   })
 }
 
