@@ -575,6 +575,136 @@ test "the server's applications, results and totals agree with a plain model" (
   })
 }
 
+// ## Several launches, hour by hour
+
+// The hours at which each launch closes, and is drawn. Each has one flat.
+const timetable = [(10, 11), (10, 10), (12, 13)]
+
+type LaunchNumber = Int where 0 <= it < 3
+type Account = Int where 0 <= it < 3
+type Resident = Int where 0 <= it < 4
+
+type Act = apply(Resident) | withdraw | reject
+type Acts = List<(LaunchNumber, Account, Act)> where it.size <= 8
+type Upset = restart | clock_set_back
+data Hour { upset: Upset?, acts: Acts }
+
+type Fate = stands | rejected | placed | waiting
+data Sent { person: Int, fate: Fate }
+
+// The launches' paths, the accounts' clients and ids, and what the server should hold for them.
+data Season {
+  officer: TestClient,
+  paths: List<Text>,
+  clients: List<TestClient>,
+  ids: List<Text>,
+  hour: Int = 9,
+  sent: Map<(Int, Int), Sent> = Map(),  // by launch and account
+}
+
+fn Season.new() -> Season {
+  (officer, names) = (log_in("officer"), ["ann", "bo", "cy"])
+  paths =
+    timetable.map(((closes, draws)) => launch(officer, one_flat("{closes}:00:00", "{draws}:00:00")))
+  Season { officer, paths, clients: names.map(sign_up), ids: names.map(id_of) }
+}
+
+fn answer_in(reply: Reply) -> Text {
+  if reply.status() == 409 { reply.text_at("error") } else { "{reply.status()}" }
+}
+
+fn Season.send(self, at: Int, who: Int, act: Act) -> Reply {
+  match act {
+    :apply(person) => apply(@clients[who], @paths[at], form([100 + 3 * at + who, person]))
+    :withdraw => @clients[who].delete("{@paths[at]}/application")
+    :reject => reject(@officer, @paths[at], @ids[who])
+  }
+}
+
+// Returns the status that the server should answer with, or the code of its 409.
+fn Season.predict(edit self, at: Int, who: Int, act: Act) -> Text {
+  (closes, draws) = timetable[at]
+  match act {
+    :apply(person) => {
+      if @hour >= closes { return "closed" }
+      is_taken = @sent.any((key, other) => {
+        key != (at, who) and key.0 == at and other.fate is :stands and other.person == person
+      })
+
+      if is_taken { return "already_applied" }
+      @sent[(at, who)] = Sent { person, fate: :stands }
+      "200"
+    }
+    :withdraw => {
+      if @hour >= closes { return "closed" }
+      if @sent.swap_remove((at, who)) is none { "404" } else { "204" }
+    }
+    :reject => {
+      if @hour >= draws { return "closed" }
+      edit sent = @sent.get((at, who)) else return "404"
+      sent.fate = :rejected
+      "204"
+    }
+  }
+}
+
+fn Season.play(edit self, at: Int, who: Int, act: Act) {
+  expect answer_in(@send(at, who, act)) == @predict(at, who, act)
+}
+
+// Just the standing applications are drawn. Which of them wins is the server's to say.
+fn Season.learn_results(edit self, at: Int) {
+  standing = @sent.count((key, sent) => key.0 == at and sent.fate is :stands)
+  expect await_draw(@paths[at]).int_at("flat_types.0.applicants") == standing
+  for who, client in @clients {
+    reply = client.get("{@paths[at]}/result")
+    edit sent = @sent.get((at, who)) else {
+      expect reply.status() == 404
+      continue
+    }
+
+    if sent.fate is :rejected {
+      expect is_conflict(reply, "rejected")
+    } else {
+      sent.fate = if reply.text_at("outcome") == "waiting" { :waiting } else { :placed }
+    }
+  }
+}
+
+fn Season.begin_next_hour(edit self) {
+  @hour += 1
+  set_clock(today_at("{@hour}:00:00"))
+  wait(3s)
+  for at, (_, draws) in timetable {
+    if @hour == draws { @learn_results(at) }
+    if @hour < draws {
+      expect is_conflict(@officer.get("{@paths[at]}/draw"), "not_drawn")
+      expect is_conflict(@officer.get("{@paths[at]}/results"), "not_drawn")
+    }
+  }
+}
+
+test "over several launches, every answer and result agrees with a plain model" (
+  first_choices: [LaunchNumber; 3],
+  hours: [Hour; 4],
+) with scenarios {
+  set_time_limit(120s)
+  with_server(() => {
+    var season = Season()
+    for who, at in first_choices { season.play(at, who, :apply(who)) }
+    for hour in hours {
+      match hour.upset {
+        some(:restart) => start([])
+        some(:clock_set_back) => set_clock(today_at("09:30:00"))
+        none => {}
+      }
+
+      for (at, who, act) in hour.acts { season.play(at, who, act) }
+      season.begin_next_hour()
+    }
+  })
+}
+
 // ## Privacy
 
 // Bo sends applications that list none of Ann's people, and that are accepted, refused as invalid,
