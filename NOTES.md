@@ -4,11 +4,6 @@
 - **Who checks identity and eligibility?** The spec names no registry to ask. A household declares
   its people and the quotas that it qualifies for, and an administrator may reject an application
   until closing. A false declaration that nobody has caught by then takes part in the draw.
-- **Should a rejection be final?** Here it isn't. A household can send the very same application again,
-  even a second before closing, which erases the rejection and is drawn. So a false declaration that
-  was caught can still win a reserved place. Refusing the same form wouldn't help, since a new
-  account can send it. It would take a time for review between closing and the draw, or approval of
-  each application that lists a rejected person.
 - **Does "nobody appears in two applications" reach across launches?** Here it holds within a
   launch. A person may apply in another launch, even one that's open at the same time, and even
   after winning a place. So one household can win a place in each of two launches.
@@ -38,12 +33,16 @@
 5. Nobody behind me in the queue gets a place that I could have had, and no flat is left over while
    I wait.
 6. Only my household and the administrators can see my application and its result.
-7. A launch is drawn once: its terms never change, its applications are fixed at closing, and its
-   results are final.
+7. A launch is drawn once: its terms never change, its applications can only be rejected after
+   closing and are fixed from `draws_at`, and its results are final.
+8. An application that's rejected after closing is never drawn, and nobody can know the queue while
+   applications can still be rejected.
 
 ## Other rules
 - An account is one household. It has one application in a launch, for one flat type.
 - A launch is open from when it's set up until just before `closes_at`, and can't be closed early.
+  Setting the clock back doesn't reopen it.
+- A rejection can't be taken back, so one that's made after closing is final even if it's a mistake.
 - A person is known by their NRIC or FIN, which has to be in capitals with the right check letter.
 - A rejected application stays visible to its household with the reason, and isn't drawn. Its people
   are free to apply again, and the household may replace it before closing.
@@ -53,7 +52,7 @@
 - A household is seated in the first of its quotas that has room, in the launch's order. Others are
   moved only if none has.
 - One flat type's spare flats don't pass to another's applicants.
-- The seed is chosen at closing. A queue is in ascending order of SHA-256 of `SEED:HOUSEHOLD`, so
+- The seed is chosen at `draws_at`. A queue is in ascending order of SHA-256 of `SEED:HOUSEHOLD`, so
   whoever has the results can check it.
 - A flat type's totals are public after the draw, however few applied for it.
 - A launch has up to 100,000 standing applications. While it's full, a household that has none gets

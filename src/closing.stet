@@ -1,4 +1,4 @@
-// Closes each launch at its time, and draws it in the background.
+// Closes each launch at `closes_at`, and draws it in the background from `draws_at`.
 //
 // The seed is saved first, then the placings in batches, and last the change that publishes them.
 // After a crash the job starts again from the saved seed, so it saves the same placings.
@@ -13,7 +13,7 @@ import server/rules
 import server/saved_state { Tx }
 import ./access
 import ./draw { Placing, Tally }
-import ./state { database, HouseholdKey, State }
+import ./state { database, HouseholdKey, Launch, State }
 
 // Each job holds a launch's id.
 data Draws {}
@@ -25,6 +25,9 @@ const batch_size = 1_000
 pub fn add_jobs(edit router: http.Router<Text>) {
   router.background(
     () => jobs.when_due(database, state => state.launches.times(it => it.closes), close)
+  )
+  router.background(
+    () => jobs.when_due(database, state => state.launches.times(it => it.draws), begin_draw)
   )
   router.background(() => {
     options = jobs.Options {
@@ -39,7 +42,14 @@ pub fn add_jobs(edit router: http.Router<Text>) {
 }
 
 fn close(edit state: State, edit tx: Tx, id: Str) {
-  // The seed is drawn now, so nobody could have known it while they could still apply.
+  launch = state.launch(id)
+  if launch.stage is not :open { panic("only an open launch is due to close") }
+  if tx.now < launch.terms.closes_at { fail error.unavailable() }  // The clock has been set back.
+  state.launches.put(id, Launch { ..launch, stage: :closed })
+}
+
+fn begin_draw(edit state: State, edit tx: Tx, id: Str) {
+  // The seed is drawn now, so nobody could have known it while they could still apply or reject.
   claim if succeeds {
     any Random.bytes(size) returned bytes {
       size == 32
@@ -52,8 +62,8 @@ fn close(edit state: State, edit tx: Tx, id: Str) {
   claim Random.bytes.calls.size <= 1
 
   var launch = state.launch(id)
-  if launch.stage is not :open { panic("only an open launch falls due") }
-  if tx.now < launch.terms.closes_at { fail error.unavailable() }  // The clock has been set back.
+  if launch.stage is not (:open | :closed) { panic("a launch is due to be drawn only once") }
+  if tx.now < launch.terms.draw_time() { fail error.unavailable() }  // The clock has been set back.
   launch.stage = :drawing(codec.hex(Random.bytes(32)))
   state.launches.put(id, launch)
   Draws {}.add(edit tx, id, id)

@@ -27,7 +27,12 @@ fn create(caller: Staff<Text>, request: Request, offered: Terms) -> Response {
 fn list(_: Anyone, request: Request, wanted: Wanted) -> Listing<LaunchSummary> {
   database.read(request, state => {
     page = state.launches.all().reversed().page(wanted.from, wanted.limit, (id, launch) => {
-      LaunchSummary { id, name: launch.terms.name, closes_at: launch.terms.closes_at }
+      LaunchSummary {
+        id,
+        name: launch.terms.name,
+        closes_at: launch.terms.closes_at,
+        draws_at: launch.terms.draw_time(),
+      }
     })
 
     Listing { items: page.items, next: page.next }
@@ -51,14 +56,28 @@ fn remove(caller: Staff<Text>, request: Request, id: Str) -> Response {
 
 // ## Replies
 
-data LaunchSummary is Json { id: Text, name: Text, closes_at: Moment }
-data LaunchView is Json { id: Text, name: Text, closes_at: Moment, flat_types: List<FlatTypeView> }
+data LaunchSummary is Json { id: Text, name: Text, closes_at: Moment, draws_at: Moment }
+
+data LaunchView is Json {
+  id: Text,
+  name: Text,
+  closes_at: Moment,
+  draws_at: Moment,
+  flat_types: List<FlatTypeView>,
+}
+
 data FlatTypeView { name: Text, flats: Int, quotas: List<QuotaView>, general_places: Int }
 data QuotaView { name: Text, percent: Percent, places: Int }
 
 fn launch_view(id: Str, launch: Launch) -> LaunchView {
-  Terms { name, closes_at, flat_types } = launch.terms
-  LaunchView { id, name, closes_at, flat_types: flat_types.map(flat_type_view) }
+  Terms { name, closes_at, flat_types, .. } = launch.terms
+  LaunchView {
+    id,
+    name,
+    closes_at,
+    draws_at: launch.terms.draw_time(),
+    flat_types: flat_types.map(flat_type_view),
+  }
 }
 
 fn flat_type_view(kind: FlatType) -> FlatTypeView {

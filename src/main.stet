@@ -9,6 +9,7 @@
 // 5. Nobody is passed over: the claims of `draw_launch`.
 // 6. Privacy: access.stet, the claim below, and the proof in privacy.stet.
 // 7. One final draw: `State.rules`.
+// 8. A final rejection, and no early seed: `State.rules`, and the claims of `begin_draw`.
 //
 // The claims of `entries_to_draw` and in closing.stet tie what `draw_launch` is given to the saved
 // applications, and what's saved and published to what it returned.

@@ -102,6 +102,25 @@ test "anyone can read a launch, with its quotas in whole places" with scenarios 
   })
 }
 
+test "draws_at is closes_at unless a later one is given" with scenarios {
+  with_server(() => {
+    officer = log_in("officer")
+    early = officer.post("/launches", one_flat("10:00:00", "09:59:59"))
+    expect early.status() == 400 and early.contains("draws_at before closes_at")
+
+    (given, clock) =
+      each((none, "10:00:00"), (some("10:00:00"), "10:00:00"), (some("11:00:00"), "11:00:00"))
+    path = launch(officer, one_flat("10:00:00", given))
+    expect anonymous().get(path).text_at("closes_at") == "2027-03-01T10:00:00.000Z"
+    expect anonymous().get(path).text_at("draws_at") == "2027-03-01T{clock}.000Z"
+    expect anonymous().get("/launches").text_at("items.0.draws_at") == "2027-03-01T{clock}.000Z"
+
+    set_clock(today_at(clock) - 10s)
+    expect consistently(8s, () => is_conflict(anonymous().get("{path}/draw"), "not_drawn"))
+    expect becomes_true(5s, () => anonymous().get("{path}/draw").status() == 200)
+  })
+}
+
 test "launches are listed in pages, newest first" with scenarios {
   with_server(() => {
     officer = log_in("officer")
@@ -323,6 +342,18 @@ test "an application that's sent again can be rejected between closing and the d
     expect won.contains("number 1 of 1") and won.text_at("outcome") == "general"
     expect is_conflict(tan.get("{path}/result"), "rejected")
     expect is_conflict(reject(officer, path, id_of("lim")), "closed")
+  })
+}
+
+test "a rejection just after closing is final, even if the clock is then set back" with scenarios {
+  with_server(() => {
+    (officer, tan) = (log_in("officer"), sign_up("tan"))
+    (path, household) = (launch(officer, one_flat("10:00:00", "11:00:00")), id_of("tan"))
+    expect apply(tan, path, tans_form()).status() == 200
+    set_clock(today_at("10:00:00"))
+    expect reject(officer, path, household).status() == 204
+    set_clock(today_at("09:30:00"))
+    expect is_conflict(apply(tan, path, tans_form()), "closed")
   })
 }
 
@@ -891,6 +922,31 @@ test "an application that races with closing is either drawn or refused" with sc
       expect status == households[at].get("{path}/application").status()
       if reply.end is :status(200) { expect status == 200 }
       if reply.end is :status(409) { expect status == 404 }
+    }
+  })
+}
+
+test "a rejection that races with the draw either keeps its household out or is refused"
+    with scenarios {
+  set_time_limit(5m)
+  with_server(() => {
+    (officer, names) = (log_in("officer"), ["ann", "bo", "cy", "di"])
+    (households, ids) = (names.map(sign_up), names.map(id_of))
+    path = launch(officer, one_flat("10:00:00", "11:00:00"))
+    for at, household in households { expect apply(household, path, form([at])).status() == 200 }
+    set_clock(today_at("10:59:57"))
+    delays = [2s, 2_995ms, 2_999ms, 3_001ms]
+    replies = simulate(() => tasks.map_index(4, at => {
+      wait(delays[at])
+      reject(officer, path, ids[at])
+    }))
+
+    _ = await_draw(path)
+    for at, reply in replies {
+      is_drawn = officer.get("{path}/results").contains(ids[at])
+      expect households[at].get("{path}/result").status() == if is_drawn { 200 } else { 409 }
+      if reply.end is :status(204) { expect not is_drawn }
+      if reply.end is :status(409) { expect is_drawn }
     }
   })
 }

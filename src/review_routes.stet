@@ -8,7 +8,7 @@ import ./access
 import ./application { Application, ApplicationView, Reason }
 import ./nric { Nric }
 import ./paging { Listing, Wanted }
-import ./state { database }
+import ./state { database, Launch }
 
 pub fn add_routes(edit router: http.Router<Text>) {
   router.read("GET /launches/:id/applications", list)
@@ -53,7 +53,13 @@ fn reject(
   rejection: Rejection,
 ) -> Response {
   database.write(request, caller, (state, tx) => {
-    _ = state.open_launch(id, tx.now)
+    launch = state.launch_awaiting_draw(id, tx.now)
+
+    // The job that closes it may be late, and this rejection has to be final.
+    if tx.now >= launch.terms.closes_at {
+      state.launches.put(id, Launch { ..launch, stage: :closed })
+    }
+
     stored = error.found(state.applications.get((id, household)))
     if stored.owner != household { panic("an application is saved under its owner's id") }
     var applied = access.read_as_administrator(caller, stored)

@@ -10,17 +10,24 @@ import ./terms { FlatType, Terms }
 
 pub const administrator_role = 1
 
-pub type Stage = open | drawing(seed: Text) | drawn(seed: Text, tallies: List<Tally>)
+// `closed` is the time for review. It's saved so that setting the clock back can't reopen a launch.
+pub type Stage = open | closed | drawing(seed: Text) | drawn(seed: Text, tallies: List<Tally>)
 pub data Launch { terms: Terms, stage: Stage = :open }
 
-// It takes both tests, since the stage may be changed late, and the clock may be set back.
+// These take both tests, since the stage may be changed late, and the clock may be set back.
 pub fn Launch.is_open(self, now: Moment) -> Bool { @stage is :open and now < @terms.closes_at }
 
-pub data LaunchIndexes { closes: store.Due }
+fn Launch.awaits_draw(self, now: Moment) -> Bool {
+  @stage is :open | :closed and now < @terms.draw_time()
+}
+
+pub data DrawTime {}
+pub data LaunchIndexes { closes: store.Due, draws: store.Due<DrawTime> }
 
 pub LaunchIndexes is store.Indexes<Text, Launch> {
   fn add_keys(edit self, _id: Text, launch: Launch) {
     if launch.stage is :open { @closes.add(launch.terms.closes_at) }
+    if launch.stage is :open | :closed { @draws.add(launch.terms.draw_time()) }
   }
 }
 
@@ -74,6 +81,15 @@ pub fn State.open_launch(self, id: Str, now: Moment) -> Launch {
   launch
 }
 
+pub fn State.launch_awaiting_draw(self, id: Str, now: Moment) -> Launch {
+  launch = @launch(id)
+  if not launch.awaits_draw(now) {
+    fail error.conflict("The launch has closed.", code: "closed")
+  }
+
+  launch
+}
+
 pub data DrawnLaunch { flat_types: List<FlatType>, seed: Text, tallies: List<Tally> }
 
 // Call this before showing a placing, since those of an unfinished draw are saved too.
@@ -107,7 +123,7 @@ pub State is saved_state.Stored {
     proved require kept_none_stranded
 
     kept_in_time = tx.keeps_rule(
-      "applications change only while their launch is open",
+      "applications change only until closing, or by rejection until the draw",
       is_in_time(before, after, tx),
     )
     proved require kept_in_time
@@ -130,8 +146,10 @@ pub State is saved_state.Stored {
       message: "The launch can't take more applications.",
     )
 
-    kept_in_order =
-      tx.keeps_rule("a launch is drawn once, after closing", is_in_order(before, after, tx))
+    kept_in_order = tx.keeps_rule(
+      "a launch is closed and then drawn, once and never early",
+      is_in_order(before, after, tx),
+    )
     proved require kept_in_order
 
     tx.guard_rule(
@@ -174,24 +192,30 @@ fn strands_nobody(before: State, after: State) -> Bool {
   })
 }
 
+// A late rejection has to leave the launch saved as closed, so that nothing can undo it.
 fn is_in_time(before: State, after: State, tx: Tx) -> Bool {
-  after.applications.all_changes(before.applications, ((id, _), _, _) => {
-    before.launches.get(id) is some(launch) and launch.is_open(tx.now)
+  after.applications.all_changes(before.applications, ((id, _), was, now) => {
+    launch = before.launches.get(id) else return false
+    if launch.is_open(tx.now) { return true }
+    launch.awaits_draw(tx.now)
+      and is_rejection(was, now, tx)
+      and after.launches.get(id)?.stage is some(:closed)
   })
 }
 
 fn is_by_owner(before: State, after: State, tx: Tx) -> Bool {
   after.applications.all_changes(before.applications, ((_, household), was, now) => {
-    may_edit = household == tx.user_id or (tx.role >= administrator_role and is_rejection(was, now))
+    may_edit = household == tx.user_id or is_rejection(was, now, tx)
     may_edit and (now is none or now?.owner == household)
   })
 }
 
-// Whether an edit rejects an application, and leaves what the household declared as it was.
-fn is_rejection(was: Private<Application>?, now: Private<Application>?) -> Bool {
+// Whether an administrator rejects an application, and leaves what it declared as it was.
+fn is_rejection(was: Private<Application>?, now: Private<Application>?, tx: Tx) -> Bool {
   (some(old_row), some(new_row)) = (was, now) else return false
   reader = private_rows.read_as(old_row.owner)
-  new_row.read(reader) is some(edited)
+  tx.role >= administrator_role
+    and new_row.read(reader) is some(edited)
     and not edited.stands()
     and old_row.read(reader)?.form == edited.form
 }
@@ -217,7 +241,9 @@ fn is_in_order(before: State, after: State, tx: Tx) -> Bool {
   after.launches.all_changes(before.launches, (_, was, now) => {
     match (was?.stage, now?.stage) {
       (none, some(:open)) | (some(:open), none) => true
-      (some(:open), some(:drawing(_))) => was is some(launch) and not launch.is_open(tx.now)
+      (some(:open), some(:closed)) => was is some(launch) and tx.now >= launch.terms.closes_at
+      (some(:open | :closed), some(:drawing(_))) =>
+        was is some(launch) and tx.now >= launch.terms.draw_time()
       (some(:drawing(seed)), some(:drawn(published, _))) => published == seed
       (old_stage, new_stage) => old_stage == new_stage
     }

@@ -77,8 +77,8 @@ fn applied_state() -> State {
   state
 }
 
-test "applications change only while their launch is open" {
-  rule = "applications change only while their launch is open"
+test "applications change only until closing, or by rejection until the draw" {
+  rule = "applications change only until closing, or by rejection until the draw"
   expect refusal(open_state(), "ann", add_ann, closing - 1ms) is none
   expect refusal(open_state(), "ann", add_ann, closing) == rule
   expect refusal(applied_state(), "ann", remove_ann, closing) == rule
@@ -223,6 +223,55 @@ test "a launch is drawn once, after closing" {
   expect not may_move(:open, :drawn("a", totals()))
   expect not may_move(:drawing("a"), each(:open, :drawing("b"), :drawn("b", totals())))
   expect not may_move(:drawn("a", totals()), each(:open, :drawing("a"), :drawn("b", totals())))
+}
+
+const draw_time = closing + 1h
+
+fn set_reviewed_stage(edit state: State, stage: Stage) {
+  state.launches.put("march", Launch {
+    terms: Terms { ..launch().terms, draws_at: draw_time },
+    stage,
+  })
+}
+
+// Ann has applied in a launch that has an hour for review.
+fn reviewed_state(stage: Stage) -> State {
+  var state = applied_state()
+  set_reviewed_stage(edit state, stage)
+  state
+}
+
+fn may_move_reviewed(was: Stage, next: Stage, now: Moment) -> Bool {
+  refusal(reviewed_state(was), "", state => set_reviewed_stage(edit state, next), now) is none
+}
+
+test "a time for review doesn't begin or end early, and isn't undone or begun again" {
+  expect may_move_reviewed(:open, :closed, closing)
+  expect not may_move_reviewed(:open, :closed, closing - 1ms)
+  expect not may_move_reviewed(:closed, :open, closing - 1ms)
+  expect not may_move_reviewed(:drawing("a"), :closed, closing)
+
+  undrawn: Stage = each(:open, :closed)
+  expect may_move_reviewed(undrawn, :drawing("a"), draw_time)
+  expect not may_move_reviewed(undrawn, :drawing("a"), draw_time - 1ms)
+}
+
+fn reject_ann(edit state: State) {
+  state.applications.put(("march", "ann"), application_of("ann", rejection: "No."))
+}
+
+test "after closing, an application is only rejected, and only until the draw" {
+  rule = "applications change only until closing, or by rejection until the draw"
+  var closed = reviewed_state(:closed)
+  expect refusal(closed, "admin", reject_ann, draw_time - 1ms) is none
+  expect refusal(closed, "admin", reject_ann, draw_time) == rule
+  expect refusal(reviewed_state(each(:open, :drawing("a"))), "admin", reject_ann, closing) == rule
+
+  now = each(closing - 1ms, closing)
+  expect refusal(closed, "ann", remove_ann, now) == rule
+  expect refusal(closed, "ann", reject_ann, now) == rule
+  reject_ann(edit closed)
+  expect refusal(closed, each("ann", "admin"), add_ann, now) == rule
 }
 
 test "a draw is published only when every household has its result" {

@@ -17,10 +17,18 @@ pub data FlatType { name: Name, flats: Flats, quotas: List<Quota> = [] }
     are_distinct(quotas.map(quota => quota.name)), "can't have two quotas with one name",
     quotas.sum(quota => quota.percent.units) <= 100_00, "can't reserve more than 100 percent"
 
-pub data Terms { name: Name, closes_at: Moment, flat_types: List<FlatType> }
+pub data Terms {
+  name: Name,
+  closes_at: Moment,
+  draws_at: Moment? = none,
+  flat_types: List<FlatType>,
+}
   where 1 <= flat_types.size <= 50, "must have 1 to 50 flat types",
-    are_distinct(flat_types.map(kind => kind.name)), "can't have two flat types with one name"
+    are_distinct(flat_types.map(kind => kind.name)), "can't have two flat types with one name",
+    closes_at <= (draws_at else closes_at), "can't have draws_at before closes_at"
 
 pub Terms is Json
+
+pub fn Terms.draw_time(self) -> Moment { @draws_at else @closes_at }
 
 pub fn are_distinct(texts: [Text]) -> Bool { Set.of(texts).size == texts.size }
