@@ -14,9 +14,9 @@ import server/two_worlds
 import ./brute_force { can_all_sit }
 import ./nric
 
-fn with_server(scenario: fn()) {
-  scenarios.run(main, settings: ["ADMIN_NAME=officer", "ADMIN_PASSWORD=officer password"], scenario)
-}
+const first_officer: [Str] = ["ADMIN_NAME=officer", "ADMIN_PASSWORD=officer password"]
+
+fn with_server(scenario: fn()) { scenarios.run(main, settings: first_officer, scenario) }
 
 fn sign_up(name: Str) -> TestClient {
   as_user(name).with_login(anonymous().post("/join", "name={name}&password={name}+password", :form))
@@ -459,6 +459,124 @@ test "each household gets its own position and an explanation" with scenarios {
       expect reply.text_at("explanation").starts_with("You drew number {at + 1} of 5 for 4-room")
       expect queue.json_at("items.{at}") == reply.body
     }
+  })
+}
+
+// ## One place across launches
+
+test "an application takes its account and its people in every launch" with scenarios {
+  with_server(() => {
+    (officer, tan, lim) = (log_in("officer"), sign_up("tan"), sign_up("lim"))
+    (first, second) = (launch(officer, one_flat()), launch(officer, one_flat()))
+    expect apply(tan, first, tans_form()).status() == 200
+
+    refusal = apply(lim, first, tans_form())
+    expect is_conflict(refusal, "already_applied")
+    for (household, body) in [(tan, tans_form()), (tan, form([1])), (lim, tans_form())] {
+      reply = apply(household, second, body)
+      expect reply.status() == 409 and reply.body == refusal.body
+    }
+
+    expect apply(tan, first, tans_form()).status() == 200
+    expect tan.delete("{first}/application").status() == 204
+    expect apply(tan, second, tans_form()).status() == 200
+  })
+}
+
+test "the results free a household that waits, and not one that has a place" with scenarios {
+  (quotas, declared, outcome) = each(
+    ("[]", List<Text>(), "general"),
+    (`[{"name":"young","percent":100}]`, ["young"], "reserved"),
+  )
+  offered = one_flat("10:00:00", "11:00:00").replace(`"flats"`, `"quotas":` + quotas + `,"flats"`)
+  with_server(() => {
+    (officer, stranger) = (log_in("officer"), sign_up("ng"))
+    (first, second) = (launch(officer, offered), launch(officer, one_flat("12:00:00")))
+    households = [(sign_up("tan"), 1_234_567), (sign_up("lim"), 7_654_321)]
+    for (household, person) in households {
+      expect apply(household, first, form([person], declared)).status() == 200
+    }
+
+    set_clock(today_at("10:30:00"))
+    refusals = households.map(((household, person)) => {
+      expect is_conflict(apply(household, second, form([person])), "already_applied")
+      apply(stranger, second, form([person]))
+    })
+
+    set_clock(today_at("11:00:00"))
+    _ = await_draw(first)
+    outcomes =
+      households.map(((household, _)) => household.get("{first}/result").text_at("outcome"))
+    expect outcomes.has(outcome) and outcomes.has("waiting")
+    for at, (household, person) in households {
+      if outcomes[at] == "waiting" {
+        expect apply(household, second, form([person])).status() == 200
+      } else {
+        expect is_conflict(apply(household, second, form([person])), "already_applied")
+        again = apply(stranger, second, form([person]))
+        expect is_conflict(again, "already_applied") and again.body == refusals[at].body
+      }
+    }
+  })
+}
+
+// The first release saved this in a scene. It had no `draws_at`, and let launches overlap. Tan won
+// in each of the first two launches, and Lim has applied in both of the others, which close at
+// 10:00.
+const first_release_files = embed "../test/first_release/"
+
+fn with_first_release_data(scenario: fn([Text])) {
+  scenarios.run(main, autostart: false, settings: first_officer, () => {
+    for (name, bytes) in first_release_files { scenarios.write_file("data/{name}", bytes) }
+    set_clock(today_at("09:10:00"))
+    start([])
+    listed = anonymous().get("/launches")
+    scenario([3, 2, 1, 0].map(at => "/launches/{listed.text_at("items.{at}.id")}"))
+  })
+}
+
+test "places that an earlier release gave one household stay, and it can't have another"
+    with scenarios {
+  as_before = `{"household":"m0668a13e0934d0fc7514ae727ffc30d0","flat_type":"4-room","position":1,`
+    + `"outcome":"general","explanation":"You drew number 1 of 1 for 4-room flats. You have a `
+    + `place in the general pool. You applied under no quota. The general pool had 1 place."}`
+  with_first_release_data(paths => {
+    tan = log_in("tan")
+    for path in paths[..2] { expect tan.get("{path}/result").body == as_before }
+    newest = launch(log_in("officer"), one_flat())
+    expect is_conflict(apply(tan, newest, tans_form()), "already_applied")
+  })
+}
+
+test "saved applications that overlap are drawn at closing, but can't be sent again"
+    with scenarios {
+  with_first_release_data(paths => {
+    lim = log_in("lim")
+    for path in paths[2..] {
+      expect lim.get(path).text_at("draws_at") == "2027-03-01T10:00:00.000Z"
+      expect is_conflict(apply(lim, path, lims_form()), "already_applied")
+    }
+
+    set_clock(today_at("10:00:00"))
+    for path in paths[2..] {
+      _ = await_draw(path)
+      expect lim.get("{path}/result").text_at("outcome") == "general"
+    }
+  })
+}
+
+test "saved applications that overlap can be withdrawn or rejected" with scenarios {
+  is_withdrawn = each(false, true)
+  with_first_release_data(paths => {
+    lim = log_in("lim")
+    ended = if is_withdrawn {
+      lim.delete("{paths[2]}/application")
+    } else {
+      reject_only_application(log_in("officer"), paths[2])
+    }
+
+    expect ended.status() == 204
+    expect apply(lim, paths[3], lims_form()).status() == 200
   })
 }
 

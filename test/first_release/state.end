@@ -1,0 +1,2 @@
+
+3396376928 10596 25 2 4599
