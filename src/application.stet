@@ -14,6 +14,10 @@ pub data Form { flat_type: Name, quotas: List<Name> = [], people: List<Person> }
 
 pub Form is Json
 
+pub spec fn Form.lists(self, number: Str) -> Bool {
+  any person in @people { person.nric == number }
+}
+
 pub type Reason = Text
   where not it.is_blank() and it.char_count() <= 500, "must be 1 to 500 characters"
 

@@ -777,7 +777,9 @@ fn Season.predict(edit self, at: Int, who: Int, act: Act) -> Text {
     :apply(person) => {
       if @hour >= closes { return "closed" }
       is_taken = @sent.any((key, other) => {
-        key != (at, who) and key.0 == at and other.fate is :stands and other.person == person
+        key != (at, who)
+          and other.fate is (:stands | :placed)
+          and (key.1 == who or other.person == person)
       })
 
       if is_taken { return "already_applied" }
@@ -849,8 +851,24 @@ test "over several launches, every answer and result agrees with a plain model" 
       }
 
       for (at, who, act) in hour.acts { season.play(at, who, act) }
+
+      // Everyone tries the last launch once the others are drawn, so that each run has an overlap.
+      if season.hour == 11 {
+        for who in 0..3 { season.play(2, who, :apply(who)) }
+      }
+
       season.begin_next_hour()
     }
+
+    // Whatever the model allowed, no account and no person has two places.
+    winners = season.sent.filter_map((key, sent) => if sent.fate is :placed {
+      some((key.1, sent.person))
+    } else {
+      none
+    })
+
+    expect Set.of(winners.map(((who, _)) => who)).size == winners.size
+    expect Set.of(winners.map(((_, person)) => person)).size == winners.size
   })
 }
 

@@ -39,8 +39,9 @@ data Search is Json { nric: Nric }
 // Finds the application that lists a person, as when they say that a stranger has used their
 // number.
 fn search(caller: Staff<Text>, id: Str, wanted: Search) -> Filed {
-  (_, stored) = error.found(database.state().applications.find(it => it.person, (id, wanted.nric)))
-  filed(caller, stored)
+  saved = database.state()
+  found = saved.applications.all_with_key(it => it.person, wanted.nric).under(id).values()
+  filed(caller, error.found(found.first()))
 }
 
 data Rejection is Json { reason: Reason }

@@ -3,7 +3,7 @@ import error
 import server/private_rows { Private }
 import server/saved_state { Tx }
 import server/store
-import ./application { Application }
+import ./application { Application, Form }
 import ./draw { Placing, Tally }
 import ./shares
 import ./terms { FlatType, Terms }
@@ -34,17 +34,35 @@ pub LaunchIndexes is store.Indexes<Text, Launch> {
 // A launch's id, and the id of a household's account.
 pub type HouseholdKey = (Text, Text)
 
+// These have only standing applications.
 pub data ApplicationIndexes {
-  person: store.Index<(Text, Text)>,  // by launch and NRIC
-  standing: store.Index<Text>,        // by launch
+  person: store.Index<Text>,  // by NRIC
+  account: store.Index<Text>,
+  standing: store.Index<Text>,  // by launch
 }
 
 pub ApplicationIndexes is store.Indexes<HouseholdKey, Private<Application>> {
   fn add_keys(edit self, key: HouseholdKey, stored: Private<Application>) {
+    claim every text: Text {
+      applied = stored.read_for_index(@person)
+      @standing.has(text) == ((old @standing).has(text) or (applied.stands() and text == key.0))
+        and @account.has(text) == ((old @account).has(text) or (applied.stands() and text == key.1))
+        and @person.has(text)
+          == ((old @person).has(text) or (applied.stands() and applied.form.lists(text)))
+    }
+
     applied = stored.read_for_index(@person)
     if not applied.stands() { return }
     @standing.add(key.0)
-    for person in applied.form.people { @person.add_unique((key.0, person.nric)) }
+    @account.add(key.1)
+    for done, person in applied.form.people {
+      invariant every text: Text {
+        @person.has(text)
+          == ((old @person).has(text) or any at in 0..done { applied.form.people[at].nric == text })
+      }
+
+      @person.add(person.nric)
+    }
   }
 }
 
@@ -100,6 +118,53 @@ pub fn State.drawn_launch(self, id: Str) -> DrawnLaunch {
   DrawnLaunch { flat_types: launch.terms.flat_types, seed, tallies }
 }
 
+// Whether another application than the one at `key`, in any launch, takes that account or one of
+// the form's people.
+pub fn State.is_taken(self, key: HouseholdKey, form: Form) -> Bool {
+  claim result == any other: HouseholdKey {
+    other != key
+      and @standing_form(other) is some(held)
+      and not @was_left_waiting(other)
+      and (other.1 == key.1 or any person in form.people { held.lists(person.nric) })
+  }
+
+  @has_taker(@standing_of_account(key.1), key)
+    or form.people.any(person => @has_taker(@standing_of_person(person.nric), key))
+}
+
+spec fn State.standing_form(self, key: HouseholdKey) -> Form? {
+  stored = try @applications.row(key)
+  applied = try stored.read(private_rows.read_as(stored.owner))
+  if applied.rejection is none { applied.form } else { none }
+}
+
+fn State.standing_of_account(self, household: Str) -> List<HouseholdKey> {
+  claim every key: HouseholdKey {
+    result.has(key) == (@standing_form(key) is not none and key.1 == household)
+  }
+
+  @applications.all_with_key(it => it.account, household).keys()
+}
+
+fn State.standing_of_person(self, number: Str) -> List<HouseholdKey> {
+  claim every key: HouseholdKey {
+    result.has(key) == (@standing_form(key) is some(held) and held.lists(number))
+  }
+
+  @applications.all_with_key(it => it.person, number).keys()
+}
+
+fn State.has_taker(self, standing: [HouseholdKey], own: HouseholdKey) -> Bool {
+  standing.any(other => other != own and not @was_left_waiting(other))
+}
+
+// A result is saved before it's published, and frees nobody until then.
+fn State.was_left_waiting(self, key: HouseholdKey) -> Bool {
+  @launches.read(key.0, launch => launch.stage is :drawn(_, _)) == true
+    and @placings.get(key) is some(stored)
+    and stored.read(private_rows.read_as(stored.owner))?.outcome is some(:waiting(_))
+}
+
 pub State is saved_state.Stored {
   keeps_jobs = true
   keeps_members = true
@@ -139,6 +204,12 @@ pub State is saved_state.Stored {
       asks_for_offered(before, after),
     )
     proved require kept_are_offered
+
+    kept_none_taken = tx.keeps_rule(
+      "no application is sent for an account or a person that's taken",
+      lists_nobody_taken(before, after),
+    )
+    proved require kept_none_taken
 
     tx.guard_rule(
       "a launch has at most 100,000 standing applications",
@@ -227,6 +298,15 @@ fn asks_for_offered(before: State, after: State) -> Bool {
     applied = stored.read(private_rows.read_as(stored.owner)) else return false
     not applied.stands()
       or after.launches.read(id, launch => applied.form.mismatch(launch.terms) is none) == true
+  })
+}
+
+// This isn't a unique index, since applications that an earlier release saved may overlap.
+fn lists_nobody_taken(before: State, after: State) -> Bool {
+  after.applications.all_changes(before.applications, (key, _, now) => {
+    stored = now else return true
+    applied = stored.read(private_rows.read_as(stored.owner)) else return false
+    not applied.stands() or not after.is_taken(key, applied.form)
   })
 }
 

@@ -308,15 +308,41 @@ test "a result is for the flat type and a quota that its household asked for" {
   expect refusal(drawing, "", state => place(edit state, "ann", flat_type: each(1, 2))) == fits_rule
 }
 
-test "a person is in one standing application, and a position has one household" {
-  state = state_at(:drawing("a"), is_placed: true)
-  expect state.applications.has_conflict(("march", "bo"), application_of("bo"))
-  expect not state.applications.has_conflict(
-    ("march", "bo"),
-    application_of("bo", rejection: "No."),
-  )
-  expect not state.applications.has_conflict(("may", "bo"), application_of("bo"))
+// The refusal of an application in a second launch.
+fn refusal_in_may(march: State, row: Private<Application>) -> Text? {
+  var before = copy march
+  before.launches.put("may", launch())
+  refusal(before, row.owner, state => state.applications.put(("may", row.owner), row))
+}
 
+const taken_rule = "no application is sent for an account or a person that's taken"
+
+test "a standing application takes its account and its people, and a rejected one doesn't" {
+  bos = application_of("bo")
+  var before = applied_state()
+  expect refusal(before, "bo", state => state.applications.put(("march", "bo"), bos)) == taken_rule
+  expect refusal_in_may(before, bos) == taken_rule
+  expect refusal_in_may(before, application_of("bo", rejection: "No.")) is none
+  expect refusal_in_may(before, numbered_application(1)) is none
+  reject_ann(edit before)
+  expect refusal_in_may(before, application_of(each("ann", "bo"))) is none
+
+  before.applications.put(("march", "1"), application_of("1"))
+  expect refusal_in_may(before, numbered_application(1)) == taken_rule
+}
+
+test "a result frees a household only if it's waiting, and only once it's published" {
+  outcome: Outcome = each(:reserved(1), :general, :waiting(1))
+  stage: Stage = each(:drawing("a"), :drawn("a", totals()))
+  var before = state_at(stage, is_placed: false)
+  place(edit before, "ann", outcome: outcome)
+  is_free = outcome is :waiting(_) and stage is :drawn(_, _)
+  expect refusal_in_may(before, application_of(each("ann", "bo")))
+    == if is_free { none } else { some(taken_rule) }
+}
+
+test "a position has one household" {
+  state = state_at(:drawing("a"), is_placed: true)
   taken = state.placings.get(("march", "ann")) else panic("Ann has a result")
   expect state.placings.has_conflict(("march", "bo"), taken)
   expect not state.placings.has_conflict(("may", "bo"), taken)
