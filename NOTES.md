@@ -4,9 +4,6 @@
 - **Who checks identity and eligibility?** The spec names no registry to ask. A household declares
   its people and the quotas that it qualifies for, and an administrator may reject an application
   until closing. A false declaration that nobody has caught by then takes part in the draw.
-- **Does "nobody appears in two applications" reach across launches?** Here it holds within a
-  launch. A person may apply in another launch, even one that's open at the same time, and even
-  after winning a place. So one household can win a place in each of two launches.
 - **May an applicant learn that someone has applied?** Refusing a person's second application tells
   whoever sent it that one of its people is in another. It doesn't say whose, or anything about it,
   and an account's attempts are limited, though anyone can make more accounts. Trying
@@ -26,7 +23,8 @@
 
 ## Rules that must always hold
 1. My household takes at most one place in a launch, which gives no more places than it has flats.
-2. Nobody appears in two applications for a launch.
+2. Nobody appears in two applications for a launch, and no application is accepted while another,
+   in any launch, takes its account or one of its people.
 3. A reserved place goes only to a household that has declared that it qualifies, and is released to
    the general pool only when no reshuffling could fill it.
 4. The rounded quotas and the general places add up exactly to the flats offered.
@@ -37,6 +35,7 @@
    closing and are fixed from `draws_at`, and its results are final.
 8. An application that's rejected after closing is never drawn, and nobody can know the queue while
    applications can still be rejected.
+9. No application that's sent can give a household or a person a second place, in any launch.
 
 ## Other rules
 - An account is one household. It has one application in a launch, for one flat type.
@@ -46,6 +45,8 @@
 - A person is known by their NRIC or FIN, which has to be in capitals with the right check letter.
 - A rejected application stays visible to its household with the reason, and isn't drawn. Its people
   are free to apply again, and the household may replace it before closing.
+- Applications and places that an earlier release let overlap stay as they are, so each of those
+  applications is drawn and can win. One can't be replaced while another takes its account or people.
 - A quota's percentage is above 0, with up to two decimals, and a flat type's add up to at most 100.
 - Shares are rounded by largest remainder, with the general pool as one of them. A tie goes to the
   quota that's listed first, and to any quota before the general pool. A quota may round to nothing.

@@ -14,7 +14,7 @@ pub fn add_routes(edit router: http.Router<Text>) {
   router.write("DELETE /launches/:id/application", withdraw)
 }
 
-// A refusal shows that a person has applied, so an account mustn't be able to try many numbers.
+// A refusal shows that a person is taken, so an account mustn't be able to try many numbers.
 const attempts = rate.Rate { name: "applications", n: 30, per: 1h, burst: 30 }
 
 // Saves the household's application, in place of any that it had.
@@ -28,13 +28,16 @@ fn apply(caller: SignedIn<Text>, request: Request, id: Str, form: Form) -> Respo
       none => {}
     }
 
-    applied = Application { form }
-    row = Private(tx.user_id, applied)
-    if state.applications.has_conflict((id, tx.user_id), row) {
-      fail error.conflict("One of these people is in another application.", code: "already_applied")
+    // There's one refusal for every cause, so that it doesn't tell of a launch or a result.
+    if state.is_taken((id, tx.user_id), form) {
+      fail error.conflict(
+        "This account or one of these people is in another application.",
+        code: "already_applied",
+      )
     }
 
-    state.applications.put((id, tx.user_id), row)
+    applied = Application { form }
+    state.applications.put((id, tx.user_id), Private(tx.user_id, applied))
     http.json_of(200, applied.view())
   })
 }

@@ -3,13 +3,14 @@
 //
 // What keeps each rule in NOTES.md:
 // 1. One place each: the claims of `draw_launch`, and `State.rules` as a draw is published.
-// 2. One application each: a unique index of people, in state.stet.
+// 2. One application each: `State.rules`, and the claim of `State.is_taken`.
 // 3. No reserved place is misused or wasted: the claims of `draw_launch`.
 // 4. The places add up: the claims of `places_of` and `draw_launch`.
 // 5. Nobody is passed over: the claims of `draw_launch`.
 // 6. Privacy: access.stet, the claim below, and the proof in privacy.stet.
 // 7. One final draw: `State.rules`.
 // 8. A final rejection, and no early seed: `State.rules`, and the claims of `begin_draw`.
+// 9. No second place: as for 2, since 7 keeps an application that was freed from counting again.
 //
 // The claims of `entries_to_draw` and in closing.stet tie what `draw_launch` is given to the saved
 // applications, and what's saved and published to what it returned.
@@ -39,6 +40,7 @@ claim never uses private_rows.read_as except [
   access.read_as_household,
   access.read_as_administrator,
   access.entries_to_draw,
+  state.State.is_taken,
   state.State.rules,
 ]
 

@@ -218,7 +218,7 @@ test "a person is in one application at a time" with scenarios {
     path = launch(officer)
     expect apply(ann, path, form([1, 2])).status() == 200
     expect apply(bo, path, form([3, 2], flat_type: "5-room")).text_at("error") == "already_applied"
-    expect apply(bo, launch(officer), form([3, 2])).status() == 200
+    expect is_conflict(apply(bo, launch(officer), form([3, 2])), "already_applied")
 
     expect apply(ann, path, form([1])).status() == 200
     expect apply(bo, path, form([3, 2])).status() == 200
@@ -364,7 +364,7 @@ test "an administrator can page through all of a launch's applications, and no o
     (path, other) = (launch(officer), launch(officer))
     for at, household in ["ann", "bo", "cy"].map(sign_up) {
       expect apply(household, path, form([at])).status() == 200
-      expect apply(household, other, form([10 + at])).status() == 200
+      expect apply(sign_up("other{at}"), other, form([10 + at])).status() == 200
     }
 
     var listed = List<Text>(), cursor = ""
@@ -480,6 +480,21 @@ test "an application takes its account and its people in every launch" with scen
     expect apply(tan, first, tans_form()).status() == 200
     expect tan.delete("{first}/application").status() == 204
     expect apply(tan, second, tans_form()).status() == 200
+  })
+}
+
+test "of applications that overlap in three launches at the same time, just one succeeds"
+    with scenarios {
+  shares_account = each(false, true)
+  with_server(() => {
+    (officer, households) = (log_in("officer"), ["ann", "bo", "cy"].map(sign_up))
+    paths = List.filled_by(3, _ => launch(officer))
+    statuses = simulate(only: [], () => tasks.map_index(3, at => {
+      (who, person) = if shares_account { (0, at) } else { (at, 0) }
+      apply(households[who], paths[at], form([person])).status()
+    }))
+
+    expect statuses.sorted() == [200, 409, 409]
   })
 }
 
@@ -940,6 +955,20 @@ test "nobody can tell what Ann has applied for, even by listing her" with scenar
   })
 }
 
+test "nobody can tell which launch Ann has applied in, even by listing her" with scenarios {
+  two_worlds.run(with_server, worlds => {
+    (officer, ann, bo) = (log_in("officer"), sign_up("ann"), sign_up("bo"))
+    (first, second) = (launch(officer), launch(officer))
+    _ = worlds.secretly_either(
+      owner: ann,
+      outsiders: [bo, anonymous()],
+      () => apply(ann, first, form([1])),
+      () => apply(ann, second, form([1])),
+    )
+    for path in [first, second] { expect apply(bo, path, form([1])).status() == 409 }
+  })
+}
+
 // A rejection frees her people, so listing her tells here too.
 test "nobody can tell that Ann was rejected, except by listing her" with scenarios {
   two_worlds.run(
@@ -1089,22 +1118,25 @@ test "a rejection that races with the draw either keeps its household out or is 
 
 // ## Every route
 
-// A household with a result in one launch, and an application in an open one that all of them
-// share.
+// A household that was left waiting in one launch, and has an application in an open one that all
+// of them share. Its neighbor has the place that it didn't get.
 fn set_up_customer(name: Str) -> Customer {
   (owner, spare, officer) = (sign_up(name), log_in(name), log_in("officer"))
+  neighbor = sign_up("{name}2")
   open = launch(officer.with_header("idempotency-key", "shared"))
-  drawn = launch(officer, closing_in(2s))
+  drawn = launch(officer, closing_in(2s).replace(`"flats":4`, `"flats":1`))
   person = Int(name[0])
-  for path in [drawn, open] {
-    body = form([person, person + 1_000], ["first-time", "seniors"], name: name)
-    expect apply(owner, path, body).status() == 200
-  }
+  body = form([person, person + 1_000], ["first-time", "seniors"], name: name)
+  expect apply(owner, drawn, body).status() == 200
+  expect apply(neighbor, drawn, form([person + 2_000], ["near parents"], name: name)).status()
+    == 200
 
   wait(5s)
   expect owner.get("{drawn}/result").status() == 200
+  expect neighbor.get("{drawn}/result").text_at("outcome") == "reserved"
+  expect apply(owner, open, body).status() == 200
   Customer {
-    people: [owner],
+    people: [owner, neighbor],
     staff: [officer],
     staff_only: [
       "POST /launches",
