@@ -288,6 +288,23 @@ test "a launch can be removed only while it's open and has no applications" with
   })
 }
 
+test "a launch can be removed once its only application is rejected" with scenarios {
+  clock = each("09:30:00", "10:30:00")
+  with_server(() => {
+    (officer, tan) = (log_in("officer"), sign_up("tan"))
+    path = launch(officer, one_flat("10:00:00", "11:00:00"))
+    expect apply(tan, path, tans_form()).status() == 200
+    set_clock(today_at(clock))
+    expect is_conflict(officer.delete(path), "has_applications")
+    expect reject_only_application(officer, path).status() == 204
+    expect officer.delete(path).status() == 204
+
+    expect tan.get("{path}/application").status() == 404 and tan.get(path).status() == 404
+    expect becomes_true(10s, () => scenarios.stored_rows("applications").is_empty())
+    expect apply(tan, launch(officer, one_flat("12:00:00")), tans_form()).status() == 200
+  })
+}
+
 // ## Review
 
 test "an administrator finds and rejects an application that uses a stranger's number"
