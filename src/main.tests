@@ -765,7 +765,7 @@ type LaunchNumber = Int where 0 <= it < 3
 type Account = Int where 0 <= it < 3
 type Resident = Int where 0 <= it < 4
 
-type Act = apply(Resident) | withdraw | reject
+type Act = apply(Resident) | withdraw | reject | remove_launch
 type Acts = List<(LaunchNumber, Account, Act)> where it.size <= 8
 type Upset = restart | clock_set_back
 data Hour { upset: Upset?, acts: Acts }
@@ -780,6 +780,7 @@ data Season {
   clients: List<TestClient>,
   ids: List<Text>,
   hour: Int = 9,
+  removed: Set<Int> = Set(),
   sent: Map<(Int, Int), Sent> = Map(),  // by launch and account
 }
 
@@ -788,6 +789,10 @@ fn Season.new() -> Season {
   paths =
     timetable.map(((closes, draws)) => launch(officer, one_flat("{closes}:00:00", "{draws}:00:00")))
   Season { officer, paths, clients: names.map(sign_up), ids: names.map(id_of) }
+}
+
+fn Season.standing_in(self, at: Int) -> Int {
+  @sent.count((key, sent) => key.0 == at and sent.fate is :stands)
 }
 
 fn answer_in(reply: Reply) -> Text {
@@ -799,11 +804,13 @@ fn Season.send(self, at: Int, who: Int, act: Act) -> Reply {
     :apply(person) => apply(@clients[who], @paths[at], form([100 + 3 * at + who, person]))
     :withdraw => @clients[who].delete("{@paths[at]}/application")
     :reject => reject(@officer, @paths[at], @ids[who])
+    :remove_launch => @officer.delete(@paths[at])
   }
 }
 
 // Returns the status that the server should answer with, or the code of its 409.
 fn Season.predict(edit self, at: Int, who: Int, act: Act) -> Text {
+  if @removed.has(at) { return "404" }
   (closes, draws) = timetable[at]
   match act {
     :apply(person) => {
@@ -828,17 +835,27 @@ fn Season.predict(edit self, at: Int, who: Int, act: Act) -> Text {
       sent.fate = :rejected
       "204"
     }
+    :remove_launch => {
+      if @hour >= draws { return "closed" }
+      if @standing_in(at) > 0 { return "has_applications" }
+      @removed.add(at)
+      @sent.retain((key, _) => key.0 != at)
+      "204"
+    }
   }
 }
 
 fn Season.play(edit self, at: Int, who: Int, act: Act) {
   expect answer_in(@send(at, who, act)) == @predict(at, who, act)
+  for account, client in @clients {
+    expect client.get("{@paths[at]}/application").status()
+      == if @sent.has((at, account)) { 200 } else { 404 }
+  }
 }
 
 // Just the standing applications are drawn. Which of them wins is the server's to say.
 fn Season.learn_results(edit self, at: Int) {
-  standing = @sent.count((key, sent) => key.0 == at and sent.fate is :stands)
-  expect await_draw(@paths[at]).int_at("flat_types.0.applicants") == standing
+  expect await_draw(@paths[at]).int_at("flat_types.0.applicants") == @standing_in(at)
   for who, client in @clients {
     reply = client.get("{@paths[at]}/result")
     edit sent = @sent.get((at, who)) else {
@@ -859,6 +876,7 @@ fn Season.begin_next_hour(edit self) {
   set_clock(today_at("{@hour}:00:00"))
   wait(3s)
   for at, (_, draws) in timetable {
+    if @removed.has(at) { continue }
     if @hour == draws { @learn_results(at) }
     if @hour < draws {
       expect is_conflict(@officer.get("{@paths[at]}/draw"), "not_drawn")
