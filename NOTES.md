@@ -36,6 +36,7 @@
 8. An application that's rejected after closing is never drawn, and nobody can know the queue while
    applications can still be rejected.
 9. No application that's sent can give a household or a person a second place, in any launch.
+10. Removing a launch never loses a standing application.
 
 ## Other rules
 - An account is one household. It has one application in a launch, for one flat type.

@@ -16,8 +16,9 @@ pub fn read_as_household<T: Copy>(caller: SignedIn<Text>, stored: Private<T>) ->
 
 pub fn read_as_administrator<T: Copy>(_: Staff<Text>, stored: Private<T>) -> T { read_any(stored) }
 
-// Fails with 404 unless the caller has applied in this launch.
+// Fails with 404 unless the caller has applied in this launch, and it hasn't been removed.
 pub fn own_application(state: State, caller: SignedIn<Text>, launch_id: Str) -> Application {
+  if not state.launches.has(launch_id) { fail error.not_found() }
   stored = error.found(state.applications.get((launch_id, caller.id)))
   error.found(read_as_household(caller, stored))
 }

@@ -4,6 +4,7 @@ import json { Json }
 import server/http { Anyone, Created, Reply, Request, Response, Staff }
 import server/verbs { Verbs }
 import ./paging { Listing, Wanted }
+import ./removal
 import ./shares
 import ./state { database, Launch }
 import ./terms { FlatType, Percent, Terms }
@@ -44,12 +45,7 @@ fn show(_: Anyone, id: Str) -> LaunchView { launch_view(id, database.state().lau
 // Terms can't be edited, so this is how a mistake in them is undone.
 fn remove(caller: Staff<Text>, request: Request, id: Str) -> Response {
   database.write(request, caller, (state, tx) => {
-    _ = state.open_launch(id, tx.now)
-    if state.applications.count_under(id) > 0 {
-      fail error.conflict("Households have already applied.", code: "has_applications")
-    }
-
-    state.launches.remove(id)
+    removal.remove_launch(edit state, edit tx, id)
     http.empty(204)
   })
 }

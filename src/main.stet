@@ -11,6 +11,7 @@
 // 7. One final draw: `State.rules`.
 // 8. A final rejection, and no early seed: `State.rules`, and the claims of `begin_draw`.
 // 9. No second place: as for 2, since 7 keeps an application that was freed from counting again.
+// 10. No standing application is lost: `State.rules`, and the claim of `remove_launch`.
 //
 // The claims of `entries_to_draw` and in closing.stet tie what `draw_launch` is given to the saved
 // applications, and what's saved and published to what it returned.
@@ -30,6 +31,7 @@ import ./closing
 import ./household_routes
 import ./launch_routes
 import ./privacy
+import ./removal
 import ./result_routes
 import ./review_routes
 import ./state { administrator_role, database }
@@ -51,6 +53,7 @@ fn add_routes(edit router: http.Router<Text>) {
   review_routes.add_routes(edit router)
   result_routes.add_routes(edit router)
   closing.add_jobs(edit router)
+  removal.add_jobs(edit router)
   router.health("/healthz", () => true)
 }
 

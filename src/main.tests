@@ -276,7 +276,8 @@ test "an account can't try many identity numbers" with scenarios {
   })
 }
 
-test "a launch can be removed only while it's open and has no applications" with scenarios {
+test "a launch can be removed only before its draw, and with no standing application"
+    with scenarios {
   with_server(() => {
     (officer, ann) = (log_in("officer"), sign_up("ann"))
     (wanted, unwanted, closed) = (launch(officer), launch(officer), launch(officer))
@@ -297,9 +298,12 @@ test "a launch can be removed once its only application is rejected" with scenar
     set_clock(today_at(clock))
     expect is_conflict(officer.delete(path), "has_applications")
     expect reject_only_application(officer, path).status() == 204
-    expect officer.delete(path).status() == 204
 
+    // With a slow disk, Tan looks before the application has been deleted.
+    scenarios.set_disk_fault(:slow(2s))
+    expect officer.delete(path).status() == 204
     expect tan.get("{path}/application").status() == 404 and tan.get(path).status() == 404
+    scenarios.set_disk_fault(:ok)
     expect becomes_true(10s, () => scenarios.stored_rows("applications").is_empty())
     expect apply(tan, launch(officer, one_flat("12:00:00")), tans_form()).status() == 200
   })
@@ -1147,6 +1151,26 @@ test "a rejection that races with the draw either keeps its household out or is 
       expect households[at].get("{path}/result").status() == if is_drawn { 200 } else { 409 }
       if reply.end is :status(204) { expect not is_drawn }
       if reply.end is :status(409) { expect is_drawn }
+    }
+  })
+}
+
+test "a removal that races with an application never loses it, whatever fails" with scenarios {
+  set_time_limit(5m)
+  with_server(() => {
+    (officer, ann, bo) = (log_in("officer"), sign_up("ann"), sign_up("bo"))
+    path = launch(officer)
+    expect apply(bo, path, form([2])).status() == 200
+    expect reject_only_application(officer, path).status() == 204
+    (removed, applied) =
+      simulate(() => tasks.all(() => officer.delete(path), () => apply(ann, path, form([1]))))
+
+    status = anonymous().get(path).status()
+    expect bo.get("{path}/application").status() == status
+    if removed.end is :status(204) { expect status == 404 }
+    if applied.end is :status(200) { expect ann.get("{path}/application").status() == 200 }
+    if status == 404 {
+      expect becomes_true(15m, () => scenarios.stored_rows("applications").is_empty())
     }
   })
 }

@@ -108,6 +108,14 @@ pub fn State.launch_awaiting_draw(self, id: Str, now: Moment) -> Launch {
   launch
 }
 
+fn State.standing_count(self, id: Str) -> Int { @applications.count_by(it => it.standing, id) }
+
+pub fn State.has_standing(self, id: Str) -> Bool {
+  claim result == any key: HouseholdKey { key.0 == id and @standing_form(key) is not none }
+
+  @standing_count(id) > 0
+}
+
 pub data DrawnLaunch { flat_types: List<FlatType>, seed: Text, tallies: List<Tally> }
 
 // Call this before showing a placing, since those of an unfinished draw are saved too.
@@ -132,7 +140,7 @@ pub fn State.is_taken(self, key: HouseholdKey, form: Form) -> Bool {
     or form.people.any(person => @has_taker(@standing_of_person(person.nric), key))
 }
 
-spec fn State.standing_form(self, key: HouseholdKey) -> Form? {
+pub spec fn State.standing_form(self, key: HouseholdKey) -> Form? {
   stored = try @applications.row(key)
   applied = try stored.read(private_rows.read_as(stored.owner))
   if applied.rejection is none { applied.form } else { none }
@@ -183,8 +191,10 @@ pub State is saved_state.Stored {
       tx.keeps_rule("a launch's terms never change", keeps_terms(before, after))
     proved require kept_terms_are_fixed
 
-    kept_none_stranded =
-      tx.keeps_rule("a launch with applications isn't removed", strands_nobody(before, after))
+    kept_none_stranded = tx.keeps_rule(
+      "a launch with standing applications isn't removed",
+      strands_nobody(before, after),
+    )
     proved require kept_none_stranded
 
     kept_in_time = tx.keeps_rule(
@@ -259,14 +269,14 @@ fn keeps_terms(before: State, after: State) -> Bool {
 
 fn strands_nobody(before: State, after: State) -> Bool {
   after.launches.all_changes(before.launches, (id, _, now) => {
-    now is not none or after.applications.count_under(id) == 0
+    now is not none or not after.has_standing(id)
   })
 }
 
 // A late rejection has to leave the launch saved as closed, so that nothing can undo it.
 fn is_in_time(before: State, after: State, tx: Tx) -> Bool {
   after.applications.all_changes(before.applications, ((id, _), was, now) => {
-    launch = before.launches.get(id) else return false
+    launch = before.launches.get(id) else return deletes_rejected(was, now)
     if launch.is_open(tx.now) { return true }
     launch.awaits_draw(tx.now)
       and is_rejection(was, now, tx)
@@ -275,7 +285,8 @@ fn is_in_time(before: State, after: State, tx: Tx) -> Bool {
 }
 
 fn is_by_owner(before: State, after: State, tx: Tx) -> Bool {
-  after.applications.all_changes(before.applications, ((_, household), was, now) => {
+  after.applications.all_changes(before.applications, ((id, household), was, now) => {
+    if not before.launches.has(id) and deletes_rejected(was, now) { return true }
     may_edit = household == tx.user_id or is_rejection(was, now, tx)
     may_edit and (now is none or now?.owner == household)
   })
@@ -289,6 +300,12 @@ fn is_rejection(was: Private<Application>?, now: Private<Application>?, tx: Tx) 
     and new_row.read(reader) is some(edited)
     and not edited.stands()
     and old_row.read(reader)?.form == edited.form
+}
+
+// This is all that may happen to a removed launch's applications.
+fn deletes_rejected(was: Private<Application>?, now: Private<Application>?) -> Bool {
+  (some(stored), none) = (was, now) else return false
+  stored.read(private_rows.read_as(stored.owner)) is some(applied) and not applied.stands()
 }
 
 // One for another flat type would stop the draw.
@@ -313,14 +330,15 @@ fn lists_nobody_taken(before: State, after: State) -> Bool {
 // Rejected ones don't count, so an administrator can clear a launch that's full of made-up ones.
 fn is_within_limit(before: State, after: State, limit: Int) -> Bool {
   after.applications.all_changes(before.applications, ((id, _), _, _) => {
-    after.applications.count_by(it => it.standing, id) <= limit
+    after.standing_count(id) <= limit
   })
 }
 
 fn is_in_order(before: State, after: State, tx: Tx) -> Bool {
   after.launches.all_changes(before.launches, (_, was, now) => {
     match (was?.stage, now?.stage) {
-      (none, some(:open)) | (some(:open), none) => true
+      (none, some(:open)) => true
+      (some(_), none) => was is some(launch) and launch.awaits_draw(tx.now)
       (some(:open), some(:closed)) => was is some(launch) and tx.now >= launch.terms.closes_at
       (some(:open | :closed), some(:drawing(_))) =>
         was is some(launch) and tx.now >= launch.terms.draw_time()
@@ -333,7 +351,7 @@ fn is_in_order(before: State, after: State, tx: Tx) -> Bool {
 fn is_complete(before: State, after: State) -> Bool {
   after.launches.all_changes(before.launches, (id, _, now) => {
     now?.stage is not some(:drawn(_, _))
-      or after.placings.count_under(id) == after.applications.count_by(it => it.standing, id)
+      or after.placings.count_under(id) == after.standing_count(id)
   })
 }
 

@@ -176,10 +176,23 @@ test "a change is over the limit just if that launch would then draw too many ho
   }
 }
 
-test "a launch with applications isn't removed" {
+test "a launch with standing applications isn't removed" {
   expect refusal(open_state(), "admin", state => state.launches.remove("march")) is none
   expect refusal(applied_state(), "admin", state => state.launches.remove("march"))
-    == "a launch with applications isn't removed"
+    == "a launch with standing applications isn't removed"
+}
+
+test "a rejected application doesn't keep its launch, and only then may a job delete it" {
+  var before = applied_state()
+  reject_ann(edit before)
+  expect refusal(before, "admin", state => state.launches.remove("march")) is none
+  expect refusal(before, "", remove_ann) is not none
+
+  before.launches.remove("march")
+  expect refusal(before, "", remove_ann) is none
+  expect refusal(before, "ann", add_ann) is not none
+  add_ann(edit before)
+  expect refusal(before, "", remove_ann) is not none
 }
 
 fn set_stage(edit state: State, stage: Stage) {
@@ -254,6 +267,14 @@ test "a time for review doesn't begin or end early, and isn't undone or begun ag
   undrawn: Stage = each(:open, :closed)
   expect may_move_reviewed(undrawn, :drawing("a"), draw_time)
   expect not may_move_reviewed(undrawn, :drawing("a"), draw_time - 1ms)
+}
+
+test "a launch is removed only until its draw" {
+  (stage, now) = (each(Stage.open, :closed, :drawing("a")), each(draw_time - 1ms, draw_time))
+  var before = reviewed_state(stage)
+  reject_ann(edit before)
+  may_remove = refusal(before, "admin", state => state.launches.remove("march"), now) is none
+  expect may_remove == (stage is not :drawing(_) and now < draw_time)
 }
 
 fn reject_ann(edit state: State) {
