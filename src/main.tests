@@ -32,6 +32,53 @@ fn log_in(name: Str) -> TestClient {
 
 fn id_of(name: Str) -> Text { try_password(name, "{name} password").text_at("id") }
 
+// ## Accounts
+
+fn change_password(client: TestClient, from: Str, to: Str) -> Reply {
+  client.post("/password", json.object().put("old_password", from).put("new_password", to).finish())
+}
+
+fn has_working_token(client: TestClient) -> Bool {
+  status = client.get("/launches/nothing/application").status()
+  expect status is 401 | 404
+  status == 404
+}
+
+test "changing a password ends the old one, and all of that account's earlier tokens"
+    with scenarios {
+  name = each("tan", "officer")
+  with_server(() => {
+    (_, lim) = (sign_up("tan"), sign_up("lim"))
+    (first, second, since) = (log_in(name), log_in(name), checkpoint())
+    changed = change_password(first, "{name} password", "a better secret")
+    expect changed.status() == 200
+    for is_restarted in [false, true] {
+      if is_restarted { start([]) }
+      expect not has_working_token(first) and not has_working_token(second)
+      expect has_working_token(as_user(name).with_login(changed, "token"))
+        and has_working_token(lim)
+      expect try_password(name, "{name} password").status() == 401
+      expect try_password(name, "a better secret").status() == 200
+    }
+
+    expect since.places_reached("a better secret").is_empty()
+    expect scenarios.count_writes_containing("a better secret") == 0
+  })
+}
+
+test "a refused change of password changes nothing" with scenarios {
+  with_server(() => {
+    (first, second) = (sign_up("tan"), log_in("tan"))
+    expect change_password(first, "a wrong guess", "a better secret").status() == 403
+    expect change_password(first, "tan password", "short").status() == 400
+    expect change_password(anonymous(), "tan password", "a better secret").status() == 401
+    expect first.post("/password", `{"new_password":"a better secret"}`).status() == 400
+    expect has_working_token(first) and has_working_token(second)
+    expect try_password("tan", "a better secret").status() == 401
+    expect try_password("tan", "tan password").status() == 200
+  })
+}
+
 // ## Launches
 
 const march: Text = `{"name":"March","closes_at":"2027-03-02T09:00:00Z","flat_types":[`
