@@ -37,6 +37,7 @@
    applications can still be rejected.
 9. No application that's sent can give a household or a person a second place, in any launch.
 10. Removing a launch never loses a standing application.
+11. Once I change my password, neither the old one nor any earlier token works.
 
 ## Other rules
 - An account is one household. It has one application in a launch, for one flat type.
@@ -63,3 +64,5 @@
   up to 12 people. A name has up to 100 characters, and a rejection's reason 500.
 - An account may send 30 applications at once, and then 30 an hour. Beyond that it gets 429.
 - An address may make 600 accounts at once, and then 600 an hour.
+- A wrong `old_password` gets 403, and after five of them an account has one try every 30 seconds.
+  A new password needs at least 8 characters and can't be a well-known one, as when joining.

@@ -1227,7 +1227,8 @@ test "a removal that races with an application never loses it, whatever fails" w
 // A household that was left waiting in one launch, and has an application in an open one that all
 // of them share. Its neighbor has the place that it didn't get.
 fn set_up_customer(name: Str) -> Customer {
-  (owner, spare, officer) = (sign_up(name), log_in(name), log_in("officer"))
+  expect change_password(sign_up(name), "{name} password", "{name} password").status() == 200
+  (owner, spare, officer) = (log_in(name), log_in(name), log_in("officer"))
   neighbor = sign_up("{name}2")
   open = launch(officer.with_header("idempotency-key", "shared"))
   drawn = launch(officer, closing_in(2s).replace(`"flats":4`, `"flats":1`))
