@@ -79,6 +79,47 @@ test "a refused change of password changes nothing" with scenarios {
   })
 }
 
+fn add_administrator(name: Str) -> TestClient {
+  start(["ADMIN_NAME={name}", "ADMIN_PASSWORD={name} password"])
+  log_in(name)
+}
+
+test "REMOVE_ADMIN shuts an administrator out for good" with scenarios {
+  name = each("officer", "Ms Koh", "Koh@Example.com")
+  with_server(() => {
+    (leaver, second) = (add_administrator(name), add_administrator("second"))
+    (path, since) = (launch(leaver), checkpoint())
+    for variables in [
+      ["ADMIN_NAME=second", "REMOVE_ADMIN={name}"],
+      ["ADMIN_NAME={name}", "REMOVE_ADMIN="],
+      ["ADMIN_NAME={name}", "REMOVE_ADMIN={name}"],
+    ] {
+      power_loss()
+      start(variables)
+      expect leaver.get("{path}/applications").status() == 401
+      expect try_password(name, "{name} password").status() == 403
+      expect try_password(name, "second password").status() == 401
+      expect second.get("{path}/applications").status() == 200
+      expect log_in("second").post("/launches", march).status() == 201
+    }
+
+    expect anonymous().post("/join", "name={name}&password=a+better+secret", :form).status() == 409
+    expect not since.was_logged("WARNING: REMOVE_ADMIN")
+  })
+}
+
+test "REMOVE_ADMIN with any other name changes nothing, and logs a warning" with scenarios {
+  name = each("tan", "nobody", "OFFICER")
+  with_server(() => {
+    (officer, tan, since) = (log_in("officer"), sign_up("tan"), checkpoint())
+    start(["REMOVE_ADMIN={name}"])
+    expect since.was_logged("WARNING: REMOVE_ADMIN")
+    expect [officer, tan, log_in("officer"), log_in("tan"), sign_up("nobody")].all(
+      has_working_token
+    )
+  })
+}
+
 // ## Launches
 
 const march: Text = `{"name":"March","closes_at":"2027-03-02T09:00:00Z","flat_types":[`
