@@ -37,7 +37,8 @@
    applications can still be rejected.
 9. No application that's sent can give a household or a person a second place, in any launch.
 10. Removing a launch never loses a standing application.
-11. Once I change my password, neither the old one nor any earlier token works.
+11. Once I change my password, neither the old one nor any earlier token works. An administrator
+    who is removed is shut out for good.
 
 ## Other rules
 - An account is one household. It has one application in a launch, for one flat type.
@@ -66,3 +67,5 @@
 - An address may make 600 accounts at once, and then 600 an hour.
 - A wrong `old_password` gets 403, and after five of them an account has one try every 30 seconds.
   A new password needs at least 8 characters and can't be a well-known one, as when joining.
+- A removed administrator's login gets 403 `shut_out`, and their name stays taken. The last one can
+  be removed too. Their launches and rejections stay.

@@ -8,3 +8,6 @@ limits src/main.stet
   may edit ($DATA or data) including $MORE_DATA
   // A change that skipped its proof would leave the rules in state.stet unproved.
   nobody may use saved_state.Tx.skip_proof
+  // Only REMOVE_ADMIN acts on someone else's account, and nothing undoes it.
+  only src/accounts may use members.allowed_by_app
+  nobody may use members.enable

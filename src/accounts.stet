@@ -1,10 +1,12 @@
-// Signing up, logging in and out, and changing a password. An account stands for one household.
+// Signing up, logging in and out, changing a password, and shutting an administrator out. An
+// account stands for one household, or for one administrator.
 import json { Json }
 import server/account
 import server/http { Anyone, NoLimit, Request, Response, SignedIn }
 import server/members
+import server/rules
 import server/verbs { Verbs }
-import ./state { database }
+import ./state { administrator_role, database }
 
 pub fn add_routes(edit router: http.Router<Text>) {
   router.write("POST /logout", log_out)
@@ -38,4 +40,21 @@ fn change_password(caller: SignedIn<Text>, request: Request, wanted: PasswordCha
   members.new_password(request, caller, old_password, new_password, database, (_, member) => {
     member.to_response()
   })
+}
+
+// The account is disabled and not deleted, so that nobody can join under its name.
+pub fn remove_administrator(name: Str) {
+  found = database.members().by_name(name)
+  if found is some(member) and member.name == name and member.role >= administrator_role {
+    database.change(rules.no_caller(), (_, tx) => {
+      tx.allow_when_full()
+      members.disable(edit tx, member.id, members.allowed_by_app(), database)
+    })
+
+    Log.line("the administrator {member.id} is shut out")
+  } else {
+    Log.line(
+      "WARNING: REMOVE_ADMIN isn't the exact name of an administrator, so nobody was removed"
+    )
+  }
 }

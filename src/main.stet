@@ -12,6 +12,7 @@
 // 8. A final rejection, and no early seed: `State.rules`, and the claims of `begin_draw`.
 // 9. No second place: as for 2, since 7 keeps an application that was freed from counting again.
 // 10. No standing application is lost: `State.rules`, and the claim of `remove_launch`.
+// 11. Access that has ended stays ended: server/members, and the limits in package.stet.
 //
 // The claims of `entries_to_draw` and in closing.stet tie what `draw_launch` is given to the saved
 // applications, and what's saved and published to what it returned.
@@ -65,6 +66,7 @@ fn main() {
   system.private_file_modes()  // so that this machine's other users can't read what it saves
   host = settings.host("HOST") else "127.0.0.1"
   port = settings.port("PORT") else 8080
+  leaver = settings.text("REMOVE_ADMIN")
   http_config = http.Config {
     max_body: 65_536,
     logged_params: ["id"],
@@ -75,6 +77,7 @@ fn main() {
   http_config.validate(host)
   with saved_state.Store = database.open() {
     members.add_admin_from_env("ADMIN_NAME", "ADMIN_PASSWORD", database, administrator_role)
+    if leaver is some(name) { accounts.remove_administrator(name) }
     cores.each(config.core_count(port), _ => {
       http.serve(
         host,
