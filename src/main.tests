@@ -265,6 +265,19 @@ test "a household applies, amends and withdraws" with scenarios {
   })
 }
 
+test "an administrator's account can't apply" with scenarios {
+  with_server(() => {
+    administrators = [log_in("officer"), add_administrator("second")]
+    path = launch(administrators[0], one_flat())
+    for administrator in administrators {
+      expect apply(administrator, path, tans_form()).status() == 403
+      expect administrator.get("{path}/application").status() == 404
+    }
+
+    expect apply(sign_up("tan"), path, tans_form()).status() == 200
+  })
+}
+
 test "the largest application is accepted, even with every letter escaped" with scenarios {
   long = "𠀀".repeat(98)
   names = List.filled_by(16, at => long + at.zero_pad(2))
