@@ -209,6 +209,10 @@ pub State is saved_state.Stored {
     )
     proved require kept_by_owner
 
+    kept_impartial =
+      tx.keeps_rule("an administrator doesn't apply", is_impartial(before, after, tx))
+    proved require kept_impartial
+
     kept_are_offered = tx.keeps_rule(
       "a standing application asks only for what its launch offers",
       asks_for_offered(before, after),
@@ -306,6 +310,13 @@ fn is_rejection(was: Private<Application>?, now: Private<Application>?, tx: Tx) 
 fn deletes_rejected(was: Private<Application>?, now: Private<Application>?) -> Bool {
   (some(stored), none) = (was, now) else return false
   stored.read(private_rows.read_as(stored.owner)) is some(applied) and not applied.stands()
+}
+
+fn is_impartial(before: State, after: State, tx: Tx) -> Bool {
+  tx.role < administrator_role
+    or after.applications.all_changes(before.applications, (_, was, now) => {
+      now is none or is_rejection(was, now, tx)
+    })
 }
 
 // One for another flat type would stop the draw.

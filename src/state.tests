@@ -108,6 +108,17 @@ test "an administrator may reject an application, but not rewrite it" {
     is not none
 }
 
+test "an administrator doesn't apply, but may withdraw what an earlier release accepted" {
+  rule = "an administrator doesn't apply"
+  key: HouseholdKey = ("march", "admin")
+  var before = open_state()
+  row = application_of("admin")
+  expect refusal(before, "admin", state => state.applications.put(key, row)) == rule
+  before.applications.put(key, application_of("admin", "Anne", each(none, some("No."))))
+  expect refusal(before, "admin", state => state.applications.put(key, row)) == rule
+  expect refusal(before, "admin", state => state.applications.remove(key)) is none
+}
+
 test "a standing application asks only for what its launch offers" {
   (flat_type, quota) = each(("6-room", "near"), ("5-room", "near"), ("4-room", "seniors"))
   form = Form { flat_type, quotas: [quota], people: [Person { name: "Ann", nric: "S1234567D" }] }
