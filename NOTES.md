@@ -39,6 +39,7 @@
 10. Removing a launch never loses a standing application.
 11. Once I change my password, neither the old one nor any earlier token works. An administrator
     who is removed is shut out for good.
+12. An administrator's account can't apply.
 
 ## Other rules
 - An account is one household. It has one application in a launch, for one flat type.
@@ -69,3 +70,5 @@
   A new password needs at least 8 characters and can't be a well-known one, as when joining.
 - A removed administrator's login gets 403 `shut_out`, and their name stays taken. The last one can
   be removed too. Their launches and rejections stay.
+- An administrator's application that an earlier release saved stands until it's withdrawn or
+  rejected. It can't be replaced.

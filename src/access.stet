@@ -3,9 +3,10 @@ import error
 import server/http { SignedIn, Staff }
 import server/jobs { Job }
 import server/private_rows { Private }
+import server/saved_state { Tx }
 import ./application { Application }
 import ./draw { Entry, Placing }
-import ./state { State }
+import ./state { administrator_role, State }
 import ./terms { Terms }
 
 pub fn read_as_household<T: Copy>(caller: SignedIn<Text>, stored: Private<T>) -> T? {
@@ -15,6 +16,13 @@ pub fn read_as_household<T: Copy>(caller: SignedIn<Text>, stored: Private<T>) ->
 }
 
 pub fn read_as_administrator<T: Copy>(_: Staff<Text>, stored: Private<T>) -> T { read_any(stored) }
+
+// An administrator could reject their rivals.
+pub fn check_may_apply(tx: Tx) {
+  if tx.role >= administrator_role {
+    fail error.forbidden("An administrator's account can't apply.")
+  }
+}
 
 // Fails with 404 unless the caller has applied in this launch, and it hasn't been removed.
 pub fn own_application(state: State, caller: SignedIn<Text>, launch_id: Str) -> Application {

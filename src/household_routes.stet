@@ -21,6 +21,7 @@ const attempts = rate.Rate { name: "applications", n: 30, per: 1h, burst: 30 }
 fn apply(caller: SignedIn<Text>, request: Request, id: Str, form: Form) -> Response {
   rate.enforce(attempts, caller.id)
   database.write(request, caller, (state, tx) => {
+    access.check_may_apply(tx)
     launch = state.open_launch(id, tx.now)
     match form.mismatch(launch.terms) {
       some(:unknown_flat_type) => fail error.bad_request("The launch has no such flat type.")

@@ -13,6 +13,7 @@
 // 9. No second place: as for 2, since 7 keeps an application that was freed from counting again.
 // 10. No standing application is lost: `State.rules`, and the claim of `remove_launch`.
 // 11. Access that has ended stays ended: server/members, and the limits in package.stet.
+// 12. No administrator applies: `State.rules`.
 //
 // The claims of `entries_to_draw` and in closing.stet tie what `draw_launch` is given to the saved
 // applications, and what's saved and published to what it returned.
