@@ -12,7 +12,7 @@ import server/private_rows { Private }
 import server/rules
 import server/saved_state
 import server/store
-import /src/application { Application, Form, Person }
+import /src/application { Application, Form, Person, Reason }
 import /src/nric
 import /src/state { HouseholdKey, Launch }
 import /src/terms { FlatType, Quota, Terms }
@@ -71,16 +71,21 @@ Fixture is saved_state.Stored {
   fn rules(_before: Fixture, _after: Fixture, edit _tx: saved_state.Tx) {}
 }
 
-fn save_fixture(shape: Shape) {
+fn save_fixture(shape: Shape, review_time: Duration = 0s, rejection: Reason? = none) {
   database = saved_state.Database<Fixture>.new()
   with saved_state.Store = database.open() {
-    launch = Launch { terms: shape.terms(Clock.now()) }
+    now = Clock.now()
+    launch = Launch { terms: Terms { ..shape.terms(now), draws_at: now + review_time } }
     database.change(rules.no_caller(), (saved, _) => saved.launches.put(shape.name, launch))
     for first in 0..households by 1_000 {
       database.change(rules.no_caller(), (saved, _) => {
         var rng = random.new(u64(first))
         for household in first..first + 1_000 {
-          row = Private("{household}", Application { form: shape.form(household, edit rng) })
+          row = Private("{household}", Application {
+            form: shape.form(household, edit rng),
+            rejection,
+          })
+
           saved.applications.put((shape.name, "{household}"), row)
         }
       })
@@ -110,8 +115,17 @@ fn start(shape: Shape) -> exec.Child {
 }
 
 data Session is Json { token: Text }
+data NewLaunch is Json { id: Text }
 data Listed { household: Text, position: Int, outcome: Text }
 data Page is Json { items: List<Listed>, next: Text? }
+
+fn sign_in(route: Str, name: Str) -> web.Client {
+  url = settings.url("URL") else panic("URL isn't set")
+  api = web.Client { site: web.site(url) }
+  login = json.object().put("name", name).put("password", "a long password").finish()
+  session = api.post_json<Session>("/{route}", login)
+  web.Client { ..api, auth: web.bearer_from_secret(copy session.token, url) }
+}
 
 fn await_draw(api: web.Client, shape: Shape) {
   for _ in 0..600 {
@@ -122,7 +136,7 @@ fn await_draw(api: web.Client, shape: Shape) {
   panic("the launch wasn't drawn")
 }
 
-fn check_results(api: web.Client, shape: Shape) {
+fn check_results(api: web.Client, shape: Shape) -> List<Listed> {
   var results = List<Listed>(), cursor = ""
   loop {
     page = api.get_json<Page>("/launches/{shape.name}/results?limit=200&from={cursor}")
@@ -141,23 +155,72 @@ fn check_results(api: web.Client, shape: Shape) {
 
   placed = results.count(listed => listed.outcome != "waiting")
   if placed != shape.popular_types * flats { panic("the places don't add up to the flats") }
+  results
+}
+
+// In the next launch, a new account can list the people of a waiting household, and not a winner's.
+fn check_next_launch(officer: web.Client, shape: Shape, results: [Listed]) {
+  next = officer.post_json<NewLaunch>("/launches", json.encode(shape.terms(Clock.now() + 1h)))
+  newcomer = sign_in("join", "newcomer")
+  var rng = random.new(0)
+  for (at, expected) in [(0, 409), (households - 1, 200)] {
+    household = results[at].household.to_int() else panic("the fixture's ids are numbers")
+    request = web.Request {
+      method: "PUT",
+      body: :json(json.encode(shape.form(household, edit rng))),
+    }
+
+    if newcomer.send("/launches/{next.id}/application", request).status() != u16(expected) {
+      panic("the wrong people are taken")
+    }
+  }
+}
+
+fn stop(take server: exec.Child) {
+  if exec.stop(server, :term, 60s) is not :exited(0) { panic("the server didn't stop cleanly") }
 }
 
 pub fn check_draw(shape: Shape) {
-  url = settings.url("URL") else panic("URL isn't set")
   save_fixture(shape)
-  var api = web.Client { site: web.site(url) }, server = start(shape)
+  var server = start(shape)
   _ = tasks.sleep(500ms)
   _ = exec.stop(server, :kill, 0s)
 
   server = start(shape)
-  session = api.post_json<Session>("/login", `{"name":"officer","password":"a long password"}`)
-  api.auth = web.bearer_from_secret(copy session.token, url)
-  await_draw(api, shape)
-  check_results(api, shape)
-  _ = api.get("/launches/{shape.name}/applications?limit=200")
-  _ = api.post("/launches", :json(json.encode(shape.terms(Clock.now() + 1h))))
-  if exec.stop(server, :term, 60s) is not :exited(0) { panic("the server didn't stop cleanly") }
+  officer = sign_in("login", "officer")
+  await_draw(officer, shape)
+  results = check_results(officer, shape)
+  _ = officer.get("/launches/{shape.name}/applications?limit=200")
+  wanted = json.object().put("nric", shape.person(0).nric).finish()
+  _ = officer.post("/launches/{shape.name}/applications/search", :json(wanted))
+  check_next_launch(officer, shape, results)
+  stop(server)
+}
+
+fn count_saved_applications() -> Int {
+  with saved_state.Store = state.database.open() {
+    count = state.database.state().applications.size()
+    state.database.close()
+    count
+  }
+}
+
+pub fn check_removal(shape: Shape) {
+  save_fixture(shape, review_time: 1h, rejection: "Made up.")
+  var server = start(shape)
+  _ = sign_in("login", "officer")
+    .request("/launches/{shape.name}", web.Request { method: "DELETE" })
+  _ = exec.stop(server, :kill, 0s)
+
+  // No route shows what's left, so this stops the server to look.
+  for seconds in [5, 20, 60] {
+    server = start(shape)
+    _ = tasks.sleep(1s * seconds)
+    stop(server)
+    if count_saved_applications() == 0 { return }
+  }
+
+  panic("the rejected applications weren't deleted")
 }
 
 fn main() { check_draw(:chained) }
