@@ -1,25 +1,12 @@
 # Notes
 
 ## Open questions
-- **Who checks identity and eligibility?** The spec names no registry to ask. A household declares
-  its people and the quotas that it qualifies for, and an administrator may reject an application
-  until closing. A false declaration that nobody has caught by then takes part in the draw.
-- **May an applicant learn that someone has applied?** Refusing a person's second application tells
-  whoever sent it that one of its people is in another. It doesn't say whose, or anything about it,
-  and an account's attempts are limited, though anyone can make more accounts. Trying
-  again later shows whether that person has been freed, but not whether it was by a rejection.
-- **Are reserved places given before general ones?** Here they are, so a household at the front of
-  the queue uses a reserved place even if a general one would have reached it. A quota is thus a
-  minimum for its group, and not an extra on top of what the group would win anyway.
-- **How long should personal data be kept?** Nothing deletes an account, or a closed launch's
-  applications, so memory fills up in the end. The alternative is to delete them, or move them to disk.
-- **May a mistaken launch be canceled?** Not once it has an application, even a stranger's that was
-  rejected. It's then drawn and published on its wrong terms.
-- **How does an administrator lose access?** Here they don't. No route removes one or changes anyone's
-  password, and a new `ADMIN_PASSWORD` for an old name is ignored. An administrator may also apply,
-  and reject their rivals, and the log doesn't say whom they rejected.
-- **Is the operator trusted with the seed?** Here they are. Restoring a backup from before closing
-  draws again with a new seed. The alternative is a seed from a public source.
+- **Does "names are compared exactly" cover the names of accounts?** Joining and logging in ignore
+  capitals, so `Tan` and `tan` are one account. `REMOVE_ADMIN` can't be undone, so it needs the name
+  just as it was set up: `OFFICER` doesn't remove `officer`, and logs the warning.
+- **Should there be a way to give a place up?** Here there's none, since results are final. So a
+  winner who declines the flat can never apply again. Nor can a person whose number a stranger
+  listed in a winning application, unless that was rejected before the draw.
 
 ## Rules that must always hold
 1. My household takes at most one place in a launch, which gives no more places than it has flats.

@@ -3,13 +3,19 @@
 An HTTP service that draws queue numbers for new public flats, and fills overlapping priority quotas
 without wasting a place that an eligible household could use.
 
-An administrator sets up a launch, and households apply until it closes. Then, for each flat type:
+An administrator sets up a launch, and households apply until its `closes_at`. Administrators may
+reject applications until its `draws_at`. That's the same time unless the launch gives a later one,
+so give one to have time for checking the last applications. Then, for each flat type:
 
 1. The applicants are put in a random queue.
 2. In that order, each is seated in a quota that it qualifies for. Earlier households are moved
    between their own quotas if that makes room, but never lose their place.
 3. Reserved places that are still empty join the general pool, which goes to the first households
    without a place. The rest form a waiting list.
+
+A household takes one place across all launches. An application's account and people are *taken*
+while it stands in a launch whose results aren't published, and while it holds a place. No other
+application that has one of them is accepted.
 
 ## Running it
 
@@ -19,10 +25,11 @@ An administrator sets up a launch, and households apply until it closes. Then, f
 It listens on `HOST` and `PORT` (127.0.0.1:8080), and keeps its data in the folder `DATA` (./data).
 Those files hold names and identity numbers unencrypted. To add another administrator, start it with
 a new `ADMIN_NAME` that no account has. That doesn't remove the old one, and starting it with a new
-`ADMIN_PASSWORD` doesn't change theirs.
+`ADMIN_PASSWORD` doesn't change theirs. To shut one out for good, start it with `REMOVE_ADMIN` set to
+their exact name, and check that the log says "is shut out". Any other name only logs a warning.
 
 All of the data is also held in memory, so keep it under half of the limit, which is `STET_MEMORY` or
-else the machine's memory. 100,000 applications take about 40 MB with three people each, and 1.3 GB
+else the machine's memory. 100,000 applications take about 50 MB with three people each, and 1.3 GB
 if each is as large as it can be. Their draw needs up to 200 MB more. If that would pass three
 quarters of the limit, the draw logs `Memory` and is tried again until you raise it.
 
@@ -64,19 +71,35 @@ An `outcome` is `reserved` with a `quota`, `general`, or `waiting` with a `waiti
 | | `GET /launches`, `GET /launches/:id` | Lists launches, or shows one with its quotas in whole places |
 | | `GET /launches/:id/draw` | The draw's seed, and how many places were filled and released |
 | | `GET /healthz` | Says whether the server is ready |
-| A household | `PUT`, `GET`, `DELETE /launches/:id/application` | Sends or replaces, shows, or withdraws its application |
-| | `GET /launches/:id/result` | Its position, outcome and explanation |
+| Any account | `POST /password` | Takes JSON with an `old_password` and a `new_password`, ends all of its tokens, and returns a new `token` |
 | | `POST /logout` | Ends the session |
-| An administrator | `POST /launches`, `DELETE /launches/:id` | Sets up a launch, or removes an open one that has no applications |
+| A household | `PUT`, `GET`, `DELETE /launches/:id/application` | Sends or replaces, shows, or withdraws its application. An administrator can't apply |
+| | `GET /launches/:id/result` | Its position, outcome and explanation |
+| An administrator | `POST /launches`, `DELETE /launches/:id` | Sets up a launch, or before `draws_at` removes one that has no standing application, along with its rejected ones |
 | | `GET /launches/:id/applications` | Lists the applications |
 | | `POST /launches/:id/applications/search` | Finds the one that lists an `nric` |
-| | `POST /launches/:id/applications/:household/rejection` | Rejects one before closing, with a `reason` |
+| | `POST /launches/:id/applications/:household/rejection` | Rejects one before `draws_at`, with a `reason` |
 | | `GET /launches/:id/results` | Lists each flat type's queue in order |
 
 A list has `items` and `next`. Pass that as `?from=` for the next page, with a `limit` of up to 200.
 A refusal has an `error` and a `message`. The ballot's own 409s are `closed`, `already_applied`,
 `has_applications`, `not_drawn` and `rejected`, and a full launch's is `conflict`. NOTES.md has the
-limits and the finer rules.
+limits on sizes and rates, and the finer rules.
+
+## Its limits
+
+- **Administrators check identity and eligibility by hand.** A false declaration that nobody has
+  rejected by `draws_at` takes part in the draw.
+- **A refusal may reveal that a person is taken,** and so, over time, that they hold a place. It
+  doesn't say in which launch, or why. An account's tries are limited, but anyone can make more accounts.
+- **Reserved places are given before general ones.** So a quota is a minimum for its group, and not
+  an extra on top of what the group would win anyway.
+- **Data is kept for good,** apart from a removed launch's, so memory fills up in the end. What's
+  removed can stay in the store's files for a day, and stays in backups.
+- **The operator is trusted with the seed and the backups.** Restoring a backup from before
+  `draws_at` draws again with a new seed. A restore also undoes later removals and changes of password.
+- **Names are compared exactly,** so the quotas `a` and `A` are different. Only joining and logging
+  in ignore capitals.
 
 ## What's proved, and what isn't
 
@@ -94,33 +117,39 @@ limits and the finer rules.
 - Every flat is given out, unless every applicant has one, and no more places than flats are given.
 - The totals count those outcomes, and account for every flat.
 
-**Proved of closing:**
-- The seed is 32 random bytes that are drawn once, in the change that closes the launch.
+**Proved of running a draw:**
+- The seed is 32 random bytes that are drawn once, in the change that begins the draw.
 - The draw is given that launch's saved terms and seed, and each of its standing applications once,
   with just the flat type and the quotas that it declared. Nothing checks that those are true.
 - Each batch saves only that draw's placings, each for its own household, and the job returns its
   totals to be published. That it saves all of them is checked as it runs.
 
 **Proved of every route and job,** and also checked at every change:
-- Only an administrator adds or removes a launch, and none is removed while it has applications.
-- Only its household changes an application, apart from a rejection, and only while its launch is
-  open. A standing one asks only for what the launch offers.
-- A launch goes from open to drawn once, and not before closing. Its terms, seed and totals never
-  change.
+- Only an administrator adds or removes a launch. None is removed from `draws_at` on, or while it has
+  a standing application.
+- Only its household changes an application, and only while its launch is open. The exceptions are
+  an administrator's rejection before `draws_at`, and deleting a removed launch's rejected ones. So
+  one that's rejected after closing never stands again.
+- No application is saved while another, in any launch, takes its account or one of its people.
+- An administrator's account sends none, and a standing one asks only for what its launch offers.
+- A launch is never reopened, is drawn once, and has no seed before `draws_at`. Its terms, seed and
+  totals never change.
 
-The code and these claims share the tests of whether a launch is open and whether an application
-stands, which are only tested. So is that a valid request is accepted.
+The code and these claims share the tests of whether a launch is open, when its draw is due, whether
+an application stands, and whether published results have left a household waiting. Those are only
+tested. So is that a valid request is accepted.
 
 **Proved of privacy:** no change to another household's saved application or result changes what a
 household gets when it reads its own, or reads the totals, even if that's a refusal. The totals and
 its own result do of course depend on who was in the draw. The proof trusts those three handlers to
 pass on the real caller, and says nothing of timing. The compiler also checks that a saved row is
-opened only for its household, an administrator, the draw, or the store's own rules and indexes.
+opened only for its household, an administrator, the draw, the test of who is taken, or the store's
+own rules and indexes.
 
 The proofs about saved data take the word of Stet's store and job queue for what they do.
 
 **Checked as it runs,** at every change to the data:
-- Nobody is in two standing applications for a launch, and no two households share a position.
+- No two households share a position.
 - A result is saved once, during the draw. It's for a standing application, for its flat type, and in
   no quota that it didn't declare.
 - A draw is published only if every standing application has its result, the positions have no gap,
@@ -129,11 +158,16 @@ The proofs about saved data take the word of Stet's store and job queue for what
 
 **Only tested:**
 - The replies that show results and totals, against a plain model of the rules.
+- That the rules above together leave nobody with two places, over several launches with restarts and a
+  clock that's set back.
+- Changing a password, and shutting an administrator out.
+- That the first release's data opens, with its overlapping applications and places as they were.
 - The explanations: each sentence is checked against the other households' drawn results.
 - That every order of the queue is about equally likely, and the check letters of identity numbers.
 - That no other route, including applying, tells an outsider of a household's application, rejection
   or result. What does tell is the public totals, whether a person that you list is taken, and
   whether the launch is full.
-- That a draw survives crashes, disk faults and races with late applications.
+- That a draw survives crashes, disk faults and races with late applications and rejections.
 - The largest launches: the scripts in test/ have the built server draw 100,000 households of twelve
   under a memory limit, once with long chains of moves and once with the largest applications.
+  Another removes a launch of 100,000 rejected ones, and checks that they're deleted despite a kill.
