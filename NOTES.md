@@ -1,12 +1,8 @@
 # Notes
 
 ## Open questions
-- **Does "names are compared exactly" cover the names of accounts?** Joining and logging in ignore
-  capitals, so `Tan` and `tan` are one account. `REMOVE_ADMIN` can't be undone, so it needs the name
-  just as it was set up: `OFFICER` doesn't remove `officer`, and logs the warning.
-- **Should there be a way to give a place up?** Here there's none, since results are final. So a
-  winner who declines the flat can never apply again. Nor can a person whose number a stranger
-  listed in a winning application, unless that was rejected before the draw.
+- **Should a departure be undoable?** Here it isn't, since its flat goes to someone else in the same
+  change. So a disqualification of the wrong household is final, as a late rejection is.
 
 ## Rules that must always hold
 1. My household takes at most one place in a launch, which gives no more places than it has flats.
@@ -15,11 +11,12 @@
 3. A reserved place goes only to a household that has declared that it qualifies, and is released to
    the general pool only when no reshuffling could fill it.
 4. The rounded quotas and the general places add up exactly to the flats offered.
-5. Nobody behind me in the queue gets a place that I could have had, and no flat is left over while
-   I wait.
+5. While I'm in the queue, nobody behind me gets a place that I could have had, and no flat is left
+   over while I wait.
 6. Only my household and the administrators can see my application and its result.
 7. A launch is drawn once: its terms never change, its applications can only be rejected after
-   closing and are fixed from `draws_at`, and its results are final.
+   closing and are fixed from `draws_at`, and its seed and positions are final. Its results change
+   only when a household leaves the queue, which is for good.
 8. An application that's rejected after closing is never drawn, and nobody can know the queue while
    applications can still be rejected.
 9. No application that's sent can give a household or a person a second place, in any launch.
@@ -27,6 +24,11 @@
 11. Once I change my password, neither the old one nor any earlier token works. An administrator
     who is removed is shut out for good.
 12. An administrator's account can't apply.
+13. I never lose my place because another household leaves.
+14. Moving up never gives a household or a person a second place, in any launch.
+15. After every departure, the draw's rules on quotas, released places and turns (3 and 5) hold among
+    those still in the queue.
+16. A departure and its refilling are saved together or not at all, and a listed change never changes.
 
 ## Other rules
 - An account is one household. It has one application in a launch, for one flat type.
@@ -37,7 +39,8 @@
 - A rejected application stays visible to its household with the reason, and isn't drawn. Its people
   are free to apply again, and the household may replace it before closing.
 - Applications and places that an earlier release let overlap stay as they are, so each of those
-  applications is drawn and can win. One can't be replaced while another takes its account or people.
+  applications is drawn and can win. One can't be replaced, or move up, while another takes its
+  account or people. A holder is never passed over.
 - A quota's percentage is above 0, with up to two decimals, and a flat type's add up to at most 100.
 - Shares are rounded by largest remainder, with the general pool as one of them. A tie goes to the
   quota that's listed first, and to any quota before the general pool. A quota may round to nothing.
@@ -46,6 +49,12 @@
 - One flat type's spare flats don't pass to another's applicants.
 - The seed is chosen at `draws_at`. A queue is in ascending order of SHA-256 of `SEED:HOUSEHOLD`, so
   whoever has the results can check it.
+- A flat that's given up is offered in the order that the draw would give it. So if it's a reserved
+  one, a household that qualifies can be passed over before one that's ahead of it and doesn't.
+- A household that has moved up is told so for as long as it holds a place. One is told that it was
+  moved between quotas only while every refilling has first seated it where the draw did.
+- An application that has left is still shown to its household, and listed and found for
+  administrators. Only its result says that it has left.
 - A flat type's totals are public after the draw, however few applied for it.
 - A launch has up to 100,000 standing applications. While it's full, a household that has none gets
   409, even to replace a rejected one. A withdrawal or a rejection makes room.
