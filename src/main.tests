@@ -662,11 +662,17 @@ test "the results free a household that waits, and not one that has a place" wit
 // 10:00.
 const first_release_files = embed "../test/first_release/"
 
-fn with_first_release_data(scenario: fn([Text])) {
+fn with_saved_data(files: [(Str, [u8])], scenario: fn()) {
   scenarios.run(main, autostart: false, settings: first_officer, () => {
-    for (name, bytes) in first_release_files { scenarios.write_file("data/{name}", bytes) }
+    for (name, bytes) in files { scenarios.write_file("data/{name}", bytes) }
     set_clock(today_at("09:10:00"))
     start([])
+    scenario()
+  })
+}
+
+fn with_first_release_data(scenario: fn([Text])) {
+  with_saved_data(first_release_files, () => {
     listed = anonymous().get("/launches")
     scenario([3, 2, 1, 0].map(at => "/launches/{listed.text_at("items.{at}.id")}"))
   })
@@ -714,6 +720,37 @@ test "saved applications that overlap can be withdrawn or rejected" with scenari
 
     expect ended.status() == 204
     expect apply(lim, paths[3], lims_form()).status() == 200
+  })
+}
+
+// ## Leaving a queue
+
+// The second release saved this in a scene. Nobody could leave a queue then. It has drawn one flat
+// among Ann, Bo and Cy, in that order, who list the people 0, 1 and 2.
+const second_release_files = embed "../test/second_release/"
+
+fn expect_second_release_results(path: Str) {
+  pool = "You applied under no quota. The general pool had 1 place."
+  expect log_in("ann").get("{path}/result").body
+    == `{"household":"m0668a13e0954601e7bda6757998a6590","flat_type":"4-room","position":1,`
+      + `"outcome":"general","explanation":"You drew number 1 of 3 for 4-room flats. You have a `
+      + "place in the general pool. {pool}\"}"
+  for (name, id, number) in [
+    ("bo", "m0668a13e096ffef73350ab6b4fa85e7d", 1),
+    ("cy", "m0668a13e0993802de65ee590dab9ae07", 2),
+  ] {
+    expect log_in(name).get("{path}/result").body
+      == "\{\"household\":\"{id}\",\"flat_type\":\"4-room\",\"position\":{number + 1},"
+        + "\"outcome\":\"waiting\",\"waiting_number\":{number},\"explanation\":\"You drew number "
+        + "{number + 1} of 3 for 4-room flats. You have no place, and are number {number} on the "
+        + "waiting list. {pool} Households ahead of you filled it.\"}"
+  }
+}
+
+test "a launch that the second release drew reads as before" with scenarios {
+  with_saved_data(second_release_files, () => {
+    path = "/launches/{anonymous().get("/launches").text_at("items.0.id")}"
+    expect_second_release_results(path)
   })
 }
 

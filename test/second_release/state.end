@@ -1,0 +1,2 @@
+
+3140592667 9975 18 2 4672
