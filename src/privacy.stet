@@ -3,6 +3,7 @@
 import error
 import server/http { SignedIn }
 import server/private_rows { Private }
+import ./access
 import ./application { Application, ApplicationView }
 import ./draw { Placing }
 import ./household_routes
@@ -31,8 +32,15 @@ fn reply_to(state: State, caller: SignedIn<Text>, wanted: Read, id: Str) -> Repl
   }
 }
 
+// This is all that a household's result tells it of the others' rows.
+fn own_waiting_number(state: State, caller: SignedIn<Text>, wanted: Read, id: Str) -> Size? {
+  if wanted is not :own_result { return none }
+  own = access.own_placing(state, caller, id) catch _ { return none }
+  if own.outcome is :waiting(_) { state.waiting_number(id, own) } else { none }
+}
+
 // Adding, changing, rejecting or removing someone else's application or result changes no reply,
-// and no refusal.
+// and no refusal, unless it changes the waiting number in the caller's own result.
 pub fn others_change_no_reply(
   edit state: State,
   caller: SignedIn<Text>,
@@ -46,6 +54,7 @@ pub fn others_change_no_reply(
 
   if other.1 == caller.id { return proof_only(true) }
   before = reply_to(state, caller, wanted, id)
+  number = own_waiting_number(state, caller, wanted, id)
   if applied is some(row) {
     state.applications.put(other, row)
   } else {
@@ -54,5 +63,5 @@ pub fn others_change_no_reply(
 
   if placing is some(row) { state.placings.put(other, row) } else { state.placings.remove(other) }
   after = reply_to(state, caller, wanted, id)
-  proof_only(identical(before, after))
+  proof_only(identical(before, after) or own_waiting_number(state, caller, wanted, id) != number)
 }

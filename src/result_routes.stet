@@ -83,7 +83,7 @@ pub fn own_result(state: State, caller: SignedIn<Text>, id: Str) -> ResultView {
     fail error.conflict("Your application was rejected, and shows the reason.", code: "rejected")
   }
 
-  result_view(drawn, caller.id, access.own_placing(state, caller, id))
+  result_view(drawn, caller.id, state.renumbered(id, access.own_placing(state, caller, id)))
 }
 
 // Lists each flat type's queue in turn, from its front.
@@ -97,7 +97,8 @@ fn list_results(
     drawn = state.drawn_launch(id)
     rows = state.placings.all_by(it => it.queue).under(id)
     page = rows.page(wanted.from, wanted.limit, ((_, household), stored) => {
-      result_view(drawn, household, access.read_as_administrator(caller, stored))
+      placing = access.read_as_administrator(caller, stored)
+      result_view(drawn, household, state.renumbered(id, placing))
     })
 
     Listing { items: page.items, next: page.next }

@@ -66,13 +66,17 @@ pub ApplicationIndexes is store.Indexes<HouseholdKey, Private<Application>> {
   }
 }
 
-// by launch, flat type and position
-pub data PlacingIndexes { queue: store.Index<(Text, Int, Int)> }
+// Both are by launch, flat type and position.
+pub data PlacingIndexes {
+  queue: store.Index<(Text, Int, Int)>,
+  waiting: store.Index<(Text, Int, Int)>,
+}
 
 pub PlacingIndexes is store.Indexes<HouseholdKey, Private<Placing>> {
   fn add_keys(edit self, key: HouseholdKey, stored: Private<Placing>) {
     placing = stored.read_for_index(@queue)
     @queue.add_unique((key.0, placing.flat_type, placing.position))
+    if placing.outcome is :waiting(_) { @waiting.add((key.0, placing.flat_type, placing.position)) }
   }
 }
 
@@ -124,6 +128,18 @@ pub fn State.drawn_launch(self, id: Str) -> DrawnLaunch {
   :drawn(seed, tallies) =
     launch.stage else fail error.conflict("The launch hasn't been drawn yet.", code: "not_drawn")
   DrawnLaunch { flat_types: launch.terms.flat_types, seed, tallies }
+}
+
+// A saved waiting number is the one that was drawn. The present one is counted as it's read, since
+// closing the numbers up would rewrite as many as 100,000 rows at each departure.
+pub fn State.renumbered(self, id: Str, placing: Placing) -> Placing {
+  if placing.outcome is not :waiting(_) { return placing }
+  Placing { ..placing, outcome: :waiting(@waiting_number(id, placing)) }
+}
+
+pub fn State.waiting_number(self, id: Str, placing: Placing) -> Size {
+  waiting = @placings.all_by(it => it.waiting).under((id, placing.flat_type))
+  waiting.through((id, placing.flat_type, placing.position)).count()
 }
 
 // Whether another application than the one at `key`, in any launch, takes that account or one of

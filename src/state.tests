@@ -430,3 +430,21 @@ test "no draw is published with a gap, an overfilled quota, or too many places o
   expect refusal_of_queue([:reserved(1), :general, :general]) == totals_rule
   expect refusal_of_queue([:reserved(1), :waiting(1)]) == totals_rule
 }
+
+test "a waiting number counts those who wait in the same queue, up to that household" {
+  var state = state_at(:drawn("a", totals()), is_placed: true)
+  place(edit state, "bo", 2, outcome: :waiting(4))
+  place(edit state, "cy", 3, outcome: :reserved(1))
+  place(edit state, "di", 5, outcome: :waiting(9))
+  place(edit state, "ed", 1, flat_type: 1, outcome: :waiting(1))
+  fourth = Placing {
+    flat_type: 0,
+    position: 4,
+    eligible: [],
+    first_seat: none,
+    outcome: :waiting(7),
+  }
+
+  for id in ["april", "march"] { state.placings.put((id, "flo"), Private("flo", fourth)) }
+  expect state.renumbered("march", fourth) == Placing { ..fourth, outcome: :waiting(2) }
+}
