@@ -6,6 +6,8 @@ import ./shares { Places }
 // waiting list, from 1.
 pub type Outcome = reserved(quota: Size) | general | waiting(number: Size)
 
+pub fn Outcome.is_place(self) -> Bool { self is :reserved(_) | :general }
+
 // The first two lists are in the queue's order. `released` is the number of reserved places that
 // passed to the general pool.
 pub data Allocation { outcomes: List<Outcome>, first_seats: List<Seat>, released: Size }
