@@ -1,10 +1,12 @@
 // Gives out one flat type's places: first the reserved ones, and then the general pool.
+import ./application { Reason }
 import ./seating { Seat }
 import ./shares { Places }
 
 // A household has just one of these, so it can't take two places. `waiting` has its number on the
-// waiting list, from 1.
-pub type Outcome = reserved(quota: Size) | general | waiting(number: Size)
+// waiting list, from 1. No allocation gives `left`, which comes after the results.
+pub type Outcome = reserved(quota: Size) | general | waiting(number: Size) | left(Departure)
+pub type Departure = declined | disqualified(reason: Reason) | passed_over
 
 pub fn Outcome.is_place(self) -> Bool { self is :reserved(_) | :general }
 
@@ -50,6 +52,7 @@ pub spec fn is_fair(
   seats = seats_of(outcomes)
   outcomes.size == eligible.size
     and first_seats.size == eligible.size
+    and (every outcome in outcomes { outcome is not :left(_) })
     and seating.is_allowed(places.reserved, eligible, seats)
     and seating.is_always_fullest(places.reserved, eligible, seats)
     and seating.took_turns(places.reserved, eligible, first_seats, seats)
@@ -80,6 +83,7 @@ pub fn allocate(places: Places, eligible: [List<Size>]) -> Allocation {
 // Gives the pool to the first households that have no reserved place.
 fn fill_general_pool(seats: [Seat], pool: Size) -> List<Outcome> {
   claim seats_of(result) == seats and is_in_turn(result) and is_numbered(result)
+  claim every outcome in result { outcome is not :left(_) }
   claim placed(result) == min(seats.size, seating.taken(seats) + pool)
 
   var outcomes = List<Outcome>(), unseated = 0

@@ -13,21 +13,25 @@ import ./terms { FlatType, Terms }
 pub data Entry { household: Text, flat_type: Size, eligible: List<Size> }
 
 // One household's result. Each flat type has its own queue, whose first `position` is 1.
+// `has_moved_up` says that it was given a place from the waiting list.
 pub data Placing {
   flat_type: Size,
   position: Size,
   eligible: List<Size>,
   first_seat: Seat,
   outcome: Outcome,
+  has_moved_up: Bool = false,
 }
 
-// One flat type's totals. `filled` is by quota.
+// One flat type's totals. `filled` is by quota. `applicants` includes those who have since
+// departed.
 pub data Tally {
   applicants: Size,
   places: Places,
   filled: List<Size>,
   released: Size,
   general_filled: Size,
+  departed: Size = 0,
 }
 
 pub fn Tally.general_pool(self) -> Int { @places.general + @released }

@@ -1,10 +1,11 @@
 // Tells a household why it got its result, without saying anything about who the others are.
+import ./allocation { Departure }
 import ./draw { Placing, Tally }
 import ./terms { FlatType }
 
 pub fn explain(kind: FlatType, tally: Tally, placing: Placing) -> Text {
   position = "You drew number {placing.position} of {tally.applicants} for {kind.name} flats."
-  sentences: List<Text> = match placing.outcome {
+  var sentences: List<Text> = match placing.outcome {
     :reserved(quota) => [position, reserved_place(kind, placing, quota)]
     :general => [
       position,
@@ -18,9 +19,20 @@ pub fn explain(kind: FlatType, tally: Tally, placing: Placing) -> Text {
       why_not_reserved(kind, tally, placing),
       why_not_general(tally),
     ]
+    :left(departure) => [position, why_left(departure)]
+  }
+
+  if placing.has_moved_up and placing.outcome.is_place() {
+    sentences.insert(1, "Your place came from the waiting list.")
   }
 
   sentences.join(" ")
+}
+
+table why_left(departure: Departure) -> Str {
+  :declined        => "You declined, and have left the queue."
+  :disqualified(_) => "You were disqualified, and have left the queue."
+  :passed_over     => "When your turn came, your account or one of your people was in another application, so you were passed over and have left the queue."
 }
 
 fn reserved_place(kind: FlatType, placing: Placing, quota: Size) -> Text {

@@ -12,6 +12,7 @@ fn told(
   first_seat: Seat = none,
   released: Size = 0,
   general: Size = 1,
+  has_moved_up: Bool = false,
 ) -> Text {
   quotas = ["young", "near", "seniors"].map(name => Quota { name, percent: 1 })
   tally = Tally {
@@ -22,7 +23,7 @@ fn told(
     general_filled: general + released,
   }
 
-  placing = Placing { flat_type: 0, position: 6, eligible, first_seat, outcome }
+  placing = Placing { flat_type: 0, position: 6, eligible, first_seat, outcome, has_moved_up }
   explain(FlatType { name: "4-room", flats: 4 + general, quotas }, tally, placing)
 }
 
@@ -62,6 +63,27 @@ test "a quota with no places isn't listed with one that was filled" {
       + "Households ahead of you filled your quotas (young), and no reshuffling could make room. "
       + "Your other quotas (seniors) had no places once their shares were rounded. "
       + "The general pool had 1 place."
+}
+
+test "a place that came from the waiting list" {
+  moved_up = "{opening} Your place came from the waiting list."
+  expect told(:reserved(1), [1], has_moved_up: true)
+    == "{moved_up} You have a place in the near quota."
+  expect told(:general, [], has_moved_up: true)
+    == "{moved_up} You have a place in the general pool. You applied under no quota. "
+      + "The general pool had 1 place."
+}
+
+test "a household that has left is told why, and nothing of the place that it had" {
+  (departure, why) = each(
+    (Departure.declined, "You declined, and have left the queue."),
+    (:disqualified("No."), "You were disqualified, and have left the queue."),
+    (
+      :passed_over,
+      "When your turn came, your account or one of your people was in another application, so you were passed over and have left the queue.",
+    ),
+  )
+  expect told(:left(departure), [0, 1], 0, has_moved_up: each(false, true)) == "{opening} {why}"
 }
 
 // ## Drawn results
@@ -200,6 +222,7 @@ fn Drawn.truth(self, me: Size) -> List<Text> {
         said.push("Households ahead of you filled it")
       }
     }
+    :left(_) => panic("nobody has left a new draw")
   }
 
   said

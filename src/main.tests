@@ -533,7 +533,7 @@ test "a launch is drawn at closing, without the withdrawn or the rejected" with 
     move_clock(day)
     totals = await_draw(path)
     expect totals.json_at("flat_types.0")
-      == `{"name":"4-room","applicants":1,"quotas":[`
+      == `{"name":"4-room","applicants":1,"departed":0,"quotas":[`
         + `{"name":"first-time","places":1,"filled":1},{"name":"near parents","places":1,"filled":0},`
         + `{"name":"seniors","places":1,"filled":0}],`
         + `"released":2,"general_pool":3,"general_filled":0}`

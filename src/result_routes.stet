@@ -23,6 +23,7 @@ pub data DrawView is Json { seed: Text, flat_types: List<TallyView> }
 pub data TallyView {
   name: Text,
   applicants: Int,
+  departed: Int,
   quotas: List<QuotaTally>,
   released: Int,
   general_pool: Int,
@@ -52,6 +53,7 @@ fn tally_view(kind: FlatType, tally: Tally) -> TallyView {
   TallyView {
     name: kind.name,
     applicants: tally.applicants,
+    departed: tally.departed,
     quotas,
     released: tally.released,
     general_pool: tally.general_pool(),
@@ -61,7 +63,7 @@ fn tally_view(kind: FlatType, tally: Tally) -> TallyView {
 
 // ## Each household's result, for it and for administrators
 
-pub type Award = reserved | general | waiting
+pub type Award = reserved | general | waiting | declined | disqualified | passed_over
 
 pub data ResultView is Json {
   household: Text,
@@ -70,6 +72,7 @@ pub data ResultView is Json {
   outcome: Award,
   quota: Text?,
   waiting_number: Int?,
+  reason: Text?,
   explanation: Text,
 }
 
@@ -115,9 +118,13 @@ fn result_view(drawn: DrawnLaunch, household: Str, placing: Placing) -> ResultVi
       :reserved(_) => :reserved
       :general => :general
       :waiting(_) => :waiting
+      :left(:declined) => :declined
+      :left(:disqualified(_)) => :disqualified
+      :left(:passed_over) => :passed_over
     },
     quota: if placing.outcome is :reserved(quota) { kind.quotas[quota].name } else { none },
     waiting_number: if placing.outcome is :waiting(number) { number } else { none },
+    reason: if placing.outcome is :left(:disqualified(reason)) { reason } else { none },
     explanation: explanation.explain(kind, drawn.tallies[placing.flat_type], placing),
   }
 }

@@ -148,7 +148,7 @@ pub fn State.is_taken(self, key: HouseholdKey, form: Form) -> Bool {
   claim result == any other: HouseholdKey {
     other != key
       and @standing_form(other) is some(held)
-      and not @was_left_waiting(other)
+      and not @is_freed(other)
       and (other.1 == key.1 or any person in form.people { held.lists(person.nric) })
   }
 
@@ -179,14 +179,14 @@ fn State.standing_of_person(self, number: Str) -> List<HouseholdKey> {
 }
 
 fn State.has_taker(self, standing: [HouseholdKey], own: HouseholdKey) -> Bool {
-  standing.any(other => other != own and not @was_left_waiting(other))
+  standing.any(other => other != own and not @is_freed(other))
 }
 
 // A result is saved before it's published, and frees nobody until then.
-fn State.was_left_waiting(self, key: HouseholdKey) -> Bool {
+fn State.is_freed(self, key: HouseholdKey) -> Bool {
   @launches.read(key.0, launch => launch.stage is :drawn(_, _)) == true
     and @placings.get(key) is some(stored)
-    and stored.read(private_rows.read_as(stored.owner))?.outcome is some(:waiting(_))
+    and stored.read(private_rows.read_as(stored.owner))?.outcome is some(:waiting(_) | :left(_))
 }
 
 pub State is saved_state.Stored {
@@ -424,9 +424,10 @@ fn State.fits_application(self, id: Str, household: Str, stored: Private<Placing
 }
 
 // The saved positions have no gap, the totals count their outcomes, and every flat is given out
-// once unless everyone has one. This reads the whole queue, but only when it's published.
+// once unless all who are left have one. This reads the whole queue, but only if its launch
+// changes.
 fn State.has_totals(self, id: Str, flat_type: Int, kind: FlatType, tally: Tally) -> Bool {
-  var filled = List.filled(kind.quotas.size, 0), general = 0, applicants = 0
+  var filled = List.filled(kind.quotas.size, 0), general = 0, departed = 0, applicants = 0
   for row in @placings.all_by(it => it.queue).under((id, flat_type)) {
     stored = row.value()
     placing = stored.read(private_rows.read_as(stored.owner)) else return false
@@ -436,15 +437,17 @@ fn State.has_totals(self, id: Str, flat_type: Int, kind: FlatType, tally: Tally)
       :reserved(quota) => if quota < filled.size { filled[quota] += 1 } else { return false }
       :general => general += 1
       :waiting(_) => {}
+      :left(_) => departed += 1
     }
   }
 
   places = shares.places_of(kind)
   tally.applicants == applicants
+    and tally.departed == departed
     and tally.places == places
     and tally.filled == filled
     and tally.general_filled == general
     and tally.released == places.reserved.sum() - filled.sum()
     and (every quota, count in filled { count <= places.reserved[quota] })
-    and filled.sum() + general == min(applicants, kind.flats)
+    and filled.sum() + general == min(applicants - departed, kind.flats)
 }

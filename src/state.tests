@@ -363,12 +363,19 @@ test "a standing application takes its account and its people, and a rejected on
   expect refusal_in_may(before, numbered_application(1)) == taken_rule
 }
 
-test "a result frees a household only if it's waiting, and only once it's published" {
-  outcome: Outcome = each(:reserved(1), :general, :waiting(1))
+test "a result frees a household only if it waits or has left, and only once it's published" {
+  outcome: Outcome = each(
+    :reserved(1),
+    :general,
+    :waiting(1),
+    :left(:declined),
+    :left(:disqualified("No.")),
+    :left(:passed_over),
+  )
   stage: Stage = each(:drawing("a"), :drawn("a", totals()))
   var before = state_at(stage, is_placed: false)
   place(edit before, "ann", outcome: outcome)
-  is_free = outcome is :waiting(_) and stage is :drawn(_, _)
+  is_free = outcome is (:waiting(_) | :left(_)) and stage is :drawn(_, _)
   expect refusal_in_may(before, application_of(each("ann", "bo")))
     == if is_free { none } else { some(taken_rule) }
 }
@@ -395,6 +402,7 @@ test "the published totals are those of the saved results" {
     Tally { ..right[0], places: Places { reserved: [2, 0], general: 0 } },
     Tally { ..right[0], filled: [0, 1] },
     Tally { ..right[0], released: 0 },
+    Tally { ..right[0], departed: 1 },
     Tally { ..right[0], general_filled: 0 },
   ] {
     expect refusal_to_publish(drawing, [wrong, right[1]]) == totals_rule
