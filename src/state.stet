@@ -156,6 +156,18 @@ pub fn State.is_taken(self, key: HouseholdKey, form: Form) -> Bool {
     or form.people.any(person => @has_taker(@standing_of_person(person.nric), key))
 }
 
+// The same test, of the form that's saved at `key`.
+pub fn State.is_taken_elsewhere(self, key: HouseholdKey) -> Bool {
+  claim @standing_form(key) is none
+    or (@standing_form(key) is some(form) and result == @is_taken(key, form))
+
+  @applications.read(key, stored => {
+    applied =
+      stored.read(private_rows.read_as(stored.owner)) else panic("a row's owner can read it")
+    @is_taken(key, applied.form)
+  }) else panic("a household in a queue has an application")
+}
+
 pub spec fn State.standing_form(self, key: HouseholdKey) -> Form? {
   stored = try @applications.row(key)
   applied = try stored.read(private_rows.read_as(stored.owner))
@@ -264,7 +276,7 @@ pub State is saved_state.Stored {
     )
 
     tx.guard_rule(
-      "an applicant's result is saved once, during the draw",
+      "an applicant's result is saved during the draw, and changes only with a departure",
       keeps_results(before, after),
     )
 
@@ -272,6 +284,18 @@ pub State is saved_state.Stored {
       "a result is for a standing application, and for what it asked for",
       results_fit(before, after),
     )
+
+    tx.guard_rule("a position is final, and so is leaving", keeps_positions(before, after))
+    tx.guard_rule(
+      "a place is lost only by declining or disqualification",
+      keeps_places(before, after),
+    )
+    tx.guard_rule(
+      "only a household declines, and only an administrator disqualifies",
+      leaves_by_right(before, after, tx),
+    )
+
+    tx.guard_rule("nobody who is taken moves up", moves_up_nobody_taken(before, after))
   }
 }
 
@@ -369,7 +393,7 @@ fn is_in_order(before: State, after: State, tx: Tx) -> Bool {
       (some(:open), some(:closed)) => was is some(launch) and tx.now >= launch.terms.closes_at
       (some(:open | :closed), some(:drawing(_))) =>
         was is some(launch) and tx.now >= launch.terms.draw_time()
-      (some(:drawing(seed)), some(:drawn(published, _))) => published == seed
+      (some(:drawing(seed) | :drawn(seed, _)), some(:drawn(published, _))) => published == seed
       (old_stage, new_stage) => old_stage == new_stage
     }
   })
@@ -391,12 +415,73 @@ fn totals_match(before: State, after: State) -> Bool {
   })
 }
 
+// A departure changes the totals, so `totals_match` then checks them against the results.
 fn keeps_results(before: State, after: State) -> Bool {
   after.placings.all_changes(before.placings, ((id, household), was, now) => {
-    was is none
-      and now?.owner == household
-      and after.applications.has((id, household))
+    if now?.owner != household { return false }
+    if was is not none {
+      return before.departed(id) is some(earlier)
+        and after.departed(id) is some(later)
+        and earlier < later
+    }
+
+    after.applications.has((id, household))
       and before.launches.read(id, launch => launch.stage is :drawing(_)) == true
+  })
+}
+
+// How many have left the launch's queues, if its results are published.
+fn State.departed(self, id: Str) -> Int? {
+  try @launches.read(id, launch => {
+    if launch.stage is :drawn(_, tallies) {
+      some(tallies.sum(tally => tally.departed))
+    } else {
+      none
+    }
+  })
+}
+
+// Tests each result that was edited, as it was and as it is now.
+fn all_edits(
+  before: State,
+  after: State,
+  rule: fn(HouseholdKey, Placing, Placing) -> Bool,
+) -> Bool {
+  after.placings.all_changes(before.placings, (key, was, now) => {
+    (some(old_row), some(new_row)) = (was, now) else return true
+    reader = private_rows.read_as(key.1)
+    old_row.read(reader) is some(earlier)
+      and new_row.read(reader) is some(later)
+      and rule(key, earlier, later)
+  })
+}
+
+fn keeps_positions(before: State, after: State) -> Bool {
+  all_edits(before, after, (_, was, now) => {
+    was.outcome is not :left(_)
+      and now.flat_type == was.flat_type
+      and now.position == was.position
+      and now.eligible == was.eligible
+  })
+}
+
+fn keeps_places(before: State, after: State) -> Bool {
+  all_edits(before, after, (_, was, now) => {
+    not was.outcome.is_place() or now.outcome is not (:waiting(_) | :left(:passed_over))
+  })
+}
+
+fn leaves_by_right(before: State, after: State, tx: Tx) -> Bool {
+  all_edits(before, after, ((_, household), _, now) => match now.outcome {
+    :left(:declined) => household == tx.user_id
+    :left(:disqualified(_)) => tx.role >= administrator_role
+    else => true
+  })
+}
+
+fn moves_up_nobody_taken(before: State, after: State) -> Bool {
+  all_edits(before, after, (key, was, now) => {
+    was.outcome.is_place() or not now.outcome.is_place() or not after.is_taken_elsewhere(key)
   })
 }
 

@@ -312,8 +312,8 @@ test "a draw is published only when every household has its result" {
     == "a draw is published only when every household has its result"
 }
 
-test "an applicant's result is saved once, during the draw" {
-  rule = "an applicant's result is saved once, during the draw"
+test "an applicant's result is saved during the draw, and changes only with a departure" {
+  rule = "an applicant's result is saved during the draw, and changes only with a departure"
   unplaced = state_at(:drawing("a"), is_placed: false)
   placed = state_at(each(:drawing("a"), :drawn("a", totals())), is_placed: true)
   expect refusal(unplaced, "", state => place(edit state, "ann")) is none
@@ -455,4 +455,75 @@ test "a waiting number counts those who wait in the same queue, up to that house
 
   for id in ["april", "march"] { state.placings.put((id, "flo"), Private("flo", fourth)) }
   expect state.renumbered("march", fourth) == Placing { ..fourth, outcome: :waiting(2) }
+}
+
+// ## Departures
+
+// Saves the 4-room results of the households "0", "1" and so on, and totals that count them.
+fn set_queue(edit state: State, outcomes: [Outcome]) {
+  for at, outcome in outcomes { place(edit state, "{at}", at + 1, outcome: outcome) }
+  var tallies = totals()
+  tallies[0].applicants = outcomes.size
+  tallies[0].general_filled = outcomes.count(outcome => outcome is :general)
+  tallies[0].departed = outcomes.count(outcome => outcome is :left(_))
+  set_stage(edit state, :drawn("a", tallies))
+}
+
+const declined = Outcome.left(:declined)
+const passed_over = Outcome.left(:passed_over)
+
+// The second of its five households has already left.
+fn published_state() -> State {
+  var state = state_with_applicants(5)
+  set_queue(edit state, [:general, declined, :general, :waiting(1), :waiting(2)])
+  state
+}
+
+fn refusal_of_departure(
+  user: Str,
+  outcomes: [Outcome],
+  before: State = published_state(),
+) -> Text? {
+  refusal(before, user, state => set_queue(edit state, outcomes), closing)
+}
+
+test "only a household declines, and only an administrator disqualifies" {
+  rule = "only a household declines, and only an administrator disqualifies"
+  (departure, allowed) = each((declined, "0"), (:left(:disqualified("No.")), "admin"))
+  user = each("0", "3", "admin", "")
+  expect refusal_of_departure(user, [departure, declined, :general, :general, :waiting(2)])
+    == if user == allowed { none } else { some(rule) }
+}
+
+test "a place is lost only by declining or disqualification" {
+  loss = each(Outcome.waiting(1), passed_over)
+  expect refusal_of_departure("0", [declined, declined, loss, :general, :general])
+    == "a place is lost only by declining or disqualification"
+}
+
+test "a position is final, and so is leaving" {
+  rule = "a position is final, and so is leaving"
+  expect refusal_of_departure("0", [declined, :general, :general, passed_over, :waiting(2)]) == rule
+  expect refusal_of_departure("0", [declined, passed_over, :general, :general, :waiting(2)]) == rule
+  expect refusal(published_state(), "0", state => {
+    set_queue(edit state, [declined, declined, :general, :general, :waiting(2)])
+    place(edit state, "4", 4)
+    place(edit state, "3", 5, outcome: :waiting(1))
+  }) == rule
+}
+
+test "a departure leaves no flat empty while a household waits, and gives none twice" {
+  (fourth, fifth) = each((Outcome.waiting(1), Outcome.waiting(2)), (:general, :general))
+  expect refusal_of_departure("0", [declined, declined, :general, fourth, fifth]) == totals_rule
+}
+
+test "nobody who is taken moves up" {
+  var before = published_state()
+  before.launches.put("may", launch())
+  (household, person) = each(("3", 9), ("9", 3))
+  before.applications.put(("may", household), numbered_application(person))
+  expect refusal_of_departure("0", [declined, declined, :general, :general, :waiting(2)], before)
+    == "nobody who is taken moves up"
+  expect refusal_of_departure("0", [declined, declined, :general, passed_over, :general], before)
+    is none
 }
