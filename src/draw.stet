@@ -152,7 +152,7 @@ fn queue_for(flat_type: Size, seed: Str, entries: [Entry]) -> List<Entry> {
   tickets.map(((_, entry)) => entry)
 }
 
-fn tally_of(places: Places, given: Allocation) -> Tally {
+pub fn tally_of(places: Places, given: Allocation) -> Tally {
   claim result.counts(given.outcomes)
     and result.places == places
     and result.released == given.released

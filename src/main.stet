@@ -30,6 +30,8 @@ import server/saved_state
 import ./access
 import ./accounts
 import ./closing
+import ./departure_routes
+import ./departures
 import ./household_routes
 import ./launch_routes
 import ./privacy
@@ -44,6 +46,7 @@ claim never uses private_rows.read_as except [
   access.read_as_household,
   access.read_as_administrator,
   access.entries_to_draw,
+  departures.leave,
   state.State.is_taken,
   state.State.rules,
 ]
@@ -54,6 +57,7 @@ fn add_routes(edit router: http.Router<Text>) {
   household_routes.add_routes(edit router)
   review_routes.add_routes(edit router)
   result_routes.add_routes(edit router)
+  departure_routes.add_routes(edit router)
   closing.add_jobs(edit router)
   removal.add_jobs(edit router)
   router.health("/healthz", () => true)

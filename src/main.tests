@@ -725,6 +725,172 @@ test "saved applications that overlap can be withdrawn or rejected" with scenari
 
 // ## Leaving a queue
 
+// `person` is the one that it lists.
+data Household { client: TestClient, id: Text, person: Int }
+
+fn household_named(name: Str, person: Int) -> Household {
+  Household { client: log_in(name), id: id_of(name), person }
+}
+
+fn new_household(person: Int) -> Household {
+  _ = sign_up("household{person}")
+  household_named("household{person}", person)
+}
+
+fn Household.apply(self, path: Str, quotas: List<Text> = []) -> Text {
+  answer_in(apply(@client, path, form([@person], quotas)))
+}
+
+fn Household.decline(self, path: Str) -> Text { answer_in(@client.post("{path}/decline", "")) }
+fn Household.result(self, path: Str) -> Reply { @client.get("{path}/result") }
+
+fn disqualify(
+  officer: TestClient,
+  path: Str,
+  household: Household,
+  reason: Str = "Owns a flat",
+) -> Text {
+  body = json.object().put("reason", reason).finish()
+  answer_in(officer.post("{path}/applications/{household.id}/disqualification", body))
+}
+
+// A launch of one flat type, with a quota of 50% for each name.
+fn flats_with(flats: Int, quotas: [Str]) -> Text {
+  listed = quotas.map(name => json.object().put("name", name).put("percent", 50).finish()).join(",")
+  one_flat().replace(`"flats":1`, "\"flats\":{flats},\"quotas\":[{listed}]")
+}
+
+// A backup from before the draw gets a new seed, so this restores one until the order is right.
+fn draw_in_order(path: Str, queue: [Household], at: Str = "10:00:00") {
+  kill()
+  backup = ["data/state.0", "data/state.1", "data/state.end"].map(
+    name => (name, scenarios.read_file_bytes(name))
+  )
+  for _ in 0..500 {
+    for (name, saved) in backup {
+      if saved is some(bytes) {
+        scenarios.write_file(name, bytes)
+      } else {
+        scenarios.remove_file(name)
+      }
+    }
+
+    set_clock(today_at(at))
+    start([])
+    seed = await_draw(path).text_at("seed")
+    if queue.map(household => sha256.sha256("{seed}:{household.id}")).is_sorted() { return }
+    kill()
+  }
+
+  panic("no draw came out in that order")
+}
+
+// Publishes a launch whose queue is new households, which declared these quotas.
+fn published(officer: TestClient, offered: Str, declared: [List<Text>]) -> (Text, List<Household>) {
+  (path, queue) = (launch(officer, offered), List.filled_by(declared.size, new_household))
+  for at, household in queue { expect household.apply(path, declared[at]) == "200" }
+  draw_in_order(path, queue)
+  (path, queue)
+}
+
+// Each result's outcome, followed by its quota, waiting number or reason. The administrators' list
+// has to have the same, in the drawn order.
+fn outcomes_in(officer: TestClient, path: Str, queue: [Household]) -> Text {
+  listed = officer.get("{path}/results")
+  expect listed.int_at("items.size") == queue.size
+  var outcomes = List<Text>()
+  for at, household in queue {
+    reply = household.result(path)
+    expect reply.int_at("position") == at + 1 and reply.body == listed.json_at("items.{at}")
+    fields = ["outcome", "quota", "waiting_number", "reason"].filter(
+      name => reply.body.contains("\"{name}\":")
+    )
+    outcomes.push(fields.map(name => reply.json_at(name).replace(`"`, "")).join(" "))
+  }
+
+  outcomes.join(", ")
+}
+
+fn totals_in(path: Str, names: [Str]) -> List<Int> {
+  totals = anonymous().get("{path}/draw")
+  names.map(name => totals.int_at("flat_types.0.{name}"))
+}
+
+const moved_up = "Your place came from the waiting list."
+
+fn expect_winner_can_decline(path: Str, queue: [Household]) {
+  [a, b, c] = queue else panic("the queue has three households")
+  (officer, seed) = (log_in("officer"), await_draw(path).text_at("seed"))
+  other = launch(officer)
+  expect a.apply(other) == "already_applied"
+  expect a.decline(path) == "204"
+  for is_restarted in [false, true] {
+    if is_restarted { start([]) }
+    expect outcomes_in(officer, path, queue) == "declined, general, waiting 1"
+    expect b.result(path).contains(moved_up)
+      and c.result(path).contains("number 1 on the waiting list")
+    expect totals_in(path, ["applicants", "departed", "general_filled"]) == [3, 1, 1]
+    expect await_draw(path).text_at("seed") == seed
+    expect a.decline(path) == "already_left"
+    expect a.apply(other) == "200" and b.apply(other) == "already_applied"
+  }
+}
+
+test "a winner declines and is free, and the first who waits has its place" with scenarios {
+  with_server(() => {
+    (path, queue) = published(log_in("officer"), one_flat(), [[], [], []])
+    expect_winner_can_decline(path, queue)
+  })
+}
+
+test "a holder moves between its quotas, and a place that nobody can use is released"
+    with scenarios {
+  with_server(() => {
+    officer = log_in("officer")
+    (path, queue) = published(officer, flats_with(2, ["X", "Y"]), [["X"], ["X", "Y"], [], ["Y"]])
+    [a, _, _, d] = queue else panic("the queue has four households")
+    expect outcomes_in(officer, path, queue) == "reserved X, reserved Y, waiting 1, waiting 2"
+    expect disqualify(officer, path, a) == "204"
+    expect outcomes_in(officer, path, queue)
+      == "disqualified Owns a flat, reserved X, waiting 1, reserved Y"
+    expect totals_in(path, ["released"]) == [0]
+
+    expect d.decline(path) == "204"
+    expect outcomes_in(officer, path, queue)
+      == "disqualified Owns a flat, reserved X, general, declined"
+    expect totals_in(path, [
+      "quotas.1.filled", "released", "general_pool", "general_filled", "departed",
+    ]) == [0, 1, 1, 1, 2]
+  })
+}
+
+test "a holder moves from the general pool into a quota" with scenarios {
+  with_server(() => {
+    officer = log_in("officer")
+    (path, queue) = published(officer, flats_with(2, ["X"]), [["X"], ["X"], [], ["X"]])
+    expect outcomes_in(officer, path, queue) == "reserved X, general, waiting 1, waiting 2"
+    expect queue[0].decline(path) == "204"
+    expect outcomes_in(officer, path, queue) == "declined, reserved X, general, waiting 1"
+    expect queue.map(household => household.result(path).contains(moved_up))
+      == [false, false, true, false]
+  })
+}
+
+test "waiting numbers close up, and a flat stays empty if nobody waits" with scenarios {
+  with_server(() => {
+    officer = log_in("officer")
+    (path, queue) = published(officer, one_flat(), [[], [], []])
+    [a, b, c] = queue else panic("the queue has three households")
+    won = a.result(path).body
+    expect b.decline(path) == "204" and a.result(path).body == won
+    expect outcomes_in(officer, path, queue) == "general, declined, waiting 1"
+
+    expect disqualify(officer, path, c) == "204" and a.decline(path) == "204"
+    expect outcomes_in(officer, path, queue) == "declined, declined, disqualified Owns a flat"
+    expect totals_in(path, ["general_pool", "general_filled", "departed"]) == [1, 0, 3]
+  })
+}
+
 // The second release saved this in a scene. Nobody could leave a queue then. It has drawn one flat
 // among Ann, Bo and Cy, in that order, who list the people 0, 1 and 2.
 const second_release_files = embed "../test/second_release/"
@@ -747,10 +913,13 @@ fn expect_second_release_results(path: Str) {
   }
 }
 
-test "a launch that the second release drew reads as before" with scenarios {
+test "a launch that the second release drew reads as before, and can be left" with scenarios {
   with_saved_data(second_release_files, () => {
     path = "/launches/{anonymous().get("/launches").text_at("items.0.id")}"
     expect_second_release_results(path)
+    expect totals_in(path, ["departed"]) == [0]
+    queue = List.filled_by(3, at => household_named(["ann", "bo", "cy"][at], at))
+    expect_winner_can_decline(path, queue)
   })
 }
 

@@ -1,0 +1,83 @@
+// Takes a household out of its queue and refills the flat type, all in the caller's one change.
+import error
+import server/private_rows { Private }
+import ./allocation { Departure, Outcome }
+import ./draw { Placing, Tally }
+import ./refilling { Queue, Refill }
+import ./seating { Seat }
+import ./state { Launch, State }
+
+// This opens the whole queue's rows, whoever the caller is, so it mustn't return any of them.
+pub fn leave(edit state: State, id: Str, household: Str, departure: Departure) {
+  drawn = state.drawn_launch(id)
+  if not state.applications.has((id, household)) { fail error.not_found() }
+
+  // Every standing application has a result by now.
+  stored = state.placings.get((id, household))
+    else fail error.conflict("The application was rejected.", code: "rejected")
+  leaver = open(stored)
+  if leaver.outcome is :left(_) {
+    fail error.conflict("The household has already left the queue.", code: "already_left")
+  }
+
+  save_departure(edit state, id, household, departure)
+  tally = drawn.tallies[leaver.flat_type]
+  refilled = refilling.refill(
+    tally.places,
+    still_in_queue(state, id, leaver.flat_type),
+    other => state.is_taken_elsewhere((id, other)),
+  )
+
+  for other in refilled.passed_over { save_departure(edit state, id, other, :passed_over) }
+  save_places(edit state, id, refilled)
+
+  var tallies = drawn.tallies
+  tallies[leaver.flat_type] = Tally {
+    ..draw.tally_of(tally.places, refilled.given),
+    applicants: tally.applicants,
+    departed: tally.departed + 1 + refilled.passed_over.size,
+  }
+
+  state.launches.put(id, Launch { ..state.launch(id), stage: :drawn(drawn.seed, tallies) })
+}
+
+fn open(stored: Private<Placing>) -> Placing {
+  stored.read(private_rows.read_as(stored.owner)) else panic("a row's owner can read it")
+}
+
+fn still_in_queue(state: State, id: Str, flat_type: Size) -> Queue {
+  var queue = Queue()
+  for row in state.placings.all_by(it => it.queue).under((id, flat_type)) {
+    placing = open(row.value())
+    if placing.outcome is not :left(_) { queue.push((row.key().1, placing)) }
+  }
+
+  queue
+}
+
+fn save_departure(edit state: State, id: Str, household: Str, departure: Departure) {
+  stored = state.placings.get((id, household)) else panic("a household in a queue has a result")
+  left = Placing { ..open(stored), outcome: :left(departure) }
+  state.placings.put((id, household), Private(household, left))
+}
+
+// Those who still wait aren't saved again, since their numbers are counted as they're read.
+fn save_places(edit state: State, id: Str, refilled: Refill) {
+  for at, (household, was) in refilled.staying {
+    outcome = refilled.given.outcomes[at]
+    if was.outcome is :waiting(_) and outcome is :waiting(_) { continue }
+    now = with_place(was, outcome, refilled.given.first_seats[at])
+    if now != was { state.placings.put((id, household), Private(household, now)) }
+  }
+}
+
+// A household is told of its first seat, so that's kept only while it's true both of the draw and
+// of the present results.
+fn with_place(was: Placing, outcome: Outcome, first_seat: Seat) -> Placing {
+  Placing {
+    ..was,
+    outcome,
+    first_seat: if first_seat == was.first_seat { first_seat } else { none },
+    has_moved_up: was.has_moved_up or was.outcome is :waiting(_),
+  }
+}
