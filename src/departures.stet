@@ -1,14 +1,15 @@
 // Takes a household out of its queue and refills the flat type, all in the caller's one change.
 import error
 import server/private_rows { Private }
+import server/saved_state { Tx }
 import ./allocation { Departure, Outcome }
 import ./draw { Placing, Tally }
 import ./refilling { Queue, Refill }
 import ./seating { Seat }
-import ./state { Launch, State }
+import ./state { Change, Event, Launch, State }
 
 // This opens the whole queue's rows, whoever the caller is, so it mustn't return any of them.
-pub fn leave(edit state: State, id: Str, household: Str, departure: Departure) {
+pub fn leave(edit state: State, tx: Tx, id: Str, household: Str, departure: Departure) {
   drawn = state.drawn_launch(id)
   if not state.applications.has((id, household)) { fail error.not_found() }
 
@@ -30,6 +31,7 @@ pub fn leave(edit state: State, id: Str, household: Str, departure: Departure) {
 
   for other in refilled.passed_over { save_departure(edit state, id, other, :passed_over) }
   save_places(edit state, id, refilled)
+  list_changes(edit state, tx, id, leaver.flat_type, events_of(household, departure, refilled))
 
   var tallies = drawn.tallies
   tallies[leaver.flat_type] = Tally {
@@ -80,4 +82,30 @@ fn with_place(was: Placing, outcome: Outcome, first_seat: Seat) -> Placing {
     first_seat: if first_seat == was.first_seat { first_seat } else { none },
     has_moved_up: was.has_moved_up or was.outcome is :waiting(_),
   }
+}
+
+fn events_of(leaver: Str, departure: Departure, refilled: Refill) -> List<(Text, Event)> {
+  var events: List<(Text, Event)> = [(leaver, :left(departure))]
+  for household in refilled.passed_over { events.push((household, :left(:passed_over))) }
+  for at, (household, was) in refilled.staying {
+    if was.outcome is :waiting(_) and refilled.given.outcomes[at].is_place() {
+      events.push((household, :placed))
+    }
+  }
+
+  events
+}
+
+// They're numbered, so that they stay in order if the clock is set back.
+fn list_changes(edit state: State, tx: Tx, id: Str, flat_type: Size, events: [(Text, Event)]) {
+  earlier = state.changes.count_under(id)
+  for at, (household, event) in events {
+    by = if event is :left(:disqualified(_)) { some(name_of_caller(tx)) } else { none }
+    change = Change { at: tx.now, flat_type, event, by }
+    state.changes.insert((id, earlier + at), Private(household, change))
+  }
+}
+
+fn name_of_caller(tx: Tx) -> Text {
+  tx.members.get(tx.user_id)?.name else panic("whoever is signed in has an account")
 }

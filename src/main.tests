@@ -816,6 +816,22 @@ fn totals_in(path: Str, names: [Str]) -> List<Int> {
   names.map(name => totals.int_at("flat_types.0.{name}"))
 }
 
+// The launch's changes, with A for the front of the queue. This reads them two to a page.
+fn changes_in(officer: TestClient, path: Str, queue: [Household]) -> Text {
+  var changes = List<Text>(), cursor = ""
+  loop {
+    page = officer.get("{path}/changes?limit=2&from={cursor}")
+    for item in 0..page.int_at("items.size") {
+      who = queue.find_where(household => household.id == page.text_at("items.{item}.household"))
+        else panic("it's in the queue")
+      changes.push("{Char(u8('A' + who))} {page.text_at("items.{item}.event")}")
+    }
+
+    if page.json_at("next") == "null" { return changes.join(", ") }
+    cursor = page.text_at("next")
+  }
+}
+
 const moved_up = "Your place came from the waiting list."
 
 fn expect_winner_can_decline(path: Str, queue: [Household]) {
@@ -832,6 +848,7 @@ fn expect_winner_can_decline(path: Str, queue: [Household]) {
     expect totals_in(path, ["applicants", "departed", "general_filled"]) == [3, 1, 1]
     expect await_draw(path).text_at("seed") == seed
     expect a.decline(path) == "already_left"
+    expect changes_in(officer, path, queue) == "A declined, B placed"
     expect a.apply(other) == "200" and b.apply(other) == "already_applied"
   }
 }
@@ -861,6 +878,10 @@ test "a holder moves between its quotas, and a place that nobody can use is rele
     expect totals_in(path, [
       "quotas.1.filled", "released", "general_pool", "general_filled", "departed",
     ]) == [0, 1, 1, 1, 2]
+    expect changes_in(officer, path, queue) == "A disqualified, D placed, D declined, C placed"
+    changes = officer.get("{path}/changes")
+    expect changes.text_at("items.0.reason") == "Owns a flat"
+      and changes.text_at("items.0.by") == "officer"
   })
 }
 
@@ -871,6 +892,7 @@ test "a holder moves from the general pool into a quota" with scenarios {
     expect outcomes_in(officer, path, queue) == "reserved X, general, waiting 1, waiting 2"
     expect queue[0].decline(path) == "204"
     expect outcomes_in(officer, path, queue) == "declined, reserved X, general, waiting 1"
+    expect changes_in(officer, path, queue) == "A declined, C placed"
     expect queue.map(household => household.result(path).contains(moved_up))
       == [false, false, true, false]
   })
@@ -888,6 +910,40 @@ test "waiting numbers close up, and a flat stays empty if nobody waits" with sce
     expect disqualify(officer, path, c) == "204" and a.decline(path) == "204"
     expect outcomes_in(officer, path, queue) == "declined, declined, disqualified Owns a flat"
     expect totals_in(path, ["general_pool", "general_filled", "departed"]) == [1, 0, 3]
+  })
+}
+
+test "changes keep their order and their words, though the clock is set back and an officer leaves"
+    with scenarios {
+  with_server(() => {
+    (officer, second) = (log_in("officer"), add_administrator("Ms Koh"))
+    (path, queue) = published(officer, one_flat(), [[], [], []])
+    set_clock(today_at("12:00:00"))
+    expect disqualify(second, path, queue[0]) == "204"
+    first = officer.get("{path}/changes")
+    at = first.text_at("items.0.at")
+    expect at.starts_with("2027-03-01T12:00:0")
+    item = json.object().put("at", at)
+    expect first.json_at("items.0")
+      == (copy item)
+        .put("household", queue[0].id)
+        .put("flat_type", "4-room")
+        .put("event", "disqualified")
+        .put("reason", "Owns a flat")
+        .put("by", "Ms Koh")
+        .finish()
+    expect first.json_at("items.1")
+      == item
+        .put("household", queue[1].id)
+        .put("flat_type", "4-room")
+        .put("event", "placed")
+        .finish()
+
+    set_clock(today_at("09:30:00"))
+    start(["REMOVE_ADMIN=Ms Koh"])
+    expect queue[1].decline(path) == "204"
+    expect changes_in(officer, path, queue) == "A disqualified, B placed, B declined, C placed"
+    expect officer.get("{path}/changes?limit=2").json_at("items") == first.json_at("items")
   })
 }
 
@@ -918,6 +974,7 @@ test "a launch that the second release drew reads as before, and can be left" wi
     path = "/launches/{anonymous().get("/launches").text_at("items.0.id")}"
     expect_second_release_results(path)
     expect totals_in(path, ["departed"]) == [0]
+    expect log_in("officer").get("{path}/changes").body == `{"items":[],"next":null}`
     queue = List.filled_by(3, at => household_named(["ann", "bo", "cy"][at], at))
     expect_winner_can_decline(path, queue)
   })
@@ -1510,6 +1567,7 @@ fn set_up_customer(name: Str) -> Customer {
       "DELETE /launches/:id",
       "/launches/:id/applications/*",
       "/launches/:id/results",
+      "/launches/:id/changes",
     ],
     leavers: [(spare, spare.new_request("POST", "/logout", ""))],
   }

@@ -8,7 +8,7 @@ import ./application { Application, ApplicationView }
 import ./draw { Placing }
 import ./household_routes
 import ./result_routes { DrawView, ResultView }
-import ./state { HouseholdKey, State }
+import ./state { Change, ChangeKey, HouseholdKey, State }
 
 // Each read of a household's rows or of a draw that isn't only for administrators. Add a case for
 // each new one, and keep its handler to one call of the function that's named in `reply_to`.
@@ -40,7 +40,8 @@ fn own_waiting_number(state: State, caller: SignedIn<Text>, wanted: Read, id: St
 }
 
 // Adding, changing, rejecting or removing someone else's application or result changes no reply,
-// and no refusal, unless it changes the waiting number in the caller's own result.
+// and no refusal, unless it changes the waiting number in the caller's own result. Nor does
+// anything in the officers' list of changes.
 pub fn others_change_no_reply(
   edit state: State,
   caller: SignedIn<Text>,
@@ -49,6 +50,7 @@ pub fn others_change_no_reply(
   other: HouseholdKey,
   applied: Private<Application>?,
   placing: Private<Placing>?,
+  listed: (ChangeKey, Private<Change>),
 ) -> ProofOnly<Bool> fails nothing {
   claim result
 
@@ -62,6 +64,7 @@ pub fn others_change_no_reply(
   }
 
   if placing is some(row) { state.placings.put(other, row) } else { state.placings.remove(other) }
+  state.changes.put(listed.0, listed.1)
   after = reply_to(state, caller, wanted, id)
   proof_only(identical(before, after) or own_waiting_number(state, caller, wanted, id) != number)
 }

@@ -3,6 +3,7 @@ import error
 import server/private_rows { Private }
 import server/saved_state { Tx }
 import server/store
+import ./allocation { Departure }
 import ./application { Application, Form }
 import ./draw { Placing, Tally }
 import ./shares
@@ -80,12 +81,20 @@ pub PlacingIndexes is store.Indexes<HouseholdKey, Private<Placing>> {
   }
 }
 
+// What happened to a household after the results. `by` is the name of whoever disqualified it.
+pub type Event = left(Departure) | placed
+pub data Change { at: Moment, flat_type: Size, event: Event, by: Text? = none }
+
+// A launch's id, and how many of its changes came before.
+pub type ChangeKey = (Text, Int)
+
 pub type State {
   pub launches: store.Table<Text, Launch, store.InMemory, LaunchIndexes> = store.Table(),
   pub applications: store.Table<HouseholdKey, Private<Application>, store.InMemory, ApplicationIndexes> =
     store.Table(),
   pub placings: store.Table<HouseholdKey, Private<Placing>, store.InMemory, PlacingIndexes> =
     store.Table(),
+  pub changes: store.Table<ChangeKey, Private<Change>> = store.Table(),
 }
 
 pub State is store.Tables
@@ -207,7 +216,7 @@ pub State is saved_state.Stored {
 
   fn rules(before: State, after: State, edit tx: Tx) {
     // A new table won't compile until it's listed here. Give it rules too.
-    State { launches: _, applications: _, placings: _ } = after
+    State { launches: _, applications: _, placings: _, changes: _ } = after
 
     kept_by_administrator = tx.keeps_rule(
       "only an administrator adds or removes a launch",
@@ -296,6 +305,12 @@ pub State is saved_state.Stored {
     )
 
     tx.guard_rule("nobody who is taken moves up", moves_up_nobody_taken(before, after))
+
+    kept_changes_are_fixed = tx.keeps_rule(
+      "a listed change is never edited or removed",
+      after.changes.all_old_rows(before.changes, _ => false),
+    )
+    proved require kept_changes_are_fixed
   }
 }
 

@@ -527,3 +527,14 @@ test "nobody who is taken moves up" {
   expect refusal_of_departure("0", [declined, declined, :general, passed_over, :general], before)
     is none
 }
+
+test "a listed change is never edited or removed" {
+  rule = "a listed change is never edited or removed"
+  change = Change { at: closing, flat_type: 0, event: :left(:declined) }
+  var before = published_state()
+  before.changes.put(("march", 0), Private("1", change))
+  row = Private("2", change)
+  expect refusal(before, "admin", state => state.changes.put(("march", 1), row)) is none
+  expect refusal(before, "admin", state => state.changes.put(("march", 0), row)) == rule
+  expect refusal(before, "admin", state => state.changes.remove(("march", 0))) == rule
+}
