@@ -502,8 +502,12 @@ fn moves_up_nobody_taken(before: State, after: State) -> Bool {
 
 // Without this, the count above could be made up with a rejected household's result.
 fn results_fit(before: State, after: State) -> Bool {
-  after.placings.all_changes(before.placings, ((id, household), _, now) => {
-    now is some(stored) and after.fits_application(id, household, stored)
+  after.placings.all_changes(before.placings, ((id, household), was, now) => {
+    stored = now else return false
+
+    // Leaving asks for nothing new, and one change may pass over tens of thousands.
+    has_left = stored.read(private_rows.read_as(household))?.outcome is some(:left(_))
+    (was is not none and has_left) or after.fits_application(id, household, stored)
   })
 }
 

@@ -1,5 +1,5 @@
 // Has the built server draw a launch with as many households as its limits allow, kills it on the
-// way, and checks every result that it then lists.
+// way, and checks every result that it then lists, before and after two departures.
 //
 // It's run in an empty folder, with the program's path in PROGRAM and its address in URL.
 import exec
@@ -14,6 +14,7 @@ import server/saved_state
 import server/store
 import /src/application { Application, Form, Person, Reason }
 import /src/nric
+import /src/paging { Listing }
 import /src/state { HouseholdKey, Launch }
 import /src/terms { FlatType, Quota, Terms }
 
@@ -22,10 +23,12 @@ const flats = 10_000
 
 // In `chained`, the households share 8 of the 50 flat types, so that each is just oversubscribed.
 // In `bulky`, they're in one queue, and each application is as large as it can be. The store asks
-// for a memory limit of twice its rows, and the draw has to fit in that too.
+// for a memory limit of twice its rows, and the draw has to fit in that too. `deserted` is one
+// queue with the quotas of `chained`.
 pub table Shape | popular_types: Int | letter: Str | memory_limit: Str {
   chained       | 8                  | "x"         | "700M"
   bulky         | 1                  | "𠀀"        | "2600M"
+  deserted      | 1                  | "x"         | "1100M"
 }
 
 fn Shape.long_name(self, number: Int) -> Text { @letter.repeat(93) + number.zero_pad(7) }
@@ -47,7 +50,7 @@ fn Shape.person(self, number: Int) -> Person {
 // allow(slow-guard): the fixture should be checked as a request would be.
 fn Shape.form(self, household: Int, edit rng: random.Rng) -> Form {
   (first_quota, quota_count) = match self {
-    :chained => (min(rng.below(15), rng.below(15)), 2)
+    :chained | :deserted => (min(rng.below(15), rng.below(15)), 2)
     :bulky => (0, 16)
   }
 
@@ -95,6 +98,27 @@ fn save_fixture(shape: Shape, review_time: Duration = 0s, rejection: Reason? = n
   }
 }
 
+// In an open launch, a stranger lists each household's last person, which is the slowest to find.
+// allow(slow-guard): the fixture should be checked as a request would be.
+fn save_strangers(shape: Shape) {
+  database = saved_state.Database<Fixture>.new()
+  with saved_state.Store = database.open() {
+    launch = Launch { terms: shape.terms(Clock.now() + 24h) }
+    database.change(rules.no_caller(), (saved, _) => saved.launches.put("next", launch))
+    for first in 0..households by 1_000 {
+      database.change(rules.no_caller(), (saved, _) => {
+        for household in first..first + 1_000 {
+          form = Form { flat_type: shape.long_name(0), people: [shape.person(household * 12 + 11)] }
+          stranger: Text = "stranger{household}"
+          saved.applications.put(("next", stranger), Private(stranger, Application { form }))
+        }
+      })
+    }
+
+    database.close()
+  }
+}
+
 // Starts the server, and waits until it says that it's ready.
 fn start(shape: Shape) -> exec.Child {
   program = settings.program("PROGRAM") else panic("PROGRAM isn't set")
@@ -116,8 +140,8 @@ fn start(shape: Shape) -> exec.Child {
 
 data Session is Json { token: Text }
 data NewLaunch is Json { id: Text }
-data Listed { household: Text, position: Int, outcome: Text }
-data Page is Json { items: List<Listed>, next: Text? }
+data Listed is Json { household: Text, position: Int, outcome: Text, waiting_number: Int? }
+data Change is Json { household: Text, event: Text }
 
 fn sign_in(route: Str, name: Str) -> web.Client {
   url = settings.url("URL") else panic("URL isn't set")
@@ -136,14 +160,17 @@ fn await_draw(api: web.Client, shape: Shape) {
   panic("the launch wasn't drawn")
 }
 
-fn check_results(api: web.Client, shape: Shape) -> List<Listed> {
-  var results = List<Listed>(), cursor = ""
+fn list_all<T: Json + Copy + Owned>(api: web.Client, shape: Shape, route: Str) -> List<T> {
+  var items = List<T>(), cursor = ""
   loop {
-    page = api.get_json<Page>("/launches/{shape.name}/results?limit=200&from={cursor}")
-    results.extend(page.items)
-    cursor = page.next else break
+    page = api.get_json<Listing<T>>("/launches/{shape.name}/{route}?limit=200&from={cursor}")
+    items.extend(page.items)
+    cursor = page.next else return items
   }
+}
 
+fn check_results(api: web.Client, shape: Shape) -> List<Listed> {
+  results = list_all<Listed>(api, shape, "results")
   distinct = Set.of(results.map(listed => listed.household)).size
   if results.size != households or distinct != households {
     panic("a household is lost or repeated")
@@ -153,17 +180,52 @@ fn check_results(api: web.Client, shape: Shape) -> List<Listed> {
     if listed.position != at % (households / shape.popular_types) + 1 { panic("a queue has a gap") }
   }
 
-  placed = results.count(listed => listed.outcome != "waiting")
+  placed = results.count(listed => listed.has_place())
   if placed != shape.popular_types * flats { panic("the places don't add up to the flats") }
+
+  var waiting = 0
+  for listed in results {
+    if listed.position == 1 { waiting = 0 }
+    if listed.outcome != "waiting" { continue }
+    waiting += 1
+    if listed.waiting_number != waiting { panic("a waiting list has a gap") }
+  }
+
   results
+}
+
+fn Listed.has_place(self) -> Bool { @outcome is "reserved" | "general" }
+
+fn disqualify_in_time(officer: web.Client, shape: Shape, household: Str) {
+  (reason, began) =
+    (json.object().put("reason", shape.letter.repeat(500)).finish(), Clock.monotonic())
+  _ = officer.post(
+    "/launches/{shape.name}/applications/{household}/disqualification",
+    :json(reason),
+  )
+  took = Clock.monotonic() - began
+  Log.line("a departure took {took}")
+  if took > 10s { panic("a departure took over ten seconds") }
+}
+
+// The first winner and the first who waits leave at the same time.
+fn check_departures(officer: web.Client, shape: Shape, before: [Listed]) {
+  waiting = before.find_where(listed => not listed.has_place()) else panic("it's oversubscribed")
+  leavers = [0, waiting]
+  _ = tasks.map_index(2, at => disqualify_in_time(officer, shape, before[leavers[at]].household))
+  for at, now in check_results(officer, shape) {
+    if (now.outcome == "disqualified") != leavers.has(at) { panic("the wrong household left") }
+    if at > 0 and before[at].has_place() and not now.has_place() { panic("a place was lost") }
+  }
 }
 
 // In the next launch, a new account can list the people of a waiting household, and not a winner's.
 fn check_next_launch(officer: web.Client, shape: Shape, results: [Listed]) {
   next = officer.post_json<NewLaunch>("/launches", json.encode(shape.terms(Clock.now() + 1h)))
   newcomer = sign_in("join", "newcomer")
+  last = results.find_last_where(listed => not listed.has_place()) else panic("it's oversubscribed")
   var rng = random.new(0)
-  for (at, expected) in [(0, 409), (households - 1, 200)] {
+  for (at, expected) in [(0, 409), (last, 200)] {
     household = results[at].household.to_int() else panic("the fixture's ids are numbers")
     request = web.Request {
       method: "PUT",
@@ -194,6 +256,33 @@ pub fn check_draw(shape: Shape) {
   wanted = json.object().put("nric", shape.person(0).nric).finish()
   _ = officer.post("/launches/{shape.name}/applications/search", :json(wanted))
   check_next_launch(officer, shape, results)
+  check_departures(officer, shape, results)
+  stop(server)
+}
+
+pub fn check_passing_over(shape: Shape) {
+  save_fixture(shape)
+  save_strangers(shape)
+  var server = start(shape)
+  officer = sign_in("login", "officer")
+  await_draw(officer, shape)
+  before = check_results(officer, shape)
+  disqualify_in_time(officer, shape, before[0].household)
+  _ = exec.stop(server, :kill, 0s)
+
+  server = start(shape)
+  for at, now in list_all<Listed>(officer, shape, "results") {
+    is_right = if before[at].has_place() { now.has_place() } else { now.outcome == "passed_over" }
+    if at > 0 and not is_right { panic("the wrong households were passed over") }
+  }
+
+  changes = list_all<Change>(officer, shape, "changes")
+  passed_over =
+    Set.of(changes.filter(change => change.event == "passed_over").map(change => change.household))
+  if passed_over.size != households - flats or changes.size != passed_over.size + 1 {
+    panic("a change is lost or repeated")
+  }
+
   stop(server)
 }
 
