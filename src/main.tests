@@ -913,6 +913,109 @@ test "waiting numbers close up, and a flat stays empty if nobody waits" with sce
   })
 }
 
+test "a household that's taken when its turn comes is passed over for good" with scenarios {
+  with_server(() => {
+    officer = log_in("officer")
+    (path, queue) = published(officer, one_flat(), [[], [], [], []])
+    [a, b, c, d] = queue else panic("the queue has four households")
+    other = launch(officer)
+    expect apply(b.client, other, form([11, 12])).status() == 200
+    expect c.apply(other) == "200" and c.client.delete("{other}/application").status() == 204
+    expect apply(sign_up("stranger"), other, form([13, d.person])).status() == 200
+
+    expect a.decline(path) == "204"
+    expect outcomes_in(officer, path, queue) == "declined, passed_over, general, waiting 1"
+    expect b.client.delete("{other}/application").status() == 204
+    expect b.decline(path) == "already_left"
+    expect c.decline(path) == "204"
+    expect outcomes_in(officer, path, queue) == "declined, passed_over, declined, passed_over"
+    expect totals_in(path, ["general_filled", "departed"]) == [0, 4]
+    expect changes_in(officer, path, queue)
+      == "A declined, B passed_over, C placed, C declined, D passed_over"
+
+    // One was taken by its account and one by a person, and they're told the same.
+    told = b.result(path).text_at("explanation")
+    expect told.contains("your account or one of your people was in another application")
+    expect d.result(path).text_at("explanation") == told.replace("number 2", "number 4")
+  })
+}
+
+// Two launches of one flat, each with its queue. The second household of both is the same.
+fn two_launches_sharing_one(officer: TestClient) -> List<(Text, List<Household>)> {
+  (first, first_queue) = published(officer, one_flat(), [[], []])
+  second = launch(officer, one_flat("11:00:00"))
+  second_queue: List<Household> = [new_household(4), first_queue[1], new_household(5)]
+  for household in second_queue { expect household.apply(second) == "200" }
+  draw_in_order(second, second_queue, "11:00:00")
+  [(first, first_queue), (second, second_queue)]
+}
+
+test "a household that has moved up in one launch is passed over in another" with scenarios {
+  with_server(() => {
+    officer = log_in("officer")
+    launches = two_launches_sharing_one(officer)
+    for (path, queue) in launches { expect queue[0].decline(path) == "204" }
+    expect launches.map(((path, queue)) => outcomes_in(officer, path, queue))
+      == ["declined, general", "declined, passed_over, general"]
+  })
+}
+
+test "a household whose turn comes in two launches at the same time gets just one place"
+    with scenarios {
+  set_time_limit(120s)
+  with_server(() => {
+    officer = log_in("officer")
+    launches = two_launches_sharing_one(officer)
+    answers =
+      simulate(only: [], () => tasks.map_index(2, at => launches[at].1[0].decline(launches[at].0)))
+    expect answers == ["204", "204"]
+    outcomes = launches.map(((path, queue)) => outcomes_in(officer, path, queue))
+    expect outcomes == ["declined, general", "declined, passed_over, general"]
+      or outcomes == ["declined, passed_over", "declined, general, waiting 1"]
+  })
+}
+
+test "a refused departure changes nothing" with scenarios {
+  with_server(() => {
+    officer = log_in("officer")
+    path = launch(officer, one_flat("10:00:00", "11:00:00"))
+    [a, b, rejected, outsider] = List.filled_by(4, new_household) else panic("there are four")
+    for household in [a, b, rejected] { expect household.apply(path) == "200" }
+    expect reject(officer, path, rejected.id).status() == 204
+    for clock in ["09:30:00", "10:30:00"] {
+      set_clock(today_at(clock))
+      for household in [a, rejected, outsider] {
+        expect household.decline(path) == "not_drawn"
+        expect disqualify(officer, path, household) == "not_drawn"
+      }
+
+      expect is_conflict(officer.get("{path}/changes"), "not_drawn")
+    }
+
+    draw_in_order(path, [a, b], "11:00:00")
+    expect outcomes_in(officer, path, [a, b]) == "general, waiting 1"
+    expect a.decline(path) == "204"
+    saved =
+      ["launches", "applications", "placings", "changes"].map(name => scenarios.stored_rows(name))
+    for (household, answer) in [(outsider, "404"), (rejected, "rejected"), (a, "already_left")] {
+      expect household.decline(path) == answer and disqualify(officer, path, household) == answer
+    }
+
+    expect disqualify(a.client, path, b) == "403" and a.client.get("{path}/changes").status() == 403
+    for reason in ["", " ", "x".repeat(501)] {
+      expect disqualify(officer, path, b, reason) == "400"
+    }
+
+    expect is_conflict(reject(officer, path, b.id), "closed")
+    expect anonymous().post("{path}/decline", "").status() == 401
+    expect b.decline("/launches/nothing") == "404"
+    expect officer.get("/launches/nothing/changes").status() == 404
+    expect ["launches", "applications", "placings", "changes"].map(
+      name => scenarios.stored_rows(name)
+    ) == saved
+  })
+}
+
 test "changes keep their order and their words, though the clock is set back and an officer leaves"
     with scenarios {
   with_server(() => {
@@ -1536,6 +1639,53 @@ test "a removal that races with an application never loses it, whatever fails" w
     if status == 404 {
       expect becomes_true(15m, () => scenarios.stored_rows("applications").is_empty())
     }
+  })
+}
+
+test "a departure and its refilling are saved together or not at all, whatever fails"
+    with scenarios {
+  set_time_limit(5m)
+  with_server(() => {
+    officer = log_in("officer")
+    (path, queue) = published(officer, one_flat(), [[], [], []])
+    expect queue[1].apply(launch(officer)) == "200"
+    reply = simulate(() => queue[0].client.post("{path}/decline", ""))
+
+    power_loss()
+    start([])
+    seen = (
+      outcomes_in(officer, path, queue),
+      changes_in(officer, path, queue),
+      totals_in(path, ["departed"])[0],
+    )
+    if seen == ("general, waiting 1, waiting 2", "", 0) {
+      expect reply.end is not :status(204)
+    } else {
+      expect seen == ("declined, passed_over, general", "A declined, B passed_over, C placed", 2)
+    }
+  })
+}
+
+test "a household that applies elsewhere as its turn comes is either refused or passed over"
+    with scenarios {
+  set_time_limit(120s)
+  with_server(() => {
+    officer = log_in("officer")
+    (path, queue) = published(officer, one_flat(), [[], []])
+    other = launch(officer)
+    (declined, disqualified, applied) = simulate(
+      only: [],
+      () => tasks.all(
+        () => queue[0].decline(path),
+        () => disqualify(officer, path, queue[0]),
+        () => queue[1].apply(other),
+      ),
+    )
+
+    expect [declined, disqualified].sorted() == ["204", "already_left"]
+    outcome = queue[1].result(path).text_at("outcome")
+    expect (applied, outcome) == ("200", "passed_over")
+      or (applied, outcome) == ("already_applied", "general")
   })
 }
 
