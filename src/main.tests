@@ -1395,6 +1395,11 @@ test "over several launches, every answer and result agrees with a plain model" 
 
 // ## Privacy
 
+// `two_worlds` can't make up a decline that gets as far as a launch.
+fn decline_too_early(bo: TestClient, path: Str) {
+  expect is_conflict(bo.post("{path}/decline", ""), "not_drawn")
+}
+
 // Bo sends applications that list none of Ann's people, and that are accepted, refused as invalid,
 // or refused for listing Cy. Then he looks at ids that were made after the secret.
 fn apply_without_listing_ann(bo: TestClient, path: Str) {
@@ -1413,6 +1418,7 @@ fn apply_without_listing_ann(bo: TestClient, path: Str) {
   expect apply(bo, path, form([8], [], "6-room")).status() == 400
   expect apply(bo, path, form([8], ["singles"])).status() == 400
   expect apply(bo, path, form([8])).status() == 200
+  decline_too_early(bo, path)
   expect bo.get(launch(log_in("officer"))).status() == 200
 }
 
@@ -1445,6 +1451,7 @@ test "listing Ann doesn't tell whether she has an application of her own" with s
     )
     expect apply(bo, path, form([1])).status() == 409
     expect apply(bo, path, form([8])).status() == 200
+    decline_too_early(bo, path)
   })
 }
 
@@ -1458,6 +1465,7 @@ test "nobody can tell what Ann has applied for, even by listing her" with scenar
       () => apply(ann, path, form([1], [], "5-room", "Lim")),
     )
     expect apply(bo, path, form([1])).status() == 409
+    decline_too_early(bo, path)
   })
 }
 
@@ -1471,7 +1479,10 @@ test "nobody can tell which launch Ann has applied in, even by listing her" with
       () => apply(ann, first, form([1])),
       () => apply(ann, second, form([1])),
     )
-    for path in [first, second] { expect apply(bo, path, form([1])).status() == 409 }
+    for path in [first, second] {
+      expect apply(bo, path, form([1])).status() == 409
+      decline_too_early(bo, path)
+    }
   })
 }
 
@@ -1545,6 +1556,28 @@ test "nobody can tell Ann's result" with scenarios {
     expect outcomes.has("reserved") and outcomes.has(other_outcome)
     expect bo.get("{path}/result").text_at("outcome") == "general"
     expect bo.delete("{path}/application").text_at("error") == "closed"
+  })
+}
+
+// Listing the leaver's people in an open launch would tell that they're free, so there's none.
+test "nobody can tell who has left, or why" with scenarios {
+  set_time_limit(120s)
+  two_worlds.run(with_server, worlds => {
+    officer = log_in("officer")
+    (path, households) = (launch(officer, flats_with(2, [])), List.filled_by(4, new_household))
+    for household in households { expect household.apply(path) == "200" }
+    set_clock(today_at("10:00:00"))
+    _ = await_draw(path)
+    [a, b, c, d] = households.sorted_by(household => household.result(path).int_at("position"))
+      else panic("there are four")
+    _ = worlds.secretly_either(
+      owner: a.client,
+      outsiders: [c.client, d.client, anonymous()],
+      () => a.client.post("{path}/decline", ""),
+      () => officer.post("{path}/applications/{b.id}/disqualification", `{"reason":"Owns a flat"}`),
+    )
+    expect c.result(path).contains(moved_up) and d.result(path).int_at("waiting_number") == 1
+    expect is_conflict(c.client.delete("{path}/application"), "closed")
   })
 }
 
