@@ -6,10 +6,26 @@ import ./allocation { Departure, Outcome }
 import ./draw { Placing, Tally }
 import ./refilling { Queue, Refill }
 import ./seating { Seat }
-import ./state { Change, Event, Launch, State }
+import ./state { Change, Event, HouseholdKey, Launch, State }
 
 // This opens the whole queue's rows, whoever the caller is, so it mustn't return any of them.
 pub fn leave(edit state: State, tx: Tx, id: Str, household: Str, departure: Departure) {
+  // What's refilled is the leaver's own queue, with its own places, and that's what is saved.
+  claim before refilling.refill(places, queue, _) {
+    any still_in_queue(_, given_id, flat_type) returned found {
+      given_id == id
+        and queue == found
+        and (old state).placings.row((id, household)) is some(stored)
+        and flat_type == open(stored).flat_type
+        and (old state).launches.row(id)?.stage is some(:drawn(_, tallies))
+        and tallies.get(flat_type)?.places == places
+    }
+  }
+
+  claim before save_places(_, given_id, refilled) {
+    given_id == id and any refilling.refill(_, _, _) returned found { refilled == found }
+  }
+
   drawn = state.drawn_launch(id)
   if not state.applications.has((id, household)) { fail error.not_found() }
 
@@ -48,13 +64,33 @@ fn open(stored: Private<Placing>) -> Placing {
 }
 
 fn still_in_queue(state: State, id: Str, flat_type: Size) -> Queue {
-  var queue = Queue()
-  for row in state.placings.all_by(it => it.queue).under((id, flat_type)) {
-    placing = open(row.value())
-    if placing.outcome is not :left(_) { queue.push((row.key().1, placing)) }
+  claim every (household, placing) in result {
+    state.placings.row((id, household)) is some(stored)
+      and open(stored) == placing
+      and placing.flat_type == flat_type
+      and placing.outcome is not :left(_)
   }
 
-  queue
+  claim every (launch, household), stored in state.placings.contents() {
+    if launch == id
+        and open(stored).flat_type == flat_type
+        and open(stored).outcome is not :left(_) {
+      result.any(((other, _)) => other == household)
+    }
+  }
+
+  rows = state.placings.all_by(it => it.queue).under((id, flat_type)).to_list()
+  prove every (key, stored) in rows { state.placings.row(key) == stored }
+  prove every (key, stored) in rows { key.0 == id and open(stored).flat_type == flat_type }
+  prove every key, stored in state.placings.contents() {
+    if key.0 == id and open(stored).flat_type == flat_type {
+      rows.any(((other, _)) => other == key)
+    }
+  }
+
+  rows
+    .map((((_, household), stored)) => (household, open(stored)))
+    .filter(((_, placing)) => placing.outcome is not :left(_))
 }
 
 fn save_departure(edit state: State, id: Str, household: Str, departure: Departure) {
@@ -65,6 +101,16 @@ fn save_departure(edit state: State, id: Str, household: Str, departure: Departu
 
 // Those who still wait aren't saved again, since their numbers are counted as they're read.
 fn save_places(edit state: State, id: Str, refilled: Refill) {
+  claim every key: HouseholdKey {
+    state.placings.row(key) == (old state.placings).row(key)
+      or any at, (household, was) in refilled.staying {
+        key == (id, household)
+          and state.placings.row(key) is some(stored)
+          and refilled.given.outcomes.get(at) == open(stored).outcome
+          and open(stored).position == was.position
+      }
+  }
+
   for at, (household, was) in refilled.staying {
     outcome = refilled.given.outcomes[at]
     if was.outcome is :waiting(_) and outcome is :waiting(_) { continue }

@@ -44,6 +44,10 @@ pub fn refill(places: Places, queue: [(Text, Placing)], is_taken: pure fn(Str) -
 // A spare reserved place goes to the first household without one that reshuffling can seat. If
 // there's none, or that household leaves the general pool for it, the front of the list moves up.
 fn turns(places: Places, queue: [(Text, Placing)]) -> List<Text> {
+  claim every household in result {
+    any (other, placing) in queue { other == household and placing.outcome is :waiting(_) }
+  }
+
   holders = queue.count(((_, placing)) => placing.outcome.is_place())
   if holders == places.reserved.sum() + places.general { return [] }
 
