@@ -17,6 +17,15 @@ A household takes one place across all launches. An application's account and pe
 while it stands in a launch whose results aren't published, and while it holds a place. No other
 application that has one of them is accepted.
 
+After the results, a household that holds a place or waits can decline, or be disqualified. It leaves
+the queue for good, and takes nobody from then on. The flat type's results become what the draw would
+give those still in its queue, so a holder may move between its quotas, or into one, but never loses
+its place. The seed and the positions stay as drawn. A waiting household that's taken when its turn
+comes is *passed over*, and leaves the queue too.
+
+**Applying elsewhere can cost a waiting household its turn.** So can a stranger who lists one of its
+identity numbers in another application. Withdrawing or rejecting that one later doesn't bring it back.
+
 ## Running it
 
     stet build
@@ -31,7 +40,11 @@ their exact name, and check that the log says "is shut out". Any other name only
 All of the data is also held in memory, so keep it under half of the limit, which is `STET_MEMORY` or
 else the machine's memory. 100,000 applications take about 50 MB with three people each, and 1.3 GB
 if each is as large as it can be. Their draw needs up to 200 MB more. If that would pass three
-quarters of the limit, the draw logs `Memory` and is tried again until you raise it.
+quarters of the limit, the draw logs `Memory` and is tried again until you raise it. A
+departure in a queue that large needs about as much, and gets 507 if there's no room.
+
+Other writes wait for a departure. In a queue of 100,000 it takes about a third of a second, or up to
+six seconds if it passes over the whole waiting list.
 
 This runs a launch that closes in ten seconds:
 
@@ -61,7 +74,8 @@ The result is:
  "explanation": "You drew number 1 of 1 for 4-room flats. You have a place in the first-time quota."}
 ```
 
-An `outcome` is `reserved` with a `quota`, `general`, or `waiting` with a `waiting_number`.
+An `outcome` is `reserved` with a `quota`, `general`, or `waiting` with a `waiting_number`. For a
+household that has left, it's `declined`, `disqualified` with a `reason`, or `passed_over`.
 
 ## Routes
 
@@ -69,37 +83,45 @@ An `outcome` is `reserved` with a `quota`, `general`, or `waiting` with a `waiti
 |-|-|-|
 | Anyone | `POST /join`, `POST /login` | Takes a `name` and a `password`, and returns a bearer `token` |
 | | `GET /launches`, `GET /launches/:id` | Lists launches, or shows one with its quotas in whole places |
-| | `GET /launches/:id/draw` | The draw's seed, and how many places were filled and released |
+| | `GET /launches/:id/draw` | The draw's seed, how many places are now filled and released, and how many of the `applicants` have `departed` |
 | | `GET /healthz` | Says whether the server is ready |
 | Any account | `POST /password` | Takes JSON with an `old_password` and a `new_password`, ends all of its tokens, and returns a new `token` |
 | | `POST /logout` | Ends the session |
 | A household | `PUT`, `GET`, `DELETE /launches/:id/application` | Sends or replaces, shows, or withdraws its application. An administrator can't apply |
 | | `GET /launches/:id/result` | Its position, outcome and explanation |
+| | `POST /launches/:id/decline` | Gives up its place, or its turn on the waiting list |
 | An administrator | `POST /launches`, `DELETE /launches/:id` | Sets up a launch, or before `draws_at` removes one that has no standing application, along with its rejected ones |
 | | `GET /launches/:id/applications` | Lists the applications |
 | | `POST /launches/:id/applications/search` | Finds the one that lists an `nric` |
 | | `POST /launches/:id/applications/:household/rejection` | Rejects one before `draws_at`, with a `reason` |
-| | `GET /launches/:id/results` | Lists each flat type's queue in order |
+| | `GET /launches/:id/results` | Lists each flat type's queue in order, with those who have left |
+| | `POST /launches/:id/applications/:household/disqualification` | Takes a household out of its queue after the results, with a `reason` |
+| | `GET /launches/:id/changes` | Lists who has left or moved up, oldest first |
+
+A change has `at`, `household`, `flat_type` and an `event`: `declined`, `disqualified` with the `reason`
+and the administrator's name in `by`, `passed_over` or `placed`. Moves of holders aren't listed.
 
 A list has `items` and `next`. Pass that as `?from=` for the next page, with a `limit` of up to 200.
 A refusal has an `error` and a `message`. The ballot's own 409s are `closed`, `already_applied`,
-`has_applications`, `not_drawn` and `rejected`, and a full launch's is `conflict`. NOTES.md has the
-limits on sizes and rates, and the finer rules.
+`already_left`, `has_applications`, `not_drawn` and `rejected`, and a full launch's is `conflict`.
+NOTES.md has the limits on sizes and rates, and the finer rules.
 
 ## Its limits
 
 - **Administrators check identity and eligibility by hand.** A false declaration that nobody has
-  rejected by `draws_at` takes part in the draw.
-- **A refusal may reveal that a person is taken,** and so, over time, that they hold a place. It
-  doesn't say in which launch, or why. An account's tries are limited, but anyone can make more accounts.
+  rejected by `draws_at` takes part in the draw, and stands until it's disqualified.
+- **A refusal may reveal that a person is taken,** and so, over time, that they hold a place
+  or no longer do. It doesn't say in which launch, or why. An account's tries are limited, but anyone
+  can make more accounts.
 - **Reserved places are given before general ones.** So a quota is a minimum for its group, and not
   an extra on top of what the group would win anyway.
 - **Data is kept for good,** apart from a removed launch's, so memory fills up in the end. What's
   removed can stay in the store's files for a day, and stays in backups.
 - **The operator is trusted with the seed and the backups.** Restoring a backup from before
-  `draws_at` draws again with a new seed. A restore also undoes later removals and changes of password.
-- **Names are compared exactly,** so the quotas `a` and `A` are different. Only joining and logging
-  in ignore capitals.
+  `draws_at` draws again with a new seed. A restore also undoes later departures, removals and
+  changes of password.
+- **Names are compared exactly,** so the quotas `a` and `A` are different. So is the name in
+  `REMOVE_ADMIN`. Only joining and logging in ignore capitals.
 
 ## What's proved, and what isn't
 
@@ -124,6 +146,16 @@ limits on sizes and rates, and the finer rules.
 - Each batch saves only that draw's placings, each for its own household, and the job returns its
   totals to be published. That it saves all of them is checked as it runs.
 
+**Proved of a departure:**
+- The refilling is given the places of the leaver's flat type, and just the households that are still
+  in its queue. That they come once each and in their drawn order is only tested.
+- Among those that aren't passed over, the new outcomes keep the draw's rules above on quotas,
+  reshuffling, released places and turns, and every flat is given out unless they all have one.
+- Only a waiting household is passed over, and only if the test that the refilling is given says that
+  it's taken. That this is the right test, and that its turn had come, are only tested.
+- A household that stays is saved with no outcome but its new one. That none is missed is only tested,
+  though the totals are checked against the saved results as it runs.
+
 **Proved of every route and job,** and also checked at every change:
 - Only an administrator adds or removes a launch. None is removed from `draws_at` on, or while it has
   a standing application.
@@ -132,42 +164,56 @@ limits on sizes and rates, and the finer rules.
   one that's rejected after closing never stands again.
 - No application is saved while another, in any launch, takes its account or one of its people.
 - An administrator's account sends none, and a standing one asks only for what its launch offers.
-- A launch is never reopened, is drawn once, and has no seed before `draws_at`. Its terms, seed and
-  totals never change.
+- A launch is never reopened, is drawn once, and has no seed before `draws_at`. Its terms and seed
+  never change.
+- An item in the list of changes is never edited or removed.
 
 The code and these claims share the tests of whether a launch is open, when its draw is due, whether
-an application stands, and whether published results have left a household waiting. Those are only
-tested. So is that a valid request is accepted.
+an application stands, and whether published results say that a household waits or has left. Those
+are only tested. So is that a valid request is accepted.
 
 **Proved of privacy:** no change to another household's saved application or result changes what a
-household gets when it reads its own, or reads the totals, even if that's a refusal. The totals and
-its own result do of course depend on who was in the draw. The proof trusts those three handlers to
-pass on the real caller, and says nothing of timing. The compiler also checks that a saved row is
-opened only for its household, an administrator, the draw, the test of who is taken, or the store's
-own rules and indexes.
+household gets when it reads its own, or reads the totals, even if that's a refusal, unless it
+changes its own waiting number. Nor does the list of changes. The totals and its own result do of
+course depend on who was in the draw, and who has left. The proof trusts those three handlers to pass
+on the real caller, and says nothing of timing. The compiler also checks that a saved row is opened
+only for its household, an administrator, the draw, a departure, the test of who is taken, or the
+store's own rules and indexes.
 
 The proofs about saved data take the word of Stet's store and job queue for what they do.
 
 **Checked as it runs,** at every change to the data:
 - No two households share a position.
-- A result is saved once, during the draw. It's for a standing application, for its flat type, and in
-  no quota that it didn't declare.
-- A draw is published only if every standing application has its result, the positions have no gap,
-  the totals count the saved results, no quota is overfilled and the right number of flats is given.
+- A result is saved during the draw, and changes only along with a departure from its launch. It's for
+  a standing application, for its flat type, and in no quota that it didn't declare.
+- A draw is published, or a departure saved, only if every standing application has its result, the
+  positions have no gap, the totals count the saved results, no quota is overfilled and the right
+  number of flats is given.
+- A position never changes, and nor does the result of a household that has left.
+- A holder loses its place only by declining or being disqualified. Only a household itself declines,
+  and only an administrator disqualifies.
+- Nobody moves up while another application takes its account or one of its people.
 - A launch has at most 100,000 standing applications.
 
 **Only tested:**
-- The replies that show results and totals, against a plain model of the rules.
+- The replies that show results and totals, against a plain model of the rules. That includes the
+  waiting numbers, which are counted as they're read.
+- That after each departure the results, the totals and the list of changes are just what drawing
+  again gives, with those who are taken passed over one at a time.
 - That the rules above together leave nobody with two places, over several launches with restarts and a
   clock that's set back.
 - Changing a password, and shutting an administrator out.
-- That the first release's data opens, with its overlapping applications and places as they were.
-- The explanations: each sentence is checked against the other households' drawn results.
+- That the first release's data opens, with its overlapping applications and places as they were,
+  and that a launch which the second release drew reads as before and can be left.
+- The explanations: each sentence is checked against the other households' drawn results, and after
+  a departure against a new draw's.
 - That every order of the queue is about equally likely, and the check letters of identity numbers.
 - That no other route, including applying, tells an outsider of a household's application, rejection
-  or result. What does tell is the public totals, whether a person that you list is taken, and
-  whether the launch is full.
-- That a draw survives crashes, disk faults and races with late applications and rejections.
+  or result, or of who has left and why. What does tell is the public totals, a change in your own
+  result, whether a person that you list is taken, and whether the launch is full.
+- That a draw survives crashes, disk faults and races with late applications and rejections, and
+  that a departure is saved whole or not at all, despite those faults and races with other launches.
 - The largest launches: the scripts in test/ have the built server draw 100,000 households of twelve
   under a memory limit, once with long chains of moves and once with the largest applications.
+  Two of them then leave at once, within ten seconds, and so does one that passes over 90,000.
   Another removes a launch of 100,000 rejected ones, and checks that they're deleted despite a kill.

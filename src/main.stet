@@ -1,12 +1,13 @@
 // A ballot for public flats. The *_routes modules are the API, state.stet has the data, and
-// closing.stet runs each launch's draw, which draw.stet works out.
+// closing.stet runs each launch's draw, which draw.stet works out. departures.stet takes a
+// household out of its queue afterward, and refilling.stet works out who moves up.
 //
 // What keeps each rule in NOTES.md:
 // 1. One place each: the claims of `draw_launch`, and `State.rules` as a draw is published.
 // 2. One application each: `State.rules`, and the claim of `State.is_taken`.
 // 3. No reserved place is misused or wasted: the claims of `draw_launch`.
 // 4. The places add up: the claims of `places_of` and `draw_launch`.
-// 5. Nobody is passed over: the claims of `draw_launch`.
+// 5. Nobody loses their turn: the claims of `draw_launch`.
 // 6. Privacy: access.stet, the claim below, and the proof in privacy.stet.
 // 7. One final draw: `State.rules`.
 // 8. A final rejection, and no early seed: `State.rules`, and the claims of `begin_draw`.
@@ -14,6 +15,11 @@
 // 10. No standing application is lost: `State.rules`, and the claim of `remove_launch`.
 // 11. Access that has ended stays ended: server/members, and the limits in package.stet.
 // 12. No administrator applies: `State.rules`.
+// 13. No place is lost to a departure: `State.rules`.
+// 14. No second place by moving up: `State.rules`, and the claim of `State.is_taken`.
+// 15. A fair refilling: the claims of `refill`, which those in departures.stet tie to the saved
+//     rows.
+// 16. A whole departure, listed for good: `leave` runs in one change, and `State.rules`.
 //
 // The claims of `entries_to_draw` and in closing.stet tie what `draw_launch` is given to the saved
 // applications, and what's saved and published to what it returned.
