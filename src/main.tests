@@ -1577,7 +1577,9 @@ test "nobody can tell who has left, or why" with scenarios {
       () => officer.post("{path}/applications/{b.id}/disqualification", `{"reason":"Owns a flat"}`),
     )
     expect c.result(path).contains(moved_up) and d.result(path).int_at("waiting_number") == 1
-    expect is_conflict(c.client.delete("{path}/application"), "closed")
+    for outsider in [c, d] {
+      expect is_conflict(outsider.client.delete("{path}/application"), "closed")
+    }
   })
 }
 
