@@ -41,10 +41,10 @@ All of the data is also held in memory, so keep it under half of the limit, whic
 else the machine's memory. 100,000 applications take about 50 MB with three people each, and 1.3 GB
 if each is as large as it can be. Their draw needs up to 200 MB more. If that would pass three
 quarters of the limit, the draw logs `Memory` and is tried again until you raise it. A
-departure in a queue that large needs about as much, and gets 507 if there's no room.
+departure in a queue that large needs up to 150 MB, and gets 507 if there's no room.
 
-Other writes wait for a departure. In a queue of 100,000 it takes about a third of a second, or up to
-six seconds if it passes over the whole waiting list.
+Other writes wait for a departure. In a queue of 100,000 it took under half a second, and up to
+seven seconds to pass over 90,000 households that were each taken by the last of twelve people.
 
 This runs a launch that closes in ten seconds:
 
