@@ -1,8 +1,12 @@
 # Notes
 
 ## Open questions
-- **Should a departure be undoable?** Here it isn't, since its flat goes to someone else in the same
-  change. So a disqualification of the wrong household is final, as a late rejection is.
+- **Should a rejection be taken back if the household's account or one of its people has since been
+  taken by another application?** Here it gets 409 `already_applied`, to keep rules 2 and 9. So a
+  stranger who lists a freed number blocks it, until their application is rejected or withdrawn, or
+  its result frees them.
+- **May an administrator's own rejected application stand again?** Only an earlier release could
+  have saved one. Here they get 403 (rule 12), but another administrator can take the rejection back.
 
 ## Rules that must always hold
 1. My household takes at most one place in a launch, which gives no more places than it has flats.
@@ -14,12 +18,13 @@
 5. While I'm in the queue, nobody behind me gets a place that I could have had, and no flat is left
    over while I wait.
 6. Only my household and the administrators can see my application and its result.
-7. A launch is drawn once: its terms never change, its applications can only be rejected after
-   closing and are fixed from `draws_at`, and its seed and positions are final. Its results change
-   only when a household leaves the queue, which is for good.
-8. An application that's rejected after closing is never drawn, and nobody can know the queue while
-   applications can still be rejected.
-9. No application that's sent can give a household or a person a second place, in any launch.
+7. A launch is drawn once: its terms never change, after closing its applications can only be
+   rejected or have that taken back, they're fixed from `draws_at`, and its seed and positions are
+   final. Its results change only when a household leaves the queue, which is for good.
+8. An application that's rejected when `draws_at` comes is never drawn, and nobody can know the queue
+   while a rejection can still be made or taken back.
+9. No application that's sent, or that stands again, can give a household or a person a second
+   place, in any launch.
 10. Removing a launch never loses a standing application.
 11. Once I change my password, neither the old one nor any earlier token works. An administrator
     who is removed is shut out for good.
@@ -29,12 +34,13 @@
 15. After every departure, the draw's rules on quotas, released places and turns (3 and 5) hold among
     those still in the queue.
 16. A departure and its refilling are saved together or not at all, and a listed change never changes.
+17. Only an administrator takes back a rejection, and that never changes what my household declared.
 
 ## Other rules
 - An account is one household. It has one application in a launch, for one flat type.
 - A launch is open from when it's set up until just before `closes_at`, and can't be closed early.
   Setting the clock back doesn't reopen it.
-- A rejection can't be taken back, so one that's made after closing is final even if it's a mistake.
+- Once a rejection is taken back, no route shows that it was made, or who took it back.
 - A person is known by their NRIC or FIN, which has to be in capitals with the right check letter.
 - A rejected application stays visible to its household with the reason, and isn't drawn. Its people
   are free to apply again, and the household may replace it before closing.
@@ -57,7 +63,8 @@
   administrators. Only its result says that it has left.
 - A flat type's totals are public after the draw, however few applied for it.
 - A launch has up to 100,000 standing applications. While it's full, a household that has none gets
-  409, even to replace a rejected one. A withdrawal or a rejection makes room.
+  409, even to replace a rejected one, and so does taking back a rejection. A withdrawal or a
+  rejection makes room.
 - A launch has up to 50 flat types, a flat type up to 10,000 flats and 16 quotas, and an application
   up to 12 people. A name has up to 100 characters, and a rejection's reason 500.
 - An account may send 30 applications at once, and then 30 an hour. Beyond that it gets 429.
