@@ -662,17 +662,17 @@ test "the results free a household that waits, and not one that has a place" wit
 // 10:00.
 const first_release_files = embed "../test/first_release/"
 
-fn with_saved_data(files: [(Str, [u8])], scenario: fn()) {
+fn with_saved_data(files: [(Str, [u8])], clock: Str, scenario: fn()) {
   scenarios.run(main, autostart: false, settings: first_officer, () => {
     for (name, bytes) in files { scenarios.write_file("data/{name}", bytes) }
-    set_clock(today_at("09:10:00"))
+    set_clock(today_at(clock))
     start([])
     scenario()
   })
 }
 
 fn with_first_release_data(scenario: fn([Text])) {
-  with_saved_data(first_release_files, () => {
+  with_saved_data(first_release_files, "09:10:00", () => {
     listed = anonymous().get("/launches")
     scenario([3, 2, 1, 0].map(at => "/launches/{listed.text_at("items.{at}.id")}"))
   })
@@ -742,6 +742,7 @@ fn Household.apply(self, path: Str, quotas: List<Text> = []) -> Text {
 }
 
 fn Household.decline(self, path: Str) -> Text { answer_in(@client.post("{path}/decline", "")) }
+fn Household.application(self, path: Str) -> Reply { @client.get("{path}/application") }
 fn Household.result(self, path: Str) -> Reply { @client.get("{path}/result") }
 
 fn disqualify(
@@ -1073,13 +1074,28 @@ fn expect_second_release_results(path: Str) {
 }
 
 test "a launch that the second release drew reads as before, and can be left" with scenarios {
-  with_saved_data(second_release_files, () => {
+  with_saved_data(second_release_files, "09:10:00", () => {
     path = "/launches/{anonymous().get("/launches").text_at("items.0.id")}"
     expect_second_release_results(path)
     expect totals_in(path, ["departed"]) == [0]
     expect log_in("officer").get("{path}/changes").body == `{"items":[],"next":null}`
     queue = List.filled_by(3, at => household_named(["ann", "bo", "cy"][at], at))
     expect_winner_can_decline(path, queue)
+  })
+}
+
+// ## Taking back a rejection
+
+// The third release saved this in a scene. A rejection couldn't be taken back then. Its launch has
+// two flats and a quota X, and is drawn at 11:00. One household applied, under no quota, and was
+// rejected after closing.
+const third_release_files = embed "../test/third_release/"
+
+test "a rejection that the third release saved reads as before" with scenarios {
+  with_saved_data(third_release_files, "10:30:00", () => {
+    path = "/launches/{anonymous().get("/launches").text_at("items.0.id")}"
+    a = household_named("household0", 0)
+    expect a.application(path).text_at("rejection") == "Not your number."
   })
 }
 
