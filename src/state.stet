@@ -235,13 +235,13 @@ pub State is saved_state.Stored {
     proved require kept_none_stranded
 
     kept_in_time = tx.keeps_rule(
-      "applications change only until closing, or by rejection until the draw",
+      "applications change only until closing, or by review until the draw",
       is_in_time(before, after, tx),
     )
     proved require kept_in_time
 
     kept_by_owner = tx.keeps_rule(
-      "an application is only changed by its household, or rejected",
+      "an application is only changed by its household, or reviewed",
       is_by_owner(before, after, tx),
     )
     proved require kept_by_owner
@@ -332,13 +332,13 @@ fn strands_nobody(before: State, after: State) -> Bool {
   })
 }
 
-// A late rejection has to leave the launch saved as closed, so that nothing can undo it.
+// A late review has to leave the launch saved as closed, so that its household can't undo it.
 fn is_in_time(before: State, after: State, tx: Tx) -> Bool {
   after.applications.all_changes(before.applications, ((id, _), was, now) => {
     launch = before.launches.get(id) else return deletes_rejected(was, now)
     if launch.is_open(tx.now) { return true }
     launch.awaits_draw(tx.now)
-      and is_rejection(was, now, tx)
+      and is_review(was, now, tx)
       and after.launches.get(id)?.stage is some(:closed)
   })
 }
@@ -346,31 +346,36 @@ fn is_in_time(before: State, after: State, tx: Tx) -> Bool {
 fn is_by_owner(before: State, after: State, tx: Tx) -> Bool {
   after.applications.all_changes(before.applications, ((id, household), was, now) => {
     if not before.launches.has(id) and deletes_rejected(was, now) { return true }
-    may_edit = household == tx.user_id or is_rejection(was, now, tx)
+    may_edit = household == tx.user_id or is_review(was, now, tx)
     may_edit and (now is none or now?.owner == household)
   })
 }
 
-// Whether an administrator rejects an application, and leaves what it declared as it was.
-fn is_rejection(was: Private<Application>?, now: Private<Application>?, tx: Tx) -> Bool {
+// Whether an administrator rejects an application or takes that back, and leaves what it declared
+// as it was.
+fn is_review(was: Private<Application>?, now: Private<Application>?, tx: Tx) -> Bool {
   (some(old_row), some(new_row)) = (was, now) else return false
   reader = private_rows.read_as(old_row.owner)
   tx.role >= administrator_role
     and new_row.read(reader) is some(edited)
-    and not edited.stands()
     and old_row.read(reader)?.form == edited.form
 }
 
 // This is all that may happen to a removed launch's applications.
 fn deletes_rejected(was: Private<Application>?, now: Private<Application>?) -> Bool {
-  (some(stored), none) = (was, now) else return false
+  is_rejected(was) and now is none
+}
+
+fn is_rejected(row: Private<Application>?) -> Bool {
+  stored = row else return false
   stored.read(private_rows.read_as(stored.owner)) is some(applied) and not applied.stands()
 }
 
+// Taking back the rejection of their own application would be the same as sending it again.
 fn is_impartial(before: State, after: State, tx: Tx) -> Bool {
   tx.role < administrator_role
-    or after.applications.all_changes(before.applications, (_, was, now) => {
-      now is none or is_rejection(was, now, tx)
+    or after.applications.all_changes(before.applications, ((_, household), was, now) => {
+      now is none or (is_review(was, now, tx) and (household != tx.user_id or is_rejected(now)))
     })
 }
 

@@ -77,16 +77,16 @@ fn applied_state() -> State {
   state
 }
 
-test "applications change only until closing, or by rejection until the draw" {
-  rule = "applications change only until closing, or by rejection until the draw"
+test "applications change only until closing, or by review until the draw" {
+  rule = "applications change only until closing, or by review until the draw"
   expect refusal(open_state(), "ann", add_ann, closing - 1ms) is none
   expect refusal(open_state(), "ann", add_ann, closing) == rule
   expect refusal(applied_state(), "ann", remove_ann, closing) == rule
   expect refusal(State {}, "ann", add_ann) == rule
 }
 
-test "an application is only changed by its household, or rejected" {
-  rule = "an application is only changed by its household, or rejected"
+test "an application is only changed by its household, or reviewed" {
+  rule = "an application is only changed by its household, or reviewed"
   stranger = each("bo", "admin", "")
   expect refusal(applied_state(), "ann", remove_ann) is none
   expect refusal(applied_state(), stranger, remove_ann) == rule
@@ -151,6 +151,8 @@ test "a launch has at most 100,000 standing applications" {
   expect refusal(crowded, "ann", add_ann) is none
   crowded.applications.put(("march", "99999"), numbered_application(99_999))
   expect refusal(crowded, "ann", add_ann) == "The launch can't take more applications."
+  reject_ann(edit crowded)
+  expect refusal(crowded, "admin", add_ann) == "The launch can't take more applications."
 }
 
 test "rejecting an application in a full launch makes room for another" {
@@ -292,8 +294,8 @@ fn reject_ann(edit state: State) {
   state.applications.put(("march", "ann"), application_of("ann", rejection: "No."))
 }
 
-test "after closing, an application is only rejected, and only until the draw" {
-  rule = "applications change only until closing, or by rejection until the draw"
+test "after closing, an application is only reviewed, and only until the draw" {
+  rule = "applications change only until closing, or by review until the draw"
   var closed = reviewed_state(:closed)
   expect refusal(closed, "admin", reject_ann, draw_time - 1ms) is none
   expect refusal(closed, "admin", reject_ann, draw_time) == rule
@@ -303,7 +305,57 @@ test "after closing, an application is only rejected, and only until the draw" {
   expect refusal(closed, "ann", remove_ann, now) == rule
   expect refusal(closed, "ann", reject_ann, now) == rule
   reject_ann(edit closed)
-  expect refusal(closed, each("ann", "admin"), add_ann, now) == rule
+  expect refusal(closed, "ann", add_ann, now) == rule
+}
+
+fn rejected_state(stage: Stage) -> State {
+  var state = reviewed_state(stage)
+  reject_ann(edit state)
+  state
+}
+
+test "a rejection is taken back only until the draw, and never once there's a seed" {
+  rule = "applications change only until closing, or by review until the draw"
+  expect refusal(rejected_state(:open), "admin", add_ann, closing - 1ms) is none
+  expect refusal(rejected_state(:open), "admin", add_ann, closing) == rule
+  expect refusal(rejected_state(:closed), "admin", add_ann, draw_time) == rule
+
+  now = each(closing - 1ms, closing, draw_time - 1ms)
+  seeded: Stage = each(:drawing("a"), :drawn("a", totals()))
+  expect refusal(rejected_state(:closed), "admin", add_ann, now) is none
+  expect refusal(rejected_state(seeded), "admin", add_ann, now) == rule
+}
+
+test "only an administrator takes back a rejection, and can't rewrite the application" {
+  rule = "an application is only changed by its household, or reviewed"
+  before = rejected_state(:open)
+  expect refusal(before, each("bo", ""), add_ann) == rule
+  for row in [application_of("ann", "Anne"), application_of("bo")] {
+    expect refusal(before, "admin", state => state.applications.put(("march", "ann"), row)) == rule
+  }
+}
+
+test "an administrator doesn't take back the rejection of their own application" {
+  key: HouseholdKey = ("march", "admin")
+  var before = open_state()
+  before.applications.put(key, application_of("admin"))
+  rejected = application_of("admin", rejection: "No.")
+  expect refusal(before, "admin", state => state.applications.put(key, rejected)) is none
+  before.applications.put(key, rejected)
+  expect refusal(before, "admin", state => state.applications.put(key, application_of("admin")))
+    == "an administrator doesn't apply"
+}
+
+test "a rejection isn't taken back while its account or one of its people is taken" {
+  var before = rejected_state(:open)
+  before.launches.put("may", launch())
+  (id, household, row) = each(
+    ("march", "bo", application_of("bo")),
+    ("may", "bo", application_of("bo")),
+    ("may", "ann", numbered_application(1)),
+  )
+  before.applications.put((id, household), row)
+  expect refusal(before, "admin", add_ann) == taken_rule
 }
 
 test "a draw is published only when every household has its result" {
