@@ -29,14 +29,7 @@ fn apply(caller: SignedIn<Text>, request: Request, id: Str, form: Form) -> Respo
       none => {}
     }
 
-    // There's one refusal for every cause, so that it doesn't tell of a launch or a result.
-    if state.is_taken((id, tx.user_id), form) {
-      fail error.conflict(
-        "This account or one of these people is in another application.",
-        code: "already_applied",
-      )
-    }
-
+    state.check_not_taken((id, tx.user_id), form)
     applied = Application { form }
     state.applications.put((id, tx.user_id), Private(tx.user_id, applied))
     http.json_of(200, applied.view())

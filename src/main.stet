@@ -10,8 +10,9 @@
 // 5. Nobody loses their turn: the claims of `draw_launch`.
 // 6. Privacy: access.stet, the claim below, and the proof in privacy.stet.
 // 7. One final draw: `State.rules`.
-// 8. A final rejection, and no early seed: `State.rules`, and the claims of `begin_draw`.
-// 9. No second place: as for 2, since 7 keeps an application that was freed from counting again.
+// 8. A rejection is final at the draw, and no seed is early: `State.rules`, and the claims of
+//    `take_back` and `begin_draw`.
+// 9. No second place: as for 2, which also tests an application whose rejection is taken back.
 // 10. No standing application is lost: `State.rules`, and the claim of `remove_launch`.
 // 11. Access that has ended stays ended: server/members, and the limits in package.stet.
 // 12. No administrator applies: `State.rules`.
@@ -20,6 +21,7 @@
 // 15. A fair refilling: the claims of `refill`, which those in departures.stet tie to the saved
 //     rows.
 // 16. A whole departure, listed for good: `leave` runs in one change, and `State.rules`.
+// 17. Only an administrator takes back a rejection, and the form stays: `State.rules`.
 //
 // The claims of `entries_to_draw` and in closing.stet tie what `draw_launch` is given to the saved
 // applications, and what's saved and published to what it returned.

@@ -467,7 +467,8 @@ test "an application that's sent again can be rejected between closing and the d
   })
 }
 
-test "a rejection just after closing is final, even if the clock is then set back" with scenarios {
+test "a household can't undo a rejection just after closing, even if the clock is then set back"
+    with scenarios {
   with_server(() => {
     (officer, tan) = (log_in("officer"), sign_up("tan"))
     (path, household) = (launch(officer, one_flat("10:00:00", "11:00:00")), id_of("tan"))
@@ -504,8 +505,14 @@ test "an administrator can page through all of a launch's applications, and no o
   })
 }
 
-fn reject(officer: TestClient, path: Str, household: Str) -> Reply {
-  officer.post("{path}/applications/{household}/rejection", `{"reason":"Not your number."}`)
+fn reject(
+  officer: TestClient,
+  path: Str,
+  household: Str,
+  reason: Str = "Not your number.",
+) -> Reply {
+  body = json.object().put("reason", reason).finish()
+  officer.post("{path}/applications/{household}/rejection", body)
 }
 
 fn reject_only_application(officer: TestClient, path: Str) -> Reply {
@@ -756,9 +763,9 @@ fn disqualify(
 }
 
 // A launch of one flat type, with a quota of 50% for each name.
-fn flats_with(flats: Int, quotas: [Str]) -> Text {
+fn flats_with(flats: Int, quotas: [Str], draws_at: Str? = none) -> Text {
   listed = quotas.map(name => json.object().put("name", name).put("percent", 50).finish()).join(",")
-  one_flat().replace(`"flats":1`, "\"flats\":{flats},\"quotas\":[{listed}]")
+  one_flat(draws_at: draws_at).replace(`"flats":1`, "\"flats\":{flats},\"quotas\":[{listed}]")
 }
 
 // A backup from before the draw gets a new seed, so this restores one until the order is right.
@@ -1086,16 +1093,173 @@ test "a launch that the second release drew reads as before, and can be left" wi
 
 // ## Taking back a rejection
 
+fn take_back(officer: TestClient, path: Str, household: Str) -> Reply {
+  officer.delete("{path}/applications/{household}/rejection")
+}
+
+// It closes at 10:00, and is drawn at 11:00.
+fn launch_with_review(officer: TestClient) -> Text {
+  launch(officer, flats_with(2, ["X"], "11:00:00"))
+}
+
+fn rejected_household(officer: TestClient, path: Str, person: Int) -> Household {
+  household = new_household(person)
+  expect household.apply(path) == "200" and reject(officer, path, household.id).status() == 204
+  household
+}
+
+// Tries to take a rejection back, which has to change nothing.
+fn refusal_to_take_back(caller: TestClient, path: Str, household: Household) -> Text {
+  tables = ["launches", "applications"]
+  saved = tables.map(name => scenarios.stored_rows(name))
+  answer = answer_in(take_back(caller, path, household.id))
+  expect tables.map(name => scenarios.stored_rows(name)) == saved
+  answer
+}
+
+test "an application whose rejection is taken back reads as before, and is drawn" with scenarios {
+  with_server(() => {
+    (officer, a) = (log_in("officer"), new_household(0))
+    (path, wanted) = (launch_with_review(officer), json.object().put("nric", nric_of(1)).finish())
+    expect apply(a.client, path, form([0, 1], ["X"])).status() == 200
+    (own, listed) = (a.application(path).body, officer.get("{path}/applications").body)
+    expect reject(officer, path, a.id, "No payslip").status() == 204
+    expect take_back(officer, path, a.id).status() == 204
+    for is_restarted in [false, true] {
+      if is_restarted { start([]) }
+      expect a.application(path).body == own and officer.get("{path}/applications").body == listed
+      expect officer.post("{path}/applications/search", wanted).text_at("household") == a.id
+    }
+
+    expect new_household(1).apply(path) == "already_applied"
+    set_clock(today_at("11:00:00"))
+    _ = await_draw(path)
+    expect outcomes_in(officer, path, [a]) == "reserved X"
+  })
+}
+
+test "another administrator takes back one of two rejections after closing" with scenarios {
+  with_server(() => {
+    (officer, second) = (log_in("officer"), add_administrator("second"))
+    (path, a, b) = (launch_with_review(officer), new_household(0), new_household(1))
+    for household in [a, b] { expect household.apply(path) == "200" }
+    set_clock(today_at("10:30:00"))
+    for household in [a, b] { expect reject(officer, path, household.id).status() == 204 }
+    expect take_back(second, path, a.id).status() == 204
+    expect a.apply(path) == "closed"
+      and is_conflict(a.client.delete("{path}/application"), "closed")
+
+    set_clock(today_at("11:00:00"))
+    expect await_draw(path).int_at("flat_types.0.applicants") == 1
+    expect outcomes_in(officer, path, [a]) == "general" and is_conflict(b.result(path), "rejected")
+    expect changes_in(officer, path, [a]) == ""
+  })
+}
+
+test "an application that stands again keeps its launch, and can be rejected again" with scenarios {
+  with_server(() => {
+    officer = log_in("officer")
+    path = launch_with_review(officer)
+    a = rejected_household(officer, path, 0)
+    set_clock(today_at("10:30:00"))
+    expect take_back(officer, path, a.id).status() == 204
+    expect is_conflict(officer.delete(path), "has_applications")
+    expect reject(officer, path, a.id, "Owns a flat").status() == 204
+    expect a.application(path).text_at("rejection") == "Owns a flat"
+
+    set_clock(today_at("11:00:00"))
+    expect await_draw(path).int_at("flat_types.0.applicants") == 0
+    expect is_conflict(a.result(path), "rejected")
+  })
+}
+
+test "only a rejection that's still there can be taken back" with scenarios {
+  with_server(() => {
+    (officer, a, b) = (log_in("officer"), new_household(0), new_household(1))
+    path = launch_with_review(officer)
+    (c, d) = (rejected_household(officer, path, 2), rejected_household(officer, path, 3))
+    expect a.apply(path) == "200" and d.apply(path, ["X"]) == "200"
+    expect c.client.delete("{path}/application").status() == 204
+    expect [a, b, c, d].map(household => refusal_to_take_back(officer, path, household))
+      == ["not_rejected", "404", "404", "not_rejected"]
+    expect d.application(path).body == form([3], ["X"])
+    expect refusal_to_take_back(officer, "/launches/nothing", a) == "404"
+  })
+}
+
+test "only an administrator takes back a rejection, and only before draws_at" with scenarios {
+  with_server(() => {
+    officer = log_in("officer")
+    path = launch_with_review(officer)
+    (a, outsider) = (rejected_household(officer, path, 0), new_household(1))
+    expect refusal_to_take_back(a.client, path, a) == "403"
+    expect refusal_to_take_back(anonymous(), path, a) == "401"
+
+    set_clock(today_at("11:00:00"))
+    expect is_conflict(take_back(officer, path, a.id), "closed")
+    _ = await_draw(path)
+    for clock in ["11:30:00", "10:30:00"] {
+      set_clock(today_at(clock))
+      for household in [a, outsider] {
+        expect refusal_to_take_back(officer, path, household) == "closed"
+      }
+    }
+
+    expect a.application(path).text_at("rejection") == "Not your number."
+  })
+}
+
+test "a rejection can't be taken back while another application takes its account or a person"
+    with scenarios {
+  (is_own_account, is_same_launch) = each((true, false), (false, false), (false, true))
+  with_server(() => {
+    officer = log_in("officer")
+    path = launch_with_review(officer)
+    a = rejected_household(officer, path, 0)
+    other = if is_same_launch { path } else { launch(officer) }
+    (taker, body) = if is_own_account { (a, form([1])) } else { (new_household(1), form([1, 0])) }
+    expect apply(taker.client, other, body).status() == 200
+    expect refusal_to_take_back(officer, path, a) == "already_applied"
+
+    expect reject(officer, other, taker.id).status() == 204
+    expect take_back(officer, path, a.id).status() == 204
+    expect refusal_to_take_back(officer, other, taker) == "already_applied"
+  })
+}
+
+test "a place that's won elsewhere keeps a rejection in force, and a wait doesn't" with scenarios {
+  with_server(() => {
+    officer = log_in("officer")
+    (path, other) = (launch_with_review(officer), launch(officer, one_flat()))
+    households = List.filled_by(3, person => rejected_household(officer, path, person))
+    [a, b, c] = households else panic("there are three")
+    for household in households { expect household.apply(other) == "200" }
+    draw_in_order(other, households)
+    expect refusal_to_take_back(officer, path, a) == "already_applied"
+    expect take_back(officer, path, b.id).status() == 204
+
+    expect a.decline(other) == "204"
+    expect outcomes_in(officer, other, households) == "declined, passed_over, general"
+    expect take_back(officer, path, a.id).status() == 204
+    expect refusal_to_take_back(officer, path, c) == "already_applied"
+  })
+}
+
 // The third release saved this in a scene. A rejection couldn't be taken back then. Its launch has
 // two flats and a quota X, and is drawn at 11:00. One household applied, under no quota, and was
 // rejected after closing.
 const third_release_files = embed "../test/third_release/"
 
-test "a rejection that the third release saved reads as before" with scenarios {
+test "a rejection that the third release saved reads as before, and can be taken back"
+    with scenarios {
   with_saved_data(third_release_files, "10:30:00", () => {
     path = "/launches/{anonymous().get("/launches").text_at("items.0.id")}"
-    a = household_named("household0", 0)
+    (officer, a) = (log_in("officer"), household_named("household0", 0))
     expect a.application(path).text_at("rejection") == "Not your number."
+    expect take_back(officer, path, a.id).status() == 204
+    set_clock(today_at("11:00:00"))
+    _ = await_draw(path)
+    expect outcomes_in(officer, path, [a]) == "general"
   })
 }
 

@@ -3,17 +3,19 @@ import error
 import json { Json }
 import server/http { Request, Response, Staff }
 import server/private_rows { Private }
+import server/saved_state { Tx }
 import server/verbs { Verbs }
 import ./access
 import ./application { Application, ApplicationView, Reason }
 import ./nric { Nric }
 import ./paging { Listing, Wanted }
-import ./state { database, Launch }
+import ./state { database, Launch, State }
 
 pub fn add_routes(edit router: http.Router<Text>) {
   router.read("GET /launches/:id/applications", list)
   router.read("POST /launches/:id/applications/search", search)  // POST keeps the NRIC out of URLs.
   router.write("POST /launches/:id/applications/:household/rejection", reject)
+  router.write("DELETE /launches/:id/applications/:household/rejection", take_back)
 }
 
 data Filed is Json { household: Text, application: ApplicationView }
@@ -54,18 +56,60 @@ fn reject(
   rejection: Rejection,
 ) -> Response {
   database.write(request, caller, (state, tx) => {
-    launch = state.launch_awaiting_draw(id, tx.now)
-
-    // The job that closes it may be late, and this rejection has to be final.
-    if tx.now >= launch.terms.closes_at {
-      state.launches.put(id, Launch { ..launch, stage: :closed })
-    }
-
-    stored = error.found(state.applications.get((id, household)))
-    if stored.owner != household { panic("an application is saved under its owner's id") }
-    var applied = access.read_as_administrator(caller, stored)
+    var applied = begin_review(edit state, tx, caller, id, household)
     applied.rejection = rejection.reason
     state.applications.put((id, household), Private(household, applied))
     http.empty(204)
   })
+}
+
+fn take_back(caller: Staff<Text>, request: Request, id: Str, household: Str) -> Response {
+  database.write(request, caller, (state, tx) => {
+    // It's never done from `draws_at` on, or once there's a seed to work the queue out from.
+    claim if succeeds {
+      (old state).launches.row(id) is some(launch)
+        and tx.now < (launch.terms.draws_at else launch.terms.closes_at)
+        and launch.stage is not (:drawing(_) | :drawn(_, _))
+    }
+
+    claim if succeeds { state.standing_form((id, household)) is not none }
+    claim state.applications.differs_only_at(old state.applications, (id, household))
+
+    var applied = begin_review(edit state, tx, caller, id, household)
+    if applied.stands() {
+      fail error.conflict("The application isn't rejected.", code: "not_rejected")
+    }
+
+    if household == tx.user_id { access.check_may_apply(tx) }
+
+    // The rejection freed its account and its people, who may have applied again since.
+    state.check_not_taken((id, household), applied.form)
+    if applied.form.mismatch(state.launch(id).terms) is not none {
+      panic("a saved application asks only for what its launch offers")
+    }
+
+    applied.rejection = none
+    state.applications.put((id, household), Private(household, applied))
+    http.empty(204)
+  })
+}
+
+// Returns the household's application, or fails if there's none or it's too late to review it.
+fn begin_review(
+  edit state: State,
+  tx: Tx,
+  caller: Staff<Text>,
+  id: Str,
+  household: Str,
+) -> Application {
+  launch = state.launch_awaiting_draw(id, tx.now)
+
+  // The job that closes it may be late, and the household mustn't be able to undo this review.
+  if tx.now >= launch.terms.closes_at {
+    state.launches.put(id, Launch { ..launch, stage: :closed })
+  }
+
+  stored = error.found(state.applications.get((id, household)))
+  if stored.owner != household { panic("an application is saved under its owner's id") }
+  access.read_as_administrator(caller, stored)
 }

@@ -177,6 +177,16 @@ pub fn State.is_taken_elsewhere(self, key: HouseholdKey) -> Bool {
   }) else panic("a household in a queue has an application")
 }
 
+// There's one refusal for every cause, so that it doesn't tell of a launch or a result.
+pub fn State.check_not_taken(self, key: HouseholdKey, form: Form) {
+  if @is_taken(key, form) {
+    fail error.conflict(
+      "This account or one of these people is in another application.",
+      code: "already_applied",
+    )
+  }
+}
+
 pub spec fn State.standing_form(self, key: HouseholdKey) -> Form? {
   stored = try @applications.row(key)
   applied = try stored.read(private_rows.read_as(stored.owner))
