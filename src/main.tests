@@ -1245,6 +1245,19 @@ test "a place that's won elsewhere keeps a rejection in force, and a wait doesn'
   })
 }
 
+test "taking a rejection back after closing doesn't let a clock that's set back reopen the launch"
+    with scenarios {
+  with_server(() => {
+    officer = log_in("officer")
+    path = launch_with_review(officer)
+    a = rejected_household(officer, path, 0)
+    set_clock(today_at("10:00:00"))
+    expect take_back(officer, path, a.id).status() == 204
+    set_clock(today_at("09:30:00"))
+    expect a.apply(path, ["X"]) == "closed"
+  })
+}
+
 // The third release saved this in a scene. A rejection couldn't be taken back then. Its launch has
 // two flats and a quota X, and is drawn at 11:00. One household applied, under no quota, and was
 // rejected after closing.
@@ -1270,7 +1283,7 @@ type Person = Int where 0 <= it < 12
 
 // `quotas` is for a 4-room flat, and none asks for a 5-room one.
 data Wish { partner: Person?, quotas: [Bool; 3]? }
-type Step = apply(Who, Wish) | withdraw(Who) | reject(Who) | crash
+type Step = apply(Who, Wish) | withdraw(Who) | reject(Who) | take_back(Who) | crash
 type Steps = List<Step> where it.size <= 8
 
 const march_quotas: List<Text> = ["first-time", "near parents", "seniors"]
@@ -1295,16 +1308,19 @@ fn Modeled.standing(self) -> Wish? {
   if @is_rejected { none } else { @wish }
 }
 
+fn is_listed_by_another(model: [Modeled], who: Int, people: [Int]) -> Bool {
+  any other, household in model {
+    other != who
+      and household.standing() is some(held)
+      and held.people(other).any(person => people.has(person))
+  }
+}
+
 fn take_step(edit model: List<Modeled>, officer: TestClient, path: Str, step: Step) {
   match step {
     :apply(who, wish) => {
       people = wish.people(who)
-      is_taken = any other, household in model {
-        other != who
-          and household.standing() is some(held)
-          and held.people(other).any(person => people.has(person))
-      }
-
+      is_taken = is_listed_by_another(model, who, people)
       body = form(people, wish.wanted().map(quota => march_quotas[quota]), wish.flat_type())
       expect apply(model[who].client, path, body).status() == if is_taken { 409 } else { 200 }
       if not is_taken {
@@ -1320,6 +1336,17 @@ fn take_step(edit model: List<Modeled>, officer: TestClient, path: Str, step: St
       expect reject(officer, path, model[who].id).status()
         == if model[who].wish is none { 404 } else { 204 }
       model[who].is_rejected = model[who].wish is not none
+    }
+    :take_back(who) => {
+      expected: Str = match model[who].wish {
+        none => "404"
+        some(_) if not model[who].is_rejected => "not_rejected"
+        some(wish) if is_listed_by_another(model, who, wish.people(who)) => "already_applied"
+        some(_) => "204"
+      }
+
+      expect answer_in(take_back(officer, path, model[who].id)) == expected
+      if expected == "204" { model[who].is_rejected = false }
     }
     :crash => {
       kill()
@@ -1416,7 +1443,7 @@ type LaunchNumber = Int where 0 <= it < 3
 type Account = Int where 0 <= it < 3
 type Resident = Int where 0 <= it < 4
 
-type Act = apply(Resident) | withdraw | reject | remove_launch
+type Act = apply(Resident) | withdraw | reject | take_back | remove_launch
 type Acts = List<(LaunchNumber, Account, Act)> where it.size <= 8
 type Upset = restart | clock_set_back
 data Hour { upset: Upset?, acts: Acts }
@@ -1455,8 +1482,17 @@ fn Season.send(self, at: Int, who: Int, act: Act) -> Reply {
     :apply(person) => apply(@clients[who], @paths[at], form([100 + 3 * at + who, person]))
     :withdraw => @clients[who].delete("{@paths[at]}/application")
     :reject => reject(@officer, @paths[at], @ids[who])
+    :take_back => take_back(@officer, @paths[at], @ids[who])
     :remove_launch => @officer.delete(@paths[at])
   }
+}
+
+fn Season.is_taken(self, at: Int, who: Int, person: Int) -> Bool {
+  @sent.any((key, other) => {
+    key != (at, who)
+      and other.fate is (:stands | :placed)
+      and (key.1 == who or other.person == person)
+  })
 }
 
 // Returns the status that the server should answer with, or the code of its 409.
@@ -1466,13 +1502,7 @@ fn Season.predict(edit self, at: Int, who: Int, act: Act) -> Text {
   match act {
     :apply(person) => {
       if @hour >= closes { return "closed" }
-      is_taken = @sent.any((key, other) => {
-        key != (at, who)
-          and other.fate is (:stands | :placed)
-          and (key.1 == who or other.person == person)
-      })
-
-      if is_taken { return "already_applied" }
+      if @is_taken(at, who, person) { return "already_applied" }
       @sent[(at, who)] = Sent { person, fate: :stands }
       "200"
     }
@@ -1484,6 +1514,14 @@ fn Season.predict(edit self, at: Int, who: Int, act: Act) -> Text {
       if @hour >= draws { return "closed" }
       edit sent = @sent.get((at, who)) else return "404"
       sent.fate = :rejected
+      "204"
+    }
+    :take_back => {
+      if @hour >= draws { return "closed" }
+      sent = @sent.get((at, who)) else return "404"
+      if sent.fate is not :rejected { return "not_rejected" }
+      if @is_taken(at, who, sent.person) { return "already_applied" }
+      @sent[(at, who)] = Sent { ..sent, fate: :stands }
       "204"
     }
     :remove_launch => {
@@ -1539,11 +1577,13 @@ fn Season.begin_next_hour(edit self) {
 test "over several launches, every answer and result agrees with a plain model" (
   first_choices: [LaunchNumber; 3],
   hours: [Hour; 4],
+  wrongly_rejected: Account?,
 ) with scenarios {
   set_time_limit(120s)
   with_server(() => {
     var season = Season()
     for who, at in first_choices { season.play(at, who, :apply(who)) }
+    if wrongly_rejected is some(who) { season.play(first_choices[who], who, :reject) }
     for hour in hours {
       match hour.upset {
         some(:restart) => start([])
@@ -1556,6 +1596,11 @@ test "over several launches, every answer and result agrees with a plain model" 
       // Everyone tries the last launch once the others are drawn, so that each run has an overlap.
       if season.hour == 11 {
         for who in 0..3 { season.play(2, who, :apply(who)) }
+      }
+
+      // Random acts seldom take back a rejection whose people have applied again.
+      if season.hour is 10 | 12 and wrongly_rejected is some(who) {
+        season.play(first_choices[who], who, :take_back)
       }
 
       season.begin_next_hour()
@@ -1707,6 +1752,24 @@ test "a rejected application looks like none at all, before the draw and after i
   })
 }
 
+test "nobody can tell that Ann's rejection was taken back, except by listing her" with scenarios {
+  two_worlds.run(
+    with_server,
+    worlds => {
+      (officer, bo) = (log_in("officer"), sign_up("bo"))
+      path = launch(officer)
+      ann = rejected_household(officer, path, 1)
+      _ = worlds.secretly(
+        owner: ann.client,
+        outsiders: [bo, anonymous()],
+        () => take_back(officer, path, ann.id),
+      )
+      apply_without_listing_ann(bo, path)
+    },
+    except: ["PUT /launches/:id/application"],
+  )
+}
+
 // The totals are public, so Di gets whichever result Ann doesn't. That of the one who isn't a
 // senior is a general place if there are three flats, and none if there's one, when Bo is in
 // another queue.
@@ -1837,6 +1900,50 @@ test "a rejection that races with the draw either keeps its household out or is 
   })
 }
 
+test "taking back that races with the draw either puts its household in or is refused"
+    with scenarios {
+  set_time_limit(5m)
+  with_server(() => {
+    officer = log_in("officer")
+    path = launch_with_review(officer)
+    households = List.filled_by(4, person => rejected_household(officer, path, person))
+    set_clock(today_at("10:59:57"))
+    delays = [2s, 2_995ms, 2_999ms, 3_001ms]
+    replies = simulate(() => tasks.map_index(4, at => {
+      wait(delays[at])
+      take_back(officer, path, households[at].id)
+    }))
+
+    _ = await_draw(path)
+    for at, reply in replies {
+      is_drawn = officer.get("{path}/results").contains(households[at].id)
+      expect households[at].application(path).contains("Not your number.") == not is_drawn
+      if reply.end is :status(204) { expect is_drawn }
+      if reply.end is :status(409) { expect not is_drawn }
+    }
+  })
+}
+
+test "taking back that races with a removal and a rival application beats both or loses"
+    with scenarios {
+  with_server(() => {
+    (officer, rival) = (log_in("officer"), sign_up("rival"))
+    (path, other) = (launch_with_review(officer), launch(officer))
+    a = rejected_household(officer, path, 0)
+    answers = simulate(
+      only: [],
+      () => tasks.all(
+        () => answer_in(take_back(officer, path, a.id)),
+        () => answer_in(officer.delete(path)),
+        () => answer_in(apply(rival, other, form([a.person]))),
+      ),
+    )
+
+    expect answers is ("204", "has_applications", "already_applied")
+      | ("404" | "already_applied", "204", "200")
+  })
+}
+
 test "a removal that races with an application never loses it, whatever fails" with scenarios {
   set_time_limit(5m)
   with_server(() => {
@@ -1924,6 +2031,8 @@ fn set_up_customer(name: Str) -> Customer {
   expect owner.get("{drawn}/result").status() == 200
   expect neighbor.get("{drawn}/result").text_at("outcome") == "reserved"
   expect apply(owner, open, body).status() == 200
+  expect reject(officer, open, id_of(name)).status() == 204
+  expect take_back(officer, open, id_of(name)).status() == 204
   Customer {
     people: [owner, neighbor],
     staff: [officer],
