@@ -24,6 +24,13 @@ pub fn check_may_apply(tx: Tx) {
   }
 }
 
+// An earlier release let administrators apply, and this would be a way to do so again.
+pub fn check_may_take_back(tx: Tx, household: Str) {
+  if household == tx.user_id {
+    fail error.forbidden("Only another administrator can take this rejection back.")
+  }
+}
+
 // Fails with 404 unless the caller has applied in this launch, and it hasn't been removed.
 pub fn own_application(state: State, caller: SignedIn<Text>, launch_id: Str) -> Application {
   if not state.launches.has(launch_id) { fail error.not_found() }

@@ -11,7 +11,7 @@
 // 6. Privacy: access.stet, the claim below, and the proof in privacy.stet.
 // 7. One final draw: `State.rules`.
 // 8. A rejection is final at the draw, and no seed is early: `State.rules`, and the claims of
-//    `take_back` and `begin_draw`.
+//    `Launch.awaits_draw` and `begin_draw`.
 // 9. No second place: as for 2, which also tests an application whose rejection is taken back.
 // 10. No standing application is lost: `State.rules`, and the claim of `remove_launch`.
 // 11. Access that has ended stays ended: server/members, and the limits in package.stet.

@@ -6,6 +6,7 @@ import server/private_rows { Private }
 import ./access
 import ./application { Application, ApplicationView }
 import ./draw { Placing }
+import ./explanation
 import ./household_routes
 import ./result_routes { DrawView, ResultView }
 import ./state { Change, ChangeKey, HouseholdKey, State }
@@ -32,16 +33,27 @@ fn reply_to(state: State, caller: SignedIn<Text>, wanted: Read, id: Str) -> Repl
   }
 }
 
-// This is all that a household's result tells it of the others' rows.
-fn own_waiting_number(state: State, caller: SignedIn<Text>, wanted: Read, id: Str) -> Size? {
-  if wanted is not :own_result { return none }
-  own = access.own_placing(state, caller, id) catch _ { return none }
-  if own.outcome is :waiting(_) { state.waiting_number(id, own) } else { none }
+// The reply that was given in `earlier`, with the waiting number that's counted in `later`, both in
+// its field and in the explanation. That number is all that this may take from `later`.
+fn Reply.renumbered(self, earlier: State, later: State, caller: SignedIn<Text>, id: Str) -> Reply {
+  :own_result(shown) = self else return self
+  (drawn, own) = (earlier.drawn_launch(id), access.own_placing(earlier, caller, id)) catch _ {
+    return self
+  }
+
+  if own.outcome is not :waiting(_) { return self }
+  number = later.waiting_number(id, own)
+  (kind, tally) = (drawn.flat_types[own.flat_type], drawn.tallies[own.flat_type])
+  :own_result(ResultView {
+    ..shown,
+    waiting_number: number,
+    explanation: explanation.explain(kind, tally, Placing { ..own, outcome: :waiting(number) }),
+  })
 }
 
-// Adding, changing, rejecting or removing someone else's application or result changes no reply,
-// and no refusal, unless it changes the waiting number in the caller's own result. Nor does
-// anything in the officers' list of changes.
+// Adding, changing, rejecting or removing someone else's application changes no reply, and no
+// refusal. Nor does anything in the officers' list of changes. Someone else's result changes
+// nothing but the caller's waiting number.
 pub fn others_change_no_reply(
   edit state: State,
   caller: SignedIn<Text>,
@@ -55,16 +67,18 @@ pub fn others_change_no_reply(
   claim result
 
   if other.1 == caller.id { return proof_only(true) }
+  earlier = copy state
   before = reply_to(state, caller, wanted, id)
-  number = own_waiting_number(state, caller, wanted, id)
   if applied is some(row) {
     state.applications.put(other, row)
   } else {
     state.applications.remove(other)
   }
 
-  if placing is some(row) { state.placings.put(other, row) } else { state.placings.remove(other) }
   state.changes.put(listed.0, listed.1)
+  between = reply_to(state, caller, wanted, id)
+  if placing is some(row) { state.placings.put(other, row) } else { state.placings.remove(other) }
   after = reply_to(state, caller, wanted, id)
-  proof_only(identical(before, after) or own_waiting_number(state, caller, wanted, id) != number)
+  expected = before.renumbered(earlier, state, caller, id)
+  proof_only(identical(between, before) and identical(after, expected))
 }

@@ -65,13 +65,6 @@ fn reject(
 
 fn take_back(caller: Staff<Text>, request: Request, id: Str, household: Str) -> Response {
   database.write(request, caller, (state, tx) => {
-    // It's never done from `draws_at` on, or once there's a seed to work the queue out from.
-    claim if succeeds {
-      (old state).launches.row(id) is some(launch)
-        and tx.now < (launch.terms.draws_at else launch.terms.closes_at)
-        and launch.stage is not (:drawing(_) | :drawn(_, _))
-    }
-
     claim if succeeds { state.standing_form((id, household)) is not none }
     claim state.applications.differs_only_at(old state.applications, (id, household))
 
@@ -80,7 +73,7 @@ fn take_back(caller: Staff<Text>, request: Request, id: Str, household: Str) -> 
       fail error.conflict("The application isn't rejected.", code: "not_rejected")
     }
 
-    if household == tx.user_id { access.check_may_apply(tx) }
+    access.check_may_take_back(tx, household)
 
     // The rejection freed its account and its people, who may have applied again since.
     state.check_not_taken((id, household), applied.form)

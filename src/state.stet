@@ -19,6 +19,10 @@ pub data Launch { terms: Terms, stage: Stage = :open }
 pub fn Launch.is_open(self, now: Moment) -> Bool { @stage is :open and now < @terms.closes_at }
 
 fn Launch.awaits_draw(self, now: Moment) -> Bool {
+  // Nothing is reviewed from `draws_at` on, or once there's a seed to work the queue out from.
+  claim if now >= (@terms.draws_at else @terms.closes_at) { not result }
+  claim if @stage is :drawing(_) | :drawn(_, _) { not result }
+
   @stage is :open | :closed and now < @terms.draw_time()
 }
 
@@ -154,15 +158,21 @@ pub fn State.waiting_number(self, id: Str, placing: Placing) -> Size {
 // Whether another application than the one at `key`, in any launch, takes that account or one of
 // the form's people.
 pub fn State.is_taken(self, key: HouseholdKey, form: Form) -> Bool {
-  claim result == any other: HouseholdKey {
+  claim result == @has_rival(key, form)
+
+  @has_taker(@standing_of_account(key.1), key)
+    or form.people.any(person => @has_taker(@standing_of_person(person.nric), key))
+}
+
+spec fn State.has_rival(self, key: HouseholdKey, form: Form) -> Bool {
+  opaque  // Without this, the proofs that `take_back` keeps the other rules get lost in it.
+
+  any other: HouseholdKey {
     other != key
       and @standing_form(other) is some(held)
       and not @is_freed(other)
       and (other.1 == key.1 or any person in form.people { held.lists(person.nric) })
   }
-
-  @has_taker(@standing_of_account(key.1), key)
-    or form.people.any(person => @has_taker(@standing_of_person(person.nric), key))
 }
 
 // The same test, of the form that's saved at `key`.
