@@ -119,6 +119,19 @@ fn save_strangers(shape: Shape) {
   }
 }
 
+fn save_rejected(shape: Shape, household: Str) {
+  database = saved_state.Database<Fixture>.new()
+  with saved_state.Store = database.open() {
+    database.change(rules.no_caller(), (saved, _) => {
+      var rng = random.new(0)
+      rejected = Application { form: shape.form(households, edit rng), rejection: "No payslip" }
+      saved.applications.put((shape.name, household), Private(household, rejected))
+    })
+
+    database.close()
+  }
+}
+
 // Starts the server, and waits until it says that it's ready.
 fn start(shape: Shape) -> exec.Child {
   program = settings.program("PROGRAM") else panic("PROGRAM isn't set")
@@ -310,6 +323,35 @@ pub fn check_removal(shape: Shape) {
   }
 
   panic("the rejected applications weren't deleted")
+}
+
+type Review = reject | take_back
+
+// The launch is full, so a rejection can be taken back only once another has made room.
+pub fn check_taking_back(shape: Shape) {
+  save_fixture(shape, review_time: 1h)
+  save_rejected(shape, "extra")
+  server = start(shape)
+  officer = sign_in("login", "officer")
+  reason = json.object().put("reason", shape.letter.repeat(500)).finish()
+  for (review, household, expected) in [
+    (Review.take_back, "extra", 409),
+    (:reject, "0", 204),
+    (:take_back, "extra", 204),
+    (:take_back, "0", 409),
+  ] {
+    request = match review {
+      :reject => web.Request { method: "POST", body: :json(reason) }
+      :take_back => web.Request { method: "DELETE" }
+    }
+
+    began = Clock.monotonic()
+    reply = officer.send("/launches/{shape.name}/applications/{household}/rejection", request)
+    Log.line("a review took {Clock.monotonic() - began}")
+    if reply.status() != u16(expected) { panic("a review in a full launch got the wrong answer") }
+  }
+
+  stop(server)
 }
 
 fn main() { check_draw(:chained) }
