@@ -40,6 +40,8 @@
 - An account is one household. It has one application in a launch, for one flat type.
 - A launch is open from when it's set up until just before `closes_at`, and can't be closed early.
   Setting the clock back doesn't reopen it.
+- Setting the clock back to before `draws_at` gives more time for review only if the server hadn't
+  yet chosen the seed.
 - Once a rejection is taken back, no route shows that it was made, or who took it back.
 - A person is known by their NRIC or FIN, which has to be in capitals with the right check letter.
 - A rejected application stays visible to its household with the reason, and isn't drawn. Its people

@@ -4,8 +4,9 @@ An HTTP service that draws queue numbers for new public flats, and fills overlap
 without wasting a place that an eligible household could use.
 
 An administrator sets up a launch, and households apply until its `closes_at`. Administrators may
-reject applications until its `draws_at`. That's the same time unless the launch gives a later one,
-so give one to have time for checking the last applications. Then, for each flat type:
+reject applications, and take rejections back, until its `draws_at`. That's the same time unless the
+launch gives a later one, so give one to have time for checking the last applications. Then, for each
+flat type:
 
 1. The applicants are put in a random queue.
 2. In that order, each is seated in a quota that it qualifies for. Earlier households are moved
@@ -15,7 +16,7 @@ so give one to have time for checking the last applications. Then, for each flat
 
 A household takes one place across all launches. An application's account and people are *taken*
 while it stands in a launch whose results aren't published, and while it holds a place. No other
-application that has one of them is accepted.
+application that has one of them is accepted, and nor can its rejection be taken back.
 
 After the results, a household that holds a place or waits can decline, or be disqualified. It leaves
 the queue for good, and takes nobody from then on. The flat type's results become what the draw would
@@ -24,7 +25,8 @@ its place. The seed and the positions stay as drawn. A waiting household that's 
 comes is *passed over*, and leaves the queue too.
 
 **Applying elsewhere can cost a waiting household its turn.** So can a stranger who lists one of its
-identity numbers in another application. Withdrawing or rejecting that one later doesn't bring it back.
+identity numbers in another application, or an administrator who takes back its rejection in another
+launch. Withdrawing or rejecting that application later doesn't bring the turn back.
 
 ## Running it
 
@@ -94,6 +96,7 @@ household that has left, it's `declined`, `disqualified` with a `reason`, or `pa
 | | `GET /launches/:id/applications` | Lists the applications |
 | | `POST /launches/:id/applications/search` | Finds the one that lists an `nric` |
 | | `POST /launches/:id/applications/:household/rejection` | Rejects one before `draws_at`, with a `reason` |
+| | `DELETE /launches/:id/applications/:household/rejection` | Takes that back before `draws_at`, so that it stands as it was last sent. It's refused if its account or one of its people is now taken, or the launch is full |
 | | `GET /launches/:id/results` | Lists each flat type's queue in order, with those who have left |
 | | `POST /launches/:id/applications/:household/disqualification` | Takes a household out of its queue after the results, with a `reason` |
 | | `GET /launches/:id/changes` | Lists who has left or moved up, oldest first |
@@ -103,8 +106,8 @@ and the administrator's name in `by`, `passed_over` or `placed`. Moves of holder
 
 A list has `items` and `next`. Pass that as `?from=` for the next page, with a `limit` of up to 200.
 A refusal has an `error` and a `message`. The ballot's own 409s are `closed`, `already_applied`,
-`already_left`, `has_applications`, `not_drawn` and `rejected`, and a full launch's is `conflict`.
-NOTES.md has the limits on sizes and rates, and the finer rules.
+`already_left`, `has_applications`, `not_drawn`, `not_rejected` and `rejected`, and a full launch's
+is `conflict`. NOTES.md has the limits on sizes and rates, and the finer rules.
 
 ## Its limits
 
@@ -160,25 +163,33 @@ NOTES.md has the limits on sizes and rates, and the finer rules.
 - Only an administrator adds or removes a launch. None is removed from `draws_at` on, or while it has
   a standing application.
 - Only its household changes an application, and only while its launch is open. The exceptions are
-  an administrator's rejection before `draws_at`, and deleting a removed launch's rejected ones. So
-  one that's rejected after closing never stands again.
-- No application is saved while another, in any launch, takes its account or one of its people.
-- An administrator's account sends none, and a standing one asks only for what its launch offers.
+  deleting a removed launch's rejected ones, and an administrator's rejecting one or taking that
+  back, which leaves what it declared as it was.
+- No rejection is made or taken back from `draws_at` on, or once the launch has a seed. So one that's
+  rejected when the draw begins never stands again, even if the clock is set back.
+- Taking a rejection back leaves that application standing, and changes no other.
+- No application is accepted, or stands again, while another, in any launch, takes its account or one
+  of its people.
+- An administrator's account sends none, and doesn't take back its own rejection.
+- A standing application asks only for what its launch offers.
 - A launch is never reopened, is drawn once, and has no seed before `draws_at`. Its terms and seed
   never change.
 - An item in the list of changes is never edited or removed.
 
 The code and these claims share the tests of whether a launch is open, when its draw is due, whether
 an application stands, and whether published results say that a household waits or has left. Those
-are only tested. So is that a valid request is accepted.
+are only tested, except that review is proved to be over at `draws_at` and once there's a seed. That
+a valid request is accepted is only tested too.
 
 **Proved of privacy:** no change to another household's saved application or result changes what a
-household gets when it reads its own, or reads the totals, even if that's a refusal, unless it
-changes its own waiting number. Nor does the list of changes. The totals and its own result do of
-course depend on who was in the draw, and who has left. The proof trusts those three handlers to pass
-on the real caller, and says nothing of timing. The compiler also checks that a saved row is opened
-only for its household, an administrator, the draw, a departure, the test of who is taken, or the
-store's own rules and indexes.
+household gets when it reads its own, or reads the totals, even if that's a refusal. Nor does the list
+of changes. The one exception is that another's result may change its waiting number. Even then, its
+explanation is worded from nothing new but that number, and its other fields stay as they were. That
+the number is the right count is only tested. The totals and its own result do of course depend on
+who was in the draw, and who has left. The proof trusts those three handlers to pass on the real
+caller, and says nothing of timing. The compiler also checks that a saved row is opened only for its
+household, an administrator, the draw, a departure, the test of who is taken, or the store's own
+rules and indexes.
 
 The proofs about saved data take the word of Stet's store and job queue for what they do.
 
@@ -204,16 +215,19 @@ The proofs about saved data take the word of Stet's store and job queue for what
   clock that's set back.
 - Changing a password, and shutting an administrator out.
 - That the first release's data opens, with its overlapping applications and places as they were,
-  and that a launch which the second release drew reads as before and can be left.
+  that a launch which the second release drew reads as before and can be left, and that a rejection
+  which the third saved can be taken back.
 - The explanations: each sentence is checked against the other households' drawn results, and after
   a departure against a new draw's.
 - That every order of the queue is about equally likely, and the check letters of identity numbers.
 - That no other route, including applying, tells an outsider of a household's application, rejection
   or result, or of who has left and why. What does tell is the public totals, a change in your own
   result, whether a person that you list is taken, and whether the launch is full.
-- That a draw survives crashes, disk faults and races with late applications and rejections, and
-  that a departure is saved whole or not at all, despite those faults and races with other launches.
+- That a draw survives crashes, disk faults and races with late applications, rejections and their
+  taking back.
+- That a departure is saved whole or not at all, despite those faults and races with other launches.
 - The largest launches: the scripts in test/ have the built server draw 100,000 households of twelve
   under a memory limit, once with long chains of moves and once with the largest applications.
   Two of them then leave at once, within ten seconds, and so does one that passes over 90,000.
   Another removes a launch of 100,000 rejected ones, and checks that they're deleted despite a kill.
+  Another takes back a rejection in a full launch, once there's room.
