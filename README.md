@@ -94,7 +94,7 @@ household that has left, it's `declined`, `disqualified` with a `reason`, or `pa
 | | `POST /launches/:id/decline` | Gives up its place, or its turn on the waiting list |
 | An administrator | `POST /launches`, `DELETE /launches/:id` | Sets up a launch, or before `draws_at` removes one that has no standing application, along with its rejected ones |
 | | `GET /launches/:id/applications` | Lists the applications |
-| | `POST /launches/:id/applications/search` | Finds the one that lists an `nric` |
+| | `POST /launches/:id/applications/search` | Finds the standing one that lists an `nric`, and no rejected one |
 | | `POST /launches/:id/applications/:household/rejection` | Rejects one before `draws_at`, with a `reason` |
 | | `DELETE /launches/:id/applications/:household/rejection` | Takes that back before `draws_at`, so that it stands as it was last sent. It's refused if its account or one of its people is now taken, or the launch is full |
 | | `GET /launches/:id/results` | Lists each flat type's queue in order, with those who have left |
@@ -128,70 +128,75 @@ is `conflict`. NOTES.md has the limits on sizes and rates, and the finer rules.
 
 ## What's proved, and what isn't
 
-**Proved of the draw** (`draw_launch`), for each flat type's placings and totals, whenever it returns:
+The proofs are about what's worked out and saved, and they trust Stet's store and job queue. That the
+replies show it correctly is only tested. So are signing in, who counts as an administrator, and that
+a valid request is accepted.
+
+**Proved of the draw,** for each flat type, whenever the draw finishes:
 - The rounded quotas and the general places add up exactly to the flats. Each of them is less than
   one flat from its exact share, and they're rounded by largest remainder, with ties as in NOTES.md.
-- Each application for a flat type on offer gets one result, and nobody else gets any. Positions run
-  1, 2, 3 in the order of the households' hashes. How a hash is worked out is only tested.
+- Each application gets one result, and nobody else gets any. Positions run 1, 2, 3 in the order of
+  the households' hashes. How a hash is worked out is only tested.
 - A reserved place goes only to a household that declared that quota, and no quota is overfilled.
-- A household first sits in the first of its quotas that has room. Others are moved only if none
-  has and that seats it, and nobody loses a seat. If it gets none, those ahead filled its quotas.
+- A household first sits in the first of its quotas that has room. If none has, earlier households
+  are moved only if that seats it, and none of them loses its seat.
+- A household misses a reserved place only if those ahead of it filled its quotas, and no reshuffling
+  could seat it along with them.
 - Just the empty reserved places are released, and no reshuffling could fill one of them.
-- No reshuffling gives reserved places to more of the queue's first households, however many of them
-  you count. Nobody behind a waiting household has a general place, and waiting numbers run 1, 2, 3.
+- Nobody behind a waiting household has a general place, and waiting numbers are drawn as 1, 2, 3.
 - Every flat is given out, unless every applicant has one, and no more places than flats are given.
 - The totals count those outcomes, and account for every flat.
 
 **Proved of running a draw:**
-- The seed is 32 random bytes that are drawn once, in the change that begins the draw.
-- The draw is given that launch's saved terms and seed, and each of its standing applications once,
-  with just the flat type and the quotas that it declared. Nothing checks that those are true.
-- Each batch saves only that draw's placings, each for its own household, and the job returns its
-  totals to be published. That it saves all of them is checked as it runs.
+- The seed is 32 random bytes, chosen once as the draw begins.
+- The draw uses that launch's saved terms and seed, and each of its standing applications once, with
+  the flat type and the quotas that it declared.
+- The draw saves only the results that it worked out, each for its own household, and hands on its
+  own totals to be published. That it saves every result is checked as it runs.
 
-**Proved of a departure:**
-- The refilling is given the places of the leaver's flat type, and just the households that are still
-  in its queue. That they come once each and in their drawn order is only tested.
-- Among those that aren't passed over, the new outcomes keep the draw's rules above on quotas,
-  reshuffling, released places and turns, and every flat is given out unless they all have one.
-- Only a waiting household is passed over, and only if the test that the refilling is given says that
-  it's taken. That this is the right test, and that its turn had come, are only tested.
-- A household that stays is saved with no outcome but its new one. That none is missed is only tested,
-  though the totals are checked against the saved results as it runs.
+**Proved of a departure,** as the new outcomes are worked out:
+- They're worked out from the places of the leaver's flat type, and from the households that are saved
+  as still in its queue. That the leaver is taken out first, and that the rest come once each and in
+  their drawn order, are only tested.
+- Among those who aren't passed over, they keep the draw's rules above on quotas, reshuffling,
+  released places and turns. Every flat is given out, unless they all have one.
+- Only a waiting household is chosen to be passed over. That it really is taken, and that its turn
+  has come, are only tested.
 
-**Proved of every route and job,** and also checked at every change:
+That each household's new outcome is then saved, and that just the chosen ones are saved as passed
+over, are only tested. That no holder loses its place is checked as it runs.
+
+**Proved of every route and job:**
 - Only an administrator adds or removes a launch. None is removed from `draws_at` on, or while it has
   a standing application.
-- Only its household changes an application, and only while its launch is open. The exceptions are
-  deleting a removed launch's rejected ones, and an administrator's rejecting one or taking that
-  back, which leaves what it declared as it was.
+- Only a household sends, replaces or withdraws its application, and only while the launch is open.
+  Until closing, it can clear a rejection by sending the application again, even unchanged.
+- Nobody else changes an application, except that an administrator may reject it or take that back,
+  which leaves what it declared as it was. A removed launch's rejected ones are deleted.
 - No rejection is made or taken back from `draws_at` on, or once the launch has a seed. So one that's
   rejected when the draw begins never stands again, even if the clock is set back.
 - Taking a rejection back leaves that application standing, and changes no other.
 - No application is accepted, or stands again, while another, in any launch, takes its account or one
   of its people.
-- An administrator's account sends none, and doesn't take back its own rejection.
+- An administrator's account can't apply, or take back its own rejection.
 - A standing application asks only for what its launch offers.
 - A launch is never reopened, is drawn once, and has no seed before `draws_at`. Its terms and seed
   never change.
 - An item in the list of changes is never edited or removed.
 
-The code and these claims share the tests of whether a launch is open, when its draw is due, whether
-an application stands, and whether published results say that a household waits or has left. Those
-are only tested, except that review is proved to be over at `draws_at` and once there's a seed. That
-a valid request is accepted is only tested too.
+Those proofs rely on four small definitions that are only tested: when a launch is open, when its draw
+is due, when an application stands, and when a result frees a household to apply again.
 
-**Proved of privacy:** no change to another household's saved application or result changes what a
-household gets when it reads its own, or reads the totals, even if that's a refusal. Nor does the list
-of changes. The one exception is that another's result may change its waiting number. Even then, its
-explanation is worded from nothing new but that number, and its other fields stay as they were. That
-the number is the right count is only tested. The totals and its own result do of course depend on
-who was in the draw, and who has left. The proof trusts those three handlers to pass on the real
-caller, and says nothing of timing. The compiler also checks that a saved row is opened only for its
-household, an administrator, the draw, a departure, the test of who is taken, or the store's own
-rules and indexes.
+**Proved of privacy:**
+- Another household's saved application or result doesn't change what you get when you read your own
+  application, your own result or the totals, even if that's a refusal. Nor does the list of changes.
+- The one exception is your waiting number, which another's result can change, both in its field and
+  in your explanation. That it's the right count is only tested.
+- A household's saved data is opened only for that household, an administrator, the draw, a departure,
+  finding who is taken, or the store's own rules and indexes.
 
-The proofs about saved data take the word of Stet's store and job queue for what they do.
+The totals and your own result do of course depend on who was in the draw, and who has left. The proof
+says nothing of how long a reply takes, and trusts those three routes to pass on the real caller.
 
 **Checked as it runs,** at every change to the data:
 - No two households share a position.
