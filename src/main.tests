@@ -1276,6 +1276,35 @@ test "a rejection that the third release saved reads as before, and can be taken
   })
 }
 
+// ## A waiting household's people
+
+// The fourth release saved this in a scene. A stranger could list a waiting household's people
+// then. Its first launch has drawn one flat among the households 0, 1 and 2, in that order. In the
+// second, which closes the next day, Eve lists the person of household 1. Ann, Bo and Cy have each
+// listed S1234567D there, and the first two were rejected.
+const fourth_release_files = embed "../test/fourth_release/"
+
+fn with_fourth_release_data(scenario: fn(Str, Str)) {
+  with_saved_data(fourth_release_files, "10:30:00", () => {
+    listed = anonymous().get("/launches")
+    scenario("/launches/{listed.text_at("items.1.id")}", "/launches/{listed.text_at("items.0.id")}")
+  })
+}
+
+test "a stranger's application that the fourth release saved stands, until it's rejected"
+    with scenarios {
+  (is_rejected, outcomes) =
+    each((false, "declined, passed_over, general"), (true, "declined, general, waiting 1"))
+  with_fourth_release_data((path, other) => {
+    (officer, eve) = (log_in("officer"), household_named("eve", 1))
+    queue = List.filled_by(3, person => household_named("household{person}", person))
+    expect eve.application(other).body == form([queue[1].person])
+    if is_rejected { expect reject(officer, other, eve.id).status() == 204 }
+    expect queue[0].decline(path) == "204"
+    expect outcomes_in(officer, path, queue) == outcomes
+  })
+}
+
 // ## A model
 
 type Who = Int where 0 <= it < 6
