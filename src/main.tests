@@ -1278,6 +1278,76 @@ test "a rejection that the third release saved reads as before, and can be taken
 
 // ## A waiting household's people
 
+test "no other account lists a waiting household's people, until it leaves the queue"
+    with scenarios {
+  with_server(() => {
+    officer = log_in("officer")
+    (path, queue) = published(officer, one_flat(), [[], [], []])
+    [a, v, w] = queue else panic("the queue has three households")
+    (other, eve) = (launch(officer), sign_up("eve"))
+    for is_restarted in [false, true] {
+      if is_restarted { start([]) }
+      refusal = apply(eve, other, form([v.person]))
+      expect is_conflict(refusal, "already_applied")
+      expect refusal.body == apply(eve, other, form([a.person])).body
+    }
+
+    // Nor can she add that person to an application that she already has.
+    expect apply(eve, other, form([9])).status() == 200
+    expect is_conflict(apply(eve, other, form([9, v.person])), "already_applied")
+
+    expect a.decline(path) == "204"
+    expect outcomes_in(officer, path, queue) == "declined, general, waiting 1"
+    expect w.decline(path) == "204"
+    expect apply(eve, other, form([w.person])).status() == 200
+  })
+}
+
+test "a waiting household can apply elsewhere itself, at the risk of its turn" with scenarios {
+  with_server(() => {
+    officer = log_in("officer")
+    (path, queue) = published(officer, one_flat(), [[], [], []])
+    [a, v, _] = queue else panic("the queue has three households")
+    (other, third, eve) = (launch(officer), launch(officer), sign_up("eve"))
+    expect v.apply(other) == "200" and a.decline(path) == "204"
+    expect outcomes_in(officer, path, queue) == "declined, passed_over, general"
+    expect is_conflict(apply(eve, third, form([v.person])), "already_applied")
+    expect v.client.delete("{other}/application").status() == 204
+    expect apply(eve, third, form([v.person])).status() == 200
+  })
+}
+
+test "a rejected application that lists a waiting household's person can't stand again"
+    with scenarios {
+  with_server(() => {
+    (officer, a, v) = (log_in("officer"), new_household(0), new_household(1))
+    (path, other) = (launch(officer, one_flat()), launch(officer))
+    eve = Household { ..new_household(2), person: v.person }
+    expect eve.apply(other) == "200" and reject(officer, other, eve.id).status() == 204
+    for household in [a, v] { expect household.apply(path) == "200" }
+    draw_in_order(path, [a, v])
+    expect refusal_to_take_back(officer, other, eve) == "already_applied"
+    expect eve.apply(other) == "already_applied"
+
+    expect disqualify(officer, path, v) == "204"
+    expect take_back(officer, other, eve.id).status() == 204
+  })
+}
+
+test "a stranger who lists a household's person as its turn comes is refused, whoever is first"
+    with scenarios {
+  set_time_limit(120s)
+  with_server(() => {
+    officer = log_in("officer")
+    (path, queue) = published(officer, one_flat(), [[], []])
+    (other, eve) = (launch(officer), Household { ..new_household(2), person: queue[1].person })
+    answers =
+      simulate(only: [], () => tasks.all(() => queue[0].decline(path), () => eve.apply(other)))
+    expect answers == ("204", "already_applied")
+    expect outcomes_in(officer, path, queue) == "declined, general"
+  })
+}
+
 // The fourth release saved this in a scene. A stranger could list a waiting household's people
 // then. Its first launch has drawn one flat among the households 0, 1 and 2, in that order. In the
 // second, which closes the next day, Eve lists the person of household 1. Ann, Bo and Cy have each
