@@ -1348,6 +1348,50 @@ test "a stranger who lists a household's person as its turn comes is refused, wh
   })
 }
 
+type Stranger = Int where 0 <= it < 2
+type Listed = Int where 0 <= it < 3
+type Meddling = list(Listed, Listed?) | withdraw | reject | take_back
+
+// This takes no notice of the answers, so that it judges only the harm.
+fn meddle(officer: TestClient, path: Str, strangers: [Household], steps: [(Stranger, Meddling)]) {
+  for (who, step) in steps {
+    Household { client, id, .. } = strangers[who]
+    _ = match step {
+      :list(first, some(second)) => apply(client, path, form([first, second]))
+      :list(only, none) => apply(client, path, form([only]))
+      :withdraw => client.delete("{path}/application")
+      :reject => reject(officer, path, id)
+      :take_back => take_back(officer, path, id)
+    }
+  }
+}
+
+test "whatever strangers send, and whatever is taken back, the flat goes to each household in turn" (
+  rejected_for: [Listed; 2],
+  rounds: [[(Stranger, Meddling); 5]; 3],
+) with scenarios {
+  set_time_limit(120s)
+  with_server(() => {
+    officer = log_in("officer")
+    (path, other) = (launch(officer, one_flat()), launch(officer))
+    (households, strangers) = (List.filled_by(3, new_household), [8, 9].map(new_household))
+    for who in 0..2 {
+      meddle(officer, other, strangers, [(who, :list(rejected_for[who], none)), (who, :reject)])
+    }
+
+    for household in households { expect household.apply(path) == "200" }
+    meddle(officer, other, strangers, rounds[0])
+    set_clock(today_at("10:00:00"))
+    _ = await_draw(path)
+    queue = households.sorted_by(household => household.result(path).int_at("position"))
+    for next in 1..3 {
+      meddle(officer, other, strangers, rounds[next])
+      expect queue[next - 1].decline(path) == "204"
+      expect queue[next].result(path).text_at("outcome") == "general"
+    }
+  })
+}
+
 // The fourth release saved this in a scene. A stranger could list a waiting household's people
 // then. Its first launch has drawn one flat among the households 0, 1 and 2, in that order. In the
 // second, which closes the next day, Eve lists the person of household 1. Ann, Bo and Cy have each
@@ -1594,6 +1638,13 @@ fn Season.is_taken(self, at: Int, who: Int, person: Int) -> Bool {
   })
 }
 
+fn Season.may_list(self, at: Int, who: Int, person: Int) -> Bool {
+  not @is_taken(at, who, person)
+    and not @sent.any(
+      (key, other) => key.1 != who and other.fate is :waiting and other.person == person
+    )
+}
+
 // Returns the status that the server should answer with, or the code of its 409.
 fn Season.predict(edit self, at: Int, who: Int, act: Act) -> Text {
   if @removed.has(at) { return "404" }
@@ -1601,7 +1652,7 @@ fn Season.predict(edit self, at: Int, who: Int, act: Act) -> Text {
   match act {
     :apply(person) => {
       if @hour >= closes { return "closed" }
-      if @is_taken(at, who, person) { return "already_applied" }
+      if not @may_list(at, who, person) { return "already_applied" }
       @sent[(at, who)] = Sent { person, fate: :stands }
       "200"
     }
@@ -1619,7 +1670,7 @@ fn Season.predict(edit self, at: Int, who: Int, act: Act) -> Text {
       if @hour >= draws { return "closed" }
       sent = @sent.get((at, who)) else return "404"
       if sent.fate is not :rejected { return "not_rejected" }
-      if @is_taken(at, who, sent.person) { return "already_applied" }
+      if not @may_list(at, who, sent.person) { return "already_applied" }
       @sent[(at, who)] = Sent { ..sent, fate: :stands }
       "204"
     }

@@ -187,6 +187,26 @@ pub fn State.is_taken_elsewhere(self, key: HouseholdKey) -> Bool {
   }) else panic("a household in a queue has an application")
 }
 
+// Whether the form lists one of the people of a household that waits, under another account.
+fn State.lists_one_who_waits(self, account: Str, form: Form) -> Bool {
+  claim result == @threatens_turn(account, form)
+
+  form.people.any(person => {
+    @standing_of_person(person.nric).any(other => other.1 != account and @is_waiting(other))
+  })
+}
+
+spec fn State.threatens_turn(self, account: Str, form: Form) -> Bool {
+  opaque
+
+  any other: HouseholdKey {
+    other.1 != account
+      and @standing_form(other) is some(held)
+      and @is_waiting(other)
+      and any person in form.people { held.lists(person.nric) }
+  }
+}
+
 // There's one refusal for every cause, so that it doesn't tell of a launch or a result.
 pub fn State.check_not_taken(self, key: HouseholdKey, form: Form) {
   if @is_taken(key, form) {
@@ -228,6 +248,11 @@ fn State.is_freed(self, key: HouseholdKey) -> Bool {
   @launches.read(key.0, launch => launch.stage is :drawn(_, _)) == true
     and @placings.get(key) is some(stored)
     and stored.read(private_rows.read_as(stored.owner))?.outcome is some(:waiting(_) | :left(_))
+}
+
+fn State.is_waiting(self, key: HouseholdKey) -> Bool {
+  @placings.get(key) is some(stored)
+    and stored.read(private_rows.read_as(stored.owner))?.outcome is some(:waiting(_))
 }
 
 pub State is saved_state.Stored {
@@ -281,6 +306,12 @@ pub State is saved_state.Stored {
       lists_nobody_taken(before, after),
     )
     proved require kept_none_taken
+
+    kept_turns_are_safe = tx.keeps_rule(
+      "no other account lists the people of a household that waits",
+      spares_who_waits(before, after),
+    )
+    proved require kept_turns_are_safe
 
     tx.guard_rule(
       "a launch has at most 100,000 standing applications",
@@ -415,6 +446,16 @@ fn lists_nobody_taken(before: State, after: State) -> Bool {
     stored = now else return true
     applied = stored.read(private_rows.read_as(stored.owner)) else return false
     not applied.stands() or not after.is_taken(key, applied.form)
+  })
+}
+
+// It would make that household taken, and so cost it its turn. What an earlier release saved may
+// already do that.
+fn spares_who_waits(before: State, after: State) -> Bool {
+  after.applications.all_changes(before.applications, ((_, account), _, now) => {
+    stored = now else return true
+    applied = stored.read(private_rows.read_as(stored.owner)) else return false
+    not applied.stands() or not after.lists_one_who_waits(account, applied.form)
   })
 }
 

@@ -428,8 +428,38 @@ test "a result frees a household only if it waits or has left, and only once it'
   var before = state_at(stage, is_placed: false)
   place(edit before, "ann", outcome: outcome)
   is_free = outcome is (:waiting(_) | :left(_)) and stage is :drawn(_, _)
-  expect refusal_in_may(before, application_of(each("ann", "bo")))
-    == if is_free { none } else { some(taken_rule) }
+  expected = if is_free { none } else { some(taken_rule) }
+  expect refusal_in_may(before, application_of("ann")) == expected
+  expect refusal_in_may(before, application_of("bo"))
+    == if is_free and outcome is :waiting(_) { some(waiting_rule) } else { expected }
+}
+
+const waiting_rule = "no other account lists the people of a household that waits"
+
+test "no other account lists the people of a household that waits" {
+  var before = state_at(:drawn("a", totals()), is_placed: false)
+  place(edit before, "ann", outcome: :waiting(1))
+  before.launches.put("may", launch())
+  (key, standing): (HouseholdKey, Private<Application>) = (("may", "bo"), application_of("bo"))
+  rejected = application_of("bo", rejection: "No.")
+  before.applications.put(key, rejected)
+  expect refusal(before, each("bo", "admin"), state => state.applications.put(key, standing))
+    == waiting_rule
+
+  // One that an earlier release saved can still be rejected or withdrawn.
+  before.applications.put(key, standing)
+  expect refusal(before, "admin", state => state.applications.put(key, rejected)) is none
+  expect refusal(before, "bo", state => state.applications.remove(key)) is none
+}
+
+test "two accounts that already wait with one person can't cost each other a turn" {
+  var before = state_at(:drawn("a", totals()), is_placed: false)
+  before.applications.put(("march", "bo"), application_of("bo"))
+  for at, household in ["ann", "bo"] {
+    place(edit before, household, at + 1, outcome: :waiting(at + 1))
+  }
+
+  expect refusal_in_may(before, application_of(each("ann", "bo"))) == waiting_rule
 }
 
 test "a position has one household" {
