@@ -1,12 +1,7 @@
 # Notes
 
 ## Open questions
-- **Should a rejection be taken back if the household's account or one of its people has since been
-  taken by another application?** Here it gets 409 `already_applied`, to keep rules 2 and 9. So a
-  stranger who lists a freed number blocks it, until their application is rejected or withdrawn, or
-  its result frees them.
-- **May an administrator's own rejected application stand again?** Only an earlier release could
-  have saved one. Here they get 403 (rule 12), but another administrator can take the rejection back.
+None.
 
 ## Rules that must always hold
 1. My household takes at most one place in a launch, which gives no more places than it has flats.
@@ -35,6 +30,7 @@
     those still in the queue.
 16. A departure and its refilling are saved together or not at all, and a listed change never changes.
 17. Only an administrator takes back a rejection, and that never changes what my household declared.
+18. While I wait, no application that another account sends, or that stands again, can cost me my turn.
 
 ## Other rules
 - An account is one household. It has one application in a launch, for one flat type.
@@ -46,9 +42,14 @@
 - A person is known by their NRIC or FIN, which has to be in capitals with the right check letter.
 - A rejected application stays visible to its household with the reason, and isn't drawn. Its people
   are free to apply again, and the household may replace it before closing.
+- An administrator gets 403 for taking back the rejection of their own application, which only an
+  earlier release could have saved. Another administrator can take it back.
 - Applications and places that an earlier release let overlap stay as they are, so each of those
   applications is drawn and can win. One can't be replaced, or move up, while another takes its
   account or people. A holder is never passed over.
+- An application that an earlier release accepted with a waiting household's person stands, and can
+  still get that household passed over. It can't be sent again while the household waits. If both
+  wait, neither account can list that person again until the other has left its queue.
 - A quota's percentage is above 0, with up to two decimals, and a flat type's add up to at most 100.
 - Shares are rounded by largest remainder, with the general pool as one of them. A tie goes to the
   quota that's listed first, and to any quota before the general pool. A quota may round to nothing.

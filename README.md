@@ -24,9 +24,13 @@ give those still in its queue, so a holder may move between its quotas, or into 
 its place. The seed and the positions stay as drawn. A waiting household that's taken when its turn
 comes is *passed over*, and leaves the queue too.
 
-**Applying elsewhere can cost a waiting household its turn.** So can a stranger who lists one of its
-identity numbers in another application, or an administrator who takes back its rejection in another
-launch. Withdrawing or rejecting that application later doesn't bring the turn back.
+While a household waits, no other account may list its people. Sending such an application, or taking
+back its rejection, gets 409 `already_applied` until the household leaves the queue. So someone who
+moves to another household needs the old one to decline, or be disqualified.
+
+**Applying elsewhere can cost a waiting household its turn.** So can an administrator who takes back
+its rejection in another launch, or a stranger's application that an earlier release accepted.
+Withdrawing or rejecting that application later doesn't bring the turn back.
 
 ## Running it
 
@@ -96,7 +100,7 @@ household that has left, it's `declined`, `disqualified` with a `reason`, or `pa
 | | `GET /launches/:id/applications` | Lists the applications |
 | | `POST /launches/:id/applications/search` | Finds the standing one that lists an `nric`, and no rejected one |
 | | `POST /launches/:id/applications/:household/rejection` | Rejects one before `draws_at`, with a `reason` |
-| | `DELETE /launches/:id/applications/:household/rejection` | Takes that back before `draws_at`, so that it stands as it was last sent. It's refused if its account or one of its people is now taken, or the launch is full |
+| | `DELETE /launches/:id/applications/:household/rejection` | Takes that back before `draws_at`, so that it stands as it was last sent. It's refused if its account or one of its people is now taken, one of them waits in another household, or the launch is full |
 | | `GET /launches/:id/results` | Lists each flat type's queue in order, with those who have left |
 | | `POST /launches/:id/applications/:household/disqualification` | Takes a household out of its queue after the results, with a `reason` |
 | | `GET /launches/:id/changes` | Lists who has left or moved up, oldest first |
@@ -113,9 +117,9 @@ is `conflict`. NOTES.md has the limits on sizes and rates, and the finer rules.
 
 - **Administrators check identity and eligibility by hand.** A false declaration that nobody has
   rejected by `draws_at` takes part in the draw, and stands until it's disqualified.
-- **A refusal may reveal that a person is taken,** and so, over time, that they hold a place
-  or no longer do. It doesn't say in which launch, or why. An account's tries are limited, but anyone
-  can make more accounts.
+- **A refusal may reveal that a person is taken or waits,** and so, over time, that they have applied
+  or have left a queue. It doesn't say which, or in which launch. An account's tries are limited, but
+  anyone can make more accounts.
 - **Reserved places are given before general ones.** So a quota is a minimum for its group, and not
   an extra on top of what the group would win anyway.
 - **Data is kept for good,** apart from a removed launch's, so memory fills up in the end. What's

@@ -29,7 +29,7 @@ fn apply(caller: SignedIn<Text>, request: Request, id: Str, form: Form) -> Respo
       none => {}
     }
 
-    state.check_not_taken((id, tx.user_id), form)
+    state.check_may_stand((id, tx.user_id), form)
     applied = Application { form }
     state.applications.put((id, tx.user_id), Private(tx.user_id, applied))
     http.json_of(200, applied.view())

@@ -22,6 +22,8 @@
 //     rows.
 // 16. A whole departure, listed for good: `leave` runs in one change, and `State.rules`.
 // 17. Only an administrator takes back a rejection, and the form stays: `State.rules`.
+// 18. No turn is lost to another account: `State.rules`, and the claim of
+//     `State.lists_one_who_waits`.
 //
 // The claims of `entries_to_draw` and in closing.stet tie what `draw_launch` is given to the saved
 // applications, and what's saved and published to what it returned.
@@ -56,6 +58,7 @@ claim never uses private_rows.read_as except [
   access.entries_to_draw,
   departures.leave,
   state.State.is_taken,
+  state.State.lists_one_who_waits,
   state.State.rules,
 ]
 

@@ -929,7 +929,7 @@ test "a household that's taken when its turn comes is passed over for good" with
     other = launch(officer)
     expect apply(b.client, other, form([11, 12])).status() == 200
     expect c.apply(other) == "200" and c.client.delete("{other}/application").status() == 204
-    expect apply(sign_up("stranger"), other, form([13, d.person])).status() == 200
+    expect apply(d.client, other, form([13, d.person])).status() == 200
 
     expect a.decline(path) == "204"
     expect outcomes_in(officer, path, queue) == "declined, passed_over, general, waiting 1"
@@ -941,7 +941,7 @@ test "a household that's taken when its turn comes is passed over for good" with
     expect changes_in(officer, path, queue)
       == "A declined, B passed_over, C placed, C declined, D passed_over"
 
-    // One was taken by its account and one by a person, and they're told the same.
+    // One was taken by just its account and one by a person too, and they're told the same.
     told = b.result(path).text_at("explanation")
     expect told.contains("your account or one of your people was in another application")
     expect d.result(path).text_at("explanation") == told.replace("number 2", "number 4")
@@ -1416,6 +1416,9 @@ test "a stranger's application that the fourth release saved stands, until it's 
     if is_rejected { expect reject(officer, other, eve.id).status() == 204 }
     expect queue[0].decline(path) == "204"
     expect outcomes_in(officer, path, queue) == outcomes
+    expect is_rejected
+      or queue[1].result(path)
+        .contains("your account or one of your people was in another application")
   })
 }
 

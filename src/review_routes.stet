@@ -76,7 +76,7 @@ fn take_back(caller: Staff<Text>, request: Request, id: Str, household: Str) -> 
     access.check_may_take_back(tx, household)
 
     // The rejection freed its account and its people, who may have applied again since.
-    state.check_not_taken((id, household), applied.form)
+    state.check_may_stand((id, household), applied.form)
     if applied.form.mismatch(state.launch(id).terms) is not none {
       panic("a saved application asks only for what its launch offers")
     }

@@ -188,7 +188,7 @@ pub fn State.is_taken_elsewhere(self, key: HouseholdKey) -> Bool {
 }
 
 // Whether the form lists one of the people of a household that waits, under another account.
-fn State.lists_one_who_waits(self, account: Str, form: Form) -> Bool {
+pub fn State.lists_one_who_waits(self, account: Str, form: Form) -> Bool {
   claim result == @threatens_turn(account, form)
 
   form.people.any(person => {
@@ -208,8 +208,8 @@ spec fn State.threatens_turn(self, account: Str, form: Form) -> Bool {
 }
 
 // There's one refusal for every cause, so that it doesn't tell of a launch or a result.
-pub fn State.check_not_taken(self, key: HouseholdKey, form: Form) {
-  if @is_taken(key, form) {
+pub fn State.check_may_stand(self, key: HouseholdKey, form: Form) {
+  if @is_taken(key, form) or @lists_one_who_waits(key.1, form) {
     fail error.conflict(
       "This account or one of these people is in another application.",
       code: "already_applied",

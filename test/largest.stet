@@ -99,6 +99,7 @@ fn save_fixture(shape: Shape, review_time: Duration = 0s, rejection: Reason? = n
 }
 
 // In an open launch, a stranger lists each household's last person, which is the slowest to find.
+// Only an earlier release could have saved that.
 // allow(slow-guard): the fixture should be checked as a request would be.
 fn save_strangers(shape: Shape) {
   database = saved_state.Database<Fixture>.new()
@@ -232,13 +233,15 @@ fn check_departures(officer: web.Client, shape: Shape, before: [Listed]) {
   }
 }
 
-// In the next launch, a new account can list the people of a waiting household, and not a winner's.
+// In the next launch, a new account can list the people of the first who waited, which has left by
+// now, and not those of a winner or of one that still waits.
 fn check_next_launch(officer: web.Client, shape: Shape, results: [Listed]) {
   next = officer.post_json<NewLaunch>("/launches", json.encode(shape.terms(Clock.now() + 1h)))
   newcomer = sign_in("join", "newcomer")
+  left = results.find_where(listed => not listed.has_place()) else panic("it's oversubscribed")
   last = results.find_last_where(listed => not listed.has_place()) else panic("it's oversubscribed")
   var rng = random.new(0)
-  for (at, expected) in [(0, 409), (last, 200)] {
+  for (at, expected) in [(1, 409), (last, 409), (left, 200)] {
     household = results[at].household.to_int() else panic("the fixture's ids are numbers")
     request = web.Request {
       method: "PUT",
@@ -268,8 +271,8 @@ pub fn check_draw(shape: Shape) {
   _ = officer.get("/launches/{shape.name}/applications?limit=200")
   wanted = json.object().put("nric", shape.person(0).nric).finish()
   _ = officer.post("/launches/{shape.name}/applications/search", :json(wanted))
-  check_next_launch(officer, shape, results)
   check_departures(officer, shape, results)
+  check_next_launch(officer, shape, results)
   stop(server)
 }
 
