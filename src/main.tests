@@ -1422,6 +1422,92 @@ test "a stranger's application that the fourth release saved stands, until it's 
   })
 }
 
+// ## Finding rejected applications
+
+fn search_for(person: Int, rejected: Bool?) -> Text {
+  wanted = json.object().put("nric", nric_of(person))
+  if rejected is some(flag) { wanted.put("rejected", flag).finish() } else { wanted.finish() }
+}
+
+// The JSON of each item of a list, which is read one to a page.
+fn items_by_page(get_page: fn(Str) -> Reply) -> List<Text> {
+  var items = List<Text>(), cursor = ""
+  loop {
+    page = get_page("?limit=1&from={cursor}")
+    if items.is_empty() and page.body == `{"items":[],"next":null}` { return items }
+    expect page.int_at("items.size") == 1
+    items.push(page.json_at("items.0"))
+    if page.json_at("next") == "null" { return items }
+    cursor = page.text_at("next")
+  }
+}
+
+fn rejected_listing(officer: TestClient, path: Str, person: Int) -> List<Text> {
+  items_by_page(
+    query => officer.post("{path}/applications/search{query}", search_for(person, true))
+  )
+}
+
+// Ann, Bo and Cy have each listed S1234567D, and Ann and Bo were rejected.
+fn expect_rejections_are_found(path: Str) {
+  (officer, search, person) = (log_in("officer"), "{path}/applications/search", 1_234_567)
+  found = officer.post(search, search_for(person, true))
+  expect found.int_at("items.size") == 2 and found.json_at("next") == "null"
+  for at, (name, reason) in [("ann", "No payslip"), ("bo", "Not your number")] {
+    expect found.text_at("items.{at}.household") == id_of(name)
+    expect found.text_at("items.{at}.application.rejection") == reason
+  }
+
+  items = [0, 1].map(at => found.json_at("items.{at}"))
+  expect rejected_listing(officer, path, person) == items
+
+  // A plain search has no pages, and ignores them even if they're invalid.
+  for flag in [none, some(false)] {
+    expect officer.post("{search}?limit=0", search_for(person, flag)).text_at("household")
+      == id_of("cy")
+  }
+
+  expect officer.post("{search}?limit=0", search_for(person, true)).status() == 400
+  expect log_in("cy").delete("{path}/application").status() == 204
+  expect officer.post(search, search_for(person, none)).status() == 404
+  expect take_back(officer, path, id_of("ann")).status() == 204
+  other = launch(officer)
+  for is_drawn in [false, true] {
+    if is_drawn {
+      move_clock(day)
+      _ = await_draw(path)
+    }
+
+    expect rejected_listing(officer, path, person) == items[1..]
+    expect officer.post(search, search_for(person, none)).text_at("household") == id_of("ann")
+    expect rejected_listing(officer, path, 7_654_321).is_empty()
+    expect rejected_listing(officer, other, person).is_empty()
+    expect log_in("bo").post(search, search_for(person, true)).status() == 403
+    expect anonymous().post(search, search_for(person, true)).status() == 401
+    expect officer.post("/launches/nothing/applications/search", search_for(person, true)).status()
+      == 404
+  }
+}
+
+test "an administrator finds the rejected applications that list a person" with scenarios {
+  with_server(() => {
+    officer = log_in("officer")
+    path = launch(officer)
+    for (name, reason) in [("ann", "No payslip"), ("bo", "Not your number")] {
+      expect apply(sign_up(name), path, tans_form()).status() == 200
+      expect reject(officer, path, id_of(name), reason).status() == 204
+    }
+
+    expect apply(sign_up("cy"), path, tans_form()).status() == 200
+    expect_rejections_are_found(path)
+  })
+}
+
+test "an administrator finds the rejected applications that the fourth release saved"
+    with scenarios {
+  with_fourth_release_data((_, path) => expect_rejections_are_found(path))
+}
+
 // ## A model
 
 type Who = Int where 0 <= it < 6
