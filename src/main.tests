@@ -1517,6 +1517,7 @@ type Person = Int where 0 <= it < 12
 data Wish { partner: Person?, quotas: [Bool; 3]? }
 type Step = apply(Who, Wish) | withdraw(Who) | reject(Who) | take_back(Who) | crash
 type Steps = List<Step> where it.size <= 8
+type FewWho = List<Who> where it.size <= 2
 
 const march_quotas: List<Text> = ["first-time", "near parents", "seniors"]
 
@@ -1587,6 +1588,23 @@ fn take_step(edit model: List<Modeled>, officer: TestClient, path: Str, step: St
   }
 }
 
+// Each application in the list is found by each of its people, with one search or the other.
+fn expect_searches(model: [Modeled], officer: TestClient, path: Str) {
+  listed = items_by_page(query => officer.get("{path}/applications{query}"))
+  for person in 0..12 {
+    var standing = List<Text>(), rejected = List<Text>()
+    for item in listed {
+      who = model.find_where(household => item.contains(household.id)) else panic("it has applied")
+      if model[who].wish?.people(who).has(person) != true { continue }
+      if model[who].is_rejected { rejected.push(item) } else { standing.push(item) }
+    }
+
+    expect rejected_listing(officer, path, person) == rejected
+    found = officer.post("{path}/applications/search", search_for(person, none))
+    if standing.is_empty() { expect found.status() == 404 } else { expect [found.body] == standing }
+  }
+}
+
 // Checks a flat type's results and totals against the rules in NOTES.md. `places` is by quota.
 fn expect_queue(model: [Modeled], path: Str, at: Int, flat_type: Str, flats: Int, places: [Size]) {
   totals = await_draw(path)
@@ -1633,8 +1651,9 @@ fn expect_queue(model: [Modeled], path: Str, at: Int, flat_type: Str, flats: Int
   expect published == [queue.size, places.sum() - seated.size, pool, min(unseated, pool)]
 }
 
-test "the server's applications, results and totals agree with a plain model" (
+test "the server's applications, searches, results and totals agree with a plain model" (
   first_wishes: [Wish; 6],
+  first_rejected: FewWho,
   steps: Steps,
 ) with scenarios {
   set_time_limit(120s)
@@ -1654,7 +1673,9 @@ test "the server's applications, results and totals agree with a plain model" (
       take_step(edit model, officer, path, :apply(who, first_wishes[who]))
     }
 
+    for who in first_rejected { take_step(edit model, officer, path, :reject(who)) }
     for step in steps { take_step(edit model, officer, path, step) }
+    expect_searches(model, officer, path)
 
     move_clock(day)
     expect_queue(model, path, 0, "4-room", 4, places.map(count => Size(count)))
