@@ -31,6 +31,7 @@ None.
 16. A departure and its refilling are saved together or not at all, and a listed change never changes.
 17. Only an administrator takes back a rejection, and that never changes what my household declared.
 18. While I wait, no application that another account sends, or that stands again, can cost me my turn.
+19. Only administrators can search, for rejected applications too.
 
 ## Other rules
 - An account is one household. It has one application in a launch, for one flat type.

@@ -98,7 +98,7 @@ household that has left, it's `declined`, `disqualified` with a `reason`, or `pa
 | | `POST /launches/:id/decline` | Gives up its place, or its turn on the waiting list |
 | An administrator | `POST /launches`, `DELETE /launches/:id` | Sets up a launch, or before `draws_at` removes one that has no standing application, along with its rejected ones |
 | | `GET /launches/:id/applications` | Lists the applications |
-| | `POST /launches/:id/applications/search` | Finds the standing one that lists an `nric`, and no rejected one |
+| | `POST /launches/:id/applications/search` | Finds the standing one that lists an `nric`. With `"rejected": true`, it returns a list of the rejected ones that do, in the order and pages of the list of applications |
 | | `POST /launches/:id/applications/:household/rejection` | Rejects one before `draws_at`, with a `reason` |
 | | `DELETE /launches/:id/applications/:household/rejection` | Takes that back before `draws_at`, so that it stands as it was last sent. It's refused if its account or one of its people is now taken, one of them waits in another household, or the launch is full |
 | | `GET /launches/:id/results` | Lists each flat type's queue in order, with those who have left |

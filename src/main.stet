@@ -24,6 +24,7 @@
 // 17. Only an administrator takes back a rejection, and the form stays: `State.rules`.
 // 18. No turn is lost to another account: `State.rules`, and the claim of
 //     `State.lists_one_who_waits`.
+// 19. Only administrators search: `access.read_as_administrator`, and the claim below.
 //
 // The claims of `entries_to_draw` and in closing.stet tie what `draw_launch` is given to the saved
 // applications, and what's saved and published to what it returned.

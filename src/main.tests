@@ -404,6 +404,7 @@ test "a launch can be removed once its only application is rejected" with scenar
     scenarios.set_disk_fault(:slow(2s))
     expect officer.delete(path).status() == 204
     expect tan.get("{path}/application").status() == 404 and tan.get(path).status() == 404
+    expect officer.post("{path}/applications/search", search_for(1_234_567, true)).status() == 404
     scenarios.set_disk_fault(:ok)
     expect becomes_true(10s, () => scenarios.stored_rows("applications").is_empty())
     expect apply(tan, launch(officer, one_flat("12:00:00")), tans_form()).status() == 200

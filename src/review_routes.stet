@@ -1,7 +1,7 @@
 // The routes by which administrators check a launch's applications.
 import error
 import json { Json }
-import server/http { Request, Response, Staff }
+import server/http { Later, Request, Response, Staff }
 import server/private_rows { Private }
 import server/saved_state { Tx }
 import server/verbs { Verbs }
@@ -36,14 +36,44 @@ fn list(caller: Staff<Text>, request: Request, id: Str, wanted: Wanted) -> Listi
   })
 }
 
-data Search is Json { nric: Nric }
+data Search is Json { nric: Nric, rejected: Bool = false }
+
+// Only a search for rejected applications has pages, so the other doesn't read the query.
+fn search(
+  caller: Staff<Text>,
+  request: Request,
+  id: Str,
+  sought: Search,
+  wanted: Later<Wanted>,
+) -> Response {
+  if sought.rejected {
+    http.json_of(200, find_rejected(caller, request, id, sought.nric, wanted.read()))
+  } else {
+    http.json_of(200, find_standing(caller, id, sought.nric))
+  }
+}
 
 // Finds the application that lists a person, as when they say that a stranger has used their
 // number.
-fn search(caller: Staff<Text>, id: Str, wanted: Search) -> Filed {
+fn find_standing(caller: Staff<Text>, id: Str, number: Str) -> Filed {
   saved = database.state()
-  found = saved.applications.all_with_key(it => it.person, wanted.nric).under(id).values()
+  found = saved.applications.all_with_key(it => it.person, number).under(id).values()
   filed(caller, error.found(found.first()))
+}
+
+fn find_rejected(
+  caller: Staff<Text>,
+  request: Request,
+  id: Str,
+  number: Str,
+  wanted: Wanted,
+) -> Listing<Filed> {
+  database.read(request, state => {
+    _ = state.launch(id)
+    rows = state.applications.all_with_key(it => it.rejected_person, number).under(id)
+    page = rows.page(wanted.from, wanted.limit, (_, stored) => filed(caller, stored))
+    Listing { items: page.items, next: page.next }
+  })
 }
 
 data Rejection is Json { reason: Reason }

@@ -39,11 +39,12 @@ pub LaunchIndexes is store.Indexes<Text, Launch> {
 // A launch's id, and the id of a household's account.
 pub type HouseholdKey = (Text, Text)
 
-// These have only standing applications.
+// All but the last have only standing applications.
 pub data ApplicationIndexes {
   person: store.Index<Text>,  // by NRIC
   account: store.Index<Text>,
-  standing: store.Index<Text>,  // by launch
+  standing: store.Index<Text>,         // by launch
+  rejected_person: store.Index<Text>,  // by NRIC
 }
 
 pub ApplicationIndexes is store.Indexes<HouseholdKey, Private<Application>> {
@@ -57,7 +58,11 @@ pub ApplicationIndexes is store.Indexes<HouseholdKey, Private<Application>> {
     }
 
     applied = stored.read_for_index(@person)
-    if not applied.stands() { return }
+    if not applied.stands() {
+      for person in applied.form.people { @rejected_person.add(person.nric) }
+      return
+    }
+
     @standing.add(key.0)
     @account.add(key.1)
     for done, person in applied.form.people {

@@ -154,6 +154,7 @@ fn start(shape: Shape) -> exec.Child {
 
 data Session is Json { token: Text }
 data NewLaunch is Json { id: Text }
+data Filed is Json { household: Text }
 data Listed is Json { household: Text, position: Int, outcome: Text, waiting_number: Int? }
 data Change is Json { household: Text, event: Text }
 
@@ -313,8 +314,15 @@ fn count_saved_applications() -> Int {
 pub fn check_removal(shape: Shape) {
   save_fixture(shape, review_time: 1h, rejection: "Made up.")
   var server = start(shape)
-  _ = sign_in("login", "officer")
-    .request("/launches/{shape.name}", web.Request { method: "DELETE" })
+  officer = sign_in("login", "officer")
+  wanted =
+    json.object().put("nric", shape.person(households * 12 - 1).nric).put("rejected", true).finish()
+  found = officer.post_json<Listing<Filed>>("/launches/{shape.name}/applications/search", wanted)
+  if found.items != [Filed { household: "{households - 1}" }] {
+    panic("the wrong application was found")
+  }
+
+  _ = officer.request("/launches/{shape.name}", web.Request { method: "DELETE" })
   _ = exec.stop(server, :kill, 0s)
 
   // No route shows what's left, so this stops the server to look.
