@@ -369,6 +369,49 @@ test "nobody applies, amends or withdraws after closing" with scenarios {
   })
 }
 
+// A has no application, and B has one.
+fn expect_stays_closed(path: Str, a: Household, b: Household) {
+  for is_restarted in [false, true] {
+    if is_restarted { start([]) }
+    expect a.apply(path) == "closed" and b.apply(path) == "closed"
+    expect is_conflict(b.client.delete("{path}/application"), "closed")
+  }
+}
+
+test "a launch that answers closed at closes_at stays so, though the clock is at once set back"
+    with scenarios {
+  with_server(() => {
+    (path, a, b) = (launch_with_review(log_in("officer")), new_household(0), new_household(1))
+    expect b.apply(path) == "200"
+    set_clock(today_at("10:00:00"))
+    expect a.apply(path) == "closed"
+    move_clock(-60s)
+    expect_stays_closed(path, a, b)
+  })
+}
+
+test "a launch doesn't answer closed and then reopen because the disk was full" with scenarios {
+  with_server(() => {
+    (path, a, b) = (launch_with_review(log_in("officer")), new_household(0), new_household(1))
+    expect b.apply(path) == "200"
+    scenarios.set_disk_fault(:full)
+    set_clock(today_at("10:00:00"))
+    wait(2s)
+    answer = a.apply(path)
+    expect answer is "507" | "closed"
+
+    // If it wasn't told, then it is once there's room.
+    if answer == "507" {
+      scenarios.set_disk_fault(:ok)
+      expect becomes_true(10s, () => a.apply(path) == "closed")
+    }
+
+    move_clock(-60s)
+    scenarios.set_disk_fault(:ok)
+    expect_stays_closed(path, a, b)
+  })
+}
+
 test "an account can't try many identity numbers" with scenarios {
   with_server(() => {
     (path, bo) = (launch(log_in("officer")), sign_up("bo"))
