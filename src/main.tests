@@ -2179,6 +2179,53 @@ test "an application that races with closing is either drawn or refused" with sc
   })
 }
 
+type LateRequest = apply | replace | withdraw | reject | take_back | remove_launch
+
+test "whoever is told closed, and whatever fails, the launch never reopens" with scenarios {
+  set_time_limit(5m)
+  late = each(LateRequest.all)
+  with_server(() => {
+    (officer, a, b) = (log_in("officer"), new_household(0), new_household(1))
+    path = launch(officer, one_flat())
+    expect b.apply(path) == "200"
+    reply = simulate(() => {
+      set_clock(today_at("10:00:00"))
+      answer = match late {
+        :apply => apply(a.client, path, form([0]))
+        :replace => apply(b.client, path, form([2]))
+        :withdraw => b.client.delete("{path}/application")
+        :reject => reject(officer, path, b.id)
+        :take_back => take_back(officer, path, b.id)
+        :remove_launch => officer.delete(path)
+      }
+
+      set_clock(today_at("09:30:00"))
+      answer
+    })
+
+    if reply.end is :status(409) {
+      expect is_conflict(reply, "closed")
+      power_loss()
+      start([])
+      expect_stays_closed(path, a, b)
+    } else {
+      expect reply.end is not :status(0..=499)
+    }
+  })
+}
+
+test "households that are late at the same time are all told closed" with scenarios {
+  with_server(() => {
+    (path, households) = (launch_with_review(log_in("officer")), List.filled_by(3, new_household))
+    answers = simulate(only: [], () => {
+      set_clock(today_at("10:00:00"))
+      tasks.map_index(3, at => households[at].apply(path))
+    })
+
+    expect answers == ["closed", "closed", "closed"]
+  })
+}
+
 test "a rejection that races with the draw either keeps its household out or is refused"
     with scenarios {
   set_time_limit(5m)

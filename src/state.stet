@@ -26,6 +26,13 @@ fn Launch.awaits_draw(self, now: Moment) -> Bool {
   @stage is :open | :closed and now < @terms.draw_time()
 }
 
+// This promises that the launch won't reopen, which only its saved stage can make sure of.
+fn Launch.closed_error(self) -> error.Error {
+  proved require @stage is not :open
+
+  error.conflict("The launch has closed.", code: "closed")
+}
+
 pub data DrawTime {}
 pub data LaunchIndexes { closes: store.Due, draws: store.Due<DrawTime> }
 
@@ -114,18 +121,14 @@ pub fn State.launch(self, id: Str) -> Launch { error.found(@launches.get(id)) }
 
 pub fn State.open_launch(self, id: Str, now: Moment) -> Launch {
   launch = @launch(id)
-  if not launch.is_open(now) {
-    fail error.conflict("The launch has closed.", code: "closed")
-  }
+  if not launch.is_open(now) { fail launch.closed_error() }
 
   launch
 }
 
 pub fn State.launch_awaiting_draw(self, id: Str, now: Moment) -> Launch {
   launch = @launch(id)
-  if not launch.awaits_draw(now) {
-    fail error.conflict("The launch has closed.", code: "closed")
-  }
+  if not launch.awaits_draw(now) { fail launch.closed_error() }
 
   launch
 }
