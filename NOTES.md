@@ -32,11 +32,15 @@ None.
 17. Only an administrator takes back a rejection, and that never changes what my household declared.
 18. While I wait, no application that another account sends, or that stands again, can cost me my turn.
 19. Only administrators can search, for rejected applications too.
+20. A launch that has told a household `closed` never again accepts an application, a replacement or
+    a withdrawal.
 
 ## Other rules
 - An account is one household. It has one application in a launch, for one flat type.
 - A launch is open from when it's set up until just before `closes_at`, and can't be closed early.
-  Setting the clock back doesn't reopen it.
+- A late request, even an administrator's, saves the closing if that hasn't been done, and its 409 then
+  has an `x-partly-done` header. It gets 507 if there's no room for that, and 503 if the clock has just
+  been set back.
 - Setting the clock back to before `draws_at` gives more time for review only if the server hadn't
   yet chosen the seed.
 - Once a rejection is taken back, no route shows that it was made, or who took it back.

@@ -127,6 +127,9 @@ is `conflict`. NOTES.md has the limits on sizes and rates, and the finer rules.
 - **The operator is trusted with the seed and the backups.** Restoring a backup from before
   `draws_at` draws again with a new seed. A restore also undoes later departures, removals and
   changes of password.
+- **The server has to see closing time pass.** Once a launch has answered `closed`, it never reopens.
+  While nothing can be saved, a late request gets 507 instead. But a server that was down over closing,
+  or had no room to save it, can't know of it if its clock is then set back, and takes applications.
 - **Names are compared exactly,** so the quotas `a` and `A` are different. So is the name in
   `REMOVE_ADMIN`. Only joining and logging in ignore capitals.
 

@@ -6,14 +6,14 @@ import codec
 import cores
 import error
 import tasks
-import server/http
+import server/http { Request, Response }
 import server/jobs { Job }
 import server/private_rows { Private }
 import server/rules
 import server/saved_state { Tx }
 import ./access
 import ./draw { Placing, Tally }
-import ./state { database, HouseholdKey, Launch, State }
+import ./state { database, HouseholdKey, Launch, not_yet_closed, State }
 
 // Each job holds a launch's id.
 data Draws {}
@@ -41,10 +41,32 @@ pub fn add_jobs(edit router: http.Router<Text>) {
   })
 }
 
+// Makes a route's change to a launch that it may be too late for. If only the clock says so, the
+// job that closes the launch is behind, and this does its work before it answers `closed`.
+pub inline fn write(
+  request: Request,
+  caller: any saved_state.Author,
+  id: Str,
+  change: saved_state.Edit<State, Response>,
+) -> Response {
+  database.write(request, caller, change) catch refusal {
+    if refusal.code != not_yet_closed { fail refusal }
+    fail close_now(id).too_late()
+  }
+}
+
+fn close_now(id: Str) -> Launch {
+  database.change(rules.no_caller(), (state, tx) => {
+    if state.launch(id).stage is :open { close(edit state, edit tx, id) }
+    state.launch(id)
+  })
+}
+
 fn close(edit state: State, edit tx: Tx, id: Str) {
   launch = state.launch(id)
   if launch.stage is not :open { panic("only an open launch is due to close") }
   if tx.now < launch.terms.closes_at { fail error.unavailable() }  // The clock has been set back.
+  tx.allow_when_full()
   state.launches.put(id, Launch { ..launch, stage: :closed })
 }
 

@@ -6,6 +6,7 @@ import server/rate
 import server/verbs { Verbs }
 import ./access
 import ./application { Application, ApplicationView, Form }
+import ./closing
 import ./state { database, State }
 
 pub fn add_routes(edit router: http.Router<Text>) {
@@ -20,7 +21,7 @@ const attempts = rate.Rate { name: "applications", n: 30, per: 1h, burst: 30 }
 // Saves the household's application, in place of any that it had.
 fn apply(caller: SignedIn<Text>, request: Request, id: Str, form: Form) -> Response {
   rate.enforce(attempts, caller.id)
-  database.write(request, caller, (state, tx) => {
+  closing.write(request, caller, id, (state, tx) => {
     access.check_may_apply(tx)
     launch = state.open_launch(id, tx.now)
     match form.mismatch(launch.terms) {
@@ -45,7 +46,7 @@ pub fn own_view(state: State, caller: SignedIn<Text>, id: Str) -> ApplicationVie
 }
 
 fn withdraw(caller: SignedIn<Text>, request: Request, id: Str) -> Response {
-  database.write(request, caller, (state, tx) => {
+  closing.write(request, caller, id, (state, tx) => {
     _ = state.open_launch(id, tx.now)
     if not state.applications.has((id, tx.user_id)) { fail error.not_found() }
     state.applications.remove((id, tx.user_id))

@@ -3,6 +3,7 @@ import error
 import json { Json }
 import server/http { Anyone, Created, Reply, Request, Response, Staff }
 import server/verbs { Verbs }
+import ./closing
 import ./paging { Listing, Wanted }
 import ./removal
 import ./shares
@@ -44,7 +45,7 @@ fn show(_: Anyone, id: Str) -> LaunchView { launch_view(id, database.state().lau
 
 // Terms can't be edited, so this is how a mistake in them is undone.
 fn remove(caller: Staff<Text>, request: Request, id: Str) -> Response {
-  database.write(request, caller, (state, tx) => {
+  closing.write(request, caller, id, (state, tx) => {
     removal.remove_launch(edit state, edit tx, id)
     http.empty(204)
   })

@@ -25,6 +25,7 @@
 // 18. No turn is lost to another account: `State.rules`, and the claim of
 //     `State.lists_one_who_waits`.
 // 19. Only administrators search: `access.read_as_administrator`, and the claim below.
+// 20. Closed for good: `Launch.closed_error`, and `State.rules`.
 //
 // The claims of `entries_to_draw` and in closing.stet tie what `draw_launch` is given to the saved
 // applications, and what's saved and published to what it returned.

@@ -7,6 +7,7 @@ import server/saved_state { Tx }
 import server/verbs { Verbs }
 import ./access
 import ./application { Application, ApplicationView, Reason }
+import ./closing
 import ./nric { Nric }
 import ./paging { Listing, Wanted }
 import ./state { database, Launch, State }
@@ -85,7 +86,7 @@ fn reject(
   household: Str,
   rejection: Rejection,
 ) -> Response {
-  database.write(request, caller, (state, tx) => {
+  closing.write(request, caller, id, (state, tx) => {
     var applied = begin_review(edit state, tx, caller, id, household)
     applied.rejection = rejection.reason
     state.applications.put((id, household), Private(household, applied))
@@ -94,7 +95,7 @@ fn reject(
 }
 
 fn take_back(caller: Staff<Text>, request: Request, id: Str, household: Str) -> Response {
-  database.write(request, caller, (state, tx) => {
+  closing.write(request, caller, id, (state, tx) => {
     claim if succeeds { state.standing_form((id, household)) is not none }
     claim state.applications.differs_only_at(old state.applications, (id, household))
 

@@ -33,6 +33,14 @@ fn Launch.closed_error(self) -> error.Error {
   error.conflict("The launch has closed.", code: "closed")
 }
 
+// A change that's refused saves nothing, so it can't close the launch itself. `closing.write` does
+// that when it sees this code.
+pub const not_yet_closed = "not_yet_closed"
+
+pub fn Launch.too_late(self) -> error.Error {
+  if @stage is :open { error.unavailable(code: not_yet_closed) } else { @closed_error() }
+}
+
 pub data DrawTime {}
 pub data LaunchIndexes { closes: store.Due, draws: store.Due<DrawTime> }
 
@@ -121,14 +129,14 @@ pub fn State.launch(self, id: Str) -> Launch { error.found(@launches.get(id)) }
 
 pub fn State.open_launch(self, id: Str, now: Moment) -> Launch {
   launch = @launch(id)
-  if not launch.is_open(now) { fail launch.closed_error() }
+  if not launch.is_open(now) { fail launch.too_late() }
 
   launch
 }
 
 pub fn State.launch_awaiting_draw(self, id: Str, now: Moment) -> Launch {
   launch = @launch(id)
-  if not launch.awaits_draw(now) { fail launch.closed_error() }
+  if not launch.awaits_draw(now) { fail launch.too_late() }
 
   launch
 }
