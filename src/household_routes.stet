@@ -33,6 +33,7 @@ fn apply(caller: SignedIn<Text>, request: Request, id: Str, form: Form) -> Respo
     state.check_may_stand((id, tx.user_id), form)
     applied = Application { form }
     state.applications.put((id, tx.user_id), Private(tx.user_id, applied))
+    prove not state.lists_one_who_waits(tx.user_id, applied.form)
     http.json_of(200, applied.view())
   })
 }

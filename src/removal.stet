@@ -44,7 +44,15 @@ fn delete_applications(job: Job<Text>) {
         panic("a launch is removed for good, and with no standing application")
       }
 
-      for key in next_batch(state, id) { state.applications.remove(key) }
+      spec start = state.applications
+      for key in next_batch(state, id) {
+        invariant every other: HouseholdKey {
+          state.applications.row(other) is none
+            or identical(state.applications.row(other), start.row(other))
+        }
+
+        state.applications.remove(key)
+      }
     })
   }
 }
