@@ -133,8 +133,10 @@ fn save_rejected(shape: Shape, household: Str) {
   }
 }
 
+fn start(shape: Shape) -> exec.Child { start_with_memory(shape.memory_limit) }
+
 // Starts the server, and waits until it says that it's ready.
-fn start(shape: Shape) -> exec.Child {
+pub fn start_with_memory(limit: Str) -> exec.Child {
   program = settings.program("PROGRAM") else panic("PROGRAM isn't set")
   options = exec.Start {
     output: :pipe,
@@ -142,7 +144,7 @@ fn start(shape: Shape) -> exec.Child {
     env: [
       exec.Variable { name: "ADMIN_NAME", value: "officer" },
       exec.Variable { name: "ADMIN_PASSWORD", value: "a long password" },
-      exec.Variable { name: "STET_MEMORY", value: shape.memory_limit },
+      exec.Variable { name: "STET_MEMORY", value: limit },
     ],
     overrides: exec.any_environment(),
   }
@@ -155,10 +157,10 @@ fn start(shape: Shape) -> exec.Child {
 data Session is Json { token: Text }
 data NewLaunch is Json { id: Text }
 data Filed is Json { household: Text }
-data Listed is Json { household: Text, position: Int, outcome: Text, waiting_number: Int? }
+pub data Listed is Json { household: Text, position: Int, outcome: Text, waiting_number: Int? }
 data Change is Json { household: Text, event: Text }
 
-fn sign_in(route: Str, name: Str) -> web.Client {
+pub fn sign_in(route: Str, name: Str) -> web.Client {
   url = settings.url("URL") else panic("URL isn't set")
   api = web.Client { site: web.site(url) }
   login = json.object().put("name", name).put("password", "a long password").finish()
@@ -175,17 +177,17 @@ fn await_draw(api: web.Client, shape: Shape) {
   panic("the launch wasn't drawn")
 }
 
-fn list_all<T: Json + Copy + Owned>(api: web.Client, shape: Shape, route: Str) -> List<T> {
+pub fn list_all<T: Json + Copy + Owned>(api: web.Client, id: Str, route: Str) -> List<T> {
   var items = List<T>(), cursor = ""
   loop {
-    page = api.get_json<Listing<T>>("/launches/{shape.name}/{route}?limit=200&from={cursor}")
+    page = api.get_json<Listing<T>>("/launches/{id}/{route}?limit=200&from={cursor}")
     items.extend(page.items)
     cursor = page.next else return items
   }
 }
 
 fn check_results(api: web.Client, shape: Shape) -> List<Listed> {
-  results = list_all<Listed>(api, shape, "results")
+  results = list_all<Listed>(api, shape.name, "results")
   distinct = Set.of(results.map(listed => listed.household)).size
   if results.size != households or distinct != households {
     panic("a household is lost or repeated")
@@ -209,7 +211,7 @@ fn check_results(api: web.Client, shape: Shape) -> List<Listed> {
   results
 }
 
-fn Listed.has_place(self) -> Bool { @outcome is "reserved" | "general" }
+pub fn Listed.has_place(self) -> Bool { @outcome is "reserved" | "general" }
 
 fn disqualify_in_time(officer: web.Client, shape: Shape, household: Str) {
   (reason, began) =
@@ -255,7 +257,7 @@ fn check_next_launch(officer: web.Client, shape: Shape, results: [Listed]) {
   }
 }
 
-fn stop(take server: exec.Child) {
+pub fn stop(take server: exec.Child) {
   if exec.stop(server, :term, 60s) is not :exited(0) { panic("the server didn't stop cleanly") }
 }
 
@@ -288,12 +290,12 @@ pub fn check_passing_over(shape: Shape) {
   _ = exec.stop(server, :kill, 0s)
 
   server = start(shape)
-  for at, now in list_all<Listed>(officer, shape, "results") {
+  for at, now in list_all<Listed>(officer, shape.name, "results") {
     is_right = if before[at].has_place() { now.has_place() } else { now.outcome == "passed_over" }
     if at > 0 and not is_right { panic("the wrong households were passed over") }
   }
 
-  changes = list_all<Change>(officer, shape, "changes")
+  changes = list_all<Change>(officer, shape.name, "changes")
   passed_over =
     Set.of(changes.filter(change => change.event == "passed_over").map(change => change.household))
   if passed_over.size != households - flats or changes.size != passed_over.size + 1 {
