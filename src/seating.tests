@@ -64,3 +64,53 @@ test "a household first sits in the first of its quotas that had room at its tur
     if vacant is not none or first is none { expect after == before + [vacant] }
   }
 }
+
+// Seats a household by trying every holder in the queue's order, as each release has.
+fn seat_plainly(
+  places: [Size],
+  eligible: [List<Size>],
+  edit seats: List<Seat>,
+  edit searched: Set<Int>,
+  household: Int,
+) -> Bool {
+  vacant =
+    eligible[household].first_where(quota => seats.count(seat => seat == quota) < places[quota])
+  if vacant is some(quota) {
+    seats[household] = quota
+    return true
+  }
+
+  for quota in eligible[household] {
+    if searched.has(quota) { continue }
+    searched.add(quota)
+    for holder in 0..seats.size {
+      if seats[holder] == quota
+          and seat_plainly(places, eligible, edit seats, edit searched, holder) {
+        seats[household] = quota
+        return true
+      }
+    }
+  }
+
+  false
+}
+
+type SomePlaces = Int where 0 <= it <= 5
+
+// The claims allow any moves that seat a household. But a departure seats everyone anew, so a
+// release that chose other moves would shuffle the holders of the launches that were drawn before
+// it.
+test "the earliest holder that can make room is the one that's moved" (
+  sizes: [SomePlaces; 4],
+  households: [[Bool; 4]; 24],
+) {
+  (places, eligible) = (sizes.map(size => Size(size)), households.map(quotas_of))
+  var seats = List<Seat>()
+  for household in 0..eligible.size {
+    var searched = Set<Int>()
+    seats.push(none)
+    _ = seat_plainly(places, eligible, edit seats, edit searched, household)
+  }
+
+  expect seat_queue(places, eligible).seats == seats
+}

@@ -1,4 +1,5 @@
-// Has 40 holders in the largest queue decline at once, on the built server.
+// Has 40 holders in the largest queue decline at once, on the built server, for each way of
+// declaring quotas.
 //
 // Unlike in largest.stet, each household has a real account, and the ids are as long as real ones.
 import io
@@ -22,9 +23,10 @@ const households = 100_000
 const flats = 10_000
 const launch_id = "0668a13e093c8031e856a9e965ee4fd7"
 
-// Which of sixteen quotas each household declares. In `nested` it's the first few, so that those
-// who declare only one keep moving the others along.
-pub type Declared = no_quota | nested
+// Which of sixteen quotas each household declares. In `chained` it's two neighbors, so that seating
+// it takes a long chain of moves. In `nested` it's the first few, so that those who declare only
+// one keep moving the others along. In `scattered` it's any of them, and the later ones are rarer.
+pub type Declared = no_quota | every_quota | chained | nested | scattered
 
 fn quota_name(at: Int) -> Name { "a quota, numbered {at.zero_pad(2)}" }
 
@@ -37,7 +39,13 @@ fn Declared.terms(self, closes_at: Moment) -> Terms {
 fn Declared.quotas(self, edit rng: random.Rng) -> List<Int> {
   match self {
     :no_quota => []
+    :every_quota => List.filled_by(16, at => at)
+    :chained => {
+      first = min(rng.below(15), rng.below(15))
+      [first, first + 1]
+    }
     :nested => List.filled_by(1 + rng.below(16), at => at)
+    :scattered => List.filled_by(16, at => at).filter(at => rng.below(2 + at * at) == 0)
   }
 }
 
