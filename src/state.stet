@@ -91,17 +91,24 @@ pub ApplicationIndexes is store.Indexes<HouseholdKey, Private<Application>> {
   }
 }
 
-// Both are by launch, flat type and position.
+// Each key begins with the launch and the flat type. A position follows, or in `reserved` a quota.
 pub data PlacingIndexes {
   queue: store.Index<(Text, Int, Int)>,
   waiting: store.Index<(Text, Int, Int)>,
+  reserved: store.Index<(Text, Int, Int)>,
+  general: store.Index<(Text, Int)>,
 }
 
 pub PlacingIndexes is store.Indexes<HouseholdKey, Private<Placing>> {
   fn add_keys(edit self, key: HouseholdKey, stored: Private<Placing>) {
     placing = stored.read_for_index(@queue)
     @queue.add_unique((key.0, placing.flat_type, placing.position))
-    if placing.outcome is :waiting(_) { @waiting.add((key.0, placing.flat_type, placing.position)) }
+    match placing.outcome {
+      :waiting(_) => @waiting.add((key.0, placing.flat_type, placing.position))
+      :reserved(quota) => @reserved.add((key.0, placing.flat_type, quota))
+      :general => @general.add((key.0, placing.flat_type))
+      :left(_) => {}
+    }
   }
 }
 
@@ -610,25 +617,27 @@ fn State.fits_application(self, id: Str, household: Str, stored: Private<Placing
 }
 
 // The saved positions have no gap, the totals count their outcomes, and every flat is given out
-// once unless all who are left have one. This reads the whole queue, but only if its launch
-// changes.
+// once unless all who are left have one. This runs at each departure, so it has the indexes do the
+// counting. Positions are unique, so they have no gap if they're all from 1 to their count.
 fn State.has_totals(self, id: Str, flat_type: Int, kind: FlatType, tally: Tally) -> Bool {
-  var filled = List.filled(kind.quotas.size, 0), general = 0, departed = 0, applicants = 0
-  for row in @placings.all_by(it => it.queue).under((id, flat_type)) {
-    stored = row.value()
-    placing = stored.read(private_rows.read_as(stored.owner)) else return false
-    applicants += 1
-    if placing.position != applicants { return false }
-    match placing.outcome {
-      :reserved(quota) => if quota < filled.size { filled[quota] += 1 } else { return false }
-      :general => general += 1
-      :waiting(_) => {}
-      :left(_) => departed += 1
-    }
-  }
-
+  applicants = @placings.all_by(it => it.queue).under((id, flat_type)).count()
+  in_range = @placings
+    .all_by(it => it.queue)
+    .from((id, flat_type, 1))
+    .through((id, flat_type, applicants))
+    .count()
+  waiting = @placings.all_by(it => it.waiting).under((id, flat_type)).count()
+  reserved = @placings.all_by(it => it.reserved).under((id, flat_type)).count()
+  filled = List.filled_by(
+    kind.quotas.size,
+    quota => @placings.count_by(it => it.reserved, (id, flat_type, quota)),
+  )
+  general = @placings.count_by(it => it.general, (id, flat_type))
+  departed = applicants - waiting - reserved - general
   places = shares.places_of(kind)
-  tally.applicants == applicants
+  in_range == applicants
+    and filled.sum() == reserved
+    and tally.applicants == applicants
     and tally.departed == departed
     and tally.places == places
     and tally.filled == filled

@@ -521,6 +521,57 @@ test "no draw is published with a gap, an overfilled quota, or too many places o
   expect refusal_of_queue([:reserved(1), :waiting(1)]) == totals_rule
 }
 
+type FewQuotas = Int where 0 <= it <= 2
+type Fate = reserved(FewQuotas) | general | waiting | left
+type Shift = Int where -1 <= it <= 1
+
+// The 4-room queue has two flats, one in each quota. Its last position may be out by one, and a
+// 5-room result and another launch's lie on either side of it in the indexes.
+test "the indexes count a queue as reading each of its results would" (
+  fates: [Fate; 4],
+  last: Shift,
+) {
+  outcomes = fates[..each(0..=4)].map(fate => match fate {
+    :reserved(quota) => Outcome.reserved(quota)
+    :general => :general
+    :waiting => :waiting(1)
+    :left => declined
+  })
+
+  var state = open_state()
+  for at, outcome in outcomes {
+    position = if at + 1 < outcomes.size or last == 0 {
+      at + 1
+    } else if last < 0 {
+      0
+    } else {
+      at + 2
+    }
+
+    place(edit state, "{at}", position, outcome: outcome)
+  }
+
+  place(edit state, "ed", flat_type: 1)
+  other = state.placings.get(("march", "ed")) else panic("it was just saved")
+  state.placings.put(("april", "ed"), other)
+
+  filled: List<Size> = [0, 1].map(quota => outcomes.count(outcome => outcome == :reserved(quota)))
+  tally = Tally {
+    ..totals()[0],
+    applicants: outcomes.size,
+    filled,
+    released: max(2 - filled.sum(), 0),
+    general_filled: outcomes.count(outcome => outcome is :general),
+    departed: outcomes.count(outcome => outcome is :left(_)),
+  }
+
+  is_right = (last == 0 or outcomes.is_empty())
+    and not outcomes.has(:reserved(2))
+    and filled.all(count => count <= 1)
+    and outcomes.count(outcome => outcome.is_place()) == min(outcomes.size - tally.departed, 2)
+  expect state.has_totals("march", 0, launch().terms.flat_types[0], tally) == is_right
+}
+
 test "a waiting number counts those who wait in the same queue, up to that household" {
   var state = state_at(:drawn("a", totals()), is_placed: true)
   place(edit state, "bo", 2, outcome: :waiting(4))
