@@ -79,18 +79,33 @@ fn still_in_queue(state: State, id: Str, flat_type: Size) -> Queue {
     }
   }
 
-  rows = state.placings.all_by(it => it.queue).under((id, flat_type)).to_list()
-  prove every (key, stored) in rows { state.placings.row(key) == stored }
-  prove every (key, stored) in rows { key.0 == id and open(stored).flat_type == flat_type }
-  prove every key, stored in state.placings.contents() {
-    if key.0 == id and open(stored).flat_type == flat_type {
-      rows.any(((other, _)) => other == key)
+  claim result.map(((_, placing)) => placing.position).is_sorted()
+
+  // Reading the rows as they're stored and then sorting them is far faster than following an index.
+  var queue = Queue()
+  for row in state.placings.all().under(id) {
+    invariant every (launch, household), stored in state.placings.contents() {
+      if launch == id
+          and open(stored).flat_type == flat_type
+          and open(stored).outcome is not :left(_) {
+        _rest.rows_left().has((launch, household)) or queue.any(((other, _)) => other == household)
+      }
     }
+
+    invariant every (household, placing) in queue {
+      state.placings.row((id, household)) is some(stored)
+        and open(stored) == placing
+        and placing.flat_type == flat_type
+        and placing.outcome is not :left(_)
+    }
+
+    placing = row.read(open)
+    if placing.flat_type != flat_type or placing.outcome is :left(_) { continue }
+    queue.push((row.key().1, placing))
   }
 
-  rows
-    .map((((_, household), stored)) => (household, open(stored)))
-    .filter(((_, placing)) => placing.outcome is not :left(_))
+  queue.sort_by_int(((_, placing)) => placing.position)
+  queue
 }
 
 fn save_departure(edit state: State, id: Str, household: Str, departure: Departure) {

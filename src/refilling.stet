@@ -11,8 +11,9 @@ pub type Queue = List<(Text, Placing)>
 pub data Refill { passed_over: List<Text>, staying: Queue, given: Allocation }
 
 // `queue` has the results from before the departure, without the household that left.
-pub fn refill(places: Places, queue: [(Text, Placing)], is_taken: pure fn(Str) -> Bool) -> Refill {
-  claim result.staying == queue.filter(((household, _)) => not result.passed_over.has(household))
+pub fn refill(places: Places, take queue: Queue, is_taken: pure fn(Str) -> Bool) -> Refill {
+  claim result.staying
+    == (old queue).filter(((household, _)) => not result.passed_over.has(household))
   claim allocation.is_fair(
     places,
     result.staying.map(((_, placing)) => placing.eligible),
@@ -22,31 +23,32 @@ pub fn refill(places: Places, queue: [(Text, Placing)], is_taken: pure fn(Str) -
   )
 
   claim every household in result.passed_over {
-    is_taken(household)
-      and any (other, placing) in queue { other == household and placing.outcome is :waiting(_) }
+    is_taken(household) and any (other, placing) in old queue {
+      other == household and placing.outcome is :waiting(_)
+    }
   }
 
   var passed_over = List<Text>()
-  for household in turns(places, queue) {
+  for at in turns(places, queue) {
+    household = queue[at].0
     if not is_taken(household) { break }
     passed_over.push(household)
   }
 
   gone = Set.of(passed_over)
-  staying = queue.filter(((household, _)) => not gone.has(household))
-  given = allocation.allocate(places, staying.map(((_, placing)) => placing.eligible))
-  Refill { passed_over, staying, given }
+  queue.retain(((household, _)) => not gone.has(household))
+  given = allocation.allocate(places, queue.map(((_, placing)) => placing.eligible))
+  Refill { passed_over, staying: queue, given }
 }
 
-// The waiting households, in the order that the draw would give them the spare flat if each were
-// passed over. Asking the draw itself after each one would take hours in the largest launch.
+// The waiting households' indexes, in the order that the draw would give them the spare flat if
+// each were passed over. Asking the draw itself after each one would take hours in the largest
+// launch.
 //
 // A spare reserved place goes to the first household without one that reshuffling can seat. If
 // there's none, or that household leaves the general pool for it, the front of the list moves up.
-fn turns(places: Places, queue: [(Text, Placing)]) -> List<Text> {
-  claim every household in result {
-    any (other, placing) in queue { other == household and placing.outcome is :waiting(_) }
-  }
+fn turns(places: Places, queue: [(Text, Placing)]) -> List<Size> {
+  claim every at in result { at < queue.size and queue[at].1.outcome is :waiting(_) }
 
   holders = queue.count(((_, placing)) => placing.outcome.is_place())
   if holders == places.reserved.sum() + places.general { return [] }
@@ -54,13 +56,13 @@ fn turns(places: Places, queue: [(Text, Placing)]) -> List<Text> {
   has_room = quotas_with_room(places, queue)
   pool_makes_way =
     queue.any(((_, placing)) => placing.outcome is :general and can_sit(placing, has_room))
-  var for_quota = List<Text>(), for_pool = List<Text>()
-  for (household, placing) in queue {
+  var for_quota = List<Size>(), for_pool = List<Size>()
+  for at, (_, placing) in queue {
     if placing.outcome is not :waiting(_) { continue }
     if can_sit(placing, has_room) and not pool_makes_way {
-      for_quota.push(household)
+      for_quota.push(at)
     } else {
-      for_pool.push(household)
+      for_pool.push(at)
     }
   }
 
@@ -73,18 +75,18 @@ fn can_sit(placing: Placing, has_room: [Bool]) -> Bool {
 
 // Whether each quota has a free place, or a holder who can move to another quota that has room.
 fn quotas_with_room(places: Places, queue: [(Text, Placing)]) -> List<Bool> {
-  var free: List<Int> = places.reserved.map(count => Int(count))
-  for (_, placing) in queue {
-    if placing.outcome is :reserved(quota) { free[quota] -= 1 }
+  var free: List<Int> = places.reserved.map(count => Int(count)), seated = List<(Size, Size)>()
+  for at, (_, placing) in queue {
+    :reserved(quota) = placing.outcome else continue
+    free[quota] -= 1
+    seated.push((at, quota))
   }
 
   // A chain of moves visits each quota at most once, and each pass follows it one move further.
   var has_room = free.map(count => count > 0)
   for _ in 0..free.size {
-    for (_, placing) in queue {
-      if placing.outcome is :reserved(quota) and can_sit(placing, has_room) {
-        has_room[quota] = true
-      }
+    for (at, quota) in seated {
+      if not has_room[quota] and can_sit(queue[at].1, has_room) { has_room[quota] = true }
     }
   }
 
