@@ -49,8 +49,11 @@ if each is as large as it can be. Their draw needs up to 200 MB more. If that wo
 quarters of the limit, the draw logs `Memory` and is tried again until you raise it. A
 departure in a queue that large needs up to 150 MB, and gets 507 if there's no room.
 
-Other writes wait for a departure. In a queue of 100,000 it took under half a second, and up to
-seven seconds to pass over 90,000 households that were each taken by the last of twelve people.
+Departures are saved one at a time, and other writes wait for them. In a queue of 100,000 we measured
+about 45 a second without quotas, and 25 with sixteen. A slower machine may manage a third of that,
+which still answers 40 at once within ten seconds. In a burst of hundreds, those that have waited
+30 seconds get 503 and change nothing, so try them again. One departure took up to seven seconds to
+pass over 90,000 households that were each taken by the last of twelve people.
 
 This runs a launch that closes in ten seconds:
 

@@ -143,12 +143,12 @@ pub fn seat_queue(places: [Size], eligible: [List<Size>]) -> Seating {
     searched: List.filled(places.size, false),
   }
 
-  var seated = List<Size>(), first_seats = List<Seat>()
+  var movers = Movers(places.size), first_seats = List<Seat>()
   spec var history = History { seatings: [[]] }
   for household in 0..eligible.size {
     invariant first_seats.size == household and history.explains(places, eligible, first_seats)
     invariant history.seatings[household] == hall.seats
-    invariant hall.is_sound(eligible) and hall.is_listed_in(seated)
+    invariant hall.is_sound(eligible) and hall.is_listed_in(movers, eligible)
     invariant hall.places == places and hall.has_dead_ends(eligible)
 
     // The dead ends show this for each turn as it ends, and later moves unseat nobody.
@@ -159,10 +159,7 @@ pub fn seat_queue(places: [Size], eligible: [List<Size>]) -> Seating {
     // What a failed search went through can never make room, so it stays marked as searched.
     dead_ends = copy hall.searched
     hall.seats.push(none)
-    if hall.find_seat(eligible, seated, household) {
-      hall.searched = dead_ends
-      seated.push(household)
-    }
+    if hall.find_seat(eligible, edit movers, household) { hall.searched = dead_ends }
 
     proof dead_ends_are_fullest(hall, eligible)
     proof stays_fullest(places, eligible, earlier, hall.seats)
@@ -180,11 +177,11 @@ type Hall { seats: List<Seat>, places: List<Size>, used: List<Size>, searched: L
 
 // Moves the household to a quota that hasn't been searched, shifting others only if it has to.
 // allow(may-not-terminate): each level of the recursion marks one more quota as searched.
-fn Hall.find_seat(edit self, eligible: [List<Size>], seated: [Size], household: Size) -> Bool {
-  proved require @is_sound(eligible) and @is_listed_in(seated) and @searched_are_full()
+fn Hall.find_seat(edit self, eligible: [List<Size>], edit movers: Movers, household: Size) -> Bool {
+  proved require @is_sound(eligible) and @is_listed_in(movers, eligible) and @searched_are_full()
   proved require household < @seats.size
     and (@seats[household] is none or @sits_in_searched(household))
-  claim @is_sound(eligible) and @extends(old self)
+  claim @is_sound(eligible) and @extends(old self) and @is_listed_in(movers, eligible)
   claim if result {
     @moved_one(old self, household)
   } else {
@@ -197,14 +194,17 @@ fn Hall.find_seat(edit self, eligible: [List<Size>], seated: [Size], household: 
 
   if eligible[household].first_where(quota => @used[quota] < @places[quota]) is some(vacant) {
     @move(household, vacant)
+    movers.add(household, vacant, eligible[household])
     return true
   }
 
   for quota in eligible[household] {
     invariant @is_sound(eligible) and @extends(old self) and @found_nothing(old self, eligible)
+    invariant @is_listed_in(movers, eligible)
 
-    if not @searched[quota] and @make_room(eligible, seated, quota) {
+    if not @searched[quota] and @make_room(eligible, edit movers, quota) {
       @move(household, quota)
+      movers.add(household, quota, eligible[household])
       return true
     }
   }
@@ -213,10 +213,10 @@ fn Hall.find_seat(edit self, eligible: [List<Size>], seated: [Size], household: 
 }
 
 // Frees a place in a full quota, by finding one of its households another seat.
-fn Hall.make_room(edit self, eligible: [List<Size>], seated: [Size], quota: Size) -> Bool {
-  proved require @is_sound(eligible) and @is_listed_in(seated) and @searched_are_full()
+fn Hall.make_room(edit self, eligible: [List<Size>], edit movers: Movers, quota: Size) -> Bool {
+  proved require @is_sound(eligible) and @is_listed_in(movers, eligible) and @searched_are_full()
   proved require quota < @places.size and not @searched[quota] and @used[quota] == @places[quota]
-  claim @is_sound(eligible) and @extends(old self)
+  claim @is_sound(eligible) and @extends(old self) and @is_listed_in(movers, eligible)
   claim if result {
     @made_room(old self, quota)
   } else {
@@ -225,22 +225,71 @@ fn Hall.make_room(edit self, eligible: [List<Size>], seated: [Size], quota: Size
 
   @searched[quota] = true
   spec start = self
-  for at, household in seated {
+  loop {
     invariant @is_sound(eligible) and @extends(start) and @found_nothing(start, eligible)
-    invariant every i in 0..at {
-      if seated[i] < @seats.size and @seats[seated[i]] == quota {
-        @has_searched(eligible[seated[i]])
-      }
-    }
+    invariant @is_listed_in(movers, eligible)
 
-    if @seats[household] == quota and @find_seat(eligible, seated, household) { return true }
+    // A household that finds no seat has searched all of its quotas, so it doesn't come up again.
+    household = movers.earliest(@seats, quota, @searched) else return false
+    if @find_seat(eligible, edit movers, household) { return true }
   }
-
-  false
 }
 
 fn Hall.move(edit self, household: Size, quota: Size) {
   if @seats[household] is some(left) { @used[left] -= 1 }
   @used[quota] += 1
   @seats[household] = quota
+}
+
+// For each quota and each other one, the households that sit in the first and qualify for the
+// second. Without this, a search would go through everyone who is seated, and each departure seats
+// them anew. One that has moved out stays in its heaps until it comes to the top.
+type Movers { heaps: List<List<Heap<Size>>> }
+
+fn Movers.new(quotas: Size) -> Movers {
+  claim result.is_for(quotas)
+
+  Movers { heaps: List.filled(quotas, List.filled(quotas, Heap<Size>())) }
+}
+
+fn Movers.add(edit self, household: Size, quota: Size, others: [Size]) {
+  claim @extends(old self) and every other in others { @lists(quota, other, household) }
+
+  for other in others { @heaps[quota][other].push(household, (a, b) => a < b) }
+}
+
+// The earliest household that sits in this quota and qualifies for one that hasn't been searched.
+fn Movers.earliest(edit self, seats: [Seat], quota: Size, searched: [Bool]) -> Size? {
+  claim @keeps_seated(old self, seats)
+  claim if result is some(household) { sits_in(seats, household, quota) }
+  claim if result is none {
+    every other, is_searched in searched {
+      is_searched or every household in 0..seats.size {
+        not (sits_in(seats, household, quota) and (old self).lists(quota, other, household))
+      }
+    }
+  }
+
+  var earliest: Size? = none
+  for other, is_searched in searched {
+    if is_searched { continue }
+    household = first_seated(edit @heaps[quota][other], seats, quota) else continue
+    earliest = min(household, earliest else household)
+  }
+
+  earliest
+}
+
+fn first_seated(edit heap: Heap<Size>, seats: [Seat], quota: Size) -> Size? {
+  claim every household in (old heap).items() {
+    if sits_in(seats, household, quota) { heap.items().has(household) and result is not none }
+  }
+
+  claim if result is some(household) { sits_in(seats, household, quota) }
+
+  loop {
+    household = try heap.peek()
+    if seats[household] == quota { return household }
+    heap.pop((a, b) => a < b)
+  }
 }

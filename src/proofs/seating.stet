@@ -9,8 +9,12 @@ spec fn Hall.is_sound(self, eligible: [List<Size>]) -> Bool {
     and every quota in 0..@places.size { @used[quota] == seated_in(@seats, quota) }
 }
 
-spec fn Hall.is_listed_in(self, seated: [Size]) -> Bool {
-  every household, seat in @seats { seat is none or seated.has(household) }
+spec fn Hall.is_listed_in(self, movers: Movers, eligible: [List<Size>]) -> Bool {
+  movers.is_for(@places.size) and @seats.size <= eligible.size and every household, seat in @seats {
+    if seat is some(quota) {
+      every other in eligible[household] { movers.lists(quota, other, household) }
+    }
+  }
 }
 
 spec fn Hall.is_searched(self, quota: Int) -> Bool {
@@ -37,6 +41,40 @@ spec fn Hall.has_dead_ends(self, eligible: [List<Size>]) -> Bool {
   @searched_are_full() and @seats.size <= eligible.size and every household, seat in @seats {
     if seat is none or @sits_in_searched(household) { @has_searched(eligible[household]) }
   }
+}
+
+// ## Who could move
+
+spec fn Movers.lists(self, quota: Int, other: Int, household: Size) -> Bool {
+  0 <= quota < @heaps.size
+    and 0 <= other < @heaps[quota].size
+    and @heaps[quota][other].items().has(household)
+}
+
+spec fn Movers.is_for(self, quotas: Int) -> Bool {
+  @heaps.size == quotas and every row in @heaps { row.size == quotas }
+}
+
+// Nobody has been dropped.
+spec fn Movers.extends(self, start: Movers) -> Bool {
+  (not start.is_for(start.heaps.size) or @is_for(start.heaps.size))
+    and every quota: Int, other: Int, household: Size {
+      if start.lists(quota, other, household) { @lists(quota, other, household) }
+    }
+}
+
+spec fn sits_in(seats: [Seat], household: Int, quota: Int) -> Bool {
+  0 <= household < seats.size and seats[household] is some(at) and at == quota
+}
+
+// Nobody has been dropped from the heaps of the quota that it sits in.
+spec fn Movers.keeps_seated(self, start: Movers, seats: [Seat]) -> Bool {
+  (not start.is_for(start.heaps.size) or @is_for(start.heaps.size))
+    and every quota: Int, other: Int, household: Size {
+      if sits_in(seats, household, quota) and start.lists(quota, other, household) {
+        @lists(quota, other, household)
+      }
+    }
 }
 
 // ## How a search ends
