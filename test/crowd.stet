@@ -21,6 +21,7 @@ import ./largest { Listed }
 
 const households = 100_000
 const flats = 10_000
+const next_launch_id = "0668a2149cadb8acfbe7488d556b5899"
 const launch_id = "0668a13e093c8031e856a9e965ee4fd7"
 
 // Which of sixteen quotas each household declares. In `chained` it's two neighbors, so that seating
@@ -96,7 +97,8 @@ fn save_accounts() -> List<Text> {
 }
 
 // Saves a launch that has been drawn, and returns the names of the accounts in its queue, in order.
-fn save_fixture(declared: Declared) -> List<Text> {
+// If it's deserted, all who wait have applied in a second launch.
+fn save_fixture(declared: Declared, is_deserted: Bool = false) -> List<Text> {
   with saved_state.Store = database.open() {
     (ids, offered) = (save_accounts(), declared.terms(Clock.now()))
     numbers = Map.of_pairs(List.filled_by(households, at => (ids[at], at)))
@@ -104,7 +106,12 @@ fn save_fixture(declared: Declared) -> List<Text> {
     drawn = draw.draw_launch(offered, "seed", entries)
     queue = drawn.placings.map(((id, _)) => numbers.get(id) else panic("it has an account"))
     launch = Launch { terms: offered, stage: :drawn("seed", drawn.tallies) }
-    database.change(rules.no_caller(), (saved, _) => saved.launches.put(launch_id, launch))
+    next = Launch { terms: declared.terms(Clock.now() + 24h) }
+    database.change(rules.no_caller(), (saved, _) => {
+      saved.launches.put(launch_id, launch)
+      saved.launches.put(next_launch_id, next)
+    })
+
     for first in 0..households by 1_000 {
       database.change(rules.no_caller(), (saved, _) => {
         for at in first..first + 1_000 {
@@ -112,6 +119,9 @@ fn save_fixture(declared: Declared) -> List<Text> {
           applied = Private(id, Application { form: declared.form(queue[at]) })
           saved.applications.put((launch_id, id), applied)
           saved.placings.put((launch_id, id), Private(id, placing))
+          if is_deserted and placing.outcome is :waiting(_) {
+            saved.applications.put((next_launch_id, id), applied)
+          }
         }
       })
     }
@@ -121,11 +131,11 @@ fn save_fixture(declared: Declared) -> List<Text> {
   }
 }
 
-data Tally is Json { departed: Int }
+data Tally is Json { departed: Int, general_filled: Int }
 data Totals is Json { flat_types: List<Tally> }
 
-fn departed(api: web.Client) -> Int {
-  api.get_json<Totals>("/launches/{launch_id}/draw").flat_types[0].departed
+fn tally(api: web.Client) -> Tally {
+  api.get_json<Totals>("/launches/{launch_id}/draw").flat_types[0]
 }
 
 fn decline_in_time(holder: web.Client) -> Duration {
@@ -150,7 +160,7 @@ fn check_burst(declared: Declared) {
 
   officer = largest.sign_in("login", "officer")
   results = largest.list_all<Listed>(officer, launch_id, "results")
-  if departed(officer) != 40 or results[..40].any(listed => listed.outcome != "declined") {
+  if tally(officer).departed != 40 or results[..40].any(listed => listed.outcome != "declined") {
     panic("the wrong households left")
   }
 
@@ -161,6 +171,21 @@ fn check_burst(declared: Declared) {
   if declared is :no_quota
       and results[flats..flats + 40].any(listed => listed.outcome != "general") {
     panic("the wrong households moved up")
+  }
+
+  largest.stop(server)
+  io.remove_tree("data")
+}
+
+// One decline passes over everyone who waits.
+pub fn check_memory(declared: Declared, megabytes: Int) {
+  queue = save_fixture(declared, is_deserted: true)
+  server = largest.start_with_memory("{megabytes}M")
+  holder = largest.sign_in("login", queue[0])
+  _ = decline_in_time(holder)
+  Tally { departed, general_filled } = tally(holder)
+  if departed != households - flats + 1 or (declared is :no_quota and general_filled != flats - 1) {
+    panic("the wrong households left")
   }
 
   largest.stop(server)
