@@ -16,11 +16,10 @@ import /src/application { Application, Form, Person }
 import /src/draw { Entry, Placing }
 import /src/nric
 import /src/state { HouseholdKey, Launch }
-import /src/terms { FlatType, Name, Quota, Terms }
+import /src/terms { Flats, FlatType, Name, Quota, Terms }
 import ./largest { Listed }
 
 const households = 100_000
-const flats = 10_000
 const next_launch_id = "0668a2149cadb8acfbe7488d556b5899"
 const launch_id = "0668a13e093c8031e856a9e965ee4fd7"
 
@@ -31,7 +30,7 @@ pub type Declared = no_quota | every_quota | chained | nested | scattered
 
 fn quota_name(at: Int) -> Name { "a quota, numbered {at.zero_pad(2)}" }
 
-fn Declared.terms(self, closes_at: Moment) -> Terms {
+fn Declared.terms(self, flats: Flats, closes_at: Moment) -> Terms {
   count = if self is :no_quota { 0 } else { 16 }
   quotas = List.filled_by(count, at => Quota { name: quota_name(at), percent: 6 })
   Terms { name: "Tengah", closes_at, flat_types: [FlatType { name: "4-room", flats, quotas }] }
@@ -98,15 +97,15 @@ fn save_accounts() -> List<Text> {
 
 // Saves a launch that has been drawn, and returns the names of the accounts in its queue, in order.
 // If it's deserted, all who wait have applied in a second launch.
-fn save_fixture(declared: Declared, is_deserted: Bool = false) -> List<Text> {
+fn save_fixture(declared: Declared, flats: Flats, is_deserted: Bool = false) -> List<Text> {
   with saved_state.Store = database.open() {
-    (ids, offered) = (save_accounts(), declared.terms(Clock.now()))
+    (ids, offered) = (save_accounts(), declared.terms(flats, Clock.now()))
     numbers = Map.of_pairs(List.filled_by(households, at => (ids[at], at)))
     entries = List.filled_by(households, at => declared.form(at).entry(ids[at], offered))
     drawn = draw.draw_launch(offered, "seed", entries)
     queue = drawn.placings.map(((id, _)) => numbers.get(id) else panic("it has an account"))
     launch = Launch { terms: offered, stage: :drawn("seed", drawn.tallies) }
-    next = Launch { terms: declared.terms(Clock.now() + 24h) }
+    next = Launch { terms: declared.terms(flats, Clock.now() + 24h) }
     database.change(rules.no_caller(), (saved, _) => {
       saved.launches.put(launch_id, launch)
       saved.launches.put(next_launch_id, next)
@@ -138,13 +137,14 @@ fn tally(api: web.Client) -> Tally {
   api.get_json<Totals>("/launches/{launch_id}/draw").flat_types[0]
 }
 
+fn decline(holder: web.Client) -> u16? {
+  holder.send("/launches/{launch_id}/decline", web.Request { method: "POST", timeout: 60s })
+    .status()
+}
+
 fn decline_in_time(holder: web.Client) -> Duration {
   began = Clock.monotonic()
-  status = holder.send("/launches/{launch_id}/decline", web.Request {
-    method: "POST",
-    timeout: 60s,
-  }).status()
-
+  status = decline(holder)
   took = Clock.monotonic() - began
   if status != 204 { panic("a decline got {status}") }
   if took > 10s { panic("a decline took {took}") }
@@ -152,7 +152,8 @@ fn decline_in_time(holder: web.Client) -> Duration {
 }
 
 fn check_burst(declared: Declared) {
-  queue = save_fixture(declared)
+  flats = 10_000
+  queue = save_fixture(declared, flats)
   server = largest.start_with_memory("2G")
   holders = queue[..40].map(name => largest.sign_in("login", name))
   times = tasks.map_index(40, at => decline_in_time(holders[at]))
@@ -177,12 +178,20 @@ fn check_burst(declared: Declared) {
   io.remove_tree("data")
 }
 
-// One decline passes over everyone who waits.
-pub fn check_memory(declared: Declared, megabytes: Int) {
-  queue = save_fixture(declared, is_deserted: true)
-  server = largest.start_with_memory("{megabytes}M")
+// One decline passes over everyone who waits. It's tried first with too little memory, where it may
+// be refused. The limits are in MB.
+pub fn check_memory(declared: Declared, flats: Flats, too_little: Int, enough: Int) {
+  queue = save_fixture(declared, flats, is_deserted: true)
+  var server = largest.start_with_memory("{too_little}M")
   holder = largest.sign_in("login", queue[0])
-  _ = decline_in_time(holder)
+  status = decline(holder)
+  if status is not some(204 | 500 | 503 | 507) { panic("short of memory, a decline got {status}") }
+  is_saved = holder.get_json<Listed>("/launches/{launch_id}/result").outcome == "declined"
+  if status != 500 and is_saved != (status == 204) { panic("a decline's answer was wrong") }
+  largest.stop(server)
+
+  server = largest.start_with_memory("{enough}M")
+  if not is_saved { _ = decline_in_time(holder) }
   Tally { departed, general_filled } = tally(holder)
   if departed != households - flats + 1 or (declared is :no_quota and general_filled != flats - 1) {
     panic("the wrong households left")

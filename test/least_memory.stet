@@ -1,6 +1,10 @@
-// Has the built server pass over 90,000 real accounts, with the least memory that README.md asks
-// for.
+// Has the built server pass over nearly 100,000 real accounts at one decline, with the least memory
+// that README.md asks for. The most that a departure can save is for one flat and every quota.
 import ./crowd
 
-// The data takes 185 MB, and with the departure's 150 that's three quarters of this.
-fn main() { crowd.check_memory(:no_quota, 450) }
+// These are README.md's figures for data of 185 and of 265 MB.
+fn main() {
+  crowd.check_memory(:no_quota, flats: 10_000, too_little: 400, enough: 450)
+  crowd.check_memory(:every_quota, flats: 10_000, too_little: 500, enough: 555)
+  crowd.check_memory(:every_quota, flats: 1, too_little: 500, enough: 555)
+}
