@@ -43,11 +43,27 @@ a new `ADMIN_NAME` that no account has. That doesn't remove the old one, and sta
 `ADMIN_PASSWORD` doesn't change theirs. To shut one out for good, start it with `REMOVE_ADMIN` set to
 their exact name, and check that the log says "is shut out". Any other name only logs a warning.
 
-All of the data is also held in memory, so keep it under half of the limit, which is `STET_MEMORY` or
-else the machine's memory. 100,000 applications take about 50 MB with three people each, and 1.3 GB
-if each is as large as it can be. Their draw needs up to 200 MB more. If that would pass three
-quarters of the limit, the draw logs `Memory` and is tried again until you raise it. A
-departure in a queue that large needs up to 150 MB, and gets 507 if there's no room.
+All of the data is also held in memory. **Give it a limit of twice its data, plus 300 MB,** which
+leaves room for any draw or departure. The limit is `STET_MEMORY`, or else the machine's memory.
+
+| Each | Takes up to |
+|-|-|
+| Account, with one session | 0.6 KB |
+| Application, even a rejected one, of up to three people with ordinary names | 0.75 KB |
+| Further person in it | 0.25 KB |
+| Quota that it declares | Twice the bytes of the quota's name |
+| Application that's as large as it can be | 13 KB |
+| Result | 0.3 KB |
+| Item in a list of changes | 0.3 KB |
+
+Say that 100,000 accounts apply with three people each, and the 90,000 who wait then apply in a second
+launch. That needs `STET_MEMORY=800M`, or `1100M` if each declares 16 quotas with names of 20 letters.
+
+With less, a draw may log `Memory`, and is tried again until you raise the limit. A departure may get
+507, 503 `unavailable` or 500 `unsure`. It's saved whole or not at all, and after a 500 or no answer it
+could be either. To find out, read the household's result, whose `outcome` is `declined` or
+`disqualified` if it was saved. Or raise the limit and send it again: 204 saves it now, and 409
+`already_left` means that the household had left.
 
 Departures are saved one at a time, and other writes wait for them. In a queue of 100,000 we measured
 about 45 a second without quotas, and 25 with sixteen. A slower machine may manage a third of that,
