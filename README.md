@@ -136,6 +136,10 @@ is `conflict`. NOTES.md has the limits on sizes and rates, and the finer rules.
 
 - **Administrators check identity and eligibility by hand.** A false declaration that nobody has
   rejected by `draws_at` takes part in the draw, and stands until it's disqualified.
+- **A stranger who lists a number first can keep its person out of a ballot,** or block the taking
+  back of their rejection. The stranger can also send the form again after it's rejected, until closing.
+- **A form can change until closing,** so only a check after that can be relied on.
+- **One administrator can reject everyone and remove the launch,** at any time before `draws_at`.
 - **A refusal may reveal that a person is taken or waits,** and so, over time, that they have applied
   or have left a queue. It doesn't say which, or in which launch. An account's tries are limited, but
   anyone can make more accounts.
@@ -182,8 +186,8 @@ a valid request is accepted.
 
 **Proved of a departure,** as the new outcomes are worked out:
 - They're worked out from the places of the leaver's flat type, and from the households that are saved
-  as still in its queue. That the leaver is taken out first, and that the rest come once each and in
-  their drawn order, are only tested.
+  as still in its queue, in their drawn order. That the leaver is taken out first, and that the rest
+  come once each, are only tested.
 - Among those who aren't passed over, they keep the draw's rules above on quotas, reshuffling,
   released places and turns. Every flat is given out, unless they all have one.
 - Only a waiting household is chosen to be passed over. That it really is taken, and that its turn
@@ -204,14 +208,16 @@ over, are only tested. That no holder loses its place is checked as it runs.
 - Taking a rejection back leaves that application standing, and changes no other.
 - No application is accepted, or stands again, while another, in any launch, takes its account or one
   of its people.
+- Nor is one that lists a person of a household that waits under another account.
 - An administrator's account can't apply, or take back its own rejection.
 - A standing application asks only for what its launch offers.
-- A launch is never reopened, is drawn once, and has no seed before `draws_at`. Its terms and seed
-  never change.
+- A launch that's saved as closed is never reopened, and the answer `closed` is made only for a launch
+  that's no longer open in the data. That no route words that answer for itself is only tested.
+- A launch is drawn once, and has no seed before `draws_at`. Its terms and seed never change.
 - An item in the list of changes is never edited or removed.
 
-Those proofs rely on four small definitions that are only tested: when a launch is open, when its draw
-is due, when an application stands, and when a result frees a household to apply again.
+Those proofs rely on five small definitions that are only tested: when a launch is open, when its draw
+is due, when an application stands, when a household waits, and when a result frees it to apply again.
 
 **Proved of privacy:**
 - Another household's saved application or result doesn't change what you get when you read your own
@@ -219,7 +225,7 @@ is due, when an application stands, and when a result frees a household to apply
 - The one exception is your waiting number, which another's result can change, both in its field and
   in your explanation. That it's the right count is only tested.
 - A household's saved data is opened only for that household, an administrator, the draw, a departure,
-  finding who is taken, or the store's own rules and indexes.
+  finding who is taken or waits, or the store's own rules and indexes.
 
 The totals and your own result do of course depend on who was in the draw, and who has left. The proof
 says nothing of how long a reply takes, and trusts those three routes to pass on the real caller.
@@ -244,16 +250,22 @@ says nothing of how long a reply takes, and trusts those three routes to pass on
   again gives, with those who are taken passed over one at a time.
 - That the rules above together leave nobody with two places, over several launches with restarts and a
   clock that's set back.
+- That a waiting household keeps its turn, whatever other accounts send and whatever of theirs is taken back.
+- That a launch which has answered `closed` stays so, despite crashes, disk faults and a clock that's
+  set back.
+- That the two searches find just the listed applications that have a number, and only for administrators.
+- That the holder who is moved to make room is the earliest that can be.
 - Changing a password, and shutting an administrator out.
 - That the first release's data opens, with its overlapping applications and places as they were,
   that a launch which the second release drew reads as before and can be left, and that a rejection
-  which the third saved can be taken back.
+  which the third saved can be taken back. In the fourth's, a stranger's application that lists a
+  waiting household's person still stands, and rejected ones are found.
 - The explanations: each sentence is checked against the other households' drawn results, and after
   a departure against a new draw's.
 - That every order of the queue is about equally likely, and the check letters of identity numbers.
 - That no other route, including applying, tells an outsider of a household's application, rejection
   or result, or of who has left and why. What does tell is the public totals, a change in your own
-  result, whether a person that you list is taken, and whether the launch is full.
+  result, whether a person that you list is taken or waits, and whether the launch is full.
 - That a draw survives crashes, disk faults and races with late applications, rejections and their
   taking back.
 - That a departure is saved whole or not at all, despite those faults and races with other launches.
@@ -262,3 +274,5 @@ says nothing of how long a reply takes, and trusts those three routes to pass on
   Two of them then leave at once, within ten seconds, and so does one that passes over 90,000.
   Another removes a launch of 100,000 rejected ones, and checks that they're deleted despite a kill.
   Another takes back a rejection in a full launch, once there's room.
+  With 100,000 real accounts, 40 holders decline at once within ten seconds, for five ways of declaring
+  quotas, and one passes over all who wait with the memory that's asked for above.
