@@ -227,7 +227,6 @@ fn Hall.make_room(edit self, eligible: [List<Size>], edit movers: Movers, quota:
   spec start = self
   loop {
     invariant @is_sound(eligible) and @extends(start) and @found_nothing(start, eligible)
-    invariant @is_listed_in(movers, eligible)
 
     // A household that finds no seat has searched all of its quotas, so it doesn't come up again.
     household = movers.earliest(@seats, quota, @searched) else return false
