@@ -2181,34 +2181,41 @@ test "an application that races with closing is either drawn or refused" with sc
 
 type LateRequest = apply | replace | withdraw | reject | take_back | remove_launch
 
+// Sends the request at closing time, and then sets the clock back. B has applied, and A hasn't.
+fn LateRequest.send(self, officer: TestClient, path: Str, a: Household, b: Household) -> Reply {
+  set_clock(today_at("10:00:00"))
+  reply = match self {
+    :apply => apply(a.client, path, form([0]))
+    :replace => apply(b.client, path, form([2]))
+    :withdraw => b.client.delete("{path}/application")
+    :reject => reject(officer, path, b.id)
+    :take_back => take_back(officer, path, b.id)
+    :remove_launch => officer.delete(path)
+  }
+
+  set_clock(today_at("09:30:00"))
+  reply
+}
+
+// If the clock jumps back before the request is read, then it isn't late, and may be accepted.
 test "whoever is told closed, and whatever fails, the launch never reopens" with scenarios {
   set_time_limit(5m)
-  late = each(LateRequest.all)
+  (late, may_be_in_time) = (each(LateRequest.all), each(false, true))
   with_server(() => {
     (officer, a, b) = (log_in("officer"), new_household(0), new_household(1))
     path = launch(officer, one_flat())
     expect b.apply(path) == "200"
-    reply = simulate(() => {
-      set_clock(today_at("10:00:00"))
-      answer = match late {
-        :apply => apply(a.client, path, form([0]))
-        :replace => apply(b.client, path, form([2]))
-        :withdraw => b.client.delete("{path}/application")
-        :reject => reject(officer, path, b.id)
-        :take_back => take_back(officer, path, b.id)
-        :remove_launch => officer.delete(path)
-      }
+    reply = if may_be_in_time {
+      simulate(only: [:clock_jump], () => late.send(officer, path, a, b))
+    } else {
+      simulate(except: [:clock_jump], () => late.send(officer, path, a, b))
+    }
 
-      set_clock(today_at("09:30:00"))
-      answer
-    })
-
-    if reply.end is :status(409) {
-      expect is_conflict(reply, "closed")
+    if reply.end is :status(409) and is_conflict(reply, "closed") {
       power_loss()
       start([])
       expect_stays_closed(path, a, b)
-    } else {
+    } else if not may_be_in_time {
       expect reply.end is not :status(0..=499)
     }
   })
