@@ -208,7 +208,8 @@ over, are only tested. That no holder loses its place is checked as it runs.
 - Taking a rejection back leaves that application standing, and changes no other.
 - No application is accepted, or stands again, while another, in any launch, takes its account or one
   of its people.
-- Nor is one that lists a person of a household that waits under another account.
+- No application is accepted, or stands again, if it lists a person of a household that waits under
+  another account.
 - An administrator's account can't apply, or take back its own rejection.
 - A standing application asks only for what its launch offers.
 - A launch that's saved as closed is never reopened, and the answer `closed` is made only for a launch
@@ -250,10 +251,12 @@ says nothing of how long a reply takes, and trusts those three routes to pass on
   again gives, with those who are taken passed over one at a time.
 - That the rules above together leave nobody with two places, over several launches with restarts and a
   clock that's set back.
-- That a waiting household keeps its turn, whatever other accounts send and whatever of theirs is taken back.
+- That a waiting household keeps its turn, whatever other accounts send and whatever of theirs is
+  taken back.
 - That a launch which has answered `closed` stays so, despite crashes, disk faults and a clock that's
   set back.
-- That the two searches find just the listed applications that have a number, and only for administrators.
+- That the two searches find just the listed applications that have a number, and only for
+  administrators.
 - That the holder who is moved to make room is the earliest that can be.
 - Changing a password, and shutting an administrator out.
 - That the first release's data opens, with its overlapping applications and places as they were,
