@@ -191,7 +191,7 @@ pub fn check_memory(declared: Declared, flats: Flats, too_little: Int, enough: I
   largest.stop(server)
 
   server = largest.start_with_memory("{enough}M")
-  if not is_saved { _ = decline_in_time(holder) }
+  if not is_saved and decline(holder) != 204 { panic("with enough memory, a decline was refused") }
   Tally { departed, general_filled } = tally(holder)
   if departed != households - flats + 1 or (declared is :no_quota and general_filled != flats - 1) {
     panic("the wrong households left")
