@@ -55,6 +55,7 @@ leaves room for any draw or departure. The limit is `STET_MEMORY`, or else the m
 | Application that's as large as it can be | 13 KB |
 | Result | 0.3 KB |
 | Item in a list of changes | 0.3 KB |
+| Write that has an `idempotency-key`, for a day | 0.5 KB, and its reply |
 
 Say that 100,000 accounts apply with three people each, and the 90,000 who wait then apply in a second
 launch. That needs `STET_MEMORY=800M`, or `1100M` if each declares 16 quotas with names of 20 letters.
