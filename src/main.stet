@@ -3,29 +3,22 @@
 // household out of its queue afterward, and refilling.stet works out who moves up.
 //
 // What keeps each rule in NOTES.md:
-// 1. One place each: the claims of `draw_launch`, and `State.rules` as a draw is published.
-// 2. One application each: `State.rules`, and the claim of `State.is_taken`.
-// 3. No reserved place is misused or wasted: the claims of `draw_launch`.
-// 4. The places add up: the claims of `places_of` and `draw_launch`.
-// 5. Nobody loses their turn: the claims of `draw_launch`.
+// 1. The places add up: the claims of `places_of` and `draw_launch`, and `State.rules` as a draw is
+//    published.
+// 2. One place each: the claims of `draw_launch` and `State.is_taken`, and `State.rules`.
+// 3. No place is misused or wasted, and nobody loses their turn: the claims of `draw_launch`, and
+//    those of `refill`, which the claims in departures.stet tie to the saved rows.
+// 4. No place is lost to a departure: `State.rules`.
+// 5. No turn is lost to another account: `State.rules`, and the claim of
+//    `State.lists_one_who_waits`.
 // 6. Privacy: access.stet, the claim below, and the proof in privacy.stet.
-// 7. One final draw: `State.rules`.
-// 8. A rejection is final at the draw, and no seed is early: `State.rules`, and the claims of
+// 7. Closed for good, and one final draw: `State.rules`, `closed_error`, and the claims of
 //    `Launch.awaits_draw` and `begin_draw`.
-// 9. No second place: as for 2, which also tests an application whose rejection is taken back.
+// 8. A whole departure, listed for good: `leave` runs in one change, and `State.rules`.
+// 9. Only an administrator takes back a rejection, and the form stays: `State.rules`.
 // 10. No standing application is lost: `State.rules`, and the claim of `remove_launch`.
-// 11. Access that has ended stays ended: server/members, and the limits in package.stet.
-// 12. No administrator applies: `State.rules`.
-// 13. No place is lost to a departure: `State.rules`.
-// 14. No second place by moving up: `State.rules`, and the claim of `State.is_taken`.
-// 15. A fair refilling: the claims of `refill`, which those in departures.stet tie to the saved
-//     rows.
-// 16. A whole departure, listed for good: `leave` runs in one change, and `State.rules`.
-// 17. Only an administrator takes back a rejection, and the form stays: `State.rules`.
-// 18. No turn is lost to another account: `State.rules`, and the claim of
-//     `State.lists_one_who_waits`.
-// 19. Only administrators search: `access.read_as_administrator`, and the claim below.
-// 20. Closed for good: `Launch.closed_error`, and `State.rules`.
+// 11. No administrator applies: `State.rules`.
+// 12. Access that has ended stays ended: server/members, and the limits in package.stet.
 //
 // The claims of `entries_to_draw` and in closing.stet tie what `draw_launch` is given to the saved
 // applications, and what's saved and published to what it returned.
