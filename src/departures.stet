@@ -4,7 +4,7 @@ import server/private_rows { Private }
 import server/saved_state { Tx }
 import ./allocation { Departure, Outcome }
 import ./draw { Placing, Tally }
-import ./refilling { Queue, Refill }
+import ./refilling { Queue, Queued, Refill }
 import ./seating { Seat }
 import ./state { Change, Event, HouseholdKey, Launch, State }
 
@@ -47,7 +47,7 @@ pub fn leave(edit state: State, tx: Tx, id: Str, household: Str, departure: Depa
 
   for other in refilled.passed_over { save_departure(edit state, id, other, :passed_over) }
   save_places(edit state, id, refilled)
-  list_changes(edit state, tx, id, leaver.flat_type, events_of(household, departure, refilled))
+  save_changes(edit state, tx, id, leaver.flat_type, events_of(household, departure, refilled))
 
   var tallies = drawn.tallies
   tallies[leaver.flat_type] = Tally {
@@ -64,22 +64,22 @@ fn open(stored: Private<Placing>) -> Placing {
 }
 
 fn still_in_queue(state: State, id: Str, flat_type: Size) -> Queue {
-  claim every (household, placing) in result {
-    state.placings.row((id, household)) is some(stored)
-      and open(stored) == placing
-      and placing.flat_type == flat_type
-      and placing.outcome is not :left(_)
+  claim every queued in result {
+    state.placings.row((id, queued.household)) is some(stored)
+      and open(stored) == queued.placing
+      and queued.placing.flat_type == flat_type
+      and queued.placing.outcome is not :left(_)
   }
 
   claim every (launch, household), stored in state.placings.contents() {
     if launch == id
         and open(stored).flat_type == flat_type
         and open(stored).outcome is not :left(_) {
-      result.any(((other, _)) => other == household)
+      result.any(queued => queued.household == household)
     }
   }
 
-  claim result.map(((_, placing)) => placing.position).is_sorted()
+  claim result.map(queued => queued.placing.position).is_sorted()
 
   // Reading the rows as they're stored and then sorting them is far faster than following an index.
   var queue = Queue()
@@ -88,23 +88,24 @@ fn still_in_queue(state: State, id: Str, flat_type: Size) -> Queue {
       if launch == id
           and open(stored).flat_type == flat_type
           and open(stored).outcome is not :left(_) {
-        _rest.rows_left().has((launch, household)) or queue.any(((other, _)) => other == household)
+        _rest.rows_left().has((launch, household))
+          or queue.any(queued => queued.household == household)
       }
     }
 
-    invariant every (household, placing) in queue {
-      state.placings.row((id, household)) is some(stored)
-        and open(stored) == placing
-        and placing.flat_type == flat_type
-        and placing.outcome is not :left(_)
+    invariant every queued in queue {
+      state.placings.row((id, queued.household)) is some(stored)
+        and open(stored) == queued.placing
+        and queued.placing.flat_type == flat_type
+        and queued.placing.outcome is not :left(_)
     }
 
     placing = row.read(open)
     if placing.flat_type != flat_type or placing.outcome is :left(_) { continue }
-    queue.push((row.key().1, placing))
+    queue.push(Queued { household: row.key().1, placing })
   }
 
-  queue.sort_by_int(((_, placing)) => placing.position)
+  queue.sort_by_int(queued => queued.placing.position)
   queue
 }
 
@@ -117,16 +118,15 @@ fn save_departure(edit state: State, id: Str, household: Str, departure: Departu
 // Those who still wait aren't saved again, since their numbers are counted as they're read.
 fn save_places(edit state: State, id: Str, refilled: Refill) {
   claim every key: HouseholdKey {
-    state.placings.row(key) == (old state.placings).row(key)
-      or any at, (household, was) in refilled.staying {
-        key == (id, household)
-          and state.placings.row(key) is some(stored)
-          and refilled.given.outcomes.get(at) == open(stored).outcome
-          and open(stored).position == was.position
-      }
+    state.placings.row(key) == (old state.placings).row(key) or any at, queued in refilled.staying {
+      key == (id, queued.household)
+        and state.placings.row(key) is some(stored)
+        and refilled.given.outcomes.get(at) == open(stored).outcome
+        and open(stored).position == queued.placing.position
+    }
   }
 
-  for at, (household, was) in refilled.staying {
+  for at, Queued { household, placing: was } in refilled.staying {
     outcome = refilled.given.outcomes[at]
     if was.outcome is :waiting(_) and outcome is :waiting(_) { continue }
     now = with_place(was, outcome, refilled.given.first_seats[at])
@@ -148,7 +148,7 @@ fn with_place(was: Placing, outcome: Outcome, first_seat: Seat) -> Placing {
 fn events_of(leaver: Str, departure: Departure, refilled: Refill) -> List<(Text, Event)> {
   var events: List<(Text, Event)> = [(leaver, :left(departure))]
   for household in refilled.passed_over { events.push((household, :left(:passed_over))) }
-  for at, (household, was) in refilled.staying {
+  for at, Queued { household, placing: was } in refilled.staying {
     if was.outcome is :waiting(_) and refilled.given.outcomes[at].is_place() {
       events.push((household, :placed))
     }
@@ -158,7 +158,7 @@ fn events_of(leaver: Str, departure: Departure, refilled: Refill) -> List<(Text,
 }
 
 // They're numbered, so that they stay in order if the clock is set back.
-fn list_changes(edit state: State, tx: Tx, id: Str, flat_type: Size, events: [(Text, Event)]) {
+fn save_changes(edit state: State, tx: Tx, id: Str, flat_type: Size, events: [(Text, Event)]) {
   earlier = state.changes.count_under(id)
   for at, (household, event) in events {
     by = if event is :left(:disqualified(_)) { some(name_of_caller(tx)) } else { none }

@@ -13,7 +13,7 @@ const quota_names: List<Text> = ["young", "near", "seniors"]
 type Who = Int where 0 <= it < 10
 type FewFlats = Int where 1 <= it <= 6
 
-// A launch as the server would save it, and what the ticket says should have happened in it.
+// A launch as the server would save it, and what should have happened in it.
 type Model {
   offered: Terms,
   state: State = State {},

@@ -3,41 +3,43 @@ import ./allocation { Allocation }
 import ./draw { Placing }
 import ./shares { Places }
 
-// Each household's id and result, in the drawn order.
-pub type Queue = List<(Text, Placing)>
+// A household's id, and its result.
+pub data Queued { household: Text, placing: Placing }
 
-// `passed_over` is in turn. `staying` has the others as they were, and `given` is what they now
-// get.
+// One flat type's households, in the drawn order.
+pub type Queue = List<Queued>
+
+// `passed_over` is in the order of the offers. `staying` has the others as they were, and `given`
+// is what they now get.
 pub data Refill { passed_over: List<Text>, staying: Queue, given: Allocation }
 
 // `queue` has the results from before the departure, without the household that left.
 pub fn refill(places: Places, take queue: Queue, is_taken: pure fn(Str) -> Bool) -> Refill {
-  claim result.staying
-    == (old queue).filter(((household, _)) => not result.passed_over.has(household))
+  claim result.staying == (old queue).filter(queued => not result.passed_over.has(queued.household))
   claim allocation.is_fair(
     places,
-    result.staying.map(((_, placing)) => placing.eligible),
+    result.staying.map(queued => queued.placing.eligible),
     result.given.first_seats,
     result.given.outcomes,
     result.given.released,
   )
 
   claim every household in result.passed_over {
-    is_taken(household) and any (other, placing) in old queue {
-      other == household and placing.outcome is :waiting(_)
+    is_taken(household) and any queued in old queue {
+      queued.household == household and queued.placing.outcome is :waiting(_)
     }
   }
 
   var passed_over = List<Text>()
-  for at in turns(places, queue) {
-    household = queue[at].0
+  for at in order_of_offers(places, queue) {
+    household = queue[at].household
     if not is_taken(household) { break }
     passed_over.push(household)
   }
 
   gone = Set.of(passed_over)
-  queue.retain(((household, _)) => not gone.has(household))
-  given = allocation.allocate(places, queue.map(((_, placing)) => placing.eligible))
+  queue.retain(queued => not gone.has(queued.household))
+  given = allocation.allocate(places, queue.map(queued => queued.placing.eligible))
   Refill { passed_over, staying: queue, given }
 }
 
@@ -47,17 +49,17 @@ pub fn refill(places: Places, take queue: Queue, is_taken: pure fn(Str) -> Bool)
 //
 // A spare reserved place goes to the first household without one that reshuffling can seat. If
 // there's none, or that household leaves the general pool for it, the front of the list moves up.
-fn turns(places: Places, queue: [(Text, Placing)]) -> List<Size> {
-  claim every at in result { at < queue.size and queue[at].1.outcome is :waiting(_) }
+fn order_of_offers(places: Places, queue: Queue) -> List<Size> {
+  claim every at in result { at < queue.size and queue[at].placing.outcome is :waiting(_) }
 
-  holders = queue.count(((_, placing)) => placing.outcome.is_place())
+  holders = queue.count(queued => queued.placing.outcome.is_place())
   if holders == places.reserved.sum() + places.general { return [] }
 
   has_room = quotas_with_room(places, queue)
   pool_makes_way =
-    queue.any(((_, placing)) => placing.outcome is :general and can_sit(placing, has_room))
+    queue.any(queued => queued.placing.outcome is :general and can_sit(queued.placing, has_room))
   var for_quota = List<Size>(), for_pool = List<Size>()
-  for at, (_, placing) in queue {
+  for at, Queued { placing, .. } in queue {
     if placing.outcome is not :waiting(_) { continue }
     if can_sit(placing, has_room) and not pool_makes_way {
       for_quota.push(at)
@@ -74,9 +76,9 @@ fn can_sit(placing: Placing, has_room: [Bool]) -> Bool {
 }
 
 // Whether each quota has a free place, or a holder who can move to another quota that has room.
-fn quotas_with_room(places: Places, queue: [(Text, Placing)]) -> List<Bool> {
+fn quotas_with_room(places: Places, queue: Queue) -> List<Bool> {
   var free: List<Int> = places.reserved.map(count => Int(count)), seated = List<(Size, Size)>()
-  for at, (_, placing) in queue {
+  for at, Queued { placing, .. } in queue {
     :reserved(quota) = placing.outcome else continue
     free[quota] -= 1
     seated.push((at, quota))
@@ -86,7 +88,7 @@ fn quotas_with_room(places: Places, queue: [(Text, Placing)]) -> List<Bool> {
   var has_room = free.map(count => count > 0)
   for _ in 0..free.size {
     for (at, quota) in seated {
-      if not has_room[quota] and can_sit(queue[at].1, has_room) { has_room[quota] = true }
+      if not has_room[quota] and can_sit(queue[at].placing, has_room) { has_room[quota] = true }
     }
   }
 

@@ -3,35 +3,33 @@ import ./allocation { Outcome }
 // A household's id is its index in `wishes`, which is also its place in the queue.
 fn drawn_queue(places: Places, wishes: [List<Size>]) -> Queue {
   outcomes = allocation.allocate(places, wishes).outcomes
-  List.filled_by(
-    wishes.size,
-    at => (
-      "{at}",
-      Placing {
-        flat_type: 0,
-        position: at + 1,
-        eligible: wishes[at],
-        first_seat: none,
-        outcome: outcomes[at],
-      },
-    ),
-  )
+  List.filled_by(wishes.size, at => {
+    placing = Placing {
+      flat_type: 0,
+      position: at + 1,
+      eligible: wishes[at],
+      first_seat: none,
+      outcome: outcomes[at],
+    }
+
+    Queued { household: "{at}", placing }
+  })
 }
 
-// The ticket's own words: draw again, and if that places a waiting household that's taken, pass it
-// over and go on without it.
-fn slow_refill(places: Places, queue: [(Text, Placing)], taken: [Text]) -> Refill {
+// The rule at its plainest: draw again, and if that places a waiting household that's taken, pass
+// it over and go on without it.
+fn slow_refill(places: Places, queue: Queue, taken: [Text]) -> Refill {
   var staying = copy queue, passed_over = List<Text>()
   loop {
-    given = allocation.allocate(places, staying.map(((_, placing)) => placing.eligible))
+    given = allocation.allocate(places, staying.map(queued => queued.placing.eligible))
     moving_up = List.filled_by(staying.size, at => at).filter(at => {
-      staying[at].1.outcome is :waiting(_) and given.outcomes[at] is not :waiting(_)
+      staying[at].placing.outcome is :waiting(_) and given.outcomes[at] is not :waiting(_)
     })
 
     expect moving_up.size <= 1
-    blocked = moving_up.first_where(at => taken.has(staying[at].0))
+    blocked = moving_up.first_where(at => taken.has(staying[at].household))
       else return Refill { passed_over, staying, given }
-    passed_over.push(staying.remove(blocked).0)
+    passed_over.push(staying.remove(blocked).household)
   }
 }
 
@@ -41,11 +39,13 @@ fn leave(places: Places, edit queue: Queue, leaver: Int, taken: [Text]) -> List<
   refilled = refill(places, queue, household => taken.has(household))
   expect refilled == slow_refill(places, queue, taken)
 
-  holders = queue.filter(((_, placing)) => placing.outcome is not :waiting(_))
+  holders = queue.filter(queued => queued.placing.outcome is not :waiting(_))
   queue = refilled.staying
-  for at, outcome in refilled.given.outcomes { queue[at].1.outcome = outcome }
-  for (holder, _) in holders {
-    expect queue.any(((household, now)) => household == holder and now.outcome is not :waiting(_))
+  for at, outcome in refilled.given.outcomes { queue[at].placing.outcome = outcome }
+  for holder in holders {
+    expect queue.any(
+      now => now.household == holder.household and now.placing.outcome is not :waiting(_)
+    )
   }
 
   refilled.passed_over
@@ -55,7 +55,7 @@ test "a reserved place is offered to those who qualify, and then to the front of
   places = Places { reserved: [1], general: 0 }
   var queue = drawn_queue(places, [[0], [], [0], [], [0]])
   expect leave(places, edit queue, 0, ["1", "2", "4"]) == ["2", "4", "1"]
-  expect queue.map(((_, placing)) => placing.outcome) == [Outcome.general]
+  expect queue.map(queued => queued.placing.outcome) == [Outcome.general]
 }
 
 test "a chain of moves through sixteen quotas makes room, whichever way it runs" {
