@@ -6,7 +6,7 @@ limits src/main.stet
   may read $BACKUP_SENT
   // `including` lets an operator link a subfolder to another disk, which they name in MORE_DATA.
   may edit ($DATA or data) including $MORE_DATA
-  // A change that skipped its proof would leave the rules in state.stet unproved.
+  // A change that skipped its proof would leave the rules in src/state/rules.stet unproved.
   nobody may use saved_state.Tx.skip_proof
   // Only REMOVE_ADMIN acts on someone else's account, and nothing undoes it.
   only src/accounts may use members.allowed_by_app
