@@ -1,4 +1,4 @@
-// Who may look inside a household's rows. A claim in main.stet keeps every other module out.
+// Who may look inside a household's rows. A claim in main.stet lists every way in.
 import error
 import server/http { SignedIn, Staff }
 import server/jobs { Job }
@@ -6,7 +6,7 @@ import server/private_rows { Private }
 import server/saved_state { Tx }
 import ./application { Application }
 import ./draw { Entry, Placing }
-import ./state { administrator_role, State }
+import ./state { administrator_role, open_row, State }
 import ./terms { Terms }
 
 pub fn read_as_household<T: Copy>(caller: SignedIn<Text>, stored: Private<T>) -> T? {
@@ -15,7 +15,7 @@ pub fn read_as_household<T: Copy>(caller: SignedIn<Text>, stored: Private<T>) ->
   stored.read(private_rows.read_as(caller.id))
 }
 
-pub fn read_as_administrator<T: Copy>(_: Staff<Text>, stored: Private<T>) -> T { read_any(stored) }
+pub fn read_as_administrator<T: Copy>(_: Staff<Text>, stored: Private<T>) -> T { open_row(stored) }
 
 // An administrator could reject their rivals.
 pub fn check_may_apply(tx: Tx) {
@@ -48,11 +48,11 @@ pub fn entries_to_draw(state: State, job: Job<Text>, offered: Terms) -> List<Ent
   claim result.all_distinct(entry => entry.household)
   claim every entry in result {
     state.applications.row((job.value, entry.household)) is some(stored)
-      and is_entry_of(entry, read_any(stored), offered)
+      and is_entry_of(entry, open_row(stored), offered)
   }
 
   claim every (id, household), stored in state.applications.contents() {
-    if id == job.value and read_any(stored).stands() {
+    if id == job.value and open_row(stored).stands() {
       result.any(entry => entry.household == household)
     }
   }
@@ -61,13 +61,13 @@ pub fn entries_to_draw(state: State, job: Job<Text>, offered: Terms) -> List<Ent
   for row in state.applications.all().under(job.value) {
     invariant every entry in entries { not _rest.rows_left().has((job.value, entry.household)) }
     invariant every (id, household), stored in state.applications.contents() {
-      if id == job.value and read_any(stored).stands() {
+      if id == job.value and open_row(stored).stands() {
         _rest.rows_left().has((id, household)) or entries.any(entry => entry.household == household)
       }
     }
 
     stored = row.value()
-    applied = read_any(stored)
+    applied = open_row(stored)
     if not applied.stands() { continue }
     entries.push(applied.form.entry(row.key().1, offered))
   }
@@ -77,8 +77,4 @@ pub fn entries_to_draw(state: State, job: Job<Text>, offered: Terms) -> List<Ent
 
 spec fn is_entry_of(entry: Entry, applied: Application, offered: Terms) -> Bool {
   applied.stands() and applied.form.is_entered_as(entry, offered)
-}
-
-fn read_any<T: Copy>(stored: Private<T>) -> T {
-  stored.read(private_rows.read_as(stored.owner)) else panic("a row's owner can read it")
 }

@@ -6,7 +6,7 @@ import ./allocation { Departure, Outcome }
 import ./draw { Placing, Tally }
 import ./refilling { Queue, Queued, Refill }
 import ./seating { Seat }
-import ./state { Change, Event, HouseholdKey, Launch, State }
+import ./state { Change, Event, HouseholdKey, Launch, open_row, State }
 
 // This opens the whole queue's rows, whoever the caller is, so it mustn't return any of them.
 pub fn leave(edit state: State, tx: Tx, id: Str, household: Str, departure: Departure) {
@@ -16,7 +16,7 @@ pub fn leave(edit state: State, tx: Tx, id: Str, household: Str, departure: Depa
       given_id == id
         and queue == found
         and (old state).placings.row((id, household)) is some(stored)
-        and flat_type == open(stored).flat_type
+        and flat_type == open_row(stored).flat_type
         and (old state).launches.row(id)?.stage is some(:drawn(_, tallies))
         and tallies.get(flat_type)?.places == places
     }
@@ -32,7 +32,7 @@ pub fn leave(edit state: State, tx: Tx, id: Str, household: Str, departure: Depa
   // Every standing application has a result by now.
   stored = state.placings.get((id, household))
     else fail error.conflict("The application was rejected.", code: "rejected")
-  leaver = open(stored)
+  leaver = open_row(stored)
   if leaver.outcome is :left(_) {
     fail error.conflict("The household has already left the queue.", code: "already_left")
   }
@@ -42,7 +42,7 @@ pub fn leave(edit state: State, tx: Tx, id: Str, household: Str, departure: Depa
   refilled = refilling.refill(
     tally.places,
     still_in_queue(state, id, leaver.flat_type),
-    other => state.is_taken_elsewhere((id, other)),
+    other => state.is_saved_form_taken((id, other)),
   )
 
   for other in refilled.passed_over { save_departure(edit state, id, other, :passed_over) }
@@ -59,22 +59,18 @@ pub fn leave(edit state: State, tx: Tx, id: Str, household: Str, departure: Depa
   state.launches.put(id, Launch { ..state.launch(id), stage: :drawn(drawn.seed, tallies) })
 }
 
-fn open(stored: Private<Placing>) -> Placing {
-  stored.read(private_rows.read_as(stored.owner)) else panic("a row's owner can read it")
-}
-
 fn still_in_queue(state: State, id: Str, flat_type: Size) -> Queue {
   claim every queued in result {
     state.placings.row((id, queued.household)) is some(stored)
-      and open(stored) == queued.placing
+      and open_row(stored) == queued.placing
       and queued.placing.flat_type == flat_type
       and queued.placing.outcome is not :left(_)
   }
 
   claim every (launch, household), stored in state.placings.contents() {
     if launch == id
-        and open(stored).flat_type == flat_type
-        and open(stored).outcome is not :left(_) {
+        and open_row(stored).flat_type == flat_type
+        and open_row(stored).outcome is not :left(_) {
       result.any(queued => queued.household == household)
     }
   }
@@ -86,8 +82,8 @@ fn still_in_queue(state: State, id: Str, flat_type: Size) -> Queue {
   for row in state.placings.all().under(id) {
     invariant every (launch, household), stored in state.placings.contents() {
       if launch == id
-          and open(stored).flat_type == flat_type
-          and open(stored).outcome is not :left(_) {
+          and open_row(stored).flat_type == flat_type
+          and open_row(stored).outcome is not :left(_) {
         _rest.rows_left().has((launch, household))
           or queue.any(queued => queued.household == household)
       }
@@ -95,12 +91,12 @@ fn still_in_queue(state: State, id: Str, flat_type: Size) -> Queue {
 
     invariant every queued in queue {
       state.placings.row((id, queued.household)) is some(stored)
-        and open(stored) == queued.placing
+        and open_row(stored) == queued.placing
         and queued.placing.flat_type == flat_type
         and queued.placing.outcome is not :left(_)
     }
 
-    placing = row.read(open)
+    placing = row.read(stored => copy open_row(stored))
     if placing.flat_type != flat_type or placing.outcome is :left(_) { continue }
     queue.push(Queued { household: row.key().1, placing })
   }
@@ -111,7 +107,7 @@ fn still_in_queue(state: State, id: Str, flat_type: Size) -> Queue {
 
 fn save_departure(edit state: State, id: Str, household: Str, departure: Departure) {
   stored = state.placings.get((id, household)) else panic("a household in a queue has a result")
-  left = Placing { ..open(stored), outcome: :left(departure) }
+  left = Placing { ..open_row(stored), outcome: :left(departure) }
   state.placings.put((id, household), Private(household, left))
 }
 
@@ -121,8 +117,8 @@ fn save_places(edit state: State, id: Str, refilled: Refill) {
     state.placings.row(key) == (old state.placings).row(key) or any at, queued in refilled.staying {
       key == (id, queued.household)
         and state.placings.row(key) is some(stored)
-        and refilled.given.outcomes.get(at) == open(stored).outcome
-        and open(stored).position == queued.placing.position
+        and refilled.given.outcomes.get(at) == open_row(stored).outcome
+        and open_row(stored).position == queued.placing.position
     }
   }
 

@@ -122,7 +122,7 @@ fn Model.expect_results(self) {
   (fresh, tallies) = (@new_draw(), @state.drawn_launch("march").tallies)
   for (household, drawn) in @first_draw.placings {
     stored = @state.placings.get(("march", household)) else panic("it was drawn")
-    shown = @state.renumbered("march", open(stored))
+    shown = @state.renumbered("march", open_row(stored))
     expect shown.position == drawn.position and shown.flat_type == drawn.flat_type
     (_, expected) = fresh.placings.first_where(((other, _)) => other == household) else {
       expect shown.outcome is :left(departure) and @events.has((household, :left(departure)))
@@ -154,7 +154,7 @@ fn Model.expect_results(self) {
 fn Model.expect_changes(self) {
   var listed = List<(Text, Event)>()
   for stored in @state.changes.all().under("march").values() {
-    change = stored.read(private_rows.read_as(stored.owner)) else panic("its owner can read it")
+    change = open_row(stored)
     expect change.flat_type == if stored.owner is "0" | "1" { 0 } else { 1 }
     listed.push((stored.owner, change.event))
   }

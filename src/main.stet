@@ -45,8 +45,8 @@ import ./result_routes
 import ./review_routes
 import ./state { administrator_role, database }
 
-// These are the only ways to look inside a household's rows. This doesn't follow what they've read,
-// or hide what's in an index.
+// These are the only ways to look inside a household's rows, even by `state.open_row`. This doesn't
+// follow what they've read, or hide what's in an index.
 claim never uses private_rows.read_as except [
   access.read_as_household,
   access.read_as_administrator,

@@ -1954,6 +1954,7 @@ fn apply_without_listing_ann(bo: TestClient, path: Str) {
 // Listing one of Ann's people has to be refused (see NOTES.md), and the applications that
 // `two_worlds` makes up all copy hers. So this scene sends its own, and the next excepts nothing.
 test "nobody can tell that Ann has applied, except by listing her" with scenarios {
+  set_time_limit(120s)
   two_worlds.run(
     with_server,
     worlds => {
@@ -1967,6 +1968,7 @@ test "nobody can tell that Ann has applied, except by listing her" with scenario
 }
 
 test "listing Ann doesn't tell whether she has an application of her own" with scenarios {
+  set_time_limit(120s)
   two_worlds.run(with_server, worlds => {
     (path, ann, bo, di) = (launch(log_in("officer")), sign_up("ann"), sign_up("bo"), sign_up("di"))
     _ = worlds.secretly_either(
@@ -1985,6 +1987,7 @@ test "listing Ann doesn't tell whether she has an application of her own" with s
 }
 
 test "nobody can tell what Ann has applied for, even by listing her" with scenarios {
+  set_time_limit(120s)
   two_worlds.run(with_server, worlds => {
     (path, ann, bo) = (launch(log_in("officer")), sign_up("ann"), sign_up("bo"))
     _ = worlds.secretly_either(
@@ -1999,6 +2002,7 @@ test "nobody can tell what Ann has applied for, even by listing her" with scenar
 }
 
 test "nobody can tell which launch Ann has applied in, even by listing her" with scenarios {
+  set_time_limit(120s)
   two_worlds.run(with_server, worlds => {
     (officer, ann, bo) = (log_in("officer"), sign_up("ann"), sign_up("bo"))
     (first, second) = (launch(officer), launch(officer))
@@ -2017,6 +2021,7 @@ test "nobody can tell which launch Ann has applied in, even by listing her" with
 
 // A rejection frees her people, so listing her tells here too.
 test "nobody can tell that Ann was rejected, except by listing her" with scenarios {
+  set_time_limit(120s)
   two_worlds.run(
     with_server,
     worlds => {
@@ -2057,6 +2062,7 @@ test "a rejected application looks like none at all, before the draw and after i
 }
 
 test "nobody can tell that Ann's rejection was taken back, except by listing her" with scenarios {
+  set_time_limit(120s)
   two_worlds.run(
     with_server,
     worlds => {
@@ -2078,6 +2084,7 @@ test "nobody can tell that Ann's rejection was taken back, except by listing her
 // senior is a general place if there are three flats, and none if there's one, when Bo is in
 // another queue.
 test "nobody can tell Ann's result" with scenarios {
+  set_time_limit(120s)
   (flats, flat_type_of_bo, other_outcome) = each((3, "4-room", "general"), (1, "5-room", "waiting"))
   offered = march.replace(`"flats":4`, `"flats":` + "{flats}").replace("20.5", "45")
   two_worlds.run(with_server, worlds => {

@@ -138,6 +138,12 @@ pub State is store.Tables
 
 pub const database = saved_state.Database<State>.new()
 
+// Opens any household's row. The claim in main.stet lists the only code that may lead here, so this
+// function must never be on that list itself.
+pub fn open_row<T>(stored: Private<T>) -> read T {
+  stored.read(private_rows.read_as(stored.owner)) else panic("a row's owner can read it")
+}
+
 fn State.standing_count(self, id: Str) -> Int { @applications.count_by(it => it.standing, id) }
 
 pub fn State.has_standing(self, id: Str) -> Bool {

@@ -24,10 +24,9 @@ fn is_by_owner(before: State, after: State, tx: Tx) -> Bool {
 // as it was.
 fn is_review(was: Private<Application>?, now: Private<Application>?, tx: Tx) -> Bool {
   (some(old_row), some(new_row)) = (was, now) else return false
-  reader = private_rows.read_as(old_row.owner)
   tx.role >= administrator_role
-    and new_row.read(reader) is some(edited)
-    and old_row.read(reader)?.form == edited.form
+    and new_row.owner == old_row.owner
+    and open_row(new_row).form == open_row(old_row).form
 }
 
 // This is all that may happen to a removed launch's applications.
@@ -36,8 +35,7 @@ fn deletes_rejected(was: Private<Application>?, now: Private<Application>?) -> B
 }
 
 fn is_rejected(row: Private<Application>?) -> Bool {
-  stored = row else return false
-  stored.read(private_rows.read_as(stored.owner)) is some(applied) and not applied.stands()
+  row is some(stored) and not open_row(stored).stands()
 }
 
 // Taking back the rejection of their own application would be the same as sending it again.
@@ -48,32 +46,32 @@ fn is_impartial(before: State, after: State, tx: Tx) -> Bool {
     })
 }
 
+// Tests the form of each application that the change added or edited, and left standing.
+fn all_standing_forms(before: State, after: State, rule: fn(HouseholdKey, Form) -> Bool) -> Bool {
+  after.applications.all_changes(before.applications, (key, _, now) => {
+    stored = now else return true
+    applied = open_row(stored)
+    not applied.stands() or rule(key, applied.form)
+  })
+}
+
 // One for another flat type would stop the draw.
 fn asks_for_offered(before: State, after: State) -> Bool {
-  after.applications.all_changes(before.applications, ((id, _), _, now) => {
-    stored = now else return true
-    applied = stored.read(private_rows.read_as(stored.owner)) else return false
-    not applied.stands()
-      or after.launches.read(id, launch => applied.form.mismatch(launch.terms) is none) == true
+  all_standing_forms(before, after, ((id, _), form) => {
+    after.launches.read(id, launch => form.mismatch(launch.terms) is none) == true
   })
 }
 
 // This isn't a unique index, since applications that an earlier release saved may overlap.
 fn lists_nobody_taken(before: State, after: State) -> Bool {
-  after.applications.all_changes(before.applications, (key, _, now) => {
-    stored = now else return true
-    applied = stored.read(private_rows.read_as(stored.owner)) else return false
-    not applied.stands() or not after.is_taken(key, applied.form)
-  })
+  all_standing_forms(before, after, (key, form) => not after.is_taken(key, form))
 }
 
 // It would make that household taken, and so cost it its turn. What an earlier release saved may
 // already do that.
 fn spares_who_waits(before: State, after: State) -> Bool {
-  after.applications.all_changes(before.applications, ((_, account), _, now) => {
-    stored = now else return true
-    applied = stored.read(private_rows.read_as(stored.owner)) else return false
-    not applied.stands() or not after.lists_one_who_waits(account, applied.form)
+  all_standing_forms(before, after, ((_, account), form) => {
+    not after.lists_one_who_waits(account, form)
   })
 }
 

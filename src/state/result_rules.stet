@@ -17,7 +17,7 @@ fn results_fit(before: State, after: State) -> Bool {
     stored = now else return false
 
     // Leaving asks for nothing new, and one change may pass over tens of thousands.
-    has_left = stored.read(private_rows.read_as(household))?.outcome is some(:left(_))
+    has_left = stored.owner == household and open_row(stored).outcome is :left(_)
     (was is not none and has_left) or after.fits_application(id, household, stored)
   })
 }
@@ -31,11 +31,9 @@ fn is_asked_for(placing: Placing, applied: Application, offered: Terms) -> Bool 
 }
 
 fn State.fits_application(self, id: Str, household: Str, stored: Private<Placing>) -> Bool {
-  reader = private_rows.read_as(household)
-  placing = stored.read(reader) else return false
   row = @applications.get((id, household)) else return false
-  applied = row.read(reader) else return false
-  @launches.read(id, launch => is_asked_for(placing, applied, launch.terms)) == true
+  if stored.owner != household or row.owner != household { return false }
+  @launches.read(id, launch => is_asked_for(open_row(stored), open_row(row), launch.terms)) == true
 }
 
 fn totals_match(before: State, after: State) -> Bool {
@@ -114,10 +112,9 @@ fn all_edits(
 ) -> Bool {
   after.placings.all_changes(before.placings, (key, was, now) => {
     (some(old_row), some(new_row)) = (was, now) else return true
-    reader = private_rows.read_as(key.1)
-    old_row.read(reader) is some(earlier)
-      and new_row.read(reader) is some(later)
-      and rule(key, earlier, later)
+    old_row.owner == key.1
+      and new_row.owner == key.1
+      and rule(key, open_row(old_row), open_row(new_row))
   })
 }
 
@@ -146,6 +143,6 @@ fn leaves_by_right(before: State, after: State, tx: Tx) -> Bool {
 
 fn moves_up_nobody_taken(before: State, after: State) -> Bool {
   all_edits(before, after, (key, was, now) => {
-    was.outcome.is_place() or not now.outcome.is_place() or not after.is_taken_elsewhere(key)
+    was.outcome.is_place() or not now.outcome.is_place() or not after.is_saved_form_taken(key)
   })
 }

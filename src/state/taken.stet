@@ -21,16 +21,12 @@ spec fn State.has_rival(self, key: HouseholdKey, form: Form) -> Bool {
   }
 }
 
-// The same test, of the form that's saved at `key`.
-pub fn State.is_taken_elsewhere(self, key: HouseholdKey) -> Bool {
+pub fn State.is_saved_form_taken(self, key: HouseholdKey) -> Bool {
   claim @standing_form(key) is none
     or (@standing_form(key) is some(form) and result == @is_taken(key, form))
 
-  @applications.read(key, stored => {
-    applied =
-      stored.read(private_rows.read_as(stored.owner)) else panic("a row's owner can read it")
-    @is_taken(key, applied.form)
-  }) else panic("a household in a queue has an application")
+  @applications.read(key, stored => @is_taken(key, open_row(stored).form))
+    else panic("a household in a queue has an application")
 }
 
 // Whether the form lists one of the people of a household that waits, under another account.
@@ -53,6 +49,7 @@ spec fn State.threatens_turn(self, account: Str, form: Form) -> Bool {
   }
 }
 
+// The claims rest on this, so it shares neither `open_row` nor `stands` with the code.
 pub spec fn State.standing_form(self, key: HouseholdKey) -> Form? {
   stored = try @applications.row(key)
   applied = try stored.read(private_rows.read_as(stored.owner))
@@ -83,10 +80,11 @@ fn State.has_taker(self, standing: [HouseholdKey], own: HouseholdKey) -> Bool {
 fn State.is_freed(self, key: HouseholdKey) -> Bool {
   @launches.read(key.0, launch => launch.stage is :drawn(_, _)) == true
     and @placings.get(key) is some(stored)
-    and stored.read(private_rows.read_as(stored.owner))?.outcome is some(:waiting(_) | :left(_))
+    and open_row(stored).outcome is :waiting(_) | :left(_)
 }
 
+// Unlike `is_freed`, this needn't ask whether the result is published. Until then the household's
+// people are taken, so listing one gets the same refusal whatever this says.
 fn State.is_waiting(self, key: HouseholdKey) -> Bool {
-  @placings.get(key) is some(stored)
-    and stored.read(private_rows.read_as(stored.owner))?.outcome is some(:waiting(_))
+  @placings.get(key) is some(stored) and open_row(stored).outcome is :waiting(_)
 }
