@@ -1,65 +1,18 @@
-// Closes each launch at `closes_at`, and draws it in the background from `draws_at`.
+// Closes each launch, and refuses the requests that come too late for it.
 //
-// The seed is saved first, then the placings in batches, and last the change that publishes them.
-// After a crash the job starts again from the saved seed, so it saves the same placings.
-import codec
-import cores
+// A launch is saved as closed, so that setting the clock back can't reopen it. A job does that at
+// `closes_at`. If the job is behind, a late request or a review does it first.
 import error
-import tasks
 import server/http { Request, Response }
-import server/jobs { Job }
-import server/private_rows { Private }
+import server/jobs
 import server/rules
 import server/saved_state { Tx }
-import ./access
-import ./draw { Placing, Tally }
-import ./state { database, HouseholdKey, Launch, not_yet_closed, State }
-
-// Each job holds a launch's id.
-data Draws {}
-Draws is jobs.Queue { name = "draws" }
-
-// Other writers wait while a batch is saved.
-const batch_size = 1_000
+import ./state { database, Launch, State }
 
 pub fn add_jobs(edit router: http.Router<Text>) {
   router.background(
     () => jobs.when_due(database, state => state.launches.times(it => it.closes), close)
   )
-  router.background(
-    () => jobs.when_due(database, state => state.launches.times(it => it.draws), begin_draw)
-  )
-  router.background(() => {
-    options = jobs.Options {
-      give_up: :not_ever,
-      max_concurrent: 1,
-      try_timeout: 30m,
-      limits: tasks.Limits { cpu: :total(10m) },
-    }
-
-    Draws {}.run(database, :exact, save_placings, publish, options)
-  })
-}
-
-// Makes a route's change to a launch that it may be too late for. If only the clock says so, the
-// job that closes the launch is behind, and this does its work before it answers `closed`.
-pub inline fn write(
-  request: Request,
-  caller: any saved_state.Author,
-  id: Str,
-  change: saved_state.Edit<State, Response>,
-) -> Response {
-  database.write(request, caller, change) catch refusal {
-    if refusal.code != not_yet_closed { fail refusal }
-    fail close_now(id).too_late()
-  }
-}
-
-fn close_now(id: Str) -> Launch {
-  database.change(rules.no_caller(), (state, tx) => {
-    if state.launch(id).stage is :open { close(edit state, edit tx, id) }
-    state.launch(id)
-  })
 }
 
 fn close(edit state: State, edit tx: Tx, id: Str) {
@@ -67,93 +20,72 @@ fn close(edit state: State, edit tx: Tx, id: Str) {
   if launch.stage is not :open { panic("only an open launch is due to close") }
   if tx.now < launch.terms.closes_at { fail error.unavailable() }  // The clock has been set back.
   tx.allow_when_full()
+  save_as_closed(edit state, id, launch)
+}
+
+fn save_as_closed(edit state: State, id: Str, launch: Launch) {
   state.launches.put(id, Launch { ..launch, stage: :closed })
 }
 
-fn begin_draw(edit state: State, edit tx: Tx, id: Str) {
-  // The seed is drawn now, so nobody could have known it while they could still apply or reject.
-  claim if succeeds {
-    any Random.bytes(size) returned bytes {
-      size == 32
-        and state.launches.row(id)?.stage is some(:drawing(seed))
-        and seed == codec.hex(bytes)
+// ## Whether a request is in time
+
+// Only the clock says that a request is late, and the launch is still saved as open. Of the ways to
+// make a route's change, only `write` accepts this failure.
+pub data NotYetClosed {}
+
+// A household may change its application until closing.
+pub fn check_open(launch: Launch, now: Moment) {
+  if not launch.is_open(now) { refuse_as_late(launch) }
+}
+
+// An administrator may change a launch until its draw.
+pub fn check_awaits_draw(launch: Launch, now: Moment) {
+  if not launch.awaits_draw(now) { refuse_as_late(launch) }
+}
+
+// A review after closing saves the closing with it, so that the household can't undo the review.
+pub fn begin_review(edit state: State, id: Str, now: Moment) {
+  launch = state.launch(id)
+  check_awaits_draw(launch, now)
+  if now >= launch.terms.closes_at { save_as_closed(edit state, id, launch) }
+}
+
+// ## Answering one that's late
+
+fn refuse_as_late(launch: Launch) -> never {
+  if launch.stage is :open { fail NotYetClosed {} }
+  fail closed_error(launch)
+}
+
+// This promises that the launch won't reopen, which only its saved stage can make sure of.
+fn closed_error(launch: Launch) -> error.Error {
+  proved require launch.stage is not :open
+
+  error.conflict("The launch has closed.", code: "closed")
+}
+
+// Makes a route's change to a launch that it may be too late for. A change that's refused saves
+// nothing, so if the launch has yet to be saved as closed, this does that in a change of its own.
+pub inline fn write(
+  request: Request,
+  caller: any saved_state.Author,
+  id: Str,
+  change: saved_state.Edit<State, Response, NotYetClosed>,
+) -> Response {
+  database.write(request, caller, (state, tx) => {
+    // Only an Error can leave `database.write`. This one is caught below, and is never sent.
+    change(edit state, edit tx) catch NotYetClosed(_) {
+      fail error.unavailable(code: "not_yet_closed")
     }
+  }) catch error.Error { code: "not_yet_closed", .. } {
+    fail close_for_late_request(id)
   }
-
-  // Nor is it the pick of several.
-  claim Random.bytes.calls.size <= 1
-
-  var launch = state.launch(id)
-  if launch.stage is not (:open | :closed) { panic("a launch is due to be drawn only once") }
-  if tx.now < launch.terms.draw_time() { fail error.unavailable() }  // The clock has been set back.
-  launch.stage = :drawing(codec.hex(Random.bytes(32)))
-  state.launches.put(id, launch)
-  Draws {}.add(edit tx, id, id)
 }
 
-fn save_placings(job: Job<Text>) -> List<Tally> {
-  // What's drawn is this launch's terms, seed and standing applications, from one saved state.
-  claim before draw.draw_launch(offered, seed, entries) {
-    any access.entries_to_draw(saved, given, terms_of_entries) returned found {
-      given.value == job.value
-        and entries == found
-        and terms_of_entries == offered
-        and saved.launches.row(job.value) is some(launch)
-        and launch.terms == offered
-        and launch.stage is :drawing(chosen)
-        and chosen == seed
-    }
-  }
-
-  // Only that draw's placings are saved, and its totals are what's published.
-  claim before save_placing(_, id, household, placing) {
-    id == job.value
-      and any draw.draw_launch(_, _, _) returned drawn { drawn.placings.has((household, placing)) }
-  }
-
-  claim if succeeds {
-    any draw.draw_launch(_, _, _) returned drawn { result == drawn.tallies }
-  }
-
-  (id, saved) = (job.value, database.state())
-  launch = saved.launch(id)
-  :drawing(seed) = launch.stage else panic("a launch is being drawn until its job is done")
-  entries = cores.compute(() => access.entries_to_draw(saved, job, launch.terms))
-    else fail error.unavailable()
-  drawn = cores.compute(() => Frozen.of(draw.draw_launch(launch.terms, seed, entries)))
-    else fail error.unavailable()
-  for first in 0..drawn.placings.size by batch_size {
-    database.change(rules.no_caller(), (state, _) => {
-      // This also covers a row that's written without `save_placing`.
-      claim every key: HouseholdKey {
-        state.placings.row(key) == (old state.placings).row(key)
-          or any (household, placing) in drawn.placings {
-            key == (id, household) and state.placings.row(key) == Private(household, placing)
-          }
-      }
-
-      batch = drawn.placings[first..].first_items(batch_size)
-      for (household, placing) in batch { save_placing(edit state, id, household, placing) }
-    })
-  }
-
-  drawn.tallies
-}
-
-fn save_placing(edit state: State, id: Str, household: Str, placing: Placing) {
-  claim state.placings.row((id, household)) == Private(household, placing)
-  claim state.placings.differs_only_at(old state.placings, (id, household))
-
-  state.placings.put((id, household), Private(household, placing))
-}
-
-fn publish(edit state: State, edit _tx: Tx, id: Text, tallies: List<Tally>) {
-  claim if succeeds {
-    state.launches.row(id)?.stage is some(:drawn(_, published)) and published == tallies
-  }
-
-  var launch = state.launch(id)
-  :drawing(seed) = launch.stage else panic("a launch is being drawn until its job is done")
-  launch.stage = :drawn(seed, tallies)
-  state.launches.put(id, launch)
+// Returns the request's answer, once the closing is saved.
+fn close_for_late_request(id: Str) -> error.Error {
+  database.change(rules.no_caller(), (state, tx) => {
+    if state.launch(id).stage is :open { close(edit state, edit tx, id) }
+    closed_error(state.launch(id))
+  })
 }

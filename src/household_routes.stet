@@ -23,7 +23,8 @@ fn apply(caller: SignedIn<Text>, request: Request, id: Str, form: Form) -> Respo
   rate.enforce(attempts, caller.id)
   closing.write(request, caller, id, (state, tx) => {
     access.check_may_apply(tx)
-    launch = state.open_launch(id, tx.now)
+    launch = state.launch(id)
+    closing.check_open(launch, tx.now)
     match form.mismatch(launch.terms) {
       some(:unknown_flat_type) => fail error.bad_request("The launch has no such flat type.")
       some(:unknown_quota) => fail error.bad_request("That flat type has no such quota.")
@@ -48,7 +49,7 @@ pub fn own_view(state: State, caller: SignedIn<Text>, id: Str) -> ApplicationVie
 
 fn withdraw(caller: SignedIn<Text>, request: Request, id: Str) -> Response {
   closing.write(request, caller, id, (state, tx) => {
-    _ = state.open_launch(id, tx.now)
+    closing.check_open(state.launch(id), tx.now)
     if not state.applications.has((id, tx.user_id)) { fail error.not_found() }
     state.applications.remove((id, tx.user_id))
     http.empty(204)

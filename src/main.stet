@@ -1,6 +1,7 @@
-// A ballot for public flats. The *_routes modules are the API, state.stet has the data, and
-// closing.stet runs each launch's draw, which draw.stet works out. departures.stet takes a
-// household out of its queue afterward, and refilling.stet works out who moves up.
+// A ballot for public flats. The *_routes modules are the API, and state.stet has the data.
+// closing.stet closes each launch, and draw_job.stet runs its draw, which draw.stet works out.
+// departures.stet takes a household out of its queue afterward, and refilling.stet works out who
+// moves up.
 //
 // What keeps each rule in NOTES.md:
 // 1. The places add up: the claims of `places_of` and `draw_launch`, and `State.rules` as a draw is
@@ -12,7 +13,7 @@
 // 5. No turn is lost to another account: `State.rules`, and the claim of
 //    `State.lists_one_who_waits`.
 // 6. Privacy: access.stet, the claim below, and the proof in privacy.stet.
-// 7. Closed for good, and one final draw: `State.rules`, `closed_error`, and the claims of
+// 7. Closed for good, and one final draw: `State.rules`, closing.stet, and the claims of
 //    `Launch.awaits_draw` and `begin_draw`.
 // 8. A whole departure, listed for good: `leave` runs in one change, and `State.rules`.
 // 9. Only an administrator takes back a rejection, and the form stays: `State.rules`.
@@ -20,7 +21,7 @@
 // 11. No administrator applies: `State.rules`.
 // 12. Access that has ended stays ended: server/members, and the limits in package.stet.
 //
-// The claims of `entries_to_draw` and in closing.stet tie what `draw_launch` is given to the saved
+// The claims of `entries_to_draw` and in draw_job.stet tie what `draw_launch` is given to the saved
 // applications, and what's saved and published to what it returned.
 
 import cores
@@ -37,6 +38,7 @@ import ./accounts
 import ./closing
 import ./departure_routes
 import ./departures
+import ./draw_job
 import ./household_routes
 import ./launch_routes
 import ./privacy
@@ -65,6 +67,7 @@ fn add_routes(edit router: http.Router<Text>) {
   result_routes.add_routes(edit router)
   departure_routes.add_routes(edit router)
   closing.add_jobs(edit router)
+  draw_job.add_jobs(edit router)
   removal.add_jobs(edit router)
   router.health("/healthz", () => true)
 }

@@ -5,6 +5,7 @@ import server/http
 import server/jobs { Job }
 import server/rules
 import server/saved_state { Tx }
+import ./closing
 import ./state { database, HouseholdKey, State }
 
 // Each job holds a removed launch's id.
@@ -27,7 +28,7 @@ pub fn remove_launch(edit state: State, edit tx: Tx, id: Str) {
     every household: Text { (old state).standing_form((id, household)) is none }
   }
 
-  _ = state.launch_awaiting_draw(id, tx.now)
+  closing.check_awaits_draw(state.launch(id), tx.now)
   if state.has_standing(id) {
     fail error.conflict("Households have already applied.", code: "has_applications")
   }

@@ -3,14 +3,13 @@ import error
 import json { Json }
 import server/http { Later, Request, Response, Staff }
 import server/private_rows { Private }
-import server/saved_state { Tx }
 import server/verbs { Verbs }
 import ./access
 import ./application { Application, ApplicationView, Reason }
 import ./closing
 import ./nric { Nric }
 import ./paging { Listing, Wanted }
-import ./state { database, Launch, State }
+import ./state { database, State }
 
 pub fn add_routes(edit router: http.Router<Text>) {
   router.read("GET /launches/:id/applications", list)
@@ -87,7 +86,8 @@ fn reject(
   rejection: Rejection,
 ) -> Response {
   closing.write(request, caller, id, (state, tx) => {
-    var applied = begin_review(edit state, tx, caller, id, household)
+    closing.begin_review(edit state, id, tx.now)
+    var applied = application_of(state, caller, id, household)
     applied.rejection = rejection.reason
     state.applications.put((id, household), Private(household, applied))
     http.empty(204)
@@ -99,7 +99,8 @@ fn take_back(caller: Staff<Text>, request: Request, id: Str, household: Str) -> 
     claim if succeeds { state.standing_form((id, household)) is not none }
     claim state.applications.differs_only_at(old state.applications, (id, household))
 
-    var applied = begin_review(edit state, tx, caller, id, household)
+    closing.begin_review(edit state, id, tx.now)
+    var applied = application_of(state, caller, id, household)
     if applied.stands() {
       fail error.conflict("The application isn't rejected.", code: "not_rejected")
     }
@@ -118,21 +119,7 @@ fn take_back(caller: Staff<Text>, request: Request, id: Str, household: Str) -> 
   })
 }
 
-// Returns the household's application, or fails if there's none or it's too late to review it.
-fn begin_review(
-  edit state: State,
-  tx: Tx,
-  caller: Staff<Text>,
-  id: Str,
-  household: Str,
-) -> Application {
-  launch = state.launch_awaiting_draw(id, tx.now)
-
-  // The job that closes it may be late, and the household mustn't be able to undo this review.
-  if tx.now >= launch.terms.closes_at {
-    state.launches.put(id, Launch { ..launch, stage: :closed })
-  }
-
+fn application_of(state: State, caller: Staff<Text>, id: Str, household: Str) -> Application {
   stored = error.found(state.applications.get((id, household)))
   if stored.owner != household { panic("an application is saved under its owner's id") }
   access.read_as_administrator(caller, stored)

@@ -24,27 +24,12 @@ pub data Launch { terms: Terms, stage: Stage = :open }
 // These take both tests, since the stage may be changed late, and the clock may be set back.
 pub fn Launch.is_open(self, now: Moment) -> Bool { @stage is :open and now < @terms.closes_at }
 
-fn Launch.awaits_draw(self, now: Moment) -> Bool {
+pub fn Launch.awaits_draw(self, now: Moment) -> Bool {
   // Nothing is reviewed from `draws_at` on, or once there's a seed to work the queue out from.
   claim if now >= (@terms.draws_at else @terms.closes_at) { not result }
   claim if @stage is :drawing(_) | :drawn(_, _) { not result }
 
   @stage is :open | :closed and now < @terms.draw_time()
-}
-
-// This promises that the launch won't reopen, which only its saved stage can make sure of.
-fn Launch.closed_error(self) -> error.Error {
-  proved require @stage is not :open
-
-  error.conflict("The launch has closed.", code: "closed")
-}
-
-// A change that's refused saves nothing, so it can't close the launch itself. `closing.write` does
-// that when it sees this code.
-pub const not_yet_closed = "not_yet_closed"
-
-pub fn Launch.too_late(self) -> error.Error {
-  if @stage is :open { error.unavailable(code: not_yet_closed) } else { @closed_error() }
 }
 
 pub data DrawTime {}

@@ -1,21 +1,8 @@
-// The lookups and checks with which several routes refuse a request.
+// The lookups and checks with which several routes refuse a request. closing.stet refuses a late
+// one.
 part of state
 
 pub fn State.launch(self, id: Str) -> Launch { error.found(@launches.get(id)) }
-
-pub fn State.open_launch(self, id: Str, now: Moment) -> Launch {
-  launch = @launch(id)
-  if not launch.is_open(now) { fail launch.too_late() }
-
-  launch
-}
-
-pub fn State.launch_awaiting_draw(self, id: Str, now: Moment) -> Launch {
-  launch = @launch(id)
-  if not launch.awaits_draw(now) { fail launch.too_late() }
-
-  launch
-}
 
 pub data DrawnLaunch { flat_types: List<FlatType>, seed: Text, tallies: List<Tally> }
 
