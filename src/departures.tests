@@ -4,8 +4,8 @@ import server/saved_state
 import ./application { Application, Form, Person }
 import ./draw { Draw }
 import ./explanation
-import ./nric
 import ./terms { FlatType, Quota, Terms }
+import /test/support/made_up { nric_of }
 
 const households = 10
 const quota_names: List<Text> = ["young", "near", "seniors"]
@@ -24,12 +24,10 @@ type Model {
 }
 
 fn form_of(who: Int, flat_type: Str, qualifies: [Bool; 3]) -> Form {
-  digits = "S{who.zero_pad(7)}"
-  letter = nric.check_letter(digits) else panic("it has seven digits")
   Form {
     flat_type,
     quotas: [0, 1, 2].filter(quota => qualifies[quota]).map(quota => quota_names[quota]),
-    people: [Person { name: "Tan", nric: "{digits}{Char(letter)}" }],
+    people: [Person { name: "Tan", nric: nric_of(who) }],
   }
 }
 

@@ -1,8 +1,8 @@
 import server/saved_state
 import ./application { Application, Form, Person }
-import ./nric
 import ./state { Launch }
 import ./terms { FlatType, Quota, Terms }
+import /test/support/made_up { nric_of }
 
 const households = 500
 
@@ -15,11 +15,7 @@ data Bulk { padding: Padding, quotas: QuotaCount, people: PeopleCount }
 
 fn Bulk.name(self, number: Int) -> Text { "𠀀".repeat(@padding) + "{number}" }
 
-fn Bulk.person(self, number: Int) -> Person {
-  digits = "S{number.zero_pad(7)}"
-  letter = nric.check_letter(digits) else panic("it has seven digits")
-  Person { name: @name(0), nric: "{digits}{Char(letter)}" }
-}
+fn Bulk.person(self, number: Int) -> Person { Person { name: @name(0), nric: nric_of(number) } }
 
 fn Bulk.saved(self) -> State {
   quotas = List.filled_by(@quotas, at => Quota { name: @name(at), percent: 6 })

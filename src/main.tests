@@ -12,7 +12,7 @@ import server/scenarios {
 }
 import server/two_worlds
 import ./brute_force { can_all_sit }
-import ./nric
+import /test/support/made_up { nric_of }
 
 const first_officer: [Str] = ["ADMIN_NAME=officer", "ADMIN_PASSWORD=officer password"]
 
@@ -221,11 +221,6 @@ test "launches are listed in pages, newest first" with scenarios {
 }
 
 // ## Applications
-
-fn nric_of(person: Int) -> Text {
-  digits = "S{person.zero_pad(7)}"
-  "{digits}{Char(nric.check_letter(digits) else panic("it has seven digits"))}"
-}
 
 // These have no limits, so that a test can send a bad form.
 data SentPerson { name: Text, nric: Text }

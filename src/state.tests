@@ -2,9 +2,9 @@
 // never do, so nothing else would notice if a rule were weakened.
 import ./allocation { Outcome }
 import ./application { Person, Reason }
-import ./nric
 import ./shares { Places }
 import ./terms { Name, Quota }
+import /test/support/made_up { nric_of }
 
 // Returns the name of the rule that refuses this edit by `user`, if any does.
 fn refusal(
@@ -86,9 +86,7 @@ fn reject_ann(edit state: State) {
 
 // That of the household whose id is this number. Each has a person of its own.
 fn numbered_application(number: Int, rejection: Reason? = none) -> Private<Application> {
-  digits = "T{number.zero_pad(7)}"
-  letter = nric.check_letter(digits) else panic("it has seven digits")
-  person = Person { name: "Tan", nric: "{digits}{Char(letter)}" }
+  person = Person { name: "Tan", nric: nric_of(number) }
   form = Form { flat_type: "4-room", people: [person] }
   Private("{number}", Application { form, rejection })
 }

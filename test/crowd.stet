@@ -14,10 +14,10 @@ import server/saved_state
 import server/store
 import /src/application { Application, Form, Person }
 import /src/draw { Entry, Placing }
-import /src/nric
 import /src/state { HouseholdKey, Launch }
 import /src/terms { Flats, FlatType, Name, Quota, Terms }
 import ./largest { Listed }
+import ./support/made_up { nric_of }
 
 const households = 100_000
 const next_launch_id = "0668a2149cadb8acfbe7488d556b5899"
@@ -53,9 +53,8 @@ fn Declared.quotas(self, edit rng: random.Rng) -> List<Int> {
 fn Declared.form(self, household: Int) -> Form {
   var rng = random.new(u64(household))
   people = List.filled_by(3, at => {
-    digits = "S{(household * 3 + at).zero_pad(7)}"
-    letter = nric.check_letter(digits) else panic("it has seven digits")
-    Person { name: "Tan Mei Ling {digits}", nric: "{digits}{Char(letter)}" }
+    number = nric_of(household * 3 + at)
+    Person { name: "Tan Mei Ling {number[..8]}", nric: number }
   })
 
   Form { flat_type: "4-room", quotas: @quotas(edit rng).map(quota_name), people }

@@ -13,10 +13,10 @@ import server/rules
 import server/saved_state
 import server/store
 import /src/application { Application, Form, Person, Reason }
-import /src/nric
 import /src/paging { Listing }
 import /src/state { HouseholdKey, Launch }
 import /src/terms { FlatType, Quota, Terms }
+import ./support/made_up { nric_of }
 
 const households = 100_000
 const flats = 10_000
@@ -40,9 +40,7 @@ fn Shape.terms(self, closes_at: Moment) -> Terms {
 }
 
 fn Shape.person(self, number: Int) -> Person {
-  digits = "S{number.zero_pad(7)}"
-  letter = nric.check_letter(digits) else panic("it has seven digits")
-  Person { name: @long_name(number), nric: "{digits}{Char(letter)}" }
+  Person { name: @long_name(number), nric: nric_of(number) }
 }
 
 // In `chained`, each household qualifies for two neighboring quotas, and mostly for early ones, so
