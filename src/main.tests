@@ -4,8 +4,6 @@ import json
 import sha256
 import tasks
 import time
-import server/access_test { Customer }
-import server/request_search
 import server/scenarios {
   TestClient, Reply, anonymous, as_user, becomes_true, checkpoint, consistently, day, kill,
   move_clock, power_loss, start, wait,
@@ -16,7 +14,7 @@ import /test/support/made_up { nric_of }
 
 const first_officer: [Str] = ["ADMIN_NAME=officer", "ADMIN_PASSWORD=officer password"]
 
-fn with_server(scenario: fn()) { scenarios.run(main, settings: first_officer, scenario) }
+pub fn with_server(scenario: fn()) { scenarios.run(main, settings: first_officer, scenario) }
 
 fn sign_up(name: Str) -> TestClient {
   as_user(name).with_login(anonymous().post("/join", "name={name}&password={name}+password", :form))
@@ -2369,57 +2367,4 @@ test "a household that applies elsewhere as its turn comes is either refused or 
     expect (applied, outcome) == ("200", "passed_over")
       or (applied, outcome) == ("already_applied", "general")
   })
-}
-
-// ## Every route
-
-// A household that was left waiting in one launch, and has an application in an open one that all
-// of them share. Its neighbor has the place that it didn't get.
-fn set_up_customer(name: Str) -> Customer {
-  expect change_password(sign_up(name), "{name} password", "{name} password").status() == 200
-  (owner, spare, officer) = (log_in(name), log_in(name), log_in("officer"))
-  neighbor = sign_up("{name}2")
-  open = launch(officer.with_header("idempotency-key", "shared"))
-  drawn = launch(officer, closing_in(2s).replace(`"flats":4`, `"flats":1`))
-  person = Int(name[0])
-  body = form([person, person + 1_000], ["first-time", "seniors"], name: name)
-  expect apply(owner, drawn, body).status() == 200
-  expect apply(neighbor, drawn, form([person + 2_000], ["near parents"], name: name)).status()
-    == 200
-
-  wait(5s)
-  expect owner.get("{drawn}/result").status() == 200
-  expect neighbor.get("{drawn}/result").text_at("outcome") == "reserved"
-  expect apply(owner, open, body).status() == 200
-  expect reject(officer, open, id_of(name)).status() == 204
-  expect take_back(officer, open, id_of(name)).status() == 204
-  Customer {
-    people: [owner, neighbor],
-    staff: [officer],
-    staff_only: [
-      "POST /launches",
-      "DELETE /launches/:id",
-      "/launches/:id/applications/*",
-      "/launches/:id/results",
-      "/launches/:id/changes",
-    ],
-    leavers: [(spare, spare.new_request("POST", "/logout", ""))],
-  }
-}
-
-test "each route keeps households apart" with scenarios {
-  set_time_limit(5m)
-
-  // Launches are public, and any household may apply in one.
-  access_test.run(with_server, set_up_customer, [
-    :shared("GET /launches"),
-    :shared("GET /launches/:id"),
-    :shared("GET /launches/:id/draw"),
-    :shared_input("/launches/:id/application", "id"),
-  ])
-}
-
-test "no sequence of requests breaks a rule" (seed: request_search.Seed) with scenarios {
-  set_time_limit(120s)
-  request_search.run(with_server, seed, set_up_customer)
 }
