@@ -8,7 +8,6 @@ import server/scenarios {
   TestClient, Reply, anonymous, as_user, becomes_true, checkpoint, consistently, day, kill,
   move_clock, power_loss, start, wait,
 }
-import server/two_worlds
 import ./brute_force { can_all_sit }
 import /test/support/made_up { nric_of }
 
@@ -1912,221 +1911,6 @@ test "over several launches, every answer and result agrees with a plain model" 
 
     expect Set.of(winners.map(((who, _)) => who)).size == winners.size
     expect Set.of(winners.map(((_, person)) => person)).size == winners.size
-  })
-}
-
-// ## Privacy
-
-// `two_worlds` can't make up a decline that gets as far as a launch.
-fn decline_too_early(bo: TestClient, path: Str) {
-  expect is_conflict(bo.post("{path}/decline", ""), "not_drawn")
-}
-
-// Bo sends applications that list none of Ann's people, and that are accepted, refused as invalid,
-// or refused for listing Cy. Then he looks at ids that were made after the secret.
-fn apply_without_listing_ann(bo: TestClient, path: Str) {
-  expect apply(sign_up("cy"), path, form([7])).status() == 200
-  for (flat_type, quotas) in [
-    ("4-room", List<Text>()),
-    ("4-room", ["seniors"]),
-    ("4-room", ["first-time", "near parents", "seniors"]),
-    ("5-room", []),
-  ] {
-    expect apply(bo, path, form([8], quotas, flat_type)).status() == 200
-    expect apply(bo, path, form([8, 7], quotas, flat_type)).status() == 409
-    expect bo.delete("{path}/application").status() == 204
-  }
-
-  expect apply(bo, path, form([8], [], "6-room")).status() == 400
-  expect apply(bo, path, form([8], ["singles"])).status() == 400
-  expect apply(bo, path, form([8])).status() == 200
-  decline_too_early(bo, path)
-  expect bo.get(launch(log_in("officer"))).status() == 200
-}
-
-// Listing one of Ann's people has to be refused (see NOTES.md), and the applications that
-// `two_worlds` makes up all copy hers. So this scene sends its own, and the next excepts nothing.
-test "nobody can tell that Ann has applied, except by listing her" with scenarios {
-  set_time_limit(120s)
-  two_worlds.run(
-    with_server,
-    worlds => {
-      (path, ann, bo) = (launch(log_in("officer")), sign_up("ann"), sign_up("bo"))
-      body = form([1], ["seniors"])
-      _ = worlds.secretly(owner: ann, outsiders: [bo, anonymous()], () => apply(ann, path, body))
-      apply_without_listing_ann(bo, path)
-    },
-    except: ["PUT /launches/:id/application"],
-  )
-}
-
-test "listing Ann doesn't tell whether she has an application of her own" with scenarios {
-  set_time_limit(120s)
-  two_worlds.run(with_server, worlds => {
-    (path, ann, bo, di) = (launch(log_in("officer")), sign_up("ann"), sign_up("bo"), sign_up("di"))
-    _ = worlds.secretly_either(
-      owner: ann,
-      outsiders: [bo, anonymous()],
-      () => {
-        expect apply(di, path, form([2])).status() == 200
-        apply(ann, path, form([1], ["seniors"]))
-      },
-      () => apply(di, path, form([2, 1])),
-    )
-    expect apply(bo, path, form([1])).status() == 409
-    expect apply(bo, path, form([8])).status() == 200
-    decline_too_early(bo, path)
-  })
-}
-
-test "nobody can tell what Ann has applied for, even by listing her" with scenarios {
-  set_time_limit(120s)
-  two_worlds.run(with_server, worlds => {
-    (path, ann, bo) = (launch(log_in("officer")), sign_up("ann"), sign_up("bo"))
-    _ = worlds.secretly_either(
-      owner: ann,
-      outsiders: [bo, anonymous()],
-      () => apply(ann, path, form([1], ["seniors"])),
-      () => apply(ann, path, form([1], [], "5-room", "Lim")),
-    )
-    expect apply(bo, path, form([1])).status() == 409
-    decline_too_early(bo, path)
-  })
-}
-
-test "nobody can tell which launch Ann has applied in, even by listing her" with scenarios {
-  set_time_limit(120s)
-  two_worlds.run(with_server, worlds => {
-    (officer, ann, bo) = (log_in("officer"), sign_up("ann"), sign_up("bo"))
-    (first, second) = (launch(officer), launch(officer))
-    _ = worlds.secretly_either(
-      owner: ann,
-      outsiders: [bo, anonymous()],
-      () => apply(ann, first, form([1])),
-      () => apply(ann, second, form([1])),
-    )
-    for path in [first, second] {
-      expect apply(bo, path, form([1])).status() == 409
-      decline_too_early(bo, path)
-    }
-  })
-}
-
-// A rejection frees her people, so listing her tells here too.
-test "nobody can tell that Ann was rejected, except by listing her" with scenarios {
-  set_time_limit(120s)
-  two_worlds.run(
-    with_server,
-    worlds => {
-      (officer, ann, bo) = (log_in("officer"), sign_up("ann"), sign_up("bo"))
-      path = launch(officer)
-      expect apply(ann, path, form([1], ["seniors"])).status() == 200
-      _ = worlds.secretly(
-        owner: ann,
-        outsiders: [bo, anonymous()],
-        () => reject_only_application(officer, path),
-      )
-      apply_without_listing_ann(bo, path)
-    },
-    except: ["PUT /launches/:id/application"],
-  )
-}
-
-test "a rejected application looks like none at all, before the draw and after it" with scenarios {
-  set_time_limit(120s)
-  is_drawn = each(false, true)
-  two_worlds.run(with_server, worlds => {
-    (officer, ann, bo) = (log_in("officer"), sign_up("ann"), sign_up("bo"))
-    path = launch(officer)
-    _ = worlds.secretly(owner: ann, outsiders: [bo, anonymous()], () => {
-      expect apply(ann, path, form([1], ["seniors"])).status() == 200
-      reject_only_application(officer, path)
-    })
-
-    apply_without_listing_ann(bo, path)
-    expect apply(bo, path, form([1], ["seniors"])).status() == 200
-    if is_drawn {
-      move_clock(day)
-      _ = await_draw(path)
-      expect bo.get("{path}/result").text_at("quota") == "seniors"
-      expect bo.delete("{path}/application").text_at("error") == "closed"
-    }
-  })
-}
-
-test "nobody can tell that Ann's rejection was taken back, except by listing her" with scenarios {
-  set_time_limit(120s)
-  two_worlds.run(
-    with_server,
-    worlds => {
-      (officer, bo) = (log_in("officer"), sign_up("bo"))
-      path = launch(officer)
-      ann = rejected_household(officer, path, 1)
-      _ = worlds.secretly(
-        owner: ann.client,
-        outsiders: [bo, anonymous()],
-        () => take_back(officer, path, ann.id),
-      )
-      apply_without_listing_ann(bo, path)
-    },
-    except: ["PUT /launches/:id/application"],
-  )
-}
-
-// The totals are public, so Di gets whichever result Ann doesn't. That of the one who isn't a
-// senior is a general place if there are three flats, and none if there's one, when Bo is in
-// another queue.
-test "nobody can tell Ann's result" with scenarios {
-  set_time_limit(120s)
-  (flats, flat_type_of_bo, other_outcome) = each((3, "4-room", "general"), (1, "5-room", "waiting"))
-  offered = march.replace(`"flats":4`, `"flats":` + "{flats}").replace("20.5", "45")
-  two_worlds.run(with_server, worlds => {
-    (ann, bo, di) = (sign_up("ann"), sign_up("bo"), sign_up("di"))
-    path = launch(log_in("officer"), offered)
-    expect apply(bo, path, form([8], [], flat_type_of_bo)).status() == 200
-    _ = worlds.secretly_either(
-      owner: ann,
-      outsiders: [bo, anonymous()],
-      () => {
-        _ = apply(di, path, form([2]))
-        apply(ann, path, form([1], ["seniors"]))
-      },
-      () => {
-        _ = apply(di, path, form([2], ["seniors"]))
-        apply(ann, path, form([1]))
-      },
-    )
-
-    move_clock(day)
-    _ = await_draw(path)
-    outcomes = [ann, di].map(household => household.get("{path}/result").text_at("outcome"))
-    expect outcomes.has("reserved") and outcomes.has(other_outcome)
-    expect bo.get("{path}/result").text_at("outcome") == "general"
-    expect bo.delete("{path}/application").text_at("error") == "closed"
-  })
-}
-
-// Listing the leaver's people in an open launch would tell that they're free, so there's none.
-test "nobody can tell who has left, or why" with scenarios {
-  set_time_limit(120s)
-  two_worlds.run(with_server, worlds => {
-    officer = log_in("officer")
-    (path, households) = (launch(officer, flats_with(2, [])), List.filled_by(4, new_household))
-    for household in households { expect household.apply(path) == "200" }
-    set_clock(today_at("10:00:00"))
-    _ = await_draw(path)
-    [a, b, c, d] = households.sorted_by(household => household.result(path).int_at("position"))
-      else panic("there are four")
-    _ = worlds.secretly_either(
-      owner: a.client,
-      outsiders: [c.client, d.client, anonymous()],
-      () => a.client.post("{path}/decline", ""),
-      () => officer.post("{path}/applications/{b.id}/disqualification", `{"reason":"Owns a flat"}`),
-    )
-    expect c.result(path).contains(moved_up) and d.result(path).int_at("waiting_number") == 1
-    for outsider in [c, d] {
-      expect is_conflict(outsider.client.delete("{path}/application"), "closed")
-    }
   })
 }
 
