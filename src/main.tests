@@ -8,7 +8,6 @@ import server/scenarios {
   TestClient, Reply, anonymous, as_user, becomes_true, checkpoint, consistently, day, kill,
   move_clock, power_loss, start, wait,
 }
-import ./brute_force { can_all_sit }
 import /test/support/made_up { nric_of }
 
 const first_officer: [Str] = ["ADMIN_NAME=officer", "ADMIN_PASSWORD=officer password"]
@@ -1544,374 +1543,10 @@ test "an administrator finds the rejected applications that the fourth release s
   with_fourth_release_data((_, path) => expect_rejections_are_found(path))
 }
 
-// ## A model
-
-type Who = Int where 0 <= it < 6
-type Person = Int where 0 <= it < 12
-
-// `quotas` is for a 4-room flat, and none asks for a 5-room one.
-data Wish { partner: Person?, quotas: [Bool; 3]? }
-type Step = apply(Who, Wish) | withdraw(Who) | reject(Who) | take_back(Who) | crash
-type Steps = List<Step> where it.size <= 8
-type FewWho = List<Who> where it.size <= 2
-
-const march_quotas: List<Text> = ["first-time", "near parents", "seniors"]
-
-fn Wish.people(self, who: Int) -> List<Int> {
-  if @partner is some(other) and other != who { [who, other] } else { [who] }
-}
-
-fn Wish.flat_type(self) -> Text {
-  if @quotas is none { "5-room" } else { "4-room" }
-}
-
-fn Wish.wanted(self) -> List<Size> {
-  all: List<Size> = [0, 1, 2]
-  all.filter(quota => @quotas is some(qualifies) and qualifies[quota])
-}
-
-// A household's client, its id, and what the server should hold for it.
-data Modeled { client: TestClient, id: Text, wish: Wish? = none, is_rejected: Bool = false }
-
-fn Modeled.standing(self) -> Wish? {
-  if @is_rejected { none } else { @wish }
-}
-
-fn is_listed_by_another(model: [Modeled], who: Int, people: [Int]) -> Bool {
-  any other, household in model {
-    other != who
-      and household.standing() is some(held)
-      and held.people(other).any(person => people.has(person))
-  }
-}
-
-fn take_step(edit model: List<Modeled>, officer: TestClient, path: Str, step: Step) {
-  match step {
-    :apply(who, wish) => {
-      people = wish.people(who)
-      is_taken = is_listed_by_another(model, who, people)
-      body = form(people, wish.wanted().map(quota => march_quotas[quota]), wish.flat_type())
-      expect apply(model[who].client, path, body).status() == if is_taken { 409 } else { 200 }
-      if not is_taken {
-        model[who] = Modeled { ..model[who], wish, is_rejected: false }
-      }
-    }
-    :withdraw(who) => {
-      expect model[who].client.delete("{path}/application").status()
-        == if model[who].wish is none { 404 } else { 204 }
-      model[who] = Modeled { ..model[who], wish: none, is_rejected: false }
-    }
-    :reject(who) => {
-      expect reject(officer, path, model[who].id).status()
-        == if model[who].wish is none { 404 } else { 204 }
-      model[who].is_rejected = model[who].wish is not none
-    }
-    :take_back(who) => {
-      expected: Str = match model[who].wish {
-        none => "404"
-        some(_) if not model[who].is_rejected => "not_rejected"
-        some(wish) if is_listed_by_another(model, who, wish.people(who)) => "already_applied"
-        some(_) => "204"
-      }
-
-      expect answer_in(take_back(officer, path, model[who].id)) == expected
-      if expected == "204" { model[who].is_rejected = false }
-    }
-    :crash => {
-      kill()
-      start([])
-    }
-  }
-}
-
-// Each application in the list is found by each of its people, with one search or the other.
-fn expect_searches(model: [Modeled], officer: TestClient, path: Str) {
-  listed = items_by_page(query => officer.get("{path}/applications{query}"))
-  for person in 0..12 {
-    var standing = List<Text>(), rejected = List<Text>()
-    for item in listed {
-      who = model.find_where(household => item.contains(household.id)) else panic("it has applied")
-      if model[who].wish?.people(who).has(person) != true { continue }
-      if model[who].is_rejected { rejected.push(item) } else { standing.push(item) }
-    }
-
-    expect rejected_listing(officer, path, person) == rejected
-    found = officer.post("{path}/applications/search", search_for(person, none))
-    if standing.is_empty() { expect found.status() == 404 } else { expect [found.body] == standing }
-  }
-}
-
-// Checks a flat type's results and totals against the rules in NOTES.md. `places` is by quota.
-fn expect_queue(model: [Modeled], path: Str, at: Int, flat_type: Str, flats: Int, places: [Size]) {
-  totals = await_draw(path)
-  queue = model
-    .filter(household => household.standing()?.flat_type() == flat_type)
-    .sorted_by(household => sha256.sha256("{totals.text_at("seed")}:{household.id}"))
-  wishes = queue.filter_map(household => household.wish?.wanted())
-  var seated = List<List<Size>>(), is_seated = List<Bool>()
-  for wanted in wishes {
-    fits = can_all_sit(places, seated + [wanted])
-    is_seated.push(fits)
-    if fits { seated.push(wanted) }
-  }
-
-  pool = flats - seated.size
-  var unseated = 0, filled = List.filled(places.size, 0)
-  for ahead, household in queue {
-    reply = household.client.get("{path}/result")
-    expect reply.text_at("household") == household.id and reply.text_at("flat_type") == flat_type
-    expect reply.int_at("position") == ahead + 1
-    expect reply.text_at("explanation")
-      .starts_with("You drew number {ahead + 1} of {queue.size} for {flat_type} flats.")
-    if is_seated[ahead] {
-      quota = march_quotas.find(reply.text_at("quota")) else panic("there's no such quota")
-      expect reply.text_at("outcome") == "reserved" and wishes[ahead].has(quota)
-      filled[quota] += 1
-    } else {
-      unseated += 1
-      expect reply.text_at("outcome") == if unseated <= pool { "general" } else { "waiting" }
-      if unseated > pool { expect reply.int_at("waiting_number") == unseated - pool }
-    }
-  }
-
-  for quota, count in filled {
-    expect count <= places[quota]
-      and totals.int_at("flat_types.{at}.quotas.{quota}.filled") == count
-    expect totals.int_at("flat_types.{at}.quotas.{quota}.places") == places[quota]
-    expect anonymous().get(path).int_at("flat_types.{at}.quotas.{quota}.places") == places[quota]
-  }
-
-  published = ["applicants", "released", "general_pool", "general_filled"].map(
-    name => totals.int_at("flat_types.{at}.{name}")
-  )
-  expect published == [queue.size, places.sum() - seated.size, pool, min(unseated, pool)]
-}
-
-test "the server's applications, searches, results and totals agree with a plain model" (
-  first_wishes: [Wish; 6],
-  first_rejected: FewWho,
-  steps: Steps,
-) with scenarios {
-  set_time_limit(120s)
-
-  // The second gives each quota a different number of places, so that a mix-up would show.
-  (offered, places) =
-    each((march, [1, 1, 1]), (march.replace(":25", ":50").replace("20.5", "1"), [2, 1, 0]))
-  with_server(() => {
-    officer = log_in("officer")
-    path = launch(officer, offered)
-    var model = ["ann", "bo", "cy", "di", "ed", "flo"].map(name => {
-      joined = anonymous().post("/join", "name={name}&password={name}+password", :form)
-      Modeled { client: as_user(name).with_login(joined), id: joined.text_at("id") }
-    })
-
-    for who in 0..6 {
-      take_step(edit model, officer, path, :apply(who, first_wishes[who]))
-    }
-
-    for who in first_rejected { take_step(edit model, officer, path, :reject(who)) }
-    for step in steps { take_step(edit model, officer, path, step) }
-    expect_searches(model, officer, path)
-
-    move_clock(day)
-    expect_queue(model, path, 0, "4-room", 4, places.map(count => Size(count)))
-    expect_queue(model, path, 1, "5-room", 1, [])
-    for household in model.filter(household => household.standing() is none) {
-      expect household.client.get("{path}/result").status()
-        == if household.is_rejected { 409 } else { 404 }
-    }
-  })
-}
-
 // ## Several launches, hour by hour
-
-// The hours at which each launch closes, and is drawn. Each has one flat.
-const timetable = [(10, 11), (10, 10), (12, 13)]
-
-type LaunchNumber = Int where 0 <= it < 3
-type Account = Int where 0 <= it < 3
-type Resident = Int where 0 <= it < 4
-
-type Act = apply(Resident) | withdraw | reject | take_back | remove_launch
-type Acts = List<(LaunchNumber, Account, Act)> where it.size <= 8
-type Upset = restart | clock_set_back
-data Hour { upset: Upset?, acts: Acts }
-
-type Fate = stands | rejected | placed | waiting
-data Sent { person: Int, fate: Fate }
-
-// The launches' paths, the accounts' clients and ids, and what the server should hold for them.
-data Season {
-  officer: TestClient,
-  paths: List<Text>,
-  clients: List<TestClient>,
-  ids: List<Text>,
-  hour: Int = 9,
-  removed: Set<Int> = Set(),
-  sent: Map<(Int, Int), Sent> = Map(),  // by launch and account
-}
-
-fn Season.new() -> Season {
-  (officer, names) = (log_in("officer"), ["ann", "bo", "cy"])
-  paths =
-    timetable.map(((closes, draws)) => launch(officer, one_flat("{closes}:00:00", "{draws}:00:00")))
-  Season { officer, paths, clients: names.map(sign_up), ids: names.map(id_of) }
-}
-
-fn Season.standing_in(self, at: Int) -> Int {
-  @sent.count((key, sent) => key.0 == at and sent.fate is :stands)
-}
 
 fn answer_in(reply: Reply) -> Text {
   if reply.status() == 409 { reply.text_at("error") } else { "{reply.status()}" }
-}
-
-fn Season.send(self, at: Int, who: Int, act: Act) -> Reply {
-  match act {
-    :apply(person) => apply(@clients[who], @paths[at], form([100 + 3 * at + who, person]))
-    :withdraw => @clients[who].delete("{@paths[at]}/application")
-    :reject => reject(@officer, @paths[at], @ids[who])
-    :take_back => take_back(@officer, @paths[at], @ids[who])
-    :remove_launch => @officer.delete(@paths[at])
-  }
-}
-
-fn Season.is_taken(self, at: Int, who: Int, person: Int) -> Bool {
-  @sent.any((key, other) => {
-    key != (at, who)
-      and other.fate is (:stands | :placed)
-      and (key.1 == who or other.person == person)
-  })
-}
-
-fn Season.may_list(self, at: Int, who: Int, person: Int) -> Bool {
-  not @is_taken(at, who, person)
-    and not @sent.any(
-      (key, other) => key.1 != who and other.fate is :waiting and other.person == person
-    )
-}
-
-// Returns the status that the server should answer with, or the code of its 409.
-fn Season.predict(edit self, at: Int, who: Int, act: Act) -> Text {
-  if @removed.has(at) { return "404" }
-  (closes, draws) = timetable[at]
-  match act {
-    :apply(person) => {
-      if @hour >= closes { return "closed" }
-      if not @may_list(at, who, person) { return "already_applied" }
-      @sent[(at, who)] = Sent { person, fate: :stands }
-      "200"
-    }
-    :withdraw => {
-      if @hour >= closes { return "closed" }
-      if @sent.swap_remove((at, who)) is none { "404" } else { "204" }
-    }
-    :reject => {
-      if @hour >= draws { return "closed" }
-      edit sent = @sent.get((at, who)) else return "404"
-      sent.fate = :rejected
-      "204"
-    }
-    :take_back => {
-      if @hour >= draws { return "closed" }
-      sent = @sent.get((at, who)) else return "404"
-      if sent.fate is not :rejected { return "not_rejected" }
-      if not @may_list(at, who, sent.person) { return "already_applied" }
-      @sent[(at, who)] = Sent { ..sent, fate: :stands }
-      "204"
-    }
-    :remove_launch => {
-      if @hour >= draws { return "closed" }
-      if @standing_in(at) > 0 { return "has_applications" }
-      @removed.add(at)
-      @sent.retain((key, _) => key.0 != at)
-      "204"
-    }
-  }
-}
-
-fn Season.play(edit self, at: Int, who: Int, act: Act) {
-  expect answer_in(@send(at, who, act)) == @predict(at, who, act)
-  for account, client in @clients {
-    expect client.get("{@paths[at]}/application").status()
-      == if @sent.has((at, account)) { 200 } else { 404 }
-  }
-}
-
-// Just the standing applications are drawn. Which of them wins is the server's to say.
-fn Season.learn_results(edit self, at: Int) {
-  expect await_draw(@paths[at]).int_at("flat_types.0.applicants") == @standing_in(at)
-  for who, client in @clients {
-    reply = client.get("{@paths[at]}/result")
-    edit sent = @sent.get((at, who)) else {
-      expect reply.status() == 404
-      continue
-    }
-
-    if sent.fate is :rejected {
-      expect is_conflict(reply, "rejected")
-    } else {
-      sent.fate = if reply.text_at("outcome") == "waiting" { :waiting } else { :placed }
-    }
-  }
-}
-
-fn Season.begin_next_hour(edit self) {
-  @hour += 1
-  set_clock(today_at("{@hour}:00:00"))
-  wait(3s)
-  for at, (_, draws) in timetable {
-    if @removed.has(at) { continue }
-    if @hour == draws { @learn_results(at) }
-    if @hour < draws {
-      expect is_conflict(@officer.get("{@paths[at]}/draw"), "not_drawn")
-      expect is_conflict(@officer.get("{@paths[at]}/results"), "not_drawn")
-    }
-  }
-}
-
-test "over several launches, every answer and result agrees with a plain model" (
-  first_choices: [LaunchNumber; 3],
-  hours: [Hour; 4],
-  wrongly_rejected: Account?,
-) with scenarios {
-  set_time_limit(120s)
-  with_server(() => {
-    var season = Season()
-    for who, at in first_choices { season.play(at, who, :apply(who)) }
-    if wrongly_rejected is some(who) { season.play(first_choices[who], who, :reject) }
-    for hour in hours {
-      match hour.upset {
-        some(:restart) => start([])
-        some(:clock_set_back) => set_clock(today_at("09:30:00"))
-        none => {}
-      }
-
-      for (at, who, act) in hour.acts { season.play(at, who, act) }
-
-      // Everyone tries the last launch once the others are drawn, so that each run has an overlap.
-      if season.hour == 11 {
-        for who in 0..3 { season.play(2, who, :apply(who)) }
-      }
-
-      // Random acts seldom take back a rejection whose people have applied again.
-      if season.hour is 10 | 12 and wrongly_rejected is some(who) {
-        season.play(first_choices[who], who, :take_back)
-      }
-
-      season.begin_next_hour()
-    }
-
-    // Whatever the model allowed, no account and no person has two places.
-    winners = season.sent.filter_map((key, sent) => if sent.fate is :placed {
-      some((key.1, sent.person))
-    } else {
-      none
-    })
-
-    expect Set.of(winners.map(((who, _)) => who)).size == winners.size
-    expect Set.of(winners.map(((_, person)) => person)).size == winners.size
-  })
 }
 
 // ## Failures and races

@@ -202,6 +202,29 @@ pub fn disqualify(
   officer.post("{path}/applications/{household.id}/disqualification", body)
 }
 
+// `query` asks for a page, as in "?limit=1".
+pub fn search(
+  caller: TestClient,
+  path: Str,
+  person: Int,
+  rejected: Bool? = none,
+  query: Str = "",
+) -> Reply {
+  wanted = json.object().put("nric", nric_of(person))
+  body = if rejected is some(flag) {
+    wanted.put("rejected", flag).finish()
+  } else {
+    wanted.finish()
+  }
+
+  caller.post("{path}/applications/search{query}", body)
+}
+
+// The JSON of each rejected application that lists the person, read one to a page.
+pub fn rejected_listing(officer: TestClient, path: Str, person: Int) -> List<Text> {
+  all_items(1, query => search(officer, path, person, true, query)).map(item => item.body)
+}
+
 pub fn rejected_household(officer: TestClient, path: Str, person: Int) -> Household {
   household = new_household(person)
   expect household.apply(path).answer() == "200"
