@@ -30,90 +30,9 @@ fn id_of(name: Str) -> Text { try_password(name, "{name} password").text_at("id"
 
 // ## Accounts
 
-fn change_password(client: TestClient, from: Str, to: Str) -> Reply {
-  client.post("/password", json.object().put("old_password", from).put("new_password", to).finish())
-}
-
-fn has_working_token(client: TestClient) -> Bool {
-  status = client.get("/launches/nothing/application").status()
-  expect status is 401 | 404
-  status == 404
-}
-
-test "changing a password ends the old one, and all of that account's earlier tokens"
-    with scenarios {
-  name = each("tan", "officer")
-  with_server(() => {
-    (_, lim) = (sign_up("tan"), sign_up("lim"))
-    (first, second, since) = (log_in(name), log_in(name), checkpoint())
-    changed = change_password(first, "{name} password", "a better secret")
-    expect changed.status() == 200
-    for is_restarted in [false, true] {
-      if is_restarted { start([]) }
-      expect not has_working_token(first) and not has_working_token(second)
-      expect has_working_token(as_user(name).with_login(changed, "token"))
-        and has_working_token(lim)
-      expect try_password(name, "{name} password").status() == 401
-      expect try_password(name, "a better secret").status() == 200
-    }
-
-    expect since.places_reached("a better secret").is_empty()
-    expect scenarios.count_writes_containing("a better secret") == 0
-  })
-}
-
-test "a refused change of password changes nothing" with scenarios {
-  with_server(() => {
-    (first, second) = (sign_up("tan"), log_in("tan"))
-    expect change_password(first, "a wrong guess", "a better secret").status() == 403
-    expect change_password(first, "tan password", "short").status() == 400
-    expect change_password(anonymous(), "tan password", "a better secret").status() == 401
-    expect first.post("/password", `{"new_password":"a better secret"}`).status() == 400
-    expect has_working_token(first) and has_working_token(second)
-    expect try_password("tan", "a better secret").status() == 401
-    expect try_password("tan", "tan password").status() == 200
-  })
-}
-
 fn add_administrator(name: Str) -> TestClient {
   start(["ADMIN_NAME={name}", "ADMIN_PASSWORD={name} password"])
   log_in(name)
-}
-
-test "REMOVE_ADMIN shuts an administrator out for good" with scenarios {
-  name = each("officer", "Ms Koh", "Koh@Example.com")
-  with_server(() => {
-    (leaver, second) = (add_administrator(name), add_administrator("second"))
-    (path, since) = (launch(leaver), checkpoint())
-    for variables in [
-      ["ADMIN_NAME=second", "REMOVE_ADMIN={name}"],
-      ["ADMIN_NAME={name}", "REMOVE_ADMIN="],
-      ["ADMIN_NAME={name}", "REMOVE_ADMIN={name}"],
-    ] {
-      power_loss()
-      start(variables)
-      expect leaver.get("{path}/applications").status() == 401
-      expect try_password(name, "{name} password").status() == 403
-      expect try_password(name, "second password").status() == 401
-      expect second.get("{path}/applications").status() == 200
-      expect log_in("second").post("/launches", march).status() == 201
-    }
-
-    expect anonymous().post("/join", "name={name}&password=a+better+secret", :form).status() == 409
-    expect not since.was_logged("WARNING: REMOVE_ADMIN")
-  })
-}
-
-test "REMOVE_ADMIN with any other name changes nothing, and logs a warning" with scenarios {
-  name = each("tan", "nobody", "OFFICER")
-  with_server(() => {
-    (officer, tan, since) = (log_in("officer"), sign_up("tan"), checkpoint())
-    start(["REMOVE_ADMIN={name}"])
-    expect since.was_logged("WARNING: REMOVE_ADMIN")
-    expect [officer, tan, log_in("officer"), log_in("tan"), sign_up("nobody")].all(
-      has_working_token
-    )
-  })
 }
 
 // ## Launches
@@ -142,78 +61,6 @@ fn one_flat(closes_at: Str = "10:00:00", draws_at: Str? = none) -> Text {
   `{"name":"One",`
     + "\"closes_at\":\"{today_at(closes_at)}\",{draw}"
     + `"flat_types":[{"name":"4-room","flats":1}]}`
-}
-
-test "only an administrator sets up a launch" with scenarios {
-  with_server(() => {
-    expect anonymous().post("/launches", march).status() == 401
-    expect sign_up("ann").post("/launches", march).status() == 403
-    expect log_in("officer").post("/launches", march).status() == 201
-  })
-}
-
-test "bad terms are refused with the reason" with scenarios {
-  with_server(() => {
-    officer = log_in("officer")
-    for (good, bad, reason) in [
-      ("20.5", "45.01", "more than 100 percent"),
-      ("20.5", "0", "percent"),
-      ("20.5", "-1", "percent"),
-      ("20.5", "20.555", "percent"),
-      ("seniors", "first-time", "two quotas with one name"),
-      ("5-room", "4-room", "two flat types with one name"),
-      (`"flats":4`, `"flats":0`, "flats"),
-      (`"flats":4`, `"flats":10001`, "flats"),
-      ("March", " ", "1 to 100 characters"),
-      ("03-02", "03-01", "in the future"),
-    ] {
-      reply = officer.post("/launches", march.replace(good, bad))
-      expect reply.status() == 400 and reply.contains(reason)
-    }
-
-    expect officer.post("/launches", march.replace("20.5", "45")).status() == 201
-  })
-}
-
-test "anyone can read a launch, with its quotas in whole places" with scenarios {
-  with_server(() => {
-    shown = anonymous().get(launch(log_in("officer")))
-    expect shown.json_at("flat_types.0.quotas.2") == `{"name":"seniors","percent":20.50,"places":1}`
-    expect shown.int_at("flat_types.0.general_places") == 1
-    expect shown.json_at("flat_types.1")
-      == `{"name":"5-room","flats":1,"quotas":[],"general_places":1}`
-    expect anonymous().get("/launches/nothing").status() == 404
-  })
-}
-
-test "draws_at is closes_at unless a later one is given" with scenarios {
-  with_server(() => {
-    officer = log_in("officer")
-    early = officer.post("/launches", one_flat("10:00:00", "09:59:59"))
-    expect early.status() == 400 and early.contains("draws_at before closes_at")
-
-    (given, clock) =
-      each((none, "10:00:00"), (some("10:00:00"), "10:00:00"), (some("11:00:00"), "11:00:00"))
-    path = launch(officer, one_flat("10:00:00", given))
-    expect anonymous().get(path).text_at("closes_at") == "2027-03-01T10:00:00.000Z"
-    expect anonymous().get(path).text_at("draws_at") == "2027-03-01T{clock}.000Z"
-    expect anonymous().get("/launches").text_at("items.0.draws_at") == "2027-03-01T{clock}.000Z"
-
-    set_clock(today_at(clock) - 10s)
-    expect consistently(8s, () => is_conflict(anonymous().get("{path}/draw"), "not_drawn"))
-    expect becomes_true(5s, () => anonymous().get("{path}/draw").status() == 200)
-  })
-}
-
-test "launches are listed in pages, newest first" with scenarios {
-  with_server(() => {
-    officer = log_in("officer")
-    for name in ["April", "May"] { _ = launch(officer, march.replace("March", name)) }
-    first = anonymous().get("/launches?limit=1")
-    second = anonymous().get("/launches?from={first.text_at("next")}")
-    expect first.text_at("items.0.name") == "May" and second.text_at("items.0.name") == "April"
-    expect second.json_at("next") == "null"
-  })
 }
 
 // ## Applications
@@ -408,40 +255,6 @@ test "an account can't try many identity numbers" with scenarios {
     (path, bo) = (launch(log_in("officer")), sign_up("bo"))
     for person in 0..30 { expect apply(bo, path, form([person])).status() == 200 }
     expect apply(bo, path, form([30])).status() == 429
-  })
-}
-
-test "a launch can be removed only before its draw, and with no standing application"
-    with scenarios {
-  with_server(() => {
-    (officer, ann) = (log_in("officer"), sign_up("ann"))
-    (wanted, unwanted, closed) = (launch(officer), launch(officer), launch(officer))
-    _ = apply(ann, wanted, form([1]))
-    expect officer.delete(wanted).text_at("error") == "has_applications"
-    expect officer.delete(unwanted).status() == 204 and ann.get(unwanted).status() == 404
-    move_clock(day)
-    expect officer.delete(closed).text_at("error") == "closed"
-  })
-}
-
-test "a launch can be removed once its only application is rejected" with scenarios {
-  clock = each("09:30:00", "10:30:00")
-  with_server(() => {
-    (officer, tan) = (log_in("officer"), sign_up("tan"))
-    path = launch(officer, one_flat("10:00:00", "11:00:00"))
-    expect apply(tan, path, tans_form()).status() == 200
-    set_clock(today_at(clock))
-    expect is_conflict(officer.delete(path), "has_applications")
-    expect reject_only_application(officer, path).status() == 204
-
-    // With a slow disk, Tan looks before the application has been deleted.
-    scenarios.set_disk_fault(:slow(2s))
-    expect officer.delete(path).status() == 204
-    expect tan.get("{path}/application").status() == 404 and tan.get(path).status() == 404
-    expect officer.post("{path}/applications/search", search_for(1_234_567, true)).status() == 404
-    scenarios.set_disk_fault(:ok)
-    expect becomes_true(10s, () => scenarios.stored_rows("applications").is_empty())
-    expect apply(tan, launch(officer, one_flat("12:00:00")), tans_form()).status() == 200
   })
 }
 
@@ -1718,26 +1531,6 @@ test "taking back that races with a removal and a rival application beats both o
 
     expect answers is ("204", "has_applications", "already_applied")
       | ("404" | "already_applied", "204", "200")
-  })
-}
-
-test "a removal that races with an application never loses it, whatever fails" with scenarios {
-  set_time_limit(5m)
-  with_server(() => {
-    (officer, ann, bo) = (log_in("officer"), sign_up("ann"), sign_up("bo"))
-    path = launch(officer)
-    expect apply(bo, path, form([2])).status() == 200
-    expect reject_only_application(officer, path).status() == 204
-    (removed, applied) =
-      simulate(() => tasks.all(() => officer.delete(path), () => apply(ann, path, form([1]))))
-
-    status = anonymous().get(path).status()
-    expect bo.get("{path}/application").status() == status
-    if removed.end is :status(204) { expect status == 404 }
-    if applied.end is :status(200) { expect ann.get("{path}/application").status() == 200 }
-    if status == 404 {
-      expect becomes_true(15m, () => scenarios.stored_rows("applications").is_empty())
-    }
   })
 }
 

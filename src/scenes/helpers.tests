@@ -1,6 +1,5 @@
 // What the scenes in this folder share. A helper that one subject needs is in that subject's file.
 import json { Json }
-import sha256
 import time
 import server/scenarios {
   TestClient, Reply, anonymous, as_user, becomes_true, checkpoint, kill, move_clock, start,
