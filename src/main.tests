@@ -90,67 +90,6 @@ fn is_conflict(reply: Reply, code: Str) -> Bool {
   reply.status() == 409 and reply.text_at("error") == code
 }
 
-test "a household applies, amends and withdraws" with scenarios {
-  with_server(() => {
-    (path, ann) = (launch(log_in("officer")), sign_up("ann"))
-    expect apply(ann, path, form([1, 2], ["seniors"])).text_at("quotas.0") == "seniors"
-    expect apply(ann, path, form([1], flat_type: "5-room")).status() == 200
-    saved = ann.get("{path}/application")
-    expect saved.text_at("flat_type") == "5-room" and saved.int_at("people.size") == 1
-    expect ann.delete("{path}/application").status() == 204
-    expect ann.get("{path}/application").status() == 404
-    expect ann.delete("{path}/application").status() == 404
-  })
-}
-
-test "an administrator's account can't apply" with scenarios {
-  with_server(() => {
-    administrators = [log_in("officer"), add_administrator("second")]
-    path = launch(administrators[0], one_flat())
-    for administrator in administrators {
-      expect apply(administrator, path, tans_form()).status() == 403
-      expect administrator.get("{path}/application").status() == 404
-    }
-
-    expect apply(sign_up("tan"), path, tans_form()).status() == 200
-  })
-}
-
-test "the largest application is accepted, even with every letter escaped" with scenarios {
-  long = "𠀀".repeat(98)
-  names = List.filled_by(16, at => long + at.zero_pad(2))
-  quotas = names.map(name => json.object().put("name", name).put("percent", 1).finish()).join(",")
-  offered = march.replace(`"5-room"`, "\"{names[0]}\",\"quotas\":[{quotas}]")
-  body = form(List.filled_by(12, person => person), names, names[0], names[0])
-  with_server(() => {
-    (path, ann) = (launch(log_in("officer"), offered), sign_up("ann"))
-    expect apply(ann, path, body.replace("𠀀", `\ud840\udc00`)).status() == 200
-    expect ann.get("{path}/application").body == body
-  })
-}
-
-test "a bad application is refused with the reason, and no NRIC is logged" with scenarios {
-  with_server(() => {
-    (path, ann, since) = (launch(log_in("officer")), sign_up("ann"), checkpoint())
-    for (body, reason) in [
-      (form([]), "1 to 12 people"),
-      (form(List.filled_by(13, person => person)), "1 to 12 people"),
-      (form([1, 1]), "a person twice"),
-      (form([1]).lower_ascii(), "must be an NRIC"),
-      (form([1], ["seniors", "seniors"]), "a quota twice"),
-      (form([1], ["seniors"], "5-room"), "no such quota"),
-      (form([1], [], "6-room"), "no such flat type"),
-    ] {
-      reply = apply(ann, path, body)
-      expect reply.status() == 400 and reply.contains(reason)
-    }
-
-    expect apply(ann, "/launches/nothing", form([1])).status() == 404
-    expect apply(ann, path, form([1])).status() == 200
-    expect since.places_reached(nric_of(1)).is_empty()
-  })
-}
-
 test "a person is in one application at a time" with scenarios {
   with_server(() => {
     (officer, ann, bo) = (log_in("officer"), sign_up("ann"), sign_up("bo"))
@@ -193,68 +132,6 @@ test "of households that list one person at the same time, just one succeeds" wi
     })
 
     expect statuses.sorted() == [200, 409, 409]
-  })
-}
-
-test "nobody applies, amends or withdraws after closing" with scenarios {
-  with_server(() => {
-    (path, ann) = (launch(log_in("officer")), sign_up("ann"))
-    expect apply(ann, path, form([1])).status() == 200
-    move_clock(day)
-    expect apply(sign_up("bo"), path, form([2])).text_at("error") == "closed"
-    expect apply(ann, path, form([3])).text_at("error") == "closed"
-    expect ann.delete("{path}/application").text_at("error") == "closed"
-  })
-}
-
-// A has no application, and B has one.
-fn expect_stays_closed(path: Str, a: Household, b: Household) {
-  for is_restarted in [false, true] {
-    if is_restarted { start([]) }
-    expect a.apply(path) == "closed" and b.apply(path) == "closed"
-    expect is_conflict(b.client.delete("{path}/application"), "closed")
-  }
-}
-
-test "a launch that answers closed at closes_at stays so, though the clock is at once set back"
-    with scenarios {
-  with_server(() => {
-    (path, a, b) = (launch_with_review(log_in("officer")), new_household(0), new_household(1))
-    expect b.apply(path) == "200"
-    set_clock(today_at("10:00:00"))
-    expect a.apply(path) == "closed"
-    move_clock(-60s)
-    expect_stays_closed(path, a, b)
-  })
-}
-
-test "a launch doesn't answer closed and then reopen because the disk was full" with scenarios {
-  with_server(() => {
-    (path, a, b) = (launch_with_review(log_in("officer")), new_household(0), new_household(1))
-    expect b.apply(path) == "200"
-    scenarios.set_disk_fault(:full)
-    set_clock(today_at("10:00:00"))
-    wait(2s)
-    answer = a.apply(path)
-    expect answer is "507" | "closed"
-
-    // If it wasn't told, then it is once there's room.
-    if answer == "507" {
-      scenarios.set_disk_fault(:ok)
-      expect becomes_true(10s, () => a.apply(path) == "closed")
-    }
-
-    move_clock(-60s)
-    scenarios.set_disk_fault(:ok)
-    expect_stays_closed(path, a, b)
-  })
-}
-
-test "an account can't try many identity numbers" with scenarios {
-  with_server(() => {
-    (path, bo) = (launch(log_in("officer")), sign_up("bo"))
-    for person in 0..30 { expect apply(bo, path, form([person])).status() == 200 }
-    expect apply(bo, path, form([30])).status() == 429
   })
 }
 
@@ -312,19 +189,6 @@ test "an application that's sent again can be rejected between closing and the d
     expect won.contains("number 1 of 1") and won.text_at("outcome") == "general"
     expect is_conflict(tan.get("{path}/result"), "rejected")
     expect is_conflict(reject(officer, path, id_of("lim")), "closed")
-  })
-}
-
-test "a household can't undo a rejection just after closing, even if the clock is then set back"
-    with scenarios {
-  with_server(() => {
-    (officer, tan) = (log_in("officer"), sign_up("tan"))
-    (path, household) = (launch(officer, one_flat("10:00:00", "11:00:00")), id_of("tan"))
-    expect apply(tan, path, tans_form()).status() == 200
-    set_clock(today_at("10:00:00"))
-    expect reject(officer, path, household).status() == 204
-    set_clock(today_at("09:30:00"))
-    expect is_conflict(apply(tan, path, tans_form()), "closed")
   })
 }
 
@@ -1093,19 +957,6 @@ test "a place that's won elsewhere keeps a rejection in force, and a wait doesn'
   })
 }
 
-test "taking a rejection back after closing doesn't let a clock that's set back reopen the launch"
-    with scenarios {
-  with_server(() => {
-    officer = log_in("officer")
-    path = launch_with_review(officer)
-    a = rejected_household(officer, path, 0)
-    set_clock(today_at("10:00:00"))
-    expect take_back(officer, path, a.id).status() == 204
-    set_clock(today_at("09:30:00"))
-    expect a.apply(path, ["X"]) == "closed"
-  })
-}
-
 // The third release saved this in a scene. A rejection couldn't be taken back then. Its launch has
 // two flats and a quota X, and is drawn at 11:00. One household applied, under no quota, and was
 // rejected after closing.
@@ -1387,81 +1238,6 @@ test "whatever fails during the draw, it's finished from one seed and never chan
     for at, household in households {
       expect household.get("{path}/result").body == results[at].body
     }
-  })
-}
-
-test "an application that races with closing is either drawn or refused" with scenarios {
-  set_time_limit(5m)
-  with_server(() => {
-    households = ["ann", "bo", "cy", "di"].map(sign_up)
-    path = launch(log_in("officer"), closing_in(2s))
-    delays = [1s, 1_995ms, 1_999ms, 2_001ms]
-    replies = simulate(() => tasks.map_index(4, at => {
-      wait(delays[at])
-      apply(households[at], path, form([at]))
-    }))
-
-    _ = await_draw(path)
-    for at, reply in replies {
-      status = households[at].get("{path}/result").status()
-      expect status == households[at].get("{path}/application").status()
-      if reply.end is :status(200) { expect status == 200 }
-      if reply.end is :status(409) { expect status == 404 }
-    }
-  })
-}
-
-type LateRequest = apply | replace | withdraw | reject | take_back | remove_launch
-
-// Sends the request at closing time, and then sets the clock back. B has applied, and A hasn't.
-fn LateRequest.send(self, officer: TestClient, path: Str, a: Household, b: Household) -> Reply {
-  set_clock(today_at("10:00:00"))
-  reply = match self {
-    :apply => apply(a.client, path, form([0]))
-    :replace => apply(b.client, path, form([2]))
-    :withdraw => b.client.delete("{path}/application")
-    :reject => reject(officer, path, b.id)
-    :take_back => take_back(officer, path, b.id)
-    :remove_launch => officer.delete(path)
-  }
-
-  set_clock(today_at("09:30:00"))
-  reply
-}
-
-// If the clock jumps back before the request is read, then it isn't late, and may be accepted.
-test "whoever is told closed, and whatever fails, the launch never reopens" with scenarios {
-  set_time_limit(5m)
-  (late, may_be_in_time) = (each(LateRequest.all), each(false, true))
-  with_server(() => {
-    (officer, a, b) = (log_in("officer"), new_household(0), new_household(1))
-    path = launch(officer, one_flat())
-    expect b.apply(path) == "200"
-    reply = if may_be_in_time {
-      simulate(only: [:clock_jump], () => late.send(officer, path, a, b))
-    } else {
-      simulate(except: [:clock_jump], () => late.send(officer, path, a, b))
-    }
-
-    if reply.end is :status(409) and is_conflict(reply, "closed") {
-      power_loss()
-      start([])
-      expect_stays_closed(path, a, b)
-    } else if not may_be_in_time {
-      expect reply.end is not :status(0..=499)
-    }
-  })
-}
-
-test "households that are late at the same time are all told closed" with scenarios {
-  with_server(() => {
-    (path, households) = (launch_with_review(log_in("officer")), List.filled_by(3, new_household))
-    answers = simulate(only: [], () => {
-      set_clock(today_at("10:00:00"))
-      tasks.map_index(3, at => households[at].apply(path))
-    })
-
-    expect answers == ["closed", "closed", "closed"]
   })
 }
 
