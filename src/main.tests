@@ -137,61 +137,6 @@ test "of households that list one person at the same time, just one succeeds" wi
 
 // ## Review
 
-test "an administrator finds and rejects an application that uses a stranger's number"
-    with scenarios {
-  with_server(() => {
-    (officer, ann, bo) = (log_in("officer"), sign_up("ann"), sign_up("bo"))
-    (path, wanted) = (launch(officer), json.object().put("nric", nric_of(1)).finish())
-    expect officer.post("{path}/applications/search", wanted).status() == 404
-    expect apply(bo, path, form([1, 2])).status() == 200
-    expect apply(ann, path, form([1])).status() == 409
-
-    culprit = officer.post("{path}/applications/search", wanted).text_at("household")
-    expect reject(officer, path, culprit).status() == 204
-    expect bo.get("{path}/application").text_at("rejection") == "Not your number."
-    expect apply(ann, path, form([1])).status() == 200
-
-    // Bo can send a corrected application, but not the old one now that Ann has applied.
-    expect apply(bo, path, form([1, 2])).status() == 409
-    expect apply(bo, path, form([2])).status() == 200
-    listed = officer.get("{path}/applications")
-    expect listed.int_at("items.size") == 2 and not listed.contains("rejection")
-
-    move_clock(day)
-    expect reject(officer, path, culprit).text_at("error") == "closed"
-  })
-}
-
-test "an application that's sent again can be rejected between closing and the draw"
-    with scenarios {
-  with_server(() => {
-    (officer, tan, lim) = (log_in("officer"), sign_up("tan"), sign_up("lim"))
-    path = launch(officer, one_flat("10:00:00", "11:00:00"))
-    expect apply(tan, path, tans_form()).status() == 200
-    expect apply(lim, path, lims_form()).status() == 200
-    expect reject(officer, path, id_of("tan")).status() == 204
-    expect apply(tan, path, tans_form()).status() == 200
-
-    set_clock(today_at("10:30:00"))
-    expect reject(officer, path, id_of("tan")).status() == 204
-    for is_restarted in [false, true] {
-      if is_restarted { start([]) }
-      expect is_conflict(apply(tan, path, tans_form()), "closed")
-      expect is_conflict(apply(lim, path, lims_form()), "closed")
-      expect is_conflict(lim.delete("{path}/application"), "closed")
-      expect consistently(10s, () => is_conflict(anonymous().get("{path}/draw"), "not_drawn"))
-    }
-
-    set_clock(today_at("11:00:00"))
-    expect is_conflict(reject(officer, path, id_of("lim")), "closed")
-    _ = await_draw(path)
-    won = lim.get("{path}/result")
-    expect won.contains("number 1 of 1") and won.text_at("outcome") == "general"
-    expect is_conflict(tan.get("{path}/result"), "rejected")
-    expect is_conflict(reject(officer, path, id_of("lim")), "closed")
-  })
-}
-
 test "an administrator can page through all of a launch's applications, and no other's"
     with scenarios {
   with_server(() => {
@@ -809,17 +754,6 @@ fn take_back(officer: TestClient, path: Str, household: Str) -> Reply {
   officer.delete("{path}/applications/{household}/rejection")
 }
 
-// It closes at 10:00, and is drawn at 11:00.
-fn launch_with_review(officer: TestClient) -> Text {
-  launch(officer, flats_with(2, ["X"], "11:00:00"))
-}
-
-fn rejected_household(officer: TestClient, path: Str, person: Int) -> Household {
-  household = new_household(person)
-  expect household.apply(path) == "200" and reject(officer, path, household.id).status() == 204
-  household
-}
-
 // Tries to take a rejection back, which has to change nothing.
 fn refusal_to_take_back(caller: TestClient, path: Str, household: Household) -> Text {
   tables = ["launches", "applications"]
@@ -827,134 +761,6 @@ fn refusal_to_take_back(caller: TestClient, path: Str, household: Household) -> 
   answer = answer_in(take_back(caller, path, household.id))
   expect tables.map(name => scenarios.stored_rows(name)) == saved
   answer
-}
-
-test "an application whose rejection is taken back reads as before, and is drawn" with scenarios {
-  with_server(() => {
-    (officer, a) = (log_in("officer"), new_household(0))
-    (path, wanted) = (launch_with_review(officer), json.object().put("nric", nric_of(1)).finish())
-    expect apply(a.client, path, form([0, 1], ["X"])).status() == 200
-    (own, listed) = (a.application(path).body, officer.get("{path}/applications").body)
-    expect reject(officer, path, a.id, "No payslip").status() == 204
-    expect take_back(officer, path, a.id).status() == 204
-    for is_restarted in [false, true] {
-      if is_restarted { start([]) }
-      expect a.application(path).body == own and officer.get("{path}/applications").body == listed
-      expect officer.post("{path}/applications/search", wanted).text_at("household") == a.id
-    }
-
-    expect new_household(1).apply(path) == "already_applied"
-    set_clock(today_at("11:00:00"))
-    _ = await_draw(path)
-    expect outcomes_in(officer, path, [a]) == "reserved X"
-  })
-}
-
-test "another administrator takes back one of two rejections after closing" with scenarios {
-  with_server(() => {
-    (officer, second) = (log_in("officer"), add_administrator("second"))
-    (path, a, b) = (launch_with_review(officer), new_household(0), new_household(1))
-    for household in [a, b] { expect household.apply(path) == "200" }
-    set_clock(today_at("10:30:00"))
-    for household in [a, b] { expect reject(officer, path, household.id).status() == 204 }
-    expect take_back(second, path, a.id).status() == 204
-    expect a.apply(path) == "closed"
-      and is_conflict(a.client.delete("{path}/application"), "closed")
-
-    set_clock(today_at("11:00:00"))
-    expect await_draw(path).int_at("flat_types.0.applicants") == 1
-    expect outcomes_in(officer, path, [a]) == "general" and is_conflict(b.result(path), "rejected")
-    expect changes_in(officer, path, [a]) == ""
-  })
-}
-
-test "an application that stands again keeps its launch, and can be rejected again" with scenarios {
-  with_server(() => {
-    officer = log_in("officer")
-    path = launch_with_review(officer)
-    a = rejected_household(officer, path, 0)
-    set_clock(today_at("10:30:00"))
-    expect take_back(officer, path, a.id).status() == 204
-    expect is_conflict(officer.delete(path), "has_applications")
-    expect reject(officer, path, a.id, "Owns a flat").status() == 204
-    expect a.application(path).text_at("rejection") == "Owns a flat"
-
-    set_clock(today_at("11:00:00"))
-    expect await_draw(path).int_at("flat_types.0.applicants") == 0
-    expect is_conflict(a.result(path), "rejected")
-  })
-}
-
-test "only a rejection that's still there can be taken back" with scenarios {
-  with_server(() => {
-    (officer, a, b) = (log_in("officer"), new_household(0), new_household(1))
-    path = launch_with_review(officer)
-    (c, d) = (rejected_household(officer, path, 2), rejected_household(officer, path, 3))
-    expect a.apply(path) == "200" and d.apply(path, ["X"]) == "200"
-    expect c.client.delete("{path}/application").status() == 204
-    expect [a, b, c, d].map(household => refusal_to_take_back(officer, path, household))
-      == ["not_rejected", "404", "404", "not_rejected"]
-    expect d.application(path).body == form([3], ["X"])
-    expect refusal_to_take_back(officer, "/launches/nothing", a) == "404"
-  })
-}
-
-test "only an administrator takes back a rejection, and only before draws_at" with scenarios {
-  with_server(() => {
-    officer = log_in("officer")
-    path = launch_with_review(officer)
-    (a, outsider) = (rejected_household(officer, path, 0), new_household(1))
-    expect refusal_to_take_back(a.client, path, a) == "403"
-    expect refusal_to_take_back(anonymous(), path, a) == "401"
-
-    set_clock(today_at("11:00:00"))
-    expect is_conflict(take_back(officer, path, a.id), "closed")
-    _ = await_draw(path)
-    for clock in ["11:30:00", "10:30:00"] {
-      set_clock(today_at(clock))
-      for household in [a, outsider] {
-        expect refusal_to_take_back(officer, path, household) == "closed"
-      }
-    }
-
-    expect a.application(path).text_at("rejection") == "Not your number."
-  })
-}
-
-test "a rejection can't be taken back while another application takes its account or a person"
-    with scenarios {
-  (is_own_account, is_same_launch) = each((true, false), (false, false), (false, true))
-  with_server(() => {
-    officer = log_in("officer")
-    path = launch_with_review(officer)
-    a = rejected_household(officer, path, 0)
-    other = if is_same_launch { path } else { launch(officer) }
-    (taker, body) = if is_own_account { (a, form([1])) } else { (new_household(1), form([1, 0])) }
-    expect apply(taker.client, other, body).status() == 200
-    expect refusal_to_take_back(officer, path, a) == "already_applied"
-
-    expect reject(officer, other, taker.id).status() == 204
-    expect take_back(officer, path, a.id).status() == 204
-    expect refusal_to_take_back(officer, other, taker) == "already_applied"
-  })
-}
-
-test "a place that's won elsewhere keeps a rejection in force, and a wait doesn't" with scenarios {
-  with_server(() => {
-    officer = log_in("officer")
-    (path, other) = (launch_with_review(officer), launch(officer, one_flat()))
-    households = List.filled_by(3, person => rejected_household(officer, path, person))
-    [a, b, c] = households else panic("there are three")
-    for household in households { expect household.apply(other) == "200" }
-    draw_in_order(other, households)
-    expect refusal_to_take_back(officer, path, a) == "already_applied"
-    expect take_back(officer, path, b.id).status() == 204
-
-    expect a.decline(other) == "204"
-    expect outcomes_in(officer, other, households) == "declined, passed_over, general"
-    expect take_back(officer, path, a.id).status() == 204
-    expect refusal_to_take_back(officer, path, c) == "already_applied"
-  })
 }
 
 // The third release saved this in a scene. A rejection couldn't be taken back then. Its launch has
@@ -1238,75 +1044,6 @@ test "whatever fails during the draw, it's finished from one seed and never chan
     for at, household in households {
       expect household.get("{path}/result").body == results[at].body
     }
-  })
-}
-
-test "a rejection that races with the draw either keeps its household out or is refused"
-    with scenarios {
-  set_time_limit(5m)
-  with_server(() => {
-    (officer, names) = (log_in("officer"), ["ann", "bo", "cy", "di"])
-    (households, ids) = (names.map(sign_up), names.map(id_of))
-    path = launch(officer, one_flat("10:00:00", "11:00:00"))
-    for at, household in households { expect apply(household, path, form([at])).status() == 200 }
-    set_clock(today_at("10:59:57"))
-    delays = [2s, 2_995ms, 2_999ms, 3_001ms]
-    replies = simulate(() => tasks.map_index(4, at => {
-      wait(delays[at])
-      reject(officer, path, ids[at])
-    }))
-
-    _ = await_draw(path)
-    for at, reply in replies {
-      is_drawn = officer.get("{path}/results").contains(ids[at])
-      expect households[at].get("{path}/result").status() == if is_drawn { 200 } else { 409 }
-      if reply.end is :status(204) { expect not is_drawn }
-      if reply.end is :status(409) { expect is_drawn }
-    }
-  })
-}
-
-test "taking back that races with the draw either puts its household in or is refused"
-    with scenarios {
-  set_time_limit(5m)
-  with_server(() => {
-    officer = log_in("officer")
-    path = launch_with_review(officer)
-    households = List.filled_by(4, person => rejected_household(officer, path, person))
-    set_clock(today_at("10:59:57"))
-    delays = [2s, 2_995ms, 2_999ms, 3_001ms]
-    replies = simulate(() => tasks.map_index(4, at => {
-      wait(delays[at])
-      take_back(officer, path, households[at].id)
-    }))
-
-    _ = await_draw(path)
-    for at, reply in replies {
-      is_drawn = officer.get("{path}/results").contains(households[at].id)
-      expect households[at].application(path).contains("Not your number.") == not is_drawn
-      if reply.end is :status(204) { expect is_drawn }
-      if reply.end is :status(409) { expect not is_drawn }
-    }
-  })
-}
-
-test "taking back that races with a removal and a rival application beats both or loses"
-    with scenarios {
-  with_server(() => {
-    (officer, rival) = (log_in("officer"), sign_up("rival"))
-    (path, other) = (launch_with_review(officer), launch(officer))
-    a = rejected_household(officer, path, 0)
-    answers = simulate(
-      only: [],
-      () => tasks.all(
-        () => answer_in(take_back(officer, path, a.id)),
-        () => answer_in(officer.delete(path)),
-        () => answer_in(apply(rival, other, form([a.person]))),
-      ),
-    )
-
-    expect answers is ("204", "has_applications", "already_applied")
-      | ("404" | "already_applied", "204", "200")
   })
 }
 

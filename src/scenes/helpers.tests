@@ -1,5 +1,6 @@
 // What the scenes in this folder share. A helper that one subject needs is in that subject's file.
 import json { Json }
+import sha256
 import time
 import server/scenarios {
   TestClient, Reply, anonymous, as_user, becomes_true, checkpoint, kill, move_clock, start,
@@ -231,6 +232,15 @@ pub fn rejected_household(officer: TestClient, path: Str, person: Int) -> Househ
   household
 }
 
+// Tries to take a rejection back, which has to change nothing.
+pub fn refusal_to_take_back(caller: TestClient, path: Str, household: Household) -> Text {
+  tables = ["launches", "applications"]
+  saved = tables.map(name => scenarios.stored_rows(name))
+  answer = take_back(caller, path, household).answer()
+  expect tables.map(name => scenarios.stored_rows(name)) == saved
+  answer
+}
+
 // ## Results
 
 pub const moved_up = "Your place came from the waiting list."
@@ -244,4 +254,75 @@ pub fn await_draw(path: Str) -> Reply {
 // Puts households that have been drawn in their queue's order.
 pub fn by_position(path: Str, households: [Household]) -> List<Household> {
   households.sorted_by(household => household.result(path).int_at("position"))
+}
+
+// A backup from before the draw gets a new seed, so this restores one until the order is right.
+pub fn draw_in_order(path: Str, queue: [Household], at: Str = "10:00:00") {
+  kill()
+  backup = ["data/state.0", "data/state.1", "data/state.end"].map(
+    name => (name, scenarios.read_file_bytes(name))
+  )
+  for _ in 0..500 {
+    for (name, saved) in backup {
+      if saved is some(bytes) {
+        scenarios.write_file(name, bytes)
+      } else {
+        scenarios.remove_file(name)
+      }
+    }
+
+    set_clock(at)
+    start([])
+    seed = await_draw(path).text_at("seed")
+    if queue.map(household => sha256.sha256("{seed}:{household.id}")).is_sorted() { return }
+    kill()
+  }
+
+  panic("no draw came out in that order")
+}
+
+// Publishes a launch whose queue is new households, which declared these quotas.
+pub fn published(
+  officer: TestClient,
+  offered: Terms,
+  declared: [List<Text>],
+) -> (Text, List<Household>) {
+  (path, queue) = (launch(officer, offered), new_households(declared.size))
+  for at, household in queue { expect household.apply(path, declared[at]).answer() == "200" }
+  draw_in_order(path, queue)
+  (path, queue)
+}
+
+// Each result's outcome, followed by its quota, waiting number or reason. The administrators' list
+// has to have the same, in the drawn order.
+pub fn outcomes_in(officer: TestClient, path: Str, queue: [Household]) -> Text {
+  listed = officer.get("{path}/results")
+  expect listed.int_at("items.size") == queue.size
+  var outcomes = List<Text>()
+  for at, household in queue {
+    reply = household.result(path)
+    expect reply.int_at("position") == at + 1 and reply.body == listed.json_at("items.{at}")
+    fields = ["outcome", "quota", "waiting_number", "reason"].filter(
+      name => reply.body.contains("\"{name}\":")
+    )
+    outcomes.push(fields.map(name => reply.json_at(name).replace(`"`, "")).join(" "))
+  }
+
+  outcomes.join(", ")
+}
+
+pub fn totals_in(path: Str, names: [Str]) -> List<Int> {
+  totals = anonymous().get("{path}/draw")
+  names.map(name => totals.int_at("flat_types.0.{name}"))
+}
+
+// The launch's changes, with A for the front of the queue. This reads them two to a page.
+pub fn changes_in(officer: TestClient, path: Str, queue: [Household]) -> Text {
+  changes = all_items(2, query => officer.get("{path}/changes{query}")).map(change => {
+    who = queue.find_where(household => household.id == change.text_at("household"))
+      else panic("it's in the queue")
+    "{Char(u8('A' + who))} {change.text_at("event")}"
+  })
+
+  changes.join(", ")
 }
