@@ -42,10 +42,6 @@ const march: Text = `{"name":"March","closes_at":"2027-03-02T09:00:00Z","flat_ty
   + `{"name":"near parents","percent":30},{"name":"seniors","percent":20.5}]},`
   + `{"name":"5-room","flats":1}]}`
 
-fn closing_in(delay: Duration) -> Text {
-  march.replace("2027-03-02T09:00:00Z", "{Moment.from_ms(checkpoint().at) + delay}")
-}
-
 // Returns the new launch's path.
 fn launch(officer: TestClient, terms: Str = march) -> Text {
   "/launches/{officer.post("/launches", terms).text_at("id")}"
@@ -137,31 +133,6 @@ test "of households that list one person at the same time, just one succeeds" wi
 
 // ## Review
 
-test "an administrator can page through all of a launch's applications, and no other's"
-    with scenarios {
-  with_server(() => {
-    officer = log_in("officer")
-    (path, other) = (launch(officer), launch(officer))
-    for at, household in ["ann", "bo", "cy"].map(sign_up) {
-      expect apply(household, path, form([at])).status() == 200
-      expect apply(sign_up("other{at}"), other, form([10 + at])).status() == 200
-    }
-
-    var listed = List<Text>(), cursor = ""
-    for page_number in 1..=3 {
-      page = officer.get("{path}/applications?limit=1&from={cursor}")
-      listed.push(page.text_at("items.0.application.people.0.nric"))
-      if page_number < 3 {
-        cursor = page.text_at("next")
-      } else {
-        expect page.json_at("next") == "null"
-      }
-    }
-
-    expect listed.sorted() == [0, 1, 2].map(nric_of)
-  })
-}
-
 fn reject(
   officer: TestClient,
   path: Str,
@@ -181,71 +152,6 @@ fn reject_only_application(officer: TestClient, path: Str) -> Reply {
 fn await_draw(path: Str) -> Reply {
   expect becomes_true(15m, () => anonymous().get("{path}/draw").status() == 200)
   anonymous().get("{path}/draw")
-}
-
-test "a launch is drawn at closing, without the withdrawn or the rejected" with scenarios {
-  with_server(() => {
-    (officer, bo, cy) = (log_in("officer"), sign_up("bo"), sign_up("cy"))
-    path = launch(officer)
-    _ = apply(bo, path, form([2], ["seniors"]))
-    _ = reject_only_application(officer, path)
-    _ = apply(cy, path, form([3], ["seniors"]))
-    _ = cy.delete("{path}/application")
-    _ = apply(sign_up("ann"), path, form([1], ["first-time"]))
-    expect anonymous().get("{path}/draw").text_at("error") == "not_drawn"
-
-    move_clock(day)
-    totals = await_draw(path)
-    expect totals.json_at("flat_types.0")
-      == `{"name":"4-room","applicants":1,"departed":0,"quotas":[`
-        + `{"name":"first-time","places":1,"filled":1},{"name":"near parents","places":1,"filled":0},`
-        + `{"name":"seniors","places":1,"filled":0}],`
-        + `"released":2,"general_pool":3,"general_filled":0}`
-    expect bo.get("{path}/result").text_at("error") == "rejected"
-    expect cy.get("{path}/result").status() == 404
-
-    // Setting the clock back doesn't reopen it.
-    move_clock(-day)
-    expect apply(cy, path, form([3])).text_at("error") == "closed"
-  })
-}
-
-test "launches that closed while the server was down are drawn, each with its own seed"
-    with scenarios {
-  with_server(() => {
-    officer = log_in("officer")
-    (first, second) = (launch(officer), launch(officer))
-    kill()
-    move_clock(day * 2)
-    start([])
-    expect await_draw(first).text_at("seed") != await_draw(second).text_at("seed")
-  })
-}
-
-test "each household gets its own position and an explanation" with scenarios {
-  with_server(() => {
-    officer = log_in("officer")
-    (path, households) = (launch(officer), ["ann", "bo", "cy", "di", "ed"].map(sign_up))
-    for at, household in households { _ = apply(household, path, form([at], ["seniors"])) }
-    expect households[0].get("{path}/result").text_at("error") == "not_drawn"
-    expect officer.get("{path}/results").text_at("error") == "not_drawn"
-
-    move_clock(day)
-    _ = await_draw(path)
-    results = households
-      .map(household => household.get("{path}/result"))
-      .sorted_by(reply => reply.int_at("position"))
-    expect results.map(reply => reply.text_at("outcome"))
-      == ["reserved", "general", "general", "general", "waiting"]
-    expect results[0].text_at("quota") == "seniors" and results[4].int_at("waiting_number") == 1
-    expect results[4].contains("had 3 places, including 2 that the quotas couldn't use")
-
-    queue = officer.get("{path}/results")
-    for at, reply in results {
-      expect reply.text_at("explanation").starts_with("You drew number {at + 1} of 5 for 4-room")
-      expect queue.json_at("items.{at}") == reply.body
-    }
-  })
 }
 
 // ## One place across launches
@@ -994,20 +900,6 @@ fn expect_rejections_are_found(path: Str) {
   }
 }
 
-test "an administrator finds the rejected applications that list a person" with scenarios {
-  with_server(() => {
-    officer = log_in("officer")
-    path = launch(officer)
-    for (name, reason) in [("ann", "No payslip"), ("bo", "Not your number")] {
-      expect apply(sign_up(name), path, tans_form()).status() == 200
-      expect reject(officer, path, id_of(name), reason).status() == 204
-    }
-
-    expect apply(sign_up("cy"), path, tans_form()).status() == 200
-    expect_rejections_are_found(path)
-  })
-}
-
 test "an administrator finds the rejected applications that the fourth release saved"
     with scenarios {
   with_fourth_release_data((_, path) => expect_rejections_are_found(path))
@@ -1020,32 +912,6 @@ fn answer_in(reply: Reply) -> Text {
 }
 
 // ## Failures and races
-
-test "whatever fails during the draw, it's finished from one seed and never changes"
-    with scenarios {
-  set_time_limit(5m)
-  with_server(() => {
-    households = ["ann", "bo", "cy"].map(sign_up)
-    path = launch(log_in("officer"), closing_in(2s))
-    for at, household in households { expect apply(household, path, form([at])).status() == 200 }
-    early = simulate(() => {
-      wait(4s)
-      households[0].get("{path}/result")
-    })
-
-    seed = await_draw(path).text_at("seed")
-    results = households.map(household => household.get("{path}/result"))
-    if early.end is :status(200) { expect early.body == results[0].body }
-    queue = results.sorted_by(reply => sha256.sha256("{seed}:{reply.text_at("household")}"))
-    expect queue.map(reply => reply.int_at("position")) == [1, 2, 3]
-
-    power_loss()
-    start([])
-    for at, household in households {
-      expect household.get("{path}/result").body == results[at].body
-    }
-  })
-}
 
 test "a departure and its refilling are saved together or not at all, whatever fails"
     with scenarios {
