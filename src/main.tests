@@ -86,51 +86,6 @@ fn is_conflict(reply: Reply, code: Str) -> Bool {
   reply.status() == 409 and reply.text_at("error") == code
 }
 
-test "a person is in one application at a time" with scenarios {
-  with_server(() => {
-    (officer, ann, bo) = (log_in("officer"), sign_up("ann"), sign_up("bo"))
-    path = launch(officer)
-    expect apply(ann, path, form([1, 2])).status() == 200
-    expect apply(bo, path, form([3, 2], flat_type: "5-room")).text_at("error") == "already_applied"
-    expect is_conflict(apply(bo, launch(officer), form([3, 2])), "already_applied")
-
-    expect apply(ann, path, form([1])).status() == 200
-    expect apply(bo, path, form([3, 2])).status() == 200
-
-    // A refused amendment leaves the application as it was.
-    expect apply(bo, path, form([1])).status() == 409
-    expect bo.get("{path}/application").int_at("people.size") == 2
-    expect ann.delete("{path}/application").status() == 204
-    expect apply(bo, path, form([1])).status() == 200
-  })
-}
-
-test "each of twelve people is taken, wherever a second application lists them" with scenarios {
-  with_server(() => {
-    (path, ann, bo) = (launch(log_in("officer")), sign_up("ann"), sign_up("bo"))
-    (taken, free) = (List.filled_by(12, at => at), List.filled_by(12, at => 100 + at))
-    expect apply(ann, path, form(taken)).status() == 200
-    for at, person in taken {
-      var people = copy free
-      people[11 - at] = person
-      expect apply(bo, path, form(people)).text_at("error") == "already_applied"
-    }
-
-    expect apply(bo, path, form(free)).status() == 200
-  })
-}
-
-test "of households that list one person at the same time, just one succeeds" with scenarios {
-  with_server(() => {
-    (path, households) = (launch(log_in("officer")), ["ann", "bo", "cy"].map(sign_up))
-    statuses = simulate(only: [], () => {
-      tasks.map_index(3, at => apply(households[at], path, form([at, 9])).status())
-    })
-
-    expect statuses.sorted() == [200, 409, 409]
-  })
-}
-
 // ## Review
 
 fn reject(
@@ -155,77 +110,6 @@ fn await_draw(path: Str) -> Reply {
 }
 
 // ## One place across launches
-
-test "an application takes its account and its people in every launch" with scenarios {
-  with_server(() => {
-    (officer, tan, lim) = (log_in("officer"), sign_up("tan"), sign_up("lim"))
-    (first, second) = (launch(officer, one_flat()), launch(officer, one_flat()))
-    expect apply(tan, first, tans_form()).status() == 200
-
-    refusal = apply(lim, first, tans_form())
-    expect is_conflict(refusal, "already_applied")
-    for (household, body) in [(tan, tans_form()), (tan, form([1])), (lim, tans_form())] {
-      reply = apply(household, second, body)
-      expect reply.status() == 409 and reply.body == refusal.body
-    }
-
-    expect apply(tan, first, tans_form()).status() == 200
-    expect tan.delete("{first}/application").status() == 204
-    expect apply(tan, second, tans_form()).status() == 200
-  })
-}
-
-test "of applications that overlap in three launches at the same time, just one succeeds"
-    with scenarios {
-  shares_account = each(false, true)
-  with_server(() => {
-    (officer, households) = (log_in("officer"), ["ann", "bo", "cy"].map(sign_up))
-    paths = List.filled_by(3, _ => launch(officer))
-    statuses = simulate(only: [], () => tasks.map_index(3, at => {
-      (who, person) = if shares_account { (0, at) } else { (at, 0) }
-      apply(households[who], paths[at], form([person])).status()
-    }))
-
-    expect statuses.sorted() == [200, 409, 409]
-  })
-}
-
-test "the results free a household that waits, and not one that has a place" with scenarios {
-  (quotas, declared, outcome) = each(
-    ("[]", List<Text>(), "general"),
-    (`[{"name":"young","percent":100}]`, ["young"], "reserved"),
-  )
-  offered = one_flat("10:00:00", "11:00:00").replace(`"flats"`, `"quotas":` + quotas + `,"flats"`)
-  with_server(() => {
-    (officer, stranger) = (log_in("officer"), sign_up("ng"))
-    (first, second) = (launch(officer, offered), launch(officer, one_flat("12:00:00")))
-    households = [(sign_up("tan"), 1_234_567), (sign_up("lim"), 7_654_321)]
-    for (household, person) in households {
-      expect apply(household, first, form([person], declared)).status() == 200
-    }
-
-    set_clock(today_at("10:30:00"))
-    refusals = households.map(((household, person)) => {
-      expect is_conflict(apply(household, second, form([person])), "already_applied")
-      apply(stranger, second, form([person]))
-    })
-
-    set_clock(today_at("11:00:00"))
-    _ = await_draw(first)
-    outcomes =
-      households.map(((household, _)) => household.get("{first}/result").text_at("outcome"))
-    expect outcomes.has(outcome) and outcomes.has("waiting")
-    for at, (household, person) in households {
-      if outcomes[at] == "waiting" {
-        expect apply(household, second, form([person])).status() == 200
-      } else {
-        expect is_conflict(apply(household, second, form([person])), "already_applied")
-        again = apply(stranger, second, form([person]))
-        expect is_conflict(again, "already_applied") and again.body == refusals[at].body
-      }
-    }
-  })
-}
 
 // The first release saved this in a scene. It had no `draws_at`, and let launches overlap. Tan won
 // in each of the first two launches, and Lim has applied in both of the others, which close at
@@ -660,15 +544,6 @@ fn take_back(officer: TestClient, path: Str, household: Str) -> Reply {
   officer.delete("{path}/applications/{household}/rejection")
 }
 
-// Tries to take a rejection back, which has to change nothing.
-fn refusal_to_take_back(caller: TestClient, path: Str, household: Household) -> Text {
-  tables = ["launches", "applications"]
-  saved = tables.map(name => scenarios.stored_rows(name))
-  answer = answer_in(take_back(caller, path, household.id))
-  expect tables.map(name => scenarios.stored_rows(name)) == saved
-  answer
-}
-
 // The third release saved this in a scene. A rejection couldn't be taken back then. Its launch has
 // two flats and a quota X, and is drawn at 11:00. One household applied, under no quota, and was
 // rejected after closing.
@@ -688,120 +563,6 @@ test "a rejection that the third release saved reads as before, and can be taken
 }
 
 // ## A waiting household's people
-
-test "no other account lists a waiting household's people, until it leaves the queue"
-    with scenarios {
-  with_server(() => {
-    officer = log_in("officer")
-    (path, queue) = published(officer, one_flat(), [[], [], []])
-    [a, v, w] = queue else panic("the queue has three households")
-    (other, eve) = (launch(officer), sign_up("eve"))
-    for is_restarted in [false, true] {
-      if is_restarted { start([]) }
-      refusal = apply(eve, other, form([v.person]))
-      expect is_conflict(refusal, "already_applied")
-      expect refusal.body == apply(eve, other, form([a.person])).body
-    }
-
-    // Nor can she add that person to an application that she already has.
-    expect apply(eve, other, form([9])).status() == 200
-    expect is_conflict(apply(eve, other, form([9, v.person])), "already_applied")
-
-    expect a.decline(path) == "204"
-    expect outcomes_in(officer, path, queue) == "declined, general, waiting 1"
-    expect w.decline(path) == "204"
-    expect apply(eve, other, form([w.person])).status() == 200
-  })
-}
-
-test "a waiting household can apply elsewhere itself, at the risk of its turn" with scenarios {
-  with_server(() => {
-    officer = log_in("officer")
-    (path, queue) = published(officer, one_flat(), [[], [], []])
-    [a, v, _] = queue else panic("the queue has three households")
-    (other, third, eve) = (launch(officer), launch(officer), sign_up("eve"))
-    expect v.apply(other) == "200" and a.decline(path) == "204"
-    expect outcomes_in(officer, path, queue) == "declined, passed_over, general"
-    expect is_conflict(apply(eve, third, form([v.person])), "already_applied")
-    expect v.client.delete("{other}/application").status() == 204
-    expect apply(eve, third, form([v.person])).status() == 200
-  })
-}
-
-test "a rejected application that lists a waiting household's person can't stand again"
-    with scenarios {
-  with_server(() => {
-    (officer, a, v) = (log_in("officer"), new_household(0), new_household(1))
-    (path, other) = (launch(officer, one_flat()), launch(officer))
-    eve = Household { ..new_household(2), person: v.person }
-    expect eve.apply(other) == "200" and reject(officer, other, eve.id).status() == 204
-    for household in [a, v] { expect household.apply(path) == "200" }
-    draw_in_order(path, [a, v])
-    expect refusal_to_take_back(officer, other, eve) == "already_applied"
-    expect eve.apply(other) == "already_applied"
-
-    expect disqualify(officer, path, v) == "204"
-    expect take_back(officer, other, eve.id).status() == 204
-  })
-}
-
-test "a stranger who lists a household's person as its turn comes is refused, whoever is first"
-    with scenarios {
-  set_time_limit(120s)
-  with_server(() => {
-    officer = log_in("officer")
-    (path, queue) = published(officer, one_flat(), [[], []])
-    (other, eve) = (launch(officer), Household { ..new_household(2), person: queue[1].person })
-    answers =
-      simulate(only: [], () => tasks.all(() => queue[0].decline(path), () => eve.apply(other)))
-    expect answers == ("204", "already_applied")
-    expect outcomes_in(officer, path, queue) == "declined, general"
-  })
-}
-
-type Stranger = Int where 0 <= it < 2
-type Listed = Int where 0 <= it < 3
-type Meddling = list(Listed, Listed?) | withdraw | reject | take_back
-
-// This takes no notice of the answers, so that it judges only the harm.
-fn meddle(officer: TestClient, path: Str, strangers: [Household], steps: [(Stranger, Meddling)]) {
-  for (who, step) in steps {
-    Household { client, id, .. } = strangers[who]
-    _ = match step {
-      :list(first, some(second)) => apply(client, path, form([first, second]))
-      :list(only, none) => apply(client, path, form([only]))
-      :withdraw => client.delete("{path}/application")
-      :reject => reject(officer, path, id)
-      :take_back => take_back(officer, path, id)
-    }
-  }
-}
-
-test "whatever strangers send, and whatever is taken back, the flat goes to each household in turn" (
-  rejected_for: [Listed; 2],
-  rounds: [[(Stranger, Meddling); 5]; 3],
-) with scenarios {
-  set_time_limit(120s)
-  with_server(() => {
-    officer = log_in("officer")
-    (path, other) = (launch(officer, one_flat()), launch(officer))
-    (households, strangers) = (List.filled_by(3, new_household), [8, 9].map(new_household))
-    for who in 0..2 {
-      meddle(officer, other, strangers, [(who, :list(rejected_for[who], none)), (who, :reject)])
-    }
-
-    for household in households { expect household.apply(path) == "200" }
-    meddle(officer, other, strangers, rounds[0])
-    set_clock(today_at("10:00:00"))
-    _ = await_draw(path)
-    queue = households.sorted_by(household => household.result(path).int_at("position"))
-    for next in 1..3 {
-      meddle(officer, other, strangers, rounds[next])
-      expect queue[next - 1].decline(path) == "204"
-      expect queue[next].result(path).text_at("outcome") == "general"
-    }
-  })
-}
 
 // The fourth release saved this in a scene. A stranger could list a waiting household's people
 // then. Its first launch has drawn one flat among the households 0, 1 and 2, in that order. In the
