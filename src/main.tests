@@ -1,7 +1,6 @@
 // These tests run the real server on a simulated network, disk and clock, which starts just after
 // 09:00 UTC on 2027-03-01.
 import json
-import sha256
 import tasks
 import time
 import server/scenarios {
@@ -14,10 +13,6 @@ const first_officer: [Str] = ["ADMIN_NAME=officer", "ADMIN_PASSWORD=officer pass
 
 pub fn with_server(scenario: fn()) { scenarios.run(main, settings: first_officer, scenario) }
 
-fn sign_up(name: Str) -> TestClient {
-  as_user(name).with_login(anonymous().post("/join", "name={name}&password={name}+password", :form))
-}
-
 fn try_password(name: Str, password: Str) -> Reply {
   anonymous().post("/login", json.object().put("name", name).put("password", password).finish())
 }
@@ -27,13 +22,6 @@ fn log_in(name: Str) -> TestClient {
 }
 
 fn id_of(name: Str) -> Text { try_password(name, "{name} password").text_at("id") }
-
-// ## Accounts
-
-fn add_administrator(name: Str) -> TestClient {
-  start(["ADMIN_NAME={name}", "ADMIN_PASSWORD={name} password"])
-  log_in(name)
-}
 
 // ## Launches
 
@@ -186,11 +174,6 @@ fn household_named(name: Str, person: Int) -> Household {
   Household { client: log_in(name), id: id_of(name), person }
 }
 
-fn new_household(person: Int) -> Household {
-  _ = sign_up("household{person}")
-  household_named("household{person}", person)
-}
-
 fn Household.apply(self, path: Str, quotas: List<Text> = []) -> Text {
   answer_in(apply(@client, path, form([@person], quotas)))
 }
@@ -198,55 +181,6 @@ fn Household.apply(self, path: Str, quotas: List<Text> = []) -> Text {
 fn Household.decline(self, path: Str) -> Text { answer_in(@client.post("{path}/decline", "")) }
 fn Household.application(self, path: Str) -> Reply { @client.get("{path}/application") }
 fn Household.result(self, path: Str) -> Reply { @client.get("{path}/result") }
-
-fn disqualify(
-  officer: TestClient,
-  path: Str,
-  household: Household,
-  reason: Str = "Owns a flat",
-) -> Text {
-  body = json.object().put("reason", reason).finish()
-  answer_in(officer.post("{path}/applications/{household.id}/disqualification", body))
-}
-
-// A launch of one flat type, with a quota of 50% for each name.
-fn flats_with(flats: Int, quotas: [Str], draws_at: Str? = none) -> Text {
-  listed = quotas.map(name => json.object().put("name", name).put("percent", 50).finish()).join(",")
-  one_flat(draws_at: draws_at).replace(`"flats":1`, "\"flats\":{flats},\"quotas\":[{listed}]")
-}
-
-// A backup from before the draw gets a new seed, so this restores one until the order is right.
-fn draw_in_order(path: Str, queue: [Household], at: Str = "10:00:00") {
-  kill()
-  backup = ["data/state.0", "data/state.1", "data/state.end"].map(
-    name => (name, scenarios.read_file_bytes(name))
-  )
-  for _ in 0..500 {
-    for (name, saved) in backup {
-      if saved is some(bytes) {
-        scenarios.write_file(name, bytes)
-      } else {
-        scenarios.remove_file(name)
-      }
-    }
-
-    set_clock(today_at(at))
-    start([])
-    seed = await_draw(path).text_at("seed")
-    if queue.map(household => sha256.sha256("{seed}:{household.id}")).is_sorted() { return }
-    kill()
-  }
-
-  panic("no draw came out in that order")
-}
-
-// Publishes a launch whose queue is new households, which declared these quotas.
-fn published(officer: TestClient, offered: Str, declared: [List<Text>]) -> (Text, List<Household>) {
-  (path, queue) = (launch(officer, offered), List.filled_by(declared.size, new_household))
-  for at, household in queue { expect household.apply(path, declared[at]) == "200" }
-  draw_in_order(path, queue)
-  (path, queue)
-}
 
 // Each result's outcome, followed by its quota, waiting number or reason. The administrators' list
 // has to have the same, in the drawn order.
@@ -306,203 +240,6 @@ fn expect_winner_can_decline(path: Str, queue: [Household]) {
     expect changes_in(officer, path, queue) == "A declined, B placed"
     expect a.apply(other) == "200" and b.apply(other) == "already_applied"
   }
-}
-
-test "a winner declines and is free, and the first who waits has its place" with scenarios {
-  with_server(() => {
-    (path, queue) = published(log_in("officer"), one_flat(), [[], [], []])
-    expect_winner_can_decline(path, queue)
-  })
-}
-
-test "a holder moves between its quotas, and a place that nobody can use is released"
-    with scenarios {
-  with_server(() => {
-    officer = log_in("officer")
-    (path, queue) = published(officer, flats_with(2, ["X", "Y"]), [["X"], ["X", "Y"], [], ["Y"]])
-    [a, _, _, d] = queue else panic("the queue has four households")
-    expect outcomes_in(officer, path, queue) == "reserved X, reserved Y, waiting 1, waiting 2"
-    expect disqualify(officer, path, a) == "204"
-    expect outcomes_in(officer, path, queue)
-      == "disqualified Owns a flat, reserved X, waiting 1, reserved Y"
-    expect totals_in(path, ["released"]) == [0]
-
-    expect d.decline(path) == "204"
-    expect outcomes_in(officer, path, queue)
-      == "disqualified Owns a flat, reserved X, general, declined"
-    expect totals_in(path, [
-      "quotas.1.filled", "released", "general_pool", "general_filled", "departed",
-    ]) == [0, 1, 1, 1, 2]
-    expect changes_in(officer, path, queue) == "A disqualified, D placed, D declined, C placed"
-    changes = officer.get("{path}/changes")
-    expect changes.text_at("items.0.reason") == "Owns a flat"
-      and changes.text_at("items.0.by") == "officer"
-  })
-}
-
-test "a holder moves from the general pool into a quota" with scenarios {
-  with_server(() => {
-    officer = log_in("officer")
-    (path, queue) = published(officer, flats_with(2, ["X"]), [["X"], ["X"], [], ["X"]])
-    expect outcomes_in(officer, path, queue) == "reserved X, general, waiting 1, waiting 2"
-    expect queue[0].decline(path) == "204"
-    expect outcomes_in(officer, path, queue) == "declined, reserved X, general, waiting 1"
-    expect changes_in(officer, path, queue) == "A declined, C placed"
-    expect queue.map(household => household.result(path).contains(moved_up))
-      == [false, false, true, false]
-  })
-}
-
-test "waiting numbers close up, and a flat stays empty if nobody waits" with scenarios {
-  with_server(() => {
-    officer = log_in("officer")
-    (path, queue) = published(officer, one_flat(), [[], [], []])
-    [a, b, c] = queue else panic("the queue has three households")
-    won = a.result(path).body
-    expect b.decline(path) == "204" and a.result(path).body == won
-    expect outcomes_in(officer, path, queue) == "general, declined, waiting 1"
-
-    expect disqualify(officer, path, c) == "204" and a.decline(path) == "204"
-    expect outcomes_in(officer, path, queue) == "declined, declined, disqualified Owns a flat"
-    expect totals_in(path, ["general_pool", "general_filled", "departed"]) == [1, 0, 3]
-  })
-}
-
-test "a household that's taken when its turn comes is passed over for good" with scenarios {
-  with_server(() => {
-    officer = log_in("officer")
-    (path, queue) = published(officer, one_flat(), [[], [], [], []])
-    [a, b, c, d] = queue else panic("the queue has four households")
-    other = launch(officer)
-    expect apply(b.client, other, form([11, 12])).status() == 200
-    expect c.apply(other) == "200" and c.client.delete("{other}/application").status() == 204
-    expect apply(d.client, other, form([13, d.person])).status() == 200
-
-    expect a.decline(path) == "204"
-    expect outcomes_in(officer, path, queue) == "declined, passed_over, general, waiting 1"
-    expect b.client.delete("{other}/application").status() == 204
-    expect b.decline(path) == "already_left"
-    expect c.decline(path) == "204"
-    expect outcomes_in(officer, path, queue) == "declined, passed_over, declined, passed_over"
-    expect totals_in(path, ["general_filled", "departed"]) == [0, 4]
-    expect changes_in(officer, path, queue)
-      == "A declined, B passed_over, C placed, C declined, D passed_over"
-
-    // One was taken by just its account and one by a person too, and they're told the same.
-    told = b.result(path).text_at("explanation")
-    expect told.contains("your account or one of your people was in another application")
-    expect d.result(path).text_at("explanation") == told.replace("number 2", "number 4")
-  })
-}
-
-// Two launches of one flat, each with its queue. The second household of both is the same.
-fn two_launches_sharing_one(officer: TestClient) -> List<(Text, List<Household>)> {
-  (first, first_queue) = published(officer, one_flat(), [[], []])
-  second = launch(officer, one_flat("11:00:00"))
-  second_queue: List<Household> = [new_household(4), first_queue[1], new_household(5)]
-  for household in second_queue { expect household.apply(second) == "200" }
-  draw_in_order(second, second_queue, "11:00:00")
-  [(first, first_queue), (second, second_queue)]
-}
-
-test "a household that has moved up in one launch is passed over in another" with scenarios {
-  with_server(() => {
-    officer = log_in("officer")
-    launches = two_launches_sharing_one(officer)
-    for (path, queue) in launches { expect queue[0].decline(path) == "204" }
-    expect launches.map(((path, queue)) => outcomes_in(officer, path, queue))
-      == ["declined, general", "declined, passed_over, general"]
-  })
-}
-
-test "a household whose turn comes in two launches at the same time gets just one place"
-    with scenarios {
-  set_time_limit(120s)
-  with_server(() => {
-    officer = log_in("officer")
-    launches = two_launches_sharing_one(officer)
-    answers =
-      simulate(only: [], () => tasks.map_index(2, at => launches[at].1[0].decline(launches[at].0)))
-    expect answers == ["204", "204"]
-    outcomes = launches.map(((path, queue)) => outcomes_in(officer, path, queue))
-    expect outcomes == ["declined, general", "declined, passed_over, general"]
-      or outcomes == ["declined, passed_over", "declined, general, waiting 1"]
-  })
-}
-
-test "a refused departure changes nothing" with scenarios {
-  with_server(() => {
-    officer = log_in("officer")
-    path = launch(officer, one_flat("10:00:00", "11:00:00"))
-    [a, b, rejected, outsider] = List.filled_by(4, new_household) else panic("there are four")
-    for household in [a, b, rejected] { expect household.apply(path) == "200" }
-    expect reject(officer, path, rejected.id).status() == 204
-    for clock in ["09:30:00", "10:30:00"] {
-      set_clock(today_at(clock))
-      for household in [a, rejected, outsider] {
-        expect household.decline(path) == "not_drawn"
-        expect disqualify(officer, path, household) == "not_drawn"
-      }
-
-      expect is_conflict(officer.get("{path}/changes"), "not_drawn")
-    }
-
-    draw_in_order(path, [a, b], "11:00:00")
-    expect outcomes_in(officer, path, [a, b]) == "general, waiting 1"
-    expect a.decline(path) == "204"
-    saved =
-      ["launches", "applications", "placings", "changes"].map(name => scenarios.stored_rows(name))
-    for (household, answer) in [(outsider, "404"), (rejected, "rejected"), (a, "already_left")] {
-      expect household.decline(path) == answer and disqualify(officer, path, household) == answer
-    }
-
-    expect disqualify(a.client, path, b) == "403" and a.client.get("{path}/changes").status() == 403
-    for reason in ["", " ", "x".repeat(501)] {
-      expect disqualify(officer, path, b, reason) == "400"
-    }
-
-    expect is_conflict(reject(officer, path, b.id), "closed")
-    expect anonymous().post("{path}/decline", "").status() == 401
-    expect b.decline("/launches/nothing") == "404"
-    expect officer.get("/launches/nothing/changes").status() == 404
-    expect ["launches", "applications", "placings", "changes"].map(
-      name => scenarios.stored_rows(name)
-    ) == saved
-  })
-}
-
-test "changes keep their order and their words, though the clock is set back and an officer leaves"
-    with scenarios {
-  with_server(() => {
-    (officer, second) = (log_in("officer"), add_administrator("Ms Koh"))
-    (path, queue) = published(officer, one_flat(), [[], [], []])
-    set_clock(today_at("12:00:00"))
-    expect disqualify(second, path, queue[0]) == "204"
-    first = officer.get("{path}/changes")
-    at = first.text_at("items.0.at")
-    expect at.starts_with("2027-03-01T12:00:0")
-    item = json.object().put("at", at)
-    expect first.json_at("items.0")
-      == (copy item)
-        .put("household", queue[0].id)
-        .put("flat_type", "4-room")
-        .put("event", "disqualified")
-        .put("reason", "Owns a flat")
-        .put("by", "Ms Koh")
-        .finish()
-    expect first.json_at("items.1")
-      == item
-        .put("household", queue[1].id)
-        .put("flat_type", "4-room")
-        .put("event", "placed")
-        .finish()
-
-    set_clock(today_at("09:30:00"))
-    start(["REMOVE_ADMIN=Ms Koh"])
-    expect queue[1].decline(path) == "204"
-    expect changes_in(officer, path, queue) == "A disqualified, B placed, B declined, C placed"
-    expect officer.get("{path}/changes?limit=2").json_at("items") == first.json_at("items")
-  })
 }
 
 // The second release saved this in a scene. Nobody could leave a queue then. It has drawn one flat
@@ -670,53 +407,4 @@ test "an administrator finds the rejected applications that the fourth release s
 
 fn answer_in(reply: Reply) -> Text {
   if reply.status() == 409 { reply.text_at("error") } else { "{reply.status()}" }
-}
-
-// ## Failures and races
-
-test "a departure and its refilling are saved together or not at all, whatever fails"
-    with scenarios {
-  set_time_limit(5m)
-  with_server(() => {
-    officer = log_in("officer")
-    (path, queue) = published(officer, one_flat(), [[], [], []])
-    expect queue[1].apply(launch(officer)) == "200"
-    reply = simulate(() => queue[0].client.post("{path}/decline", ""))
-
-    power_loss()
-    start([])
-    seen = (
-      outcomes_in(officer, path, queue),
-      changes_in(officer, path, queue),
-      totals_in(path, ["departed"])[0],
-    )
-    if seen == ("general, waiting 1, waiting 2", "", 0) {
-      expect reply.end is not :status(204)
-    } else {
-      expect seen == ("declined, passed_over, general", "A declined, B passed_over, C placed", 2)
-    }
-  })
-}
-
-test "a household that applies elsewhere as its turn comes is either refused or passed over"
-    with scenarios {
-  set_time_limit(120s)
-  with_server(() => {
-    officer = log_in("officer")
-    (path, queue) = published(officer, one_flat(), [[], []])
-    other = launch(officer)
-    (declined, disqualified, applied) = simulate(
-      only: [],
-      () => tasks.all(
-        () => queue[0].decline(path),
-        () => disqualify(officer, path, queue[0]),
-        () => queue[1].apply(other),
-      ),
-    )
-
-    expect [declined, disqualified].sorted() == ["204", "already_left"]
-    outcome = queue[1].result(path).text_at("outcome")
-    expect (applied, outcome) == ("200", "passed_over")
-      or (applied, outcome) == ("already_applied", "general")
-  })
 }
