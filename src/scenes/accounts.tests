@@ -1,15 +1,27 @@
 // Joining, passwords, and shutting an administrator out.
-import server/scenarios { TestClient, anonymous, as_user, checkpoint, power_loss, start }
+import server/scenarios { TestClient, anonymous, as_user, checkpoint, power_loss, start, wait }
 import ../main { with_server }
 import ./helpers {
-  Answered, add_administrator, change_password, credentials, join, launch, log_in, try_launch,
-  try_password,
+  Answered, Household, add_administrator, change_password, credentials, join, launch, log_in,
+  try_launch, try_password,
 }
 
 fn has_working_token(client: TestClient) -> Bool {
   answer = client.get("/launches/nothing/application").answer()
   expect answer is "401" | "404"
   answer == "404"
+}
+
+test "names ignore capitals, and logging out ends just that session" with scenarios {
+  with_server(() => {
+    (path, first) = (launch(log_in("officer")), join("tan", 0))
+    expect anonymous().post("/join", credentials("TAN")).answer() == "taken"
+    session = try_password("Tan", "tan password")
+    expect session.answer() == "200" and session.text_at("name") == "tan"
+    second = Household { ..first, client: as_user("tan").with_login(session, "token") }
+    expect first.client.post("/logout", "").answer() == "204"
+    expect first.application(path).answer() == "401" and second.application(path).answer() == "404"
+  })
 }
 
 // ## Passwords
@@ -46,6 +58,20 @@ test "a refused change of password changes nothing" with scenarios {
     expect has_working_token(first) and has_working_token(second)
     expect try_password("tan", "a better secret").answer() == "401"
     expect try_password("tan", "tan password").answer() == "200"
+  })
+}
+
+test "an account has ten tries at its old password, and then one every 30 seconds" with scenarios {
+  with_server(() => {
+    tan = join("tan", 0).client
+    answers =
+      List.filled_by(12, _ => change_password(tan, "a wrong guess", "a better secret").answer())
+    expect answers[..10].all(answer => answer == "403") and answers[10..] == ["429", "429"]
+    expect change_password(tan, "tan password", "a better secret").answer() == "429"
+    wait(31s)
+    for answer in ["403", "429"] {
+      expect change_password(tan, "a wrong guess", "a better secret").answer() == answer
+    }
   })
 }
 

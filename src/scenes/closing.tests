@@ -31,6 +31,16 @@ test "nobody applies, amends or withdraws after closing" with scenarios {
   })
 }
 
+test "the late request that saves the closing says so, and the next doesn't" with scenarios {
+  with_server(() => {
+    (path, a) = (launch_with_review(log_in("officer")), new_household(0))
+    set_clock("10:00:00")
+    replies = [a.apply(path), a.apply(path)]
+    expect replies.all(reply => reply.answer() == "closed")
+    expect replies.map(reply => reply.contains("x-partly-done")) == [true, false]
+  })
+}
+
 test "households that are late at the same time are all told closed" with scenarios {
   with_server(() => {
     (path, households) = (launch_with_review(log_in("officer")), new_households(3))

@@ -6,7 +6,7 @@ import ../main { with_server }
 import ./helpers {
   Answered, Household, add_administrator, await_draw, changes_in, disqualify, draw_in_order, form,
   launch, log_in, moved_up, new_household, new_households, outcomes_in, published, reject,
-  set_clock, today, totals_in,
+  rejected_listing, search, set_clock, today, totals_in,
 }
 
 // ## Moving up
@@ -228,6 +228,28 @@ test "a refused departure changes nothing" with scenarios {
     expect ["launches", "applications", "placings", "changes"].map(
       name => scenarios.stored_rows(name)
     ) == saved
+  })
+}
+
+fn views_of_application(officer: TestClient, path: Str, household: Household) -> List<Text> {
+  replies = [
+    household.application(path),
+    officer.get("{path}/applications"),
+    search(officer, path, household.person),
+  ]
+  expect replies.all(reply => reply.answer() == "200")
+  replies.map(reply => reply.body)
+}
+
+test "a disqualification doesn't show in the application, or in a list or a search" with scenarios {
+  with_server(() => {
+    officer = log_in("officer")
+    (path, queue) = published(officer, today(flats: 1), [[], [], []])
+    a = queue[0]
+    before = views_of_application(officer, path, a)
+    expect disqualify(officer, path, a).answer() == "204"
+    expect views_of_application(officer, path, a) == before
+    expect rejected_listing(officer, path, a.person).is_empty()
   })
 }
 

@@ -3,8 +3,8 @@ import sha256
 import server/scenarios { anonymous, day, kill, move_clock, power_loss, start, wait }
 import ../main { with_server }
 import ./helpers {
-  Answered, Terms, await_draw, by_position, join, launch, log_in, march, new_households, now,
-  reject,
+  Answered, Terms, await_draw, by_position, join, launch, log_in, march, new_household,
+  new_households, now, outcomes_in, reject, set_clock, today,
 }
 
 test "a launch is drawn at closing, without the withdrawn or the rejected" with scenarios {
@@ -67,6 +67,19 @@ test "each household gets its own position and an explanation" with scenarios {
       expect reply.text_at("explanation").starts_with("You drew number {at + 1} of 5 for 4-room")
       expect queue.json_at("items.{at}") == reply.body
     }
+  })
+}
+
+test "quotas are shown as they were declared, and tried in the launch's order" with scenarios {
+  with_server(() => {
+    a = new_household(0)
+    path = launch(log_in("officer"), today(flats: 2, quotas: [("x", 50), ("X", 50)]))
+    expect a.apply(path, ["X", "x"]).answer() == "200"
+    expect a.application(path).json_at("quotas") == `["X","x"]`
+    set_clock("10:00:00")
+    _ = await_draw(path)
+    expect a.application(path).json_at("quotas") == `["X","x"]`
+    expect outcomes_in(log_in("officer"), path, [a]) == "reserved x"
   })
 }
 

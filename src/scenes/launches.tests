@@ -3,8 +3,8 @@ import tasks
 import server/scenarios { anonymous, becomes_true, consistently, day, move_clock }
 import ../main { with_server }
 import ./helpers {
-  Answered, Terms, flat_type, join, launch, log_in, march, now, reject, search, set_clock, today,
-  today_at, try_launch,
+  Answered, FlatType, Quota, Terms, flat_type, join, launch, log_in, march, now, reject, search,
+  set_clock, today, today_at, try_launch,
 }
 
 // ## Setting one up
@@ -41,6 +41,28 @@ test "bad terms are refused with the reason" with scenarios {
 
     all_reserved = today(flats: 4, quotas: [("X", 25), ("Y", 30), ("Z", 45)])
     expect try_launch(officer, all_reserved).answer() == "201"
+  })
+}
+
+test "a launch has up to 50 flat types, 16 quotas in each and 100 characters in a name"
+    with scenarios {
+  with_server(() => {
+    officer = log_in("officer")
+    for (count, answer) in [(0, "400"), (50, "201"), (51, "400")] {
+      flat_types = List.filled_by(count, at => flat_type("{at}", 1))
+      expect try_launch(officer, Terms { flat_types }).answer() == answer
+    }
+
+    for (count, answer) in [(16, "201"), (17, "400")] {
+      quotas = List.filled_by(count, at => Quota { name: "{at}", percent: 1 })
+      kind = FlatType { name: "4-room", flats: 1, quotas }
+      expect try_launch(officer, Terms { flat_types: [kind] }).answer() == answer
+    }
+
+    for (count, answer) in [(100, "201"), (101, "400")] {
+      named = Terms { ..today(flats: 1), name: "é".repeat(count) }
+      expect try_launch(officer, named).answer() == answer
+    }
   })
 }
 
@@ -84,6 +106,26 @@ test "launches are listed in pages, newest first" with scenarios {
     second = anonymous().get("/launches?from={first.text_at("next")}")
     expect first.text_at("items.0.name") == "May" and second.text_at("items.0.name") == "April"
     expect second.json_at("next") == "null"
+  })
+}
+
+test "a page has 50 launches unless it asks for another number, up to 200" with scenarios {
+  with_server(() => {
+    officer = log_in("officer")
+    for number in 1..=51 {
+      _ = launch(officer, Terms { ..today(flats: 1), name: "{number}" })
+    }
+
+    first = anonymous().get("/launches")
+    expect first.int_at("items.size") == 50
+    for at in 0..50 { expect first.text_at("items.{at}.name") == "{51 - at}" }
+    second = anonymous().get("/launches?from={first.text_at("next")}")
+    expect second.int_at("items.size") == 1 and second.text_at("items.0.name") == "1"
+    expect second.json_at("next") == "null"
+    expect anonymous().get("/launches?limit=200").int_at("items.size") == 51
+    for limit in [0, 201] {
+      expect anonymous().get("/launches?limit={limit}").answer() == "400"
+    }
   })
 }
 

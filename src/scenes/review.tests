@@ -1,4 +1,5 @@
 // Rejecting an application, and taking that back.
+import json
 import tasks
 import server/scenarios { anonymous, consistently, day, move_clock, start, wait }
 import ../main { with_server }
@@ -7,6 +8,7 @@ import ./helpers {
   launch_with_review, log_in, new_household, new_households, outcomes_in, refusal_to_take_back,
   reject, rejected_household, search, set_clock, take_back, today,
 }
+import /test/support/made_up { nric_of }
 
 // ## Rejecting
 
@@ -62,6 +64,26 @@ test "an application that's sent again can be rejected between closing and the d
     expect won.contains("number 1 of 1") and won.text_at("outcome") == "general"
     expect tan.result(path).answer() == "rejected"
     expect reject(officer, path, lim).answer() == "closed"
+  })
+}
+
+test "a second rejection replaces the first, and they're taken back as one" with scenarios {
+  with_server(() => {
+    (officer, a) = (log_in("officer"), new_household(0))
+    path = launch(officer, today(flats: 1))
+    expect a.apply(path).answer() == "200"
+    for reason in ["No payslip", "Owns a flat"] {
+      expect reject(officer, path, a, reason).answer() == "204"
+    }
+
+    expect a.application(path).text_at("rejection") == "Owns a flat"
+    found = search(officer, path, a.person, rejected: true)
+    expect found.int_at("items.size") == 1
+    expect found.text_at("items.0.application.rejection") == "Owns a flat"
+    as_text = json.object().put("nric", nric_of(a.person)).put("rejected", "true").finish()
+    expect officer.post("{path}/applications/search", as_text).answer() == "400"
+    expect take_back(officer, path, a).answer() == "204"
+    expect take_back(officer, path, a).answer() == "not_rejected"
   })
 }
 

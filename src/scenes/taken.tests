@@ -163,6 +163,19 @@ test "a waiting household can apply elsewhere itself, at the risk of its turn" w
   })
 }
 
+test "a waiting household can't list the person of another that waits" with scenarios {
+  with_server(() => {
+    officer = log_in("officer")
+    (path, queue) = published(officer, today(flats: 1), [[], [], []])
+    [a, v, w] = queue else panic("the queue has three households")
+    other = launch(officer)
+    expect v.send(other, form([v.person, w.person])).answer() == "already_applied"
+    expect v.application(other).answer() == "404"
+    expect disqualify(officer, path, a).answer() == "204"
+    expect outcomes_in(officer, path, queue) == "disqualified Owns a flat, general, waiting 1"
+  })
+}
+
 test "a rejected application that lists a waiting household's person can't stand again"
     with scenarios {
   with_server(() => {
