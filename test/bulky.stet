@@ -1,4 +1,8 @@
-// Like largest.stet, with the largest applications. It needs about 3 GB each of disk and memory.
-import ./largest
+// Like largest.stet, with the largest applications, all in one queue. It needs about 3 GB each of
+// disk and memory.
+import ./support/crowds { Crowd }
+import ./support/whole_draw
 
-fn main() { largest.check_draw(:bulky) }
+fn main() {
+  whole_draw.check(Crowd { declared: :every_quota, bulk: :largest }, memory: "2600M")
+}
