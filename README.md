@@ -1,18 +1,90 @@
 # Public Flat Ballot
 
-An HTTP service that draws queue numbers for new public flats, and fills overlapping priority quotas
-without wasting a place that an eligible household could use.
+This is an HTTP service that runs the ballot for new public flats in Singapore. An administrator sets
+up a *launch*, which offers flats of several types and reserves shares of them for *quotas*, such as
+first-time buyers. Households apply privately, and may qualify for several quotas. The service then
+draws a random queue, and fills the quotas without wasting a place that an eligible household could
+use. Each household gets its position and an explanation.
 
-An administrator sets up a launch, and households apply until its `closes_at`. Administrators may
-reject applications, and take rejections back, until its `draws_at`. That's the same time unless the
-launch gives a later one, so give one to have time for checking the last applications. Then, for each
-flat type:
+## Trying it
+
+You need `stet`, curl 7.82 or later, and GNU `date`. Build the server and start it, from this folder:
+
+```sh
+stet build
+ADMIN_NAME=officer ADMIN_PASSWORD='a long password' tmp/main
+```
+
+**Leave it running, and open another terminal.** There, these commands set up a launch that closes in
+ten seconds, apply as one household, and read that household's result:
+
+```sh
+api=http://127.0.0.1:8080
+field() { sed "s/.*\"$1\":\"\([^\"]*\)\".*/\1/"; }
+
+officer=$(curl -s $api/login --json '{"name":"officer","password":"a long password"}' | field token)
+launch=$(curl -s $api/launches --oauth2-bearer $officer --json '{
+  "name": "Tengah", "closes_at": "'$(date -u -d '+10 seconds' +%FT%TZ)'",
+  "flat_types": [{"name": "4-room", "flats": 10, "quotas": [
+    {"name": "first-time", "percent": 45}, {"name": "near parents", "percent": 30}]}]}' | field id)
+
+tan=$(curl -s $api/join --json '{"name":"tan","password":"another long one"}' | field token)
+curl -s -X PUT $api/launches/$launch/application --oauth2-bearer $tan --json '{
+  "flat_type": "4-room", "quotas": ["first-time", "near parents"],
+  "people": [{"name": "Tan Mei Ling", "nric": "S1234567D"}]}' > /dev/null
+
+sleep 12
+curl -s $api/launches/$launch/result --oauth2-bearer $tan
+```
+
+They print the result:
+
+```json
+{"household": "m06…", "flat_type": "4-room", "position": 1, "outcome": "reserved", "quota": "first-time",
+ "explanation": "You drew number 1 of 1 for 4-room flats. You have a place in the first-time quota."}
+```
+
+Press Ctrl-C in the first terminal to stop the server. It keeps its data in the folder ./data, so
+delete that before you run the example again.
+
+## What you can rely on
+
+Stet proves some rules for every input before the program ships. Others are checked each time that
+the data changes, and the rest are only tested.
+
+- **It's proved that the draw keeps the rules on places.** They add up to the flats, each application
+  gets one result, a reserved place goes only to a household that declared its quota, and none is
+  released while any reshuffling could fill it. The rules on reserved places are also proved of the
+  new outcomes that are worked out when a household leaves.
+- **It's proved that no route breaks the main rules on applications.** Nobody is accepted while
+  another application takes them, nobody applies after closing, and a launch is drawn only once.
+- **It's proved that another household's data doesn't change what you read** of your own application,
+  your own result or the totals, apart from your waiting number.
+- **Each change is checked as it's saved,** so that the totals match the results and no household
+  loses its place because another leaves.
+- **Much else is only tested.** That includes signing in, what the replies and explanations say, that
+  the queue is random, crashes and races, speed, memory, and opening older data.
+
+[The full account](#whats-proved-and-whats-only-tested) is at the end. To run the proofs and the tests,
+use `stet prove --thorough` and then `stet test --thorough --scripts`, which can take 45 minutes. A
+plain `stet test` takes a few.
+
+## How the ballot works
+
+Each household has one account, and applies until the launch's `closes_at`. Administrators may reject
+applications, and take rejections back, until its `draws_at`. That's the same time unless the launch
+gives a later one, so give one to have time for checking the last applications. An application
+*stands* unless it's rejected, and a household can replace a rejected one until closing. At `draws_at`
+the standing ones are drawn, for each flat type:
 
 1. The applicants are put in a random queue.
 2. In that order, each is seated in a quota that it qualifies for. Earlier households are moved
    between their own quotas if that makes room, but never lose their place.
 3. Reserved places that are still empty join the general pool, which goes to the first households
    without a place. The rest form a waiting list.
+
+A result's `outcome` is `reserved` with a `quota`, `general`, or `waiting` with a `waiting_number`.
+For a household that has left, it's `declined`, `disqualified` with a `reason`, or `passed_over`.
 
 A household takes one place across all launches. An application's account and people are *taken*
 while it stands in a launch whose results aren't published, and while it holds a place. No other
@@ -24,27 +96,66 @@ give those still in its queue, so a holder may move between its quotas, or into 
 its place. The seed and the positions stay as drawn. A waiting household that's taken when its turn
 comes is *passed over*, and leaves the queue too.
 
+**A waiting number isn't the order of moving up.** A reserved flat that's given up goes first to a
+household that qualifies for it, so number 5 may move up before number 1.
+
 While a household waits, no other account may list its people. Sending such an application, or taking
 back its rejection, gets 409 `already_applied` until the household leaves the queue. So someone who
 moves to another household needs the old one to decline, or be disqualified.
 
 **Applying elsewhere can cost a waiting household its turn.** So can an administrator who takes back
-its rejection in another launch, or a stranger's application that an earlier release accepted.
+its rejection in another launch, or a stranger's application that an older version accepted.
 Withdrawing or rejecting that application later doesn't bring the turn back.
 
-## Running it
+## Routes
 
-    stet build
-    ADMIN_NAME=officer ADMIN_PASSWORD='a long password' tmp/main
+Bodies and replies are JSON. Send the token from joining or logging in as `Authorization: Bearer TOKEN`.
 
-It listens on `HOST` and `PORT` (127.0.0.1:8080), and keeps its data in the folder `DATA` (./data).
-Those files hold names and identity numbers unencrypted. To add another administrator, start it with
-a new `ADMIN_NAME` that no account has. That doesn't remove the old one, and starting it with a new
-`ADMIN_PASSWORD` doesn't change theirs. To shut one out for good, start it with `REMOVE_ADMIN` set to
-their exact name, and check that the log says "is shut out". Any other name only logs a warning.
+| Who | Route | What it does |
+|-|-|-|
+| Anyone | `POST /join`, `POST /login` | Takes a `name` and a `password`, and returns a bearer `token` |
+| | `GET /launches`, `GET /launches/:id` | Lists launches, newest first, or shows one with its quotas in whole places |
+| | `GET /launches/:id/draw` | The draw's seed, how many places are now filled and released, and how many of the `applicants` have `departed` |
+| | `GET /healthz` | Says whether the server is ready |
+| Any account | `POST /password` | Takes JSON with an `old_password` and a `new_password`, ends all of its tokens, and returns a new `token` |
+| | `POST /logout` | Ends the session |
+| A household | `PUT`, `GET`, `DELETE /launches/:id/application` | Sends or replaces, shows, or withdraws its application. An administrator can't apply |
+| | `GET /launches/:id/result` | Its position, outcome and explanation |
+| | `POST /launches/:id/decline` | Gives up its place, or its turn on the waiting list |
+| An administrator | `POST /launches`, `DELETE /launches/:id` | Sets up a launch, or before `draws_at` removes one that has no standing application, along with its rejected ones |
+| | `GET /launches/:id/applications` | Lists the applications |
+| | `POST /launches/:id/applications/search` | Finds the standing one that lists an `nric`. With `"rejected": true`, it returns a list of the rejected ones that do, in the order and pages of the list of applications |
+| | `POST /launches/:id/applications/:household/rejection` | Rejects one before `draws_at`, with a `reason` |
+| | `DELETE /launches/:id/applications/:household/rejection` | Takes that back before `draws_at`, so that it stands as it was last sent. It's refused if its account or one of its people is now taken, one of them waits in another household, or the launch is full |
+| | `GET /launches/:id/results` | Lists each flat type's queue in order, with those who have left |
+| | `POST /launches/:id/applications/:household/disqualification` | Takes a household out of its queue after the results, with a `reason` |
+| | `GET /launches/:id/changes` | Lists who has left or moved up, oldest first |
+
+A change has `at`, `household`, `flat_type` and an `event`: `declined`, `disqualified` with the `reason`
+and the administrator's name in `by`, `passed_over` or `placed`. Moves of holders aren't listed.
+
+A list has `items` and `next`. Pass that cursor as `?from=` for the next page. A page has 50 items,
+unless you give a `limit` of up to 200. **The cursor of a search for rejected applications depends on
+the NRIC, and goes in the URL, so keep such URLs private.**
+
+A refusal has an `error` and a `message`. The ballot's own 409s are `closed`, `already_applied`,
+`already_left`, `has_applications`, `not_drawn`, `not_rejected` and `rejected`, and a full launch's
+is `conflict`. NOTES.md has the limits on sizes and rates, and the finer rules.
+
+## Running it for real
+
+The server listens on `HOST` and `PORT` (127.0.0.1:8080), and keeps its data in the folder `DATA`
+(./data). Those files hold names and identity numbers unencrypted. To add another administrator,
+start it with a new `ADMIN_NAME` that no account has. That doesn't remove the old one, and starting
+it with a new `ADMIN_PASSWORD` doesn't change theirs. To shut one out for good, start it with
+`REMOVE_ADMIN` set to their exact name, and check that the log says "is shut out". Any other name
+only logs a warning.
+
+### Memory
 
 All of the data is also held in memory. **Give it a limit of twice its data, plus 300 MB,** which
-leaves room for any draw or departure. The limit is `STET_MEMORY`, or else the machine's memory.
+leaves room for any draw, and for any *departure*, which is a household's declining or being
+disqualified. The limit is `STET_MEMORY`, or else the machine's memory.
 
 | Each | Takes up to |
 |-|-|
@@ -66,72 +177,13 @@ could be either. To find out, read the household's result, whose `outcome` is `d
 `disqualified` if it was saved. Or raise the limit and send it again: 204 saves it now, and 409
 `already_left` means that the household had left.
 
+### The rate of departures
+
 Departures are saved one at a time, and other writes wait for them. In a queue of 100,000 we measured
 about 45 a second without quotas, and 25 with sixteen. A slower machine may manage a third of that,
 which still answers 40 at once within ten seconds. In a burst of hundreds, those that have waited
 30 seconds get 503 and change nothing, so try them again. One departure took up to seven seconds to
 pass over 90,000 households that were each taken by the last of twelve people.
-
-This runs a launch that closes in ten seconds:
-
-```sh
-api=http://127.0.0.1:8080
-field() { sed "s/.*\"$1\":\"\([^\"]*\)\".*/\1/"; }
-
-officer=$(curl -s $api/login --json '{"name":"officer","password":"a long password"}' | field token)
-launch=$(curl -s $api/launches --oauth2-bearer $officer --json '{
-  "name": "Tengah", "closes_at": "'$(date -u -d '+10 seconds' +%FT%TZ)'",
-  "flat_types": [{"name": "4-room", "flats": 10, "quotas": [
-    {"name": "first-time", "percent": 45}, {"name": "near parents", "percent": 30}]}]}' | field id)
-
-tan=$(curl -s $api/join --json '{"name":"tan","password":"another long one"}' | field token)
-curl -s -X PUT $api/launches/$launch/application --oauth2-bearer $tan --json '{
-  "flat_type": "4-room", "quotas": ["first-time", "near parents"],
-  "people": [{"name": "Tan Mei Ling", "nric": "S1234567D"}]}'
-
-sleep 12
-curl -s $api/launches/$launch/result --oauth2-bearer $tan
-```
-
-The result is:
-
-```json
-{"household": "m06…", "flat_type": "4-room", "position": 1, "outcome": "reserved", "quota": "first-time",
- "explanation": "You drew number 1 of 1 for 4-room flats. You have a place in the first-time quota."}
-```
-
-An `outcome` is `reserved` with a `quota`, `general`, or `waiting` with a `waiting_number`. For a
-household that has left, it's `declined`, `disqualified` with a `reason`, or `passed_over`.
-
-## Routes
-
-| Who | Route | What it does |
-|-|-|-|
-| Anyone | `POST /join`, `POST /login` | Takes a `name` and a `password`, and returns a bearer `token` |
-| | `GET /launches`, `GET /launches/:id` | Lists launches, or shows one with its quotas in whole places |
-| | `GET /launches/:id/draw` | The draw's seed, how many places are now filled and released, and how many of the `applicants` have `departed` |
-| | `GET /healthz` | Says whether the server is ready |
-| Any account | `POST /password` | Takes JSON with an `old_password` and a `new_password`, ends all of its tokens, and returns a new `token` |
-| | `POST /logout` | Ends the session |
-| A household | `PUT`, `GET`, `DELETE /launches/:id/application` | Sends or replaces, shows, or withdraws its application. An administrator can't apply |
-| | `GET /launches/:id/result` | Its position, outcome and explanation |
-| | `POST /launches/:id/decline` | Gives up its place, or its turn on the waiting list |
-| An administrator | `POST /launches`, `DELETE /launches/:id` | Sets up a launch, or before `draws_at` removes one that has no standing application, along with its rejected ones |
-| | `GET /launches/:id/applications` | Lists the applications |
-| | `POST /launches/:id/applications/search` | Finds the standing one that lists an `nric`. With `"rejected": true`, it returns a list of the rejected ones that do, in the order and pages of the list of applications |
-| | `POST /launches/:id/applications/:household/rejection` | Rejects one before `draws_at`, with a `reason` |
-| | `DELETE /launches/:id/applications/:household/rejection` | Takes that back before `draws_at`, so that it stands as it was last sent. It's refused if its account or one of its people is now taken, one of them waits in another household, or the launch is full |
-| | `GET /launches/:id/results` | Lists each flat type's queue in order, with those who have left |
-| | `POST /launches/:id/applications/:household/disqualification` | Takes a household out of its queue after the results, with a `reason` |
-| | `GET /launches/:id/changes` | Lists who has left or moved up, oldest first |
-
-A change has `at`, `household`, `flat_type` and an `event`: `declined`, `disqualified` with the `reason`
-and the administrator's name in `by`, `passed_over` or `placed`. Moves of holders aren't listed.
-
-A list has `items` and `next`. Pass that as `?from=` for the next page, with a `limit` of up to 200.
-A refusal has an `error` and a `message`. The ballot's own 409s are `closed`, `already_applied`,
-`already_left`, `has_applications`, `not_drawn`, `not_rejected` and `rejected`, and a full launch's
-is `conflict`. NOTES.md has the limits on sizes and rates, and the finer rules.
 
 ## Its limits
 
@@ -157,7 +209,7 @@ is `conflict`. NOTES.md has the limits on sizes and rates, and the finer rules.
 - **Names are compared exactly,** so the quotas `a` and `A` are different. So is the name in
   `REMOVE_ADMIN`. Only joining and logging in ignore capitals.
 
-## What's proved, and what isn't
+## What's proved, and what's only tested
 
 The proofs are about what's worked out and saved, and they trust Stet's store and job queue. That the
 replies show it correctly is only tested. So are signing in, who counts as an administrator, and that
@@ -260,10 +312,8 @@ says nothing of how long a reply takes, and trusts those three routes to pass on
   administrators.
 - That the holder who is moved to make room is the earliest that can be.
 - Changing a password, and shutting an administrator out.
-- That the first release's data opens, with its overlapping applications and places as they were,
-  that a launch which the second release drew reads as before and can be left, and that a rejection
-  which the third saved can be taken back. In the fourth's, a stranger's application that lists a
-  waiting household's person still stands, and rejected ones are found.
+- That data which older versions of the server saved still opens and reads as it did. The samples in
+  test/ include things that would now be refused, such as one household's places in two launches.
 - The explanations: each sentence is checked against the other households' drawn results, and after
   a departure against a new draw's.
 - That every order of the queue is about equally likely, and the check letters of identity numbers.
@@ -273,10 +323,11 @@ says nothing of how long a reply takes, and trusts those three routes to pass on
 - That a draw survives crashes, disk faults and races with late applications, rejections and their
   taking back.
 - That a departure is saved whole or not at all, despite those faults and races with other launches.
-- The largest launches: the scripts in test/ have the built server draw 100,000 households of twelve
-  under a memory limit, once with long chains of moves and once with the largest applications.
-  Two of them then leave at once, within ten seconds, and so does one that passes over 90,000.
-  Another removes a launch of 100,000 rejected ones, and checks that they're deleted despite a kill.
-  Another takes back a rejection in a full launch, once there's room.
-  With 100,000 real accounts, 40 holders decline at once within ten seconds, for five ways of declaring
-  quotas, and one passes over all who wait with the memory that's asked for above.
+- The largest launches, which the scripts in test/ run on the built server under a memory limit:
+  - It draws 100,000 households of twelve, once with long chains of moves and once with the largest
+    applications. Two of them then leave at once, within ten seconds.
+  - One departure passes over 90,000 households within ten seconds.
+  - A launch of 100,000 rejected applications is removed, and they're deleted despite a kill.
+  - A rejection is taken back in a full launch, once there's room.
+  - With 100,000 real accounts, 40 holders decline at once within ten seconds, for five ways of
+    declaring quotas. One decline passes over all who wait, with the memory that's asked for above.
