@@ -66,7 +66,7 @@ the data changes, and the rest are only tested.
   the queue is random, crashes and races, speed, memory, and opening older data.
 
 [The full account](#whats-proved-and-whats-only-tested) is at the end. To run the proofs and the tests,
-use `stet prove --thorough` and then `stet test --thorough --scripts`, which can take 45 minutes. A
+use `stet prove --thorough` and then `stet test --thorough --scripts`, which can take half an hour. A
 plain `stet test` takes a few.
 
 ## How the ballot works
